@@ -1,0 +1,19 @@
+# Notes
+
+## Open questions
+- **How large can a character be?** The spec doesn't say. A row is packed into one 64-bit word, so a
+  cell is at most 64 by 64 pixels. All characters of a font share one cell, and a pixel is on or off.
+- **What is the depth limit?** The spec gives no number. It's 4, unless `--depth` sets another from 1
+  to 16. A part that contains no parts has depth 1.
+- **What does a part "save" against?** We compare with the same font in which each placement of that
+  part is replaced by the part's own contents. The other parts keep their order, and their numbers
+  keep their code. We don't compare with the best font that a fresh search might find.
+
+## Rules that must always hold
+1. Every character is drawn pixel for pixel as it was given, and no other character is drawn.
+2. A part stays in the library only if it saves more bits than it occupies.
+3. No part contains itself, and parts never nest beyond the depth limit.
+4. Any one character draws in microseconds, without unpacking the others.
+5. A damaged font is refused. It never crashes or hangs the code that draws it.
+
+## Other rules
