@@ -1,0 +1,35 @@
+import ./pictures { noisy_sheet, picture }
+
+test "the highest bit is the leftmost pixel, and codes are put in order" {
+  sheet = parse("# A comment\r\nsize 9x2\r\n\r\n4e00:8080c000\n41:00000000")
+  expect sheet.cell == Cell { width: 9, height: 2 }
+  expect sheet.characters.map(character => character.code) == [0x41, 0x4E00]
+  expect sheet.characters[1].rows == picture("#.......# ##.......")
+  expect sheet.to_text() == "size 9x2\n0041:00000000\n4E00:8080C000\n".bytes
+}
+
+expect parse("") == Sheet { cell: Cell { width: 16, height: 16 }, characters: [] }
+
+test "a sheet reads back as it was written" (cell: Cell, seed: u32) {
+  sheet = noisy_sheet(cell, 3, seed)
+  expect parse(sheet.to_text()) == sheet
+}
+
+test "each mistake is reported with its line" {
+  expect parse(each("size 0x8", "size 8x65", "size 8")) fails BadLine {
+    number: 1,
+    problem: :bad_size,
+  }
+
+  expect parse("size 8x1\nsize 8x1") fails BadLine { number: 2, problem: :late_size }
+  expect parse("1:{"0".repeat(64)}\nsize 8x1") fails BadLine { number: 2, problem: :late_size }
+  expect parse(each("110000:00", ":00", "41", "-1:00")) fails BadLine {
+    number: 1,
+    problem: :bad_code,
+  }
+
+  expect parse("size 8x1\n41:00\n0041:00") fails BadLine { number: 3, problem: :repeated_code }
+  expect parse("size 8x1\n41:000") fails BadLine { number: 2, problem: :wrong_length }
+  expect parse("size 8x1\n41:0G") fails BadLine { number: 2, problem: :not_hex }
+  expect parse("size 7x1\n41:01") fails BadLine { number: 2, problem: :ink_in_padding }
+}
