@@ -2,6 +2,7 @@
 
 import random
 import ./bitmap { Cell, full_row }
+import ./design { Mark }
 import ./sheet { Character, Sheet }
 
 // Reads a picture such as "#.# .#.", which has a word for each row.
@@ -30,4 +31,8 @@ pub fn noisy_sheet(cell: Cell, count: Size, seed: u32) -> Sheet {
   }
 
   Sheet { cell, characters }
+}
+
+pub fn patch_of(text: Str) -> Mark {
+  design.patch(bitmap.crop(picture(text)) else panic("no ink"))
 }

@@ -1,5 +1,5 @@
 import ./design { Recipe, pixel, place }
-import ./pictures { picture }
+import ./pictures { patch_of }
 
 // Returns a mark's fields as they're written, with the first bit on the left.
 fn fields(mark: Mark) -> Text {
@@ -9,10 +9,6 @@ fn fields(mark: Mark) -> Text {
   })
 
   words.join(" ")
-}
-
-fn patch_of(text: Str) -> Mark {
-  design.patch(bitmap.crop(picture(text)) else panic("no ink"))
 }
 
 test "each kind of mark, worked by hand" {

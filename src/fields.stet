@@ -1,0 +1,72 @@
+// Reads the fields of a packed font, and refuses to read past the end of their record.
+
+must not panic
+
+import cursor/low_bits
+import ./bitmap { Side }
+import ./design { Order }
+
+pub table Damaged | message: LogLine {
+  not_a_font      | "this isn't a packed font"
+  bad_checksum    | "the font is damaged: its checksum doesn't match"
+  bad_offset      | "the font is damaged: an offset or a length is out of range"
+  bad_number      | "the font is damaged: a number is too long"
+  bad_code        | "the font is damaged: its codes are out of range or out of order"
+  no_such_part    | "the font is damaged: it places a part that it doesn't have"
+  outside_cell    | "the font is damaged: it draws outside the cell"
+  too_deep        | "the font is damaged: a part contains itself, or nests beyond the depth limit"
+  too_many_marks  | "the font is damaged: a character has far more marks than pixels"
+}
+
+Damaged is Shown {
+  fn text(self) -> LogLine { @message }
+}
+
+pub type Position = Int where 0 <= it <= 1 << 59
+
+pub type Fields { bytes: [u8], pub readonly at: Position, end: Position } where at <= end
+
+pub fn Fields.new(bytes: [u8]) -> Fields { Fields { bytes, at: 0, end: 8 * bytes.size } }
+
+pub fn Fields.remaining(self) -> Position { @end - @at }
+
+// Moves past so many bits, and returns a reader of just those.
+pub inline fn Fields.split_off(edit self, bits: Int) -> Fields {
+  if not (0 <= bits <= @remaining()) { fail Damaged.bad_offset }
+  @at += bits
+  Fields { bytes: @bytes, at: @at - bits, end: @at }
+}
+
+// Returns a reader of all that comes after so many bits.
+pub inline fn Fields.after(self, bits: Int) -> Fields {
+  if not (0 <= bits <= @remaining()) { fail Damaged.bad_offset }
+  Fields { bytes: @bytes, at: @at + bits, end: @end }
+}
+
+pub inline fn Fields.unsigned(edit self, width: Int) -> Int {
+  require 0 <= width <= 40
+  claim if succeeds { 0 <= result < 1 << width and result < 1 << 40 }
+
+  if width > @remaining() { fail Damaged.bad_offset }
+  word = low_bits.peek_at(@bytes, @at)
+  @at += width
+  Int(word & ((u64(1) << width) - 1))
+}
+
+pub inline fn Fields.flag(edit self) -> Bool { @unsigned(1) == 1 }
+
+pub inline fn Fields.row(edit self, width: Side) -> u64 {
+  low = u64(@unsigned(min(width, 32)))
+  if width > 32 { low | (u64(@unsigned(width - 32)) << 32) } else { low }
+}
+
+pub inline fn Fields.number(edit self, order: Order) -> Int {
+  claim if succeeds { 0 <= result < 1 << 41 }
+
+  zeros = low_bits.peek_at(@bytes, @at).trailing_zeros()
+  width = zeros + order
+  if width > 32 { fail Damaged.bad_number }
+
+  _ = @split_off(zeros + 1)
+  (1 << width) - (1 << order) + @unsigned(width)
+}

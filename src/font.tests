@@ -1,0 +1,106 @@
+import ./design { Design, Mark, Recipe, pixel, place }
+import ./pictures { noisy_sheet, patch_of, picture }
+import ./writer
+
+// Returns an 8x4 font whose only character is A.
+fn font_of(parts: List<List<Mark>>, marks: List<Mark>, depth_limit: DepthLimit = 4) -> List<u8> {
+  recipes: List<Recipe> = [Recipe { code: 65, marks }]
+  writer.write(Design { cell: Cell { width: 8, height: 4 }, depth_limit, parts, recipes })
+}
+
+fn drawn(file: [u8], code: Code = 65) -> List<u64>? {
+  font = open(file)
+  var canvas = [u64.max_value(); max_side]
+  if font.draw(code, edit canvas) { copy canvas[..font.cell.height] } else { none }
+}
+
+fn sample() -> List<u8> {
+  font_of(
+    [[patch_of("## #.")], [place(0, 0, 0), place(0, 3, 1)]],
+    [place(1, 2, 1), pixel(2, 1), pixel(0, 0)],
+  )
+}
+
+test "nested parts add up their positions, and corrections add or remove ink" {
+  expect drawn(sample()) == picture("#....... ...#.... ..#..##. .....#..")
+}
+
+test "each code draws its own patch, and a missing code draws nothing" (cell: Cell, seed: u32) {
+  count = [0, 1, 32, 33, 70][seed % 5]
+  given = noisy_sheet(cell, count, seed).characters
+  recipes = given.map(character => {
+    marks: List<Mark> = if bitmap.crop(character.rows) is some(piece) {
+      [design.patch(piece)]
+    } else {
+      []
+    }
+
+    Recipe { code: character.code, marks }
+  })
+
+  file = writer.write(Design { cell, depth_limit: 1, recipes })
+  expect open(file).codes() == given.map(character => character.code)
+  for code in 0..=(given.last()?.code else 0) + 2 {
+    expect drawn(file, code) == given.first_where(character => character.code == code)?.rows
+  }
+}
+
+test "a character draws without reading its neighbors' marks, or the parts that it doesn't use" {
+  recipes = List.filled_by(100, code => Recipe {
+    code,
+    marks: [if code == 65 { pixel(1, 0) } else { place(0, 0, 0) }],
+  })
+
+  file = writer.write(Design {
+    cell: Cell { width: 2, height: 1 },
+    depth_limit: 4,
+    parts: [[place(9, 0, 0)]],
+    recipes,
+  })
+
+  expect drawn(file) == picture(".#")
+  expect drawn(file, each(64, 66)) fails :no_such_part
+}
+
+// Returns parts that each place the one before so many times.
+fn chain(depth: Size, copies: Size) -> List<List<Mark>> {
+  List.filled_by(
+    depth,
+    i => List.filled(copies, if i == 0 { pixel(0, 0) } else { place(i - 1, 0, 0) }),
+  )
+}
+
+test "parts nest as far as the limit, and no further" {
+  limit = each(1..=16)
+  expect drawn(font_of(chain(limit, 1), [place(limit - 1, 0, 0)], limit)) == picture("# . . .")
+  expect drawn(font_of(chain(limit + 1, 1), [place(limit, 0, 0)], limit)) fails :too_deep
+}
+
+test "a crafted font is refused, though its checksum is right" {
+  expect drawn(font_of([[place(0, 0, 0)]], [place(0, 0, 0)])) fails :too_deep
+  expect drawn(font_of(chain(16, 50), [place(15, 0, 0)], 16)) fails :too_many_marks
+  expect drawn(font_of([[pixel(4, 0)]], [place(0, 4, 0)])) fails :outside_cell
+  expect drawn(
+    font_of([[patch_of("## ##")]], [each(place(0, 7, 0), place(0, 0, 3))])
+  ) fails :outside_cell
+}
+
+test "any flipped bit or lost byte is noticed" {
+  file = sample()
+  for size in 0..file.size { expect drawn(file[..size]) fails :not_a_font | :bad_checksum }
+  for bit in 0..8 * file.size {
+    var damaged = copy file
+    damaged[bit / 8] ^= u8(1) << (bit % 8)
+    expect drawn(damaged) fails :not_a_font | :bad_checksum
+  }
+}
+
+test "damage behind a right checksum never draws outside the cell" (edits: List<(u8, u8)>) {
+  var stream = copy sample()[layout.stream_at..]
+  for (at, byte) in edits { stream[Int(at) % stream.size] = byte }
+  file = writer.seal(stream)
+  font = open(file) catch _ { return }
+  var canvas = [u64(0); max_side]
+  _ = font.draw(65, edit canvas) catch _ { false }
+  bitmap.each_pixel(canvas, (x, y) => { expect x < font.cell.width and y < font.cell.height })
+}
