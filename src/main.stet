@@ -2,11 +2,20 @@
 
 import cli
 import io
+import ./design { DepthLimit }
+import ./font { Font }
 import ./invent
+import ./pack
+import ./sheet { Code }
+import ./unpack
+import ./view
 
 // Compresses a bitmap font without loss, by finding the parts that its characters share.
 type Command =
-  | invent(Invent)  // make up a sheet of characters
+  | invent(Invent)                         // make up a sheet of characters
+  | pack(sheet: cli.File, Pack)            // compress a sheet into a font
+  | unpack(font: cli.File, Unpack)         // turn a font back into a sheet
+  | draw(font: cli.File, code: CodePoint)  // show one character
 
 data Invent {
   count: invent.Count = 30_000,  // how many characters
@@ -15,8 +24,45 @@ data Invent {
   out: cli.File?,                // where to write the sheet, if not to standard output
 }
 
+data Pack {
+  out: cli.File,          // where to write the font
+  depth: DepthLimit = 4,  // how deep parts may nest
+}
+
+data Unpack {
+  out: cli.File?,  // where to write the sheet, if not to standard output
+}
+
 Command is cli.Cli
 Invent is cli.Cli { out as "-o --out" }
+Pack is cli.Cli { out as "-o --out" }
+Unpack is cli.Cli { out as "-o --out" }
+
+// A code in hex, with or without "U+".
+type CodePoint { code: Code }
+
+CodePoint is Shown {
+  fn text(self) -> Text { "U+{sheet.code_text(@code)}" }
+}
+
+CodePoint is FromText {
+  misfit = "must be a code point in hex, such as U+4E00"
+
+  fn read(text: Str) -> CodePoint? {
+    CodePoint { code: try sheet.parse_code(text.upper_ascii().trim_prefix("U+")) }
+  }
+}
+
+type Refusal = no_such_character(Code) | output_is_input
+
+Refusal is Shown {
+  fn text(self) -> LogLine {
+    match self {
+      :no_such_character(code) => "the font has no character U+{sheet.code_text(code)}"
+      :output_is_input => "the output would overwrite the input"
+    }
+  }
+}
 
 fn main() -> u8 {
   command = cli.read<Command>("charparts") catch e { return cli.report(e) }
@@ -28,7 +74,30 @@ fn run(command: Command) {
   match command {
     :invent(options) =>
       write(options.out, invent.invent(options.count, options.size, options.seed).to_text())
+    :pack(file, options) =>
+      convert(file, options.out, text => pack.pack(sheet.parse(text), options.depth))
+    :unpack(file, options) =>
+      convert(file, options.out, bytes => unpack.to_sheet(font.open(bytes)).to_text())
+    :draw(file, point) => print_from(file, packed => draw(packed, point.code))
   }
 }
 
+fn draw(packed: Font, code: Code) -> List<Text> {
+  rows = unpack.rows_of(packed, code) else fail Refusal.no_such_character(code)
+  view.blocks(rows, packed.cell.width)
+}
+
+fn convert<E>(input: cli.File, out: cli.File?, change: fn([u8]) -> List<u8> fails E) {
+  if out is some(file) and io.is_same_file(input.path(), file.path()) {
+    fail Refusal.output_is_input
+  }
+
+  write(out, change(io.read(input.path())))
+}
+
 fn write(out: cli.File?, bytes: [u8]) { io.save_or_print(out?.path(), add => add(bytes)) }
+
+fn print_from<E>(file: cli.File, describe: fn(Font) -> List<Text> fails E) {
+  bytes = io.read(file.path())
+  for line in describe(font.open(bytes)) { Console.print(line.trim_end()) }
+}

@@ -1,7 +1,19 @@
 // These tests run the real main on a simulated machine.
-import server/scenarios { CommandResult, read_file, run_command }
+import server/scenarios { CommandResult, check_all_or_nothing, read_file, run_command, write_file }
 
-fn with_tool(scene: fn()) { scenarios.run(main, autostart: false, scene) }
+const small_sheet = "size 4x4\n0041:6090F090\n0049:E04040E0\n"
+
+// Runs commands on a machine that has a small sheet and its font.
+fn with_tool(scene: fn()) {
+  scenarios.run(main, autostart: false, files: [("small.hex", small_sheet)], () => {
+    expect run_command("pack small.hex -o small.font") == CommandResult {}
+    scene()
+  })
+}
+
+fn refused(message: Str) -> CommandResult {
+  CommandResult { exit_code: 1, stderr: "charparts: {message}\n" }
+}
 
 test "invent prints a sheet, or saves it" with scenarios {
   with_tool(() => {
@@ -10,5 +22,36 @@ test "invent prints a sheet, or saves it" with scenarios {
     expect run_command("invent --count 2 --size 16 -o saved") == CommandResult {}
     expect read_file("saved") == printed
     expect run_command("invent --size 65").exit_code == 2
+  })
+}
+
+test "a packed font unpacks to its sheet, and draws each character" with scenarios {
+  with_tool(() => {
+    expect run_command("unpack small.font") == CommandResult { stdout: small_sheet }
+    expect run_command("draw small.font U+0041") == CommandResult { stdout: "▄▀▀▄\n█▀▀█\n" }
+    expect run_command("draw small.font 49") == CommandResult { stdout: "▀█▀\n▄█▄\n" }
+  })
+}
+
+test "mistakes are reported, and nothing is written" with scenarios {
+  with_tool(() => {
+    write_file("bad.hex", "size 4x1\n41:0G\n")
+    expect run_command("pack bad.hex -o bad.font") == refused("line 2: the bitmap isn't in hex")
+    expect read_file("bad.font") is none
+    expect run_command("pack small.hex -o small.hex")
+      == refused("the output would overwrite the input")
+    expect read_file("small.hex") == small_sheet
+    expect run_command("draw small.font 42") == refused("the font has no character U+0042")
+    expect run_command("unpack small.hex") == refused("this isn't a packed font")
+    expect run_command("unpack missing") == refused("\"missing\": no such file or folder")
+    expect run_command("draw small.font 110000").exit_code == 2
+    expect run_command("pack small.hex -o out --depth 17").exit_code == 2
+  })
+}
+
+test "whatever fails, the output is the old font or the new one" with scenarios {
+  with_tool(() => {
+    write_file("new.hex", "size 4x1\n41:F0\n")
+    check_all_or_nothing("pack new.hex -o small.font", reads: ["unpack small.font"])
   })
 }
