@@ -1,14 +1,15 @@
 // Packs a sheet. A search proposes a design, and the finished bytes are then checked against the
 // rules, so a mistake in the search can't produce a bad font.
 
-import ./corrections
-import ./design { DepthLimit, Design, Recipe }
+import ./design { DepthLimit, Design }
 import ./font
+import ./ledger
+import ./pieces
 import ./sheet { Sheet }
 import ./unpack
 import ./writer
 
-pub type Rule = is_readable | draws_as_given
+pub type Rule = is_readable | draws_as_given | every_part_pays
 
 pub fn pack(given: Sheet, depth_limit: DepthLimit) -> List<u8> {
   claim broken_rule(result, given) is none
@@ -19,16 +20,20 @@ pub fn pack(given: Sheet, depth_limit: DepthLimit) -> List<u8> {
 }
 
 fn search(given: Sheet, depth_limit: DepthLimit) -> Design {
-  recipes = given.characters.map(character => Recipe {
-    code: character.code,
-    marks: corrections.spell(character.rows, given.cell),
-  })
-
-  Design { cell: given.cell, depth_limit, recipes }
+  var proposed = pieces.first_design(given, depth_limit)
+  ledger.prune(edit proposed)
+  proposed
 }
 
 pub fn broken_rule(file: [u8], given: Sheet) -> Rule? {
-  drawn = unpack.to_sheet(font.open(file)) catch _ { return :is_readable }
+  (drawn, written) = {
+    packed = font.open(file)
+    (unpack.to_sheet(packed), unpack.to_design(packed))
+  } catch _ {
+    return :is_readable
+  }
+
   if drawn != given { return :draws_as_given }
+  if not ledger.accounts(written).all(account => account.pays()) { return :every_part_pays }
   none
 }

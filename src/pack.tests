@@ -1,4 +1,6 @@
 import ./bitmap { Cell }
+import ./design { Mark, Recipe, pixel, place }
+import ./designs
 import ./invent { invent }
 import ./pictures { noisy_sheet }
 
@@ -15,4 +17,24 @@ test "the check notices a wrong pixel, a missing or extra character, and a broke
   expect broken_rule(file, retouched) == :draws_as_given
   expect broken_rule(file, invent(each(4, 6), 16, 1)) == :draws_as_given
   expect broken_rule(file[1..], given) == :is_readable
+}
+
+// Checks a font whose one character is a single pixel.
+fn check_dot(parts: List<List<Mark>>, mark: Mark) -> Rule? {
+  given = sheet.parse("size 8x1\n41:80")
+  recipes: List<Recipe> = [Recipe { code: 0x41, marks: [mark] }]
+  broken_rule(writer.write(Design { cell: given.cell, depth_limit: 1, parts, recipes }), given)
+}
+
+test "the check notices a part that doesn't pay" {
+  expect check_dot([], pixel(0, 0)) is none
+  expect check_dot([[pixel(0, 0)]], each(place(0, 0, 0), pixel(0, 0))) == :every_part_pays
+}
+
+test "an invented font draws as given, and would be longer without any one of its parts" {
+  given = invent(150, each(16, 24), 3)
+  written = unpack.to_design(font.open(pack(given, 4)))
+  expect designs.plain_draw(written) == given.characters.map(character => character.rows)
+  expect written.parts.size > 20
+  for part in 0..written.parts.size { expect designs.growth_without(written, part) > 0 }
 }

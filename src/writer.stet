@@ -22,6 +22,12 @@ pub fn seal(stream: [u8]) -> List<u8> {
   concat([layout.magic, crc.crc32(0, stream).le_bytes(), stream])
 }
 
+pub fn font_bits(font: Design) -> Int {
+  var bits = 8 * layout.stream_at
+  put_font(font, (_, width) => bits += width)
+  bits
+}
+
 pub fn marks_bits(marks: [Mark], cell: Cell, order: Order) -> Int {
   marks.sum(mark => mark_bits(mark, cell, order))
 }

@@ -1,0 +1,64 @@
+// Helpers for tests that need designs.
+
+import random { Rng }
+import ./bitmap { Cell }
+import ./design { Design, Mark, Recipe }
+import ./writer
+
+// Returns up to 12 parts, which may place earlier ones, and characters that place those.
+pub fn random_design(seed: u32) -> Design {
+  var rng = random.new(seed)
+  parts = List.filled_by(rng.below(13), part => random_marks(edit rng, part))
+  recipes = List.filled_by(rng.below(40), code => Recipe {
+    code,
+    marks: random_marks(edit rng, parts.size),
+  })
+
+  Design {
+    cell: Cell { width: 40, height: 32 },
+    depth_limit: 16,
+    number_order: rng.below(3),
+    parts,
+    recipes,
+  }
+}
+
+fn random_marks(edit rng: Rng, part_count: Int) -> List<Mark> {
+  List.filled_by(rng.between(1, 3), _ => {
+    (x, y) = (rng.below(3), rng.below(3))
+    if part_count > 0 and rng.chance(0.7) { return design.place(rng.below(part_count), x, y) }
+
+    piece = bitmap.crop(List.filled_by(rng.below(5), _ => rng.next() & 255))
+      else return design.pixel(x, y)
+    Mark { x, y, ink: :patch(piece.shape) }
+  })
+}
+
+// Draws each character a pixel at a time, with none of the program's code.
+pub fn plain_draw(font: Design) -> List<List<u64>> {
+  font.recipes.map(recipe => {
+    var rows = List.filled(font.cell.height, u64(0))
+    plain_flip(font.parts, recipe.marks, 0, 0, edit rows)
+    rows
+  })
+}
+
+fn plain_flip(parts: [List<Mark>], marks: [Mark], left: Int, top: Int, edit rows: [u64]) {
+  for mark in marks {
+    (x, y) = (left + mark.x, top + mark.y)
+    match mark.ink {
+      :part(part) => plain_flip(parts, parts[part], x, y, edit rows)
+      :pixel => rows[y] ^= u64(1) << x
+      :patch(shape) => for i, row in shape.rows {
+        for j in 0..shape.width { rows[y + i] ^= ((row >> j) & 1) << (x + j) }
+      }
+    }
+  }
+}
+
+// Returns how many bits longer the whole font would be without one part.
+pub fn growth_without(font: Design, part: Int) -> Int {
+  var without = copy font
+  without.dissolve(List.filled_by(font.parts.size, other => other == part))
+  writer.font_bits(without) - writer.font_bits(font)
+}
