@@ -4,18 +4,22 @@
 import ./design { DepthLimit, Design }
 import ./font
 import ./ledger
+import ./nesting
 import ./pieces
 import ./sheet { Sheet }
 import ./unpack
 import ./writer
 
-pub type Rule = is_readable | draws_as_given | every_part_pays
+pub type Rule = is_readable | draws_as_given | every_part_pays | nests_within_limit
 
 pub fn pack(given: Sheet, depth_limit: DepthLimit) -> List<u8> {
-  claim broken_rule(result, given) is none
+  claim broken_rule(result, given, depth_limit) is none
 
   file = writer.write(search(given, depth_limit))
-  if broken_rule(file, given) is some(rule) { panic("the packed font breaks the rule {rule.name}") }
+  if broken_rule(file, given, depth_limit) is some(rule) {
+    panic("the packed font breaks the rule {rule.name}")
+  }
+
   file
 }
 
@@ -25,7 +29,7 @@ fn search(given: Sheet, depth_limit: DepthLimit) -> Design {
   proposed
 }
 
-pub fn broken_rule(file: [u8], given: Sheet) -> Rule? {
+pub fn broken_rule(file: [u8], given: Sheet, depth_limit: DepthLimit) -> Rule? {
   (drawn, written) = {
     packed = font.open(file)
     (unpack.to_sheet(packed), unpack.to_design(packed))
@@ -34,6 +38,7 @@ pub fn broken_rule(file: [u8], given: Sheet) -> Rule? {
   }
 
   if drawn != given { return :draws_as_given }
+  if not nesting.is_within_limit(written.parts, depth_limit) { return :nests_within_limit }
   if not ledger.accounts(written).all(account => account.pays()) { return :every_part_pays }
   none
 }

@@ -14,21 +14,25 @@ test "the check notices a wrong pixel, a missing or extra character, and a broke
   file = pack(given, 4)
   var retouched = copy given
   retouched.characters[4].rows[15] ^= 1 << 15
-  expect broken_rule(file, retouched) == :draws_as_given
-  expect broken_rule(file, invent(each(4, 6), 16, 1)) == :draws_as_given
-  expect broken_rule(file[1..], given) == :is_readable
+  expect broken_rule(file, retouched, 4) == :draws_as_given
+  expect broken_rule(file, invent(each(4, 6), 16, 1), 4) == :draws_as_given
+  expect broken_rule(file[1..], given, 4) == :is_readable
 }
 
 // Checks a font whose one character is a single pixel.
 fn check_dot(parts: List<List<Mark>>, mark: Mark) -> Rule? {
   given = sheet.parse("size 8x1\n41:80")
   recipes: List<Recipe> = [Recipe { code: 0x41, marks: [mark] }]
-  broken_rule(writer.write(Design { cell: given.cell, depth_limit: 1, parts, recipes }), given)
+  broken_rule(writer.write(Design { cell: given.cell, depth_limit: 1, parts, recipes }), given, 4)
 }
 
 test "the check notices a part that doesn't pay" {
   expect check_dot([], pixel(0, 0)) is none
   expect check_dot([[pixel(0, 0)]], each(place(0, 0, 0), pixel(0, 0))) == :every_part_pays
+}
+
+test "the check notices a part that contains itself, even if no character uses it" {
+  expect check_dot([[place(0, 0, 0)]], pixel(0, 0)) == :nests_within_limit
 }
 
 test "an invented font draws as given, and would be longer without any one of its parts" {

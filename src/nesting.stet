@@ -1,0 +1,47 @@
+// Parts may contain other parts, but never themselves, and never beyond the depth limit.
+
+import ./design { DepthLimit, Design, Mark }
+
+// Checks the rule. It ends even if the parts place each other in a circle.
+pub fn is_within_limit(parts: [List<Mark>], limit: DepthLimit) -> Bool {
+  // Each pass settles the depths of one more level.
+  var depths = List.filled(parts.size, 0)
+  for _ in 0..limit { depths = parts.map(marks => depth_above(marks, depths)) }
+  is_layered(parts, depths, limit)
+}
+
+// Whether each part's depth is within the limit, and above those of the parts that it places.
+fn is_layered(parts: [List<Mark>], depths: [Int], limit: DepthLimit) -> Bool {
+  depths.size == parts.size and every part in 0..parts.size {
+    1 <= depths[part] <= limit and parts[part].all(mark => {
+      if mark.ink is :part(inner) {
+        0 <= inner < parts.size and depths[inner] < depths[part]
+      } else {
+        true
+      }
+    })
+  }
+}
+
+fn depth_above(marks: [Mark], depths: [Int]) -> Int {
+  var deepest = 0
+  design.each_placed(marks, part => deepest = max(deepest, depths[part]))
+  deepest + 1
+}
+
+// Brings a design within its limit. A part that places one of the greatest depth allowed gets that
+// one's marks instead.
+pub fn flatten(edit font: Design) {
+  var depths = List.filled(font.parts.size, 0)
+  for part in 0..font.parts.size { flatten_part(edit font, part, edit depths) }
+}
+
+// A depth of 0 means that the part hasn't been visited yet.
+fn flatten_part(edit font: Design, part: Int, edit depths: [Int]) {
+  if depths[part] > 0 { return }
+
+  marks = copy font.parts[part]
+  design.each_placed(marks, inner => flatten_part(edit font, inner, edit depths))
+  font.parts[part] = design.expand(marks, font.parts, inner => depths[inner] == font.depth_limit)
+  depths[part] = depth_above(font.parts[part], depths)
+}
