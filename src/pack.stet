@@ -3,6 +3,7 @@
 
 import ./design { DepthLimit, Design }
 import ./font
+import ./groups
 import ./ledger
 import ./nesting
 import ./pieces
@@ -25,6 +26,11 @@ pub fn pack(given: Sheet, depth_limit: DepthLimit) -> List<u8> {
 
 fn search(given: Sheet, depth_limit: DepthLimit) -> Design {
   var proposed = pieces.first_design(given, depth_limit)
+  groups.find_groups(edit proposed)
+
+  // Pruning comes first too, so that no level is spent on a part that won't stay.
+  ledger.prune(edit proposed)
+  nesting.flatten(edit proposed)
   ledger.prune(edit proposed)
   proposed
 }
