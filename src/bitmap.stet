@@ -92,7 +92,8 @@ fn flood(ink: [u64], edit found: [u64]) -> Int {
   height
 }
 
-fn widen(row: u64) -> u64 { row | (row <<% 1) | (row >> 1) }
+// Adds the pixels to the left and right of the ink.
+pub fn widen(row: u64) -> u64 { row | (row <<% 1) | (row >> 1) }
 
 // Returns the horizontal runs of `ink` that have a pixel of `seeds`.
 fn fill_runs(seeds: u64, ink: u64) -> u64 {
