@@ -84,8 +84,8 @@ fn each_landmark(shape: Shape, cell: Cell, visit: fn(u64, Int, Int)) {
       for right in [1, -1] {
         tips = exposed & ~(if right == 1 { row <<% 1 } else { row >> 1 })
         bitmap.each_pixel([tips], (x, _) => {
-          // The small window survives more damage, and the large one is shared by fewer shapes.
-          for size in [side.ceil_div(5), side.ceil_div(3)] {
+          // A small window survives more damage, and a large one is shared by fewer shapes.
+          for size in [side.ceil_div(8), side.ceil_div(5), side.ceil_div(3)] {
             visit(window_hash(shape, x, y, right, down, size), x, y)
           }
         })

@@ -1,0 +1,56 @@
+import ./bitmap { Cell }
+import ./design { pixel, place }
+import ./designs
+import ./pictures { picture }
+import ./sheet { Character }
+
+const field = "######### #...#...# #...#...# ######### #...#...# #...#...# #########"
+const tree = "....#.... ######### ...###... ..#.#.#.. .#..#..#. #...#...# ....#...."
+
+// Returns the marks for a character that's made by flipping these pictures at these positions. Its
+// font also has four fields and two trees, so those are parts 0 and 1.
+fn marks_for(stamps: List<(Str, Int, Int)>) -> List<Mark> {
+  others: List<(Str, Int, Int)> = [
+    (field, 0, 0),
+    (field, 10, 0),
+    (field, 20, 0),
+    (field, 20, 9),
+    (tree, 0, 9),
+    (tree, 11, 20),
+  ]
+  given = Sheet {
+    cell: Cell { width: 32, height: 32 },
+    characters: [stamped(0, stamps), stamped(1, others)],
+  }
+
+  found = first_design(given, 4)
+  expect designs.plain_draw(found) == given.characters.map(character => character.rows)
+  found.recipes[0].marks
+}
+
+fn stamped(code: Int, stamps: [(Str, Int, Int)]) -> Character {
+  var rows = List.filled(32, u64(0))
+  for (text, x, y) in stamps {
+    for i, row in picture(text) { rows[y + i] ^= row << x }
+  }
+
+  Character { code, rows }
+}
+
+test "a component is recognized in a new position" {
+  expect marks_for([(tree, 23, 25)]) == [place(1, 23, 25)]
+}
+
+test "a retouched component is a placement and a correction" {
+  expect marks_for([(field, 5, 5), ("#", 6, 6)]) == [place(0, 5, 5), pixel(6, 6)]
+}
+
+test "a component is recognized when a retouch breaks it in two" {
+  expect marks_for([(tree, 5, 5), ("#", 9, 9)]) == [place(1, 5, 5), pixel(9, 9)]
+}
+
+test "components that touch are told apart, and an overlap is corrected" {
+  expect marks_for([(tree, 3, 3), (field, 3, 10)]) == [place(0, 3, 10), place(1, 3, 3)]
+  expect marks_for([(tree, 3, 3), (field, 3, 9), ("#", 7, 9)])
+    == [place(0, 3, 9), place(1, 3, 3), pixel(7, 9)]
+}
