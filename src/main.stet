@@ -2,20 +2,26 @@
 
 import cli
 import io
-import ./design { DepthLimit }
+import ./design { DepthLimit, Design }
+import ./fields { Damaged }
 import ./font { Font }
 import ./invent
+import ./nesting
 import ./pack
+import ./report
 import ./sheet { Code }
 import ./unpack
 import ./view
 
 // Compresses a bitmap font without loss, by finding the parts that its characters share.
 type Command =
-  | invent(Invent)                         // make up a sheet of characters
-  | pack(sheet: cli.File, Pack)            // compress a sheet into a font
-  | unpack(font: cli.File, Unpack)         // turn a font back into a sheet
-  | draw(font: cli.File, code: CodePoint)  // show one character
+  | invent(Invent)                            // make up a sheet of characters
+  | pack(sheet: cli.File, Pack)               // compress a sheet into a font
+  | unpack(font: cli.File, Unpack)            // turn a font back into a sheet
+  | draw(font: cli.File, code: CodePoint)     // show one character
+  | explain(font: cli.File, code: CodePoint)  // show how one character is built
+  | info(font: cli.File)                      // say where the font's bytes go
+  | parts(font: cli.File)                     // list the bits that each part saves and occupies
 
 data Invent {
   count: invent.Count = 30_000,  // how many characters
@@ -79,12 +85,28 @@ fn run(command: Command) {
     :unpack(file, options) =>
       convert(file, options.out, bytes => unpack.to_sheet(font.open(bytes)).to_text())
     :draw(file, point) => print_from(file, packed => draw(packed, point.code))
+    :explain(file, point) => print_from(file, packed => explain(packed, point.code))
+    :info(file) => print_from(file, packed => report.summary(design_of(packed)))
+    :parts(file) => print_from(file, packed => report.parts(design_of(packed)))
   }
 }
 
 fn draw(packed: Font, code: Code) -> List<Text> {
   rows = unpack.rows_of(packed, code) else fail Refusal.no_such_character(code)
   view.blocks(rows, packed.cell.width)
+}
+
+fn explain(packed: Font, code: Code) -> List<Text> {
+  _ = draw(packed, code)  // This refuses a character that's missing or damaged.
+  written = design_of(packed)
+  recipe = written.recipes.first_where(each => each.code == code) else panic("it was just drawn")
+  report.explain(written, recipe.marks)
+}
+
+fn design_of(packed: Font) -> Design {
+  written = unpack.to_design(packed)
+  if not nesting.is_within_limit(written.parts, written.depth_limit) { fail Damaged.too_deep }
+  written
 }
 
 fn convert<E>(input: cli.File, out: cli.File?, change: fn([u8]) -> List<u8> fails E) {

@@ -55,3 +55,13 @@ test "whatever fails, the output is the old font or the new one" with scenarios 
     check_all_or_nothing("pack new.hex -o small.font", reads: ["unpack small.font"])
   })
 }
+
+test "explain, info and parts describe a packed font" with scenarios {
+  with_tool(() => {
+    expect run_command("explain small.font 49").stdout
+      == "+ + + .\n. + . .\n. + . .\n+ + + .\n± 3x4 patch at 0,0\n"
+    expect run_command("explain small.font 42") == refused("the font has no character U+0042")
+    expect run_command("info small.font").stdout.contains("2 characters of 4x4")
+    expect run_command("parts small.font").stdout.lines().size == 1
+  })
+}

@@ -4,10 +4,14 @@ import ./design { DepthLimit, Design, Mark }
 
 // Checks the rule. It ends even if the parts place each other in a circle.
 pub fn is_within_limit(parts: [List<Mark>], limit: DepthLimit) -> Bool {
-  // Each pass settles the depths of one more level.
+  is_layered(parts, measure(parts, limit), limit)
+}
+
+// Returns each part's depth, provided that they're within the limit. Each pass settles one level.
+pub fn measure(parts: [List<Mark>], limit: DepthLimit) -> List<Int> {
   var depths = List.filled(parts.size, 0)
   for _ in 0..limit { depths = parts.map(marks => depth_above(marks, depths)) }
-  is_layered(parts, depths, limit)
+  depths
 }
 
 // Whether each part's depth is within the limit, and above those of the parts that it places.
