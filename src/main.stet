@@ -10,6 +10,7 @@ import ./nesting
 import ./pack
 import ./report
 import ./sheet { Code }
+import ./stopwatch
 import ./unpack
 import ./view
 
@@ -22,6 +23,7 @@ type Command =
   | explain(font: cli.File, code: CodePoint)  // show how one character is built
   | info(font: cli.File)                      // say where the font's bytes go
   | parts(font: cli.File)                     // list the bits that each part saves and occupies
+  | time(font: cli.File)                      // measure how long a character takes to draw
 
 data Invent {
   count: invent.Count = 30_000,  // how many characters
@@ -88,6 +90,7 @@ fn run(command: Command) {
     :explain(file, point) => print_from(file, packed => explain(packed, point.code))
     :info(file) => print_from(file, packed => report.summary(design_of(packed)))
     :parts(file) => print_from(file, packed => report.parts(design_of(packed)))
+    :time(file) => print_from(file, packed => stopwatch.time_drawing(packed))
   }
 }
 

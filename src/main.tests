@@ -65,3 +65,13 @@ test "explain, info and parts describe a packed font" with scenarios {
     expect run_command("parts small.font").stdout.lines().size == 1
   })
 }
+
+test "time draws every character, even if there are none" with scenarios {
+  with_tool(() => {
+    expect run_command("time small.font").stdout.starts_with("drew 2 characters, with 18 pixels\n")
+    write_file("empty.hex", "")
+    expect run_command("pack empty.hex -o empty.font") == CommandResult {}
+    expect run_command("time empty.font")
+      == CommandResult { stdout: "the font has no characters\n" }
+  })
+}

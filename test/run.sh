@@ -1,6 +1,32 @@
 #!/bin/sh
-# Runs the built program, $PROGRAM, on a font of the size that the spec speaks of.
-set -e
+# Runs the built program, $PROGRAM, on fonts of the size that the spec speaks of, and on the largest
+# that it can invent.
+set -eu
 
-"$PROGRAM" invent --count 30000 -o sheet.hex
-test "$(wc -l < sheet.hex)" -eq 30001
+# Takes a count of characters, their size, a depth limit, and the most bytes that the font may take.
+check_font() {
+  echo "checking $*"
+  "$PROGRAM" invent --count "$1" --size "$2" -o sheet.hex
+  "$PROGRAM" pack sheet.hex --depth "$3" -o packed.font
+  "$PROGRAM" unpack packed.font -o unpacked.hex
+  cmp sheet.hex unpacked.hex
+  test "$(wc -c < packed.font)" -le "$4"
+
+  # Every part pays and is within the limit, and some parts nest if the limit lets them.
+  "$PROGRAM" parts packed.font > parts.txt
+  awk -v limit="$3" '
+    NR > 1 && ($2 > limit || $4 <= $5) { print "bad part: " $0; bad = 1 }
+    NR > 1 && $2 > 1 { nested = 1 }
+    END { exit bad || nested != (limit > 1) }
+  ' parts.txt
+
+  # This leaves room for a slow machine. Unpacking the whole font would take over 100 times as long.
+  "$PROGRAM" time packed.font > time.txt
+  cat time.txt
+  test "$(awk '$1 == "slowest" { print $2 }' time.txt)" -le 100
+}
+
+check_font 30000 32 4 320000
+check_font 30000 16 1 280000
+check_font 30000 24 2 305000
+check_font 131072 64 16 1700000
