@@ -1,9 +1,7 @@
 // Reads the fields of a packed font, and refuses to read past the end of their record.
 
-must not panic
-
 import cursor/low_bits
-import ./bitmap { Side }
+import ./bitmap { Side, full_row }
 import ./design { Order }
 
 pub table Damaged | message: LogLine {
@@ -56,6 +54,8 @@ pub inline fn Fields.unsigned(edit self, width: Int) -> Int {
 pub inline fn Fields.flag(edit self) -> Bool { @unsigned(1) == 1 }
 
 pub inline fn Fields.row(edit self, width: Side) -> u64 {
+  claim if succeeds { result <= full_row(width) }
+
   low = u64(@unsigned(min(width, 32)))
   if width > 32 { low | (u64(@unsigned(width - 32)) << 32) } else { low }
 }

@@ -1,10 +1,8 @@
 // Draws characters straight from a packed font's bytes, which are laid out as in layout.stet. This
 // is the code that a phone would run. It builds no tables, and trusts nothing that it reads.
 
-must not panic
-
 import crc
-import ./bitmap { Cell, Coordinate, Side, max_side }
+import ./bitmap { Cell, Coordinate, Side, full_row, max_side }
 import ./design { DepthLimit, Order, max_depth_limit }
 import ./fields { Damaged, Fields }
 import ./layout { block_size, code_bits, coordinate_bits, group_size }
@@ -33,6 +31,10 @@ pub type MarkKind = part(Count) | pixel | patch(width: Side, height: Side)
 
 // Verifies the checksum and reads the header.
 pub fn open(file: [u8]) -> Font {
+  claim never panics
+  claim never allocates
+  claim terminates
+
   if file.size < layout.stream_at or not file.starts_with(layout.magic) { fail Damaged.not_a_font }
   stream = file[layout.stream_at..]
   if file.load_le32(layout.checksum_at) != crc.crc32(0, stream) { fail Damaged.bad_checksum }
@@ -63,16 +65,13 @@ pub fn open(file: [u8]) -> Font {
 
 // Clears the canvas and draws one character on it. Returns false if the font has no such character.
 pub fn Font.draw(self, code: Code, edit canvas: Canvas) -> Bool {
+  claim never panics
   claim never allocates
   claim terminates
 
   canvas.fill(0)
   marks = @find(code) else return false
-  var allowance = @max_marks()
-  @draw_marks(marks, 0, 0, @depth_limit, edit allowance, edit canvas) catch TooDeep {} {
-    fail Damaged.too_deep
-  }
-
+  @draw_marks(marks, edit canvas)
   true
 }
 
@@ -81,30 +80,36 @@ pub fn Font.draw(self, code: Code, edit canvas: Canvas) -> Bool {
 // at most one placement for each level.
 fn Font.max_marks(self) -> Size { 2 * @cell.width * @cell.height * (@depth_limit + 1) }
 
-fn Font.draw_marks(
-  self,
-  marks: Fields,
-  left: Coordinate,
-  top: Coordinate,
-  levels_left: Size,
-  edit allowance: Size,
-  edit canvas: Canvas,
-) {
-  max_depth max_depth_limit + 1
+// The marks that a character or a part has left to draw, and where it was placed.
+data Level { input: Fields, left: Coordinate, top: Coordinate }
 
-  var input = marks
-  while input.remaining() > 0 {
+fn Font.draw_marks(self, marks: Fields, edit canvas: Canvas) {
+  var level = Level { input: marks, left: 0, top: 0 }
+  var outer = [level; max_depth_limit], depth = 0, allowance = @max_marks()
+  loop {
+    invariant 0 <= depth <= @depth_limit and allowance >= 0
+    decreases (allowance, depth)
+
+    if level.input.remaining() == 0 {
+      if depth == 0 { return }
+      depth -= 1
+      level = outer[depth]
+      continue
+    }
+
     if allowance == 0 { fail Damaged.too_many_marks }
     allowance -= 1
 
-    MarkHead { x, y, kind } = @read_head(edit input, left, top)
+    MarkHead { x, y, kind } = @read_head(edit level.input, level.left, level.top)
     match kind {
       :part(number) => {
-        if levels_left == 0 { fail Damaged.too_deep }
-        @draw_marks(@part(number), x, y, levels_left - 1, edit allowance, edit canvas)
+        if depth == @depth_limit { fail Damaged.too_deep }
+        outer[depth] = level
+        depth += 1
+        level = Level { input: @part(number), left: x, top: y }
       }
       :pixel => canvas[y] ^= u64(1) << x
-      :patch(width, height) => flip_patch(edit input, width, x, edit canvas[y..y + height])
+      :patch(width, height) => flip_patch(edit level.input, width, x, edit canvas[y..y + height])
     }
   }
 }
@@ -137,25 +142,52 @@ pub inline fn Font.read_head(
 
 // Reads a row of the patch for each of `rows`, and flips its pixels there, starting at column x.
 pub fn flip_patch(edit input: Fields, width: Side, x: Coordinate, edit rows: [u64]) {
+  require x + width <= max_side
+
   is_changes = input.flag()
   var ink = u64(0)
   for edit row in rows {
+    invariant ink <= full_row(width)
+
     ink = if is_changes { ink ^ read_changes(edit input, width) } else { input.row(width) }
-    row ^= ink << x
+    row ^= shifted(ink, width, x)
   }
 }
 
+// Moves a row of this width so that it starts at column x.
+fn shifted(ink: u64, width: Side, x: Coordinate) -> u64 {
+  require x + width <= max_side, ink <= full_row(width)
+  claim never panics
+  claim result <= full_row(x + width) by bits
+
+  prove ink <= u64.max_value() >> x by bits
+  ink << x
+}
+
 inline fn read_changes(edit input: Fields, width: Side) -> u64 {
+  claim if succeeds { result <= full_row(width) }
+
   if not input.flag() { return 0 }
 
   var changes = u64(0)
   for x in 0..width by group_size {
+    invariant changes <= full_row(width)
+
     if input.flag() {
-      changes |= u64(input.unsigned(min(group_size, width - x))) << x
+      group_width = min(group_size, width - x)
+      group = shifted(input.row(group_width), group_width, x)
+      proof flip_fits(changes, width, group, x + group_width)
+      changes ^= group
     }
   }
 
   changes
+}
+
+// Flipping a row by one that's no wider leaves it within its width.
+proof fn flip_fits(row: u64, width: Side, ink: u64, ink_width: Side) {
+  require row <= full_row(width), ink <= full_row(ink_width), ink_width <= width
+  claim (row ^ ink) <= full_row(width) by bits
 }
 
 // Returns a reader of a part's marks.
