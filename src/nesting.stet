@@ -7,6 +7,35 @@ pub fn is_within_limit(parts: [List<Mark>], limit: DepthLimit) -> Bool {
   is_layered(parts, measure(parts, limit), limit)
 }
 
+// Whether each part in the chain places the next.
+pub spec fn is_chain(parts: [List<Mark>], chain: [Int]) -> Bool {
+  (every i in 0..chain.size { 0 <= chain[i] < parts.size }) and every i in 1..chain.size {
+    any mark in parts[chain[i - 1]] { mark.ink is :part(inner) and inner == chain[i] }
+  }
+}
+
+// In a library that passes the check, following placements never leads back to a part, and never
+// goes through more parts than the limit.
+pub proof fn check_is_sound(parts: [List<Mark>], limit: DepthLimit, chain: [Int]) {
+  require is_within_limit(parts, limit), is_chain(parts, chain)
+  claim chain.size <= limit
+  claim every i in 1..chain.size { chain[i] != chain[0] }
+
+  depths = measure(parts, limit)
+  prove every i in 0..chain.size { depths[chain[i]] <= depths[chain[0]] - i } by {
+    depth_falls(parts, depths, limit, chain, i)
+  }
+
+  prove if chain.size > 0 { depths[chain[chain.size - 1]] >= 1 }
+}
+
+proof fn depth_falls(parts: [List<Mark>], depths: [Int], limit: DepthLimit, chain: [Int], i: Int) {
+  require is_layered(parts, depths, limit), is_chain(parts, chain), 0 <= i < chain.size
+  claim depths[chain[i]] <= depths[chain[0]] - i
+
+  if i > 0 { depth_falls(parts, depths, limit, chain, i - 1) }
+}
+
 // Returns each part's depth, provided that they're within the limit. Each pass settles one level.
 pub fn measure(parts: [List<Mark>], limit: DepthLimit) -> List<Int> {
   var depths = List.filled(parts.size, 0)
