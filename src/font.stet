@@ -219,13 +219,17 @@ pub fn Font.find(self, code: Code) -> Fields? {
   none
 }
 
-// Returns the code of every character, in rising order.
+// Returns the code of every character, in rising order. It refuses blocks that overlap, with which
+// a small file could fill the memory of a caller that reads them all.
 pub fn Font.codes(self) -> List<Code> {
-  var codes = List<Code>()
+  var codes = List<Code>(), read_to = 0
   for index in 0..@block_count() {
     var block = @block(index)
     if codes.last() is some(last) and block.next_code <= last { fail Damaged.bad_code }
+    if block.input.at < read_to { fail Damaged.bad_offset }
+
     for _ in 0..block.count { codes.push(block.read_character().0) }
+    read_to = block.input.at
   }
 
   codes

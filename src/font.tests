@@ -1,3 +1,4 @@
+import cursor/low_bits
 import ./design { Design, Mark, Recipe, pixel, place }
 import ./pictures { noisy_sheet, patch_of, picture }
 import ./writer
@@ -103,4 +104,30 @@ test "damage behind a right checksum never draws outside the cell" (edits: List<
   var canvas = [u64(0); max_side]
   _ = font.draw(65, edit canvas) catch _ { false }
   bitmap.each_pixel(canvas, (x, y) => { expect x < font.cell.width and y < font.cell.height })
+}
+
+// Returns the codes of a font of 33 blank characters, given its second block's entry.
+fn codes_with_second_block(first_code: Int, offset: Int) -> List<Code> {
+  var stream = low_bits.Writer.new()
+  for (value, width) in [
+    (0, 20),
+    (9, 6),
+    (0, 32),
+    (33, 21),
+    (0, 30),
+    (first_code, 21),
+    (offset, 9),
+  ] {
+    stream.put(value, width)
+  }
+
+  for _ in 0..33 { stream.put(0b11, 8) }
+  file = writer.seal(stream.finish())
+  open(file).codes()
+}
+
+test "blocks that overlap, or whose codes are wrong, are refused" {
+  expect codes_with_second_block(0x10FFFF, 256).last() == 0x10FFFF
+  expect codes_with_second_block(32, 248) fails :bad_offset
+  expect codes_with_second_block(each(31, 0x110000), 256) fails :bad_code
 }
