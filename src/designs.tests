@@ -62,3 +62,10 @@ pub fn growth_without(font: Design, part: Int) -> Int {
   without.dissolve(List.filled_by(font.parts.size, other => other == part))
   writer.font_bits(without) - writer.font_bits(font)
 }
+
+// Returns the depth of a part that has these marks.
+pub fn plain_depth(parts: [List<Mark>], marks: [Mark]) -> Int {
+  inner =
+    marks.map(mark => if mark.ink is :part(part) { plain_depth(parts, parts[part]) } else { 0 })
+  1 + (inner.max() else 0)
+}

@@ -1,5 +1,5 @@
 import ./design { pixel, place }
-import ./designs { plain_draw, random_design }
+import ./designs { plain_depth, plain_draw, random_design }
 
 test "the check refuses a circle, and one level too many" {
   expect not is_within_limit([[place(0, 0, 0)]], 16)
@@ -8,12 +8,6 @@ test "the check refuses a circle, and one level too many" {
   three_deep: List<List<Mark>> = [[place(2, 0, 0), place(1, 0, 0)], [place(2, 0, 0)], [pixel(0, 0)]]
   expect is_within_limit(three_deep, 3) and not is_within_limit(three_deep, 2)
   expect is_within_limit([], 1)
-}
-
-fn plain_depth(parts: [List<Mark>], marks: [Mark]) -> Int {
-  inner =
-    marks.map(mark => if mark.ink is :part(part) { plain_depth(parts, parts[part]) } else { 0 })
-  1 + (inner.max() else 0)
 }
 
 test "flattening meets the limit, changes no pixel, and leaves a shallow design alone" (

@@ -1,3 +1,4 @@
+import random
 import ./bitmap { Cell }
 import ./design { Mark, Recipe, pixel, place }
 import ./designs
@@ -41,4 +42,52 @@ test "an invented font draws as given, and would be longer without any one of it
   expect designs.plain_draw(written) == given.characters.map(character => character.rows)
   expect written.parts.size > 20
   for part in 0..written.parts.size { expect designs.growth_without(written, part) > 0 }
+}
+
+// Returns characters that are each two earlier ones side by side, or overlapping, so that groups
+// recur at many levels.
+fn self_similar_sheet(cell: Cell, seed: u32) -> Sheet {
+  var rng = random.new(seed), bitmaps = List.filled(3, cell.blank())
+  for edit rows in bitmaps {
+    for y in 0..min(3, cell.height) { rows[y] = rng.next() & bitmap.full_row(min(3, cell.width)) }
+  }
+
+  for _ in 0..20 {
+    var rows = copy bitmaps[rng.below(bitmaps.size)]
+    added = bitmaps[rng.below(bitmaps.size)]
+    (right, down) = (rng.below(cell.width), rng.below(cell.height))
+    for y in down / 2..cell.height {
+      rows[y] |= (added[y - down / 2] <<% (right / 2)) & bitmap.full_row(cell.width)
+    }
+
+    bitmaps.push(rows)
+  }
+
+  // Each comes three times, so that more of the groups pay.
+  Sheet {
+    cell,
+    characters: List.filled_by(3 * bitmaps.size, code => sheet.Character {
+      code,
+      rows: bitmaps[code / 3],
+    }),
+  }
+}
+
+test "the spec's rules hold where groups recur at many levels" (cell: Cell, seed: u32) {
+  limit = 1 + Int(seed % 3)
+  given = self_similar_sheet(cell, seed)
+  written = unpack.to_design(font.open(pack(given, limit)))
+  expect designs.plain_draw(written) == given.characters.map(character => character.rows)
+  for part, marks in written.parts {
+    expect designs.growth_without(written, part) > 0
+    expect designs.plain_depth(written.parts, marks) <= limit
+  }
+}
+
+test "parts nest as deep as the limit lets them" {
+  limit = each(1..=3)
+  parts = unpack.to_design(
+    font.open(pack(self_similar_sheet(Cell { width: 64, height: 64 }, 1), limit))
+  ).parts
+  expect parts.map(marks => designs.plain_depth(parts, marks)).max() == limit
 }
