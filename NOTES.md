@@ -17,3 +17,13 @@
 5. A damaged font is refused. It never crashes or hangs the code that draws it.
 
 ## Other rules
+- A sheet may have blank lines, `#` comments, either case of hex, and its codes in any order. `unpack`
+  writes the size line and then the characters by rising code, in upper case, with no comments.
+- A sheet is refused if it repeats a code, has one above 10FFFF, or has ink in a row's padding.
+- A sheet may have no characters, and a character may have no ink.
+- Every mark flips pixels, so two parts that overlap cancel there, and need a correction.
+- A font is refused as damaged if one character expands to more than 2 × pixels × (depth limit + 1)
+  marks. The packer never needs that many.
+- `pack` and `unpack` refuse to write over their input. They replace any other file.
+- `invent` makes square cells of 16 to 64 pixels. Its codes run from U+F0000, so it makes at most
+  131,072 characters. They're all different, and the same options always give the same sheet.
