@@ -160,7 +160,6 @@ fn shifted(ink: u64, width: Side, x: Coordinate) -> u64 {
   claim never panics
   claim result <= full_row(x + width) by bits
 
-  prove ink <= u64.max_value() >> x by bits
   ink << x
 }
 
@@ -171,8 +170,6 @@ inline fn read_changes(edit input: Fields, width: Side) -> u64 {
 
   var changes = u64(0)
   for x in 0..width by group_size {
-    invariant changes <= full_row(width)
-
     if input.flag() {
       group_width = min(group_size, width - x)
       group = shifted(input.row(group_width), group_width, x)

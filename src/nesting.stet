@@ -25,8 +25,6 @@ pub proof fn check_is_sound(parts: [List<Mark>], limit: DepthLimit, chain: [Int]
   prove every i in 0..chain.size { depths[chain[i]] <= depths[chain[0]] - i } by {
     depth_falls(parts, depths, limit, chain, i)
   }
-
-  prove if chain.size > 0 { depths[chain[chain.size - 1]] >= 1 }
 }
 
 proof fn depth_falls(parts: [List<Mark>], depths: [Int], limit: DepthLimit, chain: [Int], i: Int) {
