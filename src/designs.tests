@@ -3,6 +3,7 @@
 import random { Rng }
 import ./bitmap { Cell }
 import ./design { Design, Mark, Recipe }
+import ./layout
 import ./writer
 
 // Returns up to 12 parts, which may place earlier ones, and characters that place those.
@@ -68,4 +69,15 @@ pub fn plain_depth(parts: [List<Mark>], marks: [Mark]) -> Int {
   inner =
     marks.map(mark => if mark.ink is :part(part) { plain_depth(parts, parts[part]) } else { 0 })
   1 + (inner.max() else 0)
+}
+
+// Returns the font of a random design, with up to three bits flipped behind a right checksum.
+pub fn damaged_font(seed: u32) -> List<u8> {
+  var rng = random.new(seed), stream = copy writer.write(random_design(seed))[layout.stream_at..]
+  for _ in 0..rng.below(4) {
+    bit = rng.below(8 * stream.size)
+    stream[bit / 8] ^= u8(1) << (bit % 8)
+  }
+
+  writer.seal(stream)
 }

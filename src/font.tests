@@ -1,6 +1,8 @@
 import cursor/low_bits
 import ./design { Design, Mark, Recipe, pixel, place }
+import ./designs
 import ./pictures { noisy_sheet, patch_of, picture }
+import ./plain/font as plain_font
 import ./writer
 
 // Returns an 8x4 font whose only character is A.
@@ -130,4 +132,23 @@ test "blocks that overlap, or whose codes are wrong, are refused" {
   expect codes_with_second_block(0x10FFFF, 256).last() == 0x10FFFF
   expect codes_with_second_block(32, 248) fails :bad_offset
   expect codes_with_second_block(each(31, 0x110000), 256) fails :bad_code
+}
+
+fn answer(file: [u8], code: Code) -> Text {
+  "{drawn(file, code) else []}" catch e { e.name }
+}
+
+fn plain_answer(file: [u8], code: Code) -> Text {
+  var canvas = [u64(0); max_side]
+  {
+    font = plain_font.open(file)
+    if font.draw(code, edit canvas) { "{canvas[..font.cell.height]}" } else { "[]" }
+  } catch e {
+    e.name
+  }
+}
+
+test "a font is drawn or refused as in the plain version, whichever bits are flipped" (seed: u32) {
+  file = designs.damaged_font(seed)
+  for code in 0..42 { expect answer(file, code) == plain_answer(file, code) }
 }

@@ -4,6 +4,8 @@ import ./design { Mark, Recipe, pixel, place }
 import ./designs
 import ./invent { invent }
 import ./pictures { noisy_sheet }
+import ./plain/pack as plain_pack
+import ./plain/sheet as plain_sheet
 
 test "noise of any size is drawn as given" (cell: Cell, depth_limit: DepthLimit, seed: u32) {
   given = noisy_sheet(cell, 3, seed)
@@ -90,4 +92,21 @@ test "parts nest as deep as the limit lets them" {
     font.open(pack(self_similar_sheet(Cell { width: 64, height: 64 }, 1), limit))
   ).parts
   expect parts.map(marks => designs.plain_depth(parts, marks)).max() == limit
+}
+
+fn expect_plain_font(given: Sheet, depth_limit: DepthLimit) {
+  expect pack(given, depth_limit)
+    == plain_pack.pack(plain_sheet.parse(given.to_text()), depth_limit)
+}
+
+test "an invented script packs to the plain version's bytes" {
+  expect_plain_font(invent(200, each(16, 23, 32, 48, 64), 5), 4)
+}
+
+test "noise packs to the plain version's bytes" (cell: Cell, limit: DepthLimit, seed: u32) {
+  expect_plain_font(noisy_sheet(cell, min(40, 1 + 2000 / (cell.width * cell.height)), seed), limit)
+}
+
+test "groups at many levels pack to the plain version's bytes" (cell: Cell, seed: u32) {
+  expect_plain_font(self_similar_sheet(cell, seed), 1 + Int(seed % 3))
 }
