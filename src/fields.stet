@@ -22,7 +22,8 @@ Damaged is Shown {
 
 pub type Position = Int where 0 <= it <= 1 << 59
 
-pub type Fields { bytes: [u8], pub readonly at: Position, end: Position } where at <= end
+pub type Fields { pub readonly bytes: [u8], pub readonly at: Position, pub readonly end: Position }
+  where at <= end
 
 pub fn Fields.new(bytes: [u8]) -> Fields { Fields { bytes, at: 0, end: 8 * bytes.size } }
 

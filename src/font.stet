@@ -22,7 +22,7 @@ pub type Font {
   offset_width: OffsetWidth,
   part_table: Fields,
   block_table: Fields,
-  records: Fields,
+  pub readonly records: Fields,
 }
 
 // The start of a mark. A patch's rows come next.
@@ -78,7 +78,7 @@ pub fn Font.draw(self, code: Code, edit canvas: Canvas) -> Bool {
 // Without a limit, a few parts that each place the next many times would take years to draw. The
 // packer needs under two pixels or patches for each pixel of the cell, and each of those lies under
 // at most one placement for each level.
-fn Font.max_marks(self) -> Size { 2 * @cell.width * @cell.height * (@depth_limit + 1) }
+pub fn Font.max_marks(self) -> Size { 2 * @cell.width * @cell.height * (@depth_limit + 1) }
 
 // The marks that a character or a part has left to draw, and where it was placed.
 data Level { input: Fields, left: Coordinate, top: Coordinate }
@@ -216,19 +216,27 @@ pub fn Font.find(self, code: Code) -> Fields? {
   none
 }
 
-// Returns the code of every character, in rising order. It refuses blocks that overlap, with which
-// a small file could fill the memory of a caller that reads them all.
-pub fn Font.codes(self) -> List<Code> {
-  var codes = List<Code>(), read_to = 0
+// Visits every character's code and marks, in rising order. It refuses blocks that overlap, with
+// which a small file could fill the memory of a caller that reads them all.
+pub inline fn Font.each_character<E>(self, visit: fn(Code, Fields) fails E | Damaged) {
+  var next_code = 0, read_to = 0
   for index in 0..@block_count() {
     var block = @block(index)
-    if codes.last() is some(last) and block.next_code <= last { fail Damaged.bad_code }
+    if block.next_code < next_code { fail Damaged.bad_code }
     if block.input.at < read_to { fail Damaged.bad_offset }
 
-    for _ in 0..block.count { codes.push(block.read_character().0) }
-    read_to = block.input.at
-  }
+    for _ in 0..block.count {
+      (code, marks) = block.read_character()
+      visit(code, marks)
+    }
 
+    (next_code, read_to) = (block.next_code, block.input.at)
+  }
+}
+
+pub fn Font.codes(self) -> List<Code> {
+  var codes = List<Code>()
+  @each_character((code, _) => codes.push(code))
   codes
 }
 

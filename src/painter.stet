@@ -1,0 +1,225 @@
+// Draws many characters from one font, several times faster than `Font.draw` does by itself.
+//
+// A painter draws each part of the library once, as a stamp, and notes where each character's marks
+// are. The characters stay packed. Whatever it can't vouch for is left to `Font.draw`, so the two
+// always give the same answer, even if the font is damaged.
+
+import cursor/low_bits
+import ./bitmap { Coordinate, max_side }
+import ./design { max_depth_limit }
+import ./fields { Fields, Position }
+import ./font { Canvas, Font, MarkHead }
+import ./layout { coordinate_bits }
+import ./sheet { Code }
+
+// A stamp is drawn this many rows at a time, which is one vector.
+const band = 8
+
+const page_size = 64
+
+// With more zeros than this in its number, a placement might not fit in the 57 bits of one read.
+const max_zeros = 15
+
+// How much of the cell some marks take up, how many marks they expand to, and how deep they nest.
+data Reach { marks: u32 = 0, width: u8 = 1, height: u8 = 1, depth: u8 = 0 }
+
+// A part's pixels, with those of all the parts in it. `start` is the index of its first row.
+data Stamp { start: u32, reach: Reach }
+
+// It fits nowhere, so any character that places it is left to `Font.draw`.
+const unusable = Stamp { start: 0, reach: Reach { width: max_side + 1 } }
+
+// Says which of 64 consecutive codes the font has, how many characters come before those, and where
+// the marks of the first one start.
+data Page { present: u64, earlier: u32, start: Position }
+
+// Where a character's marks are, in bits from the start of its page's.
+data Extent { offset: u16, size: u16 }
+
+// Stands for an extent that's too large to note. Only noise has those.
+const far = Extent { offset: 0, size: u16.max_value() }
+
+pub type Painter {
+  pub readonly font: Font,
+  first_page: Size = 0,
+  pages: List<Page> = [],
+  extents: List<Extent> = [],
+  mean_bits: u16 = 0,  // from one character to the next, or 0 if they're far apart
+  // The first stamp is a single pixel, and the parts' follow.
+  stamps: List<Stamp> = [],
+  // A canvas's worth of blank rows at each end lets a stamp be read as if it filled the canvas.
+  rows: List<u64> = [],
+}
+
+// Fails as `Font.codes` does. Other damage is only reported by drawing a character that has it.
+pub fn Painter.new(packed: Font) -> Painter {
+  var painter = Painter { font: packed }
+  packed.each_character((code, marks) => painter.note_character(code, marks))
+  if painter.pages.first() is some(page) {
+    painter.mean_bits = u16.of((packed.records.end - page.start) / packed.character_count) else 0
+  }
+
+  painter.rows.grow_by(max_side, 0)
+  painter.stamps.push(painter.keep([1], Reach {}))
+  painter.stamps.grow_by(packed.part_count, unusable)
+  var is_tried = List.filled(packed.part_count, false)
+  for part in 0..packed.part_count {
+    painter.prepare(part, packed.depth_limit, edit is_tried) catch _ {}  // It stays unusable.
+  }
+
+  painter.rows.grow_by(max_side, 0)
+  painter
+}
+
+fn Painter.note_character(edit self, code: Code, marks: Fields) {
+  if @pages.is_empty() { @first_page = code / page_size }
+  while @first_page + @pages.size <= code / page_size {
+    @pages.push(Page { present: 0, earlier: u32(@extents.size), start: marks.at })
+  }
+
+  edit page = @pages[@pages.size - 1]
+  page.present |= u64(1) << (code % page_size)
+  @extents.push(
+    if marks.end - page.start < far.size {
+      Extent { offset: u16(marks.at - page.start), size: u16(marks.remaining()) }
+    } else {
+      far
+    }
+  )
+}
+
+// Makes the stamps of a part and those in it, down to so many levels.
+fn Painter.prepare(edit self, part: Int, levels: Int, edit is_tried: [Bool]) {
+  max_depth max_depth_limit + 1
+
+  if levels == 0 or is_tried[part] { return }
+  is_tried[part] = true
+  var input = @font.part(part), canvas = [u64(0); max_side], reach = Reach {}
+  while input.remaining() > 0 {
+    head = @font.read_head(edit input, 0, 0)
+    if head.kind is :part(inner) { @prepare(inner, levels - 1, edit is_tried) }
+    reach = @flip_mark(head, edit input, reach, edit canvas) else return
+  }
+
+  if reach.depth < @font.depth_limit {
+    @stamps[part + 1] = @keep(canvas[..reach.height], Reach { ..reach, depth: reach.depth + 1 })
+  }
+}
+
+fn Painter.keep(edit self, rows: [u64], reach: Reach) -> Stamp {
+  start = u32.of(@rows.size) else return unusable
+  @rows.extend(rows)
+  Stamp { start, reach }
+}
+
+// Flips a mark's pixels, and returns its reach together with that of the marks before it. Returns
+// none if they leave the cell, or expand to too many.
+fn Painter.flip_mark(
+  self,
+  head: MarkHead,
+  edit input: Fields,
+  before: Reach,
+  edit canvas: Canvas,
+) -> Reach? {
+  MarkHead { x, y, kind } = head
+  own = if kind is :patch(width, height) {
+    font.flip_patch(edit input, width, x, edit canvas[y..y + height])
+    Reach { width: u8(width), height: u8(height) }
+  } else {
+    stamp = @stamps[if kind is :part(number) { number + 1 } else { 0 }]
+    if not @fits(stamp, x, y) { return none }
+    for i in 0..stamp.reach.height { canvas[y + i] ^= @rows[stamp.start + i] << x }
+    stamp.reach
+  }
+
+  marks = 1 + Int(before.marks) + own.marks
+  if marks > @font.max_marks() { return none }
+  Reach {
+    marks: u32(marks),
+    width: max(before.width, u8(x + own.width)),
+    height: max(before.height, u8(y + own.height)),
+    depth: max(before.depth, own.depth),
+  }
+}
+
+inline fn Painter.fits(self, stamp: Stamp, x: Coordinate, y: Coordinate) -> Bool {
+  x + stamp.reach.width <= @font.cell.width and y + stamp.reach.height <= @font.cell.height
+}
+
+// Clears the canvas and draws one character on it. Returns false if the font has no such character.
+pub simd fn Painter.draw(self, code: Code, edit canvas: Canvas) -> Bool {
+  for y in 0..max_side { canvas[y] = 0 }
+  page = @pages.get(code / page_size - @first_page) else return false
+  bit = u64(1) << (code % page_size)
+  if page.present & bit == 0 { return false }
+
+  // A guess at where the marks are lets them load while their extent does.
+  rank = (page.present & (bit - 1)).count_ones()
+  @font.records.bytes.prefetch((page.start + rank * @mean_bits) / 8)
+  extent = @extents[page.earlier + rank]
+  start = page.start + extent.offset
+  (extent.size != far.size and @draw_marks(start, start + extent.size, edit canvas))
+    or @font.draw(code, edit canvas)
+}
+
+// Returns false if the marks may be damaged. A placement or a pixel is taken from one word.
+inline fn Painter.draw_marks(self, start: Int, end: Int, edit canvas: Canvas) -> Bool {
+  (x_bits, y_bits) = (coordinate_bits(@font.cell.width), coordinate_bits(@font.cell.height))
+  order = @font.number_order
+  var at = start, marks = 0
+  while at < end {
+    word = low_bits.peek_at(@font.records.bytes, at)
+    x = Int(word & ((u64(1) << x_bits) - 1))
+    y = Int((word >> x_bits) & ((u64(1) << y_bits) - 1))
+    ink = word >> (x_bits + y_bits)
+    marks += 1
+    if ink & 3 == 3 {
+      at = @draw_patch(at, edit canvas) catch _ { return false }
+      continue
+    }
+
+    // The zeros are a placement's flag and the start of its number, so a pixel has none.
+    zeros = ink.trailing_zeros()
+    if zeros > max_zeros { return false }
+    top_bit = (1 << (zeros + order)) >> 1
+    biased = top_bit + (Int(ink >> (zeros + 1)) & (top_bit - 1))
+    at += x_bits + y_bits + if zeros == 0 { 2 } else { 2 * zeros + order }
+    stamp = @stamps.get(if zeros == 0 { 0 } else { biased - ((1 << order) - 1) }) else return false
+    if not @fits(stamp, x, y) { return false }
+
+    marks += stamp.reach.marks
+    @flip_stamp(stamp, x, y, edit canvas)
+  }
+
+  at == end and marks <= @font.max_marks()
+}
+
+// Every band of the cell is flipped, by blanks if need be, since which ones matter is hard to
+// predict.
+inline fn Painter.flip_stamp(
+  self,
+  stamp: Stamp,
+  x: Coordinate,
+  y: Coordinate,
+  edit canvas: Canvas,
+) {
+  source = @rows[stamp.start - y..][..max_side]
+  for b in 0..max_side / band {
+    if b * band >= @font.cell.height { break }
+    for k in 0..band {
+      row = b * band + k
+      canvas[row] ^= if u64.wrap(row - y) < u64(stamp.reach.height) { source[row] <<% x } else { 0 }
+    }
+  }
+}
+
+// Draws the patch whose mark starts at this position, and returns where it ends.
+fn Painter.draw_patch(self, at: Int, edit canvas: Canvas) -> Position {
+  var input = @font.records.after(at - @font.records.at)
+  MarkHead { x, y, kind } = @font.read_head(edit input, 0, 0)
+  if kind is :patch(width, height) {
+    font.flip_patch(edit input, width, x, edit canvas[y..y + height])
+  }
+
+  input.at
+}
