@@ -8,6 +8,7 @@ import ./font { Font }
 import ./invent
 import ./nesting
 import ./pack
+import ./painter { Painter }
 import ./report
 import ./sheet { Code }
 import ./stopwatch
@@ -82,10 +83,8 @@ fn run(command: Command) {
   match command {
     :invent(options) =>
       write(options.out, invent.invent(options.count, options.size, options.seed).to_text())
-    :pack(file, options) =>
-      convert(file, options.out, text => pack.pack(sheet.parse(text), options.depth))
-    :unpack(file, options) =>
-      convert(file, options.out, bytes => unpack.to_sheet(font.open(bytes)).to_text())
+    :pack(file, options) => pack_file(file, options)
+    :unpack(file, options) => unpack_file(file, options.out)
     :draw(file, point) => print_from(file, packed => draw(packed, point.code))
     :explain(file, point) => print_from(file, packed => explain(packed, point.code))
     :info(file) => print_from(file, packed => report.summary(design_of(packed)))
@@ -112,12 +111,25 @@ fn design_of(packed: Font) -> Design {
   written
 }
 
-fn convert<E>(input: cli.File, out: cli.File?, change: fn([u8]) -> List<u8> fails E) {
+fn pack_file(input: cli.File, options: Pack) {
+  refuse_to_overwrite(input, options.out)
+  write(options.out, pack.pack(sheet.parse(io.read(input.path())), options.depth))
+}
+
+fn unpack_file(input: cli.File, out: cli.File?) {
+  refuse_to_overwrite(input, out)
+  bytes = io.read(input.path())
+  painter = Painter(font.open(bytes))
+
+  // The output may be a pipe, where half a sheet would look like a whole one.
+  unpack.verify(painter)
+  io.save_or_print(out?.path(), add => unpack.print(painter, add))
+}
+
+fn refuse_to_overwrite(input: cli.File, out: cli.File?) {
   if out is some(file) and io.is_same_file(input.path(), file.path()) {
     fail Refusal.output_is_input
   }
-
-  write(out, change(io.read(input.path())))
 }
 
 fn write(out: cli.File?, bytes: [u8]) { io.save_or_print(out?.path(), add => add(bytes)) }

@@ -1,5 +1,8 @@
 // These tests run the real main on a simulated machine.
 import server/scenarios { CommandResult, check_all_or_nothing, read_file, run_command, write_file }
+import ./bitmap { Cell }
+import ./design { Recipe, pixel, place }
+import ./writer
 
 const small_sheet = "size 4x4\n0041:6090F090\n0049:E04040E0\n"
 
@@ -73,5 +76,23 @@ test "time draws every character, even if there are none" with scenarios {
     expect run_command("pack empty.hex -o empty.font") == CommandResult {}
     expect run_command("time empty.font")
       == CommandResult { stdout: "the font has no characters\n" }
+  })
+}
+
+test "nothing is printed of a font whose last character is damaged" with scenarios {
+  recipes = List.filled_by(300, code => Recipe {
+    code,
+    marks: [if code == 299 { place(0, 0, 0) } else { pixel(0, 0) }],
+  })
+
+  with_tool(() => {
+    write_file("bad.font", writer.write(Design {
+      cell: Cell { width: 64, height: 64 },
+      depth_limit: 1,
+      recipes,
+    }))
+
+    expect run_command("unpack bad.font")
+      == refused("the font is damaged: it places a part that it doesn't have")
   })
 }

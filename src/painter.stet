@@ -15,7 +15,8 @@ import ./sheet { Code }
 // A stamp is drawn this many rows at a time, which is one vector.
 const band = 8
 
-const page_size = 64
+// Characters are looked up by pages of so many consecutive codes.
+pub const page_size = 64
 
 // With more zeros than this in its number, a placement might not fit in the 57 bits of one read.
 const max_zeros = 15
@@ -29,7 +30,7 @@ data Stamp { start: u32, reach: Reach }
 // It fits nowhere, so any character that places it is left to `Font.draw`.
 const unusable = Stamp { start: 0, reach: Reach { width: max_side + 1 } }
 
-// Says which of 64 consecutive codes the font has, how many characters come before those, and where
+// Says which of its codes the font has, how many characters come before those, and where
 // the marks of the first one start.
 data Page { present: u64, earlier: u32, start: Position }
 
@@ -144,6 +145,17 @@ fn Painter.flip_mark(
 
 inline fn Painter.fits(self, stamp: Stamp, x: Coordinate, y: Coordinate) -> Bool {
   x + stamp.reach.width <= @font.cell.width and y + stamp.reach.height <= @font.cell.height
+}
+
+pub fn Painter.page_count(self) -> Size { @pages.size }
+
+// Visits the codes that the font has on one page, in rising order.
+pub fn Painter.each_code<E>(self, page: Int, visit: fn(Code) fails E) {
+  var left = @pages[page].present
+  while left != 0 {
+    visit((@first_page + page) * page_size + left.trailing_zeros())
+    left &= left - 1
+  }
 }
 
 // Clears the canvas and draws one character on it. Returns false if the font has no such character.

@@ -93,20 +93,80 @@ fn parse_character(line: [u8], cell: Cell) -> Character {
 }
 
 pub fn Sheet.to_text(self) -> List<u8> {
-  var text = "size {@cell.width}x{@cell.height}\n".into_bytes()
-  for character in @characters {
-    text.extend("{code_text(character.code)}:")
-    for row in character.rows {
-      mirrored = row.reverse_bits()
-      for i in 0..digits_per_row(@cell) {
-        text.push("0123456789ABCDEF"[Int((mirrored >> digit_shift(i)) & 15)])
-      }
-    }
+  var lines = Lines(@cell, @characters.size)
+  for character in @characters { lines.add(character.code, character.rows) }
+  concat([size_line(@cell), lines.text()])
+}
 
-    text.push('\n')
+pub fn size_line(cell: Cell) -> Text { "size {cell.width}x{cell.height}\n" }
+
+pub fn longest_line(cell: Cell) -> Int { "10FFFF:\n".size + cell.height * digits_per_row(cell) }
+
+// A buffer that characters' lines are written to.
+pub type Lines { cell: Cell, buffer: List<u8>, size: Size, packed: PackedRows = [0; packed_size] }
+
+// Digits are converted a vector at a time, so the last vector of a line may run past its end.
+const vector_size = 32
+
+// A bitmap's rows in as few whole bytes as hold them. There's room to write the last as a word.
+type PackedRows = [u8; packed_size]
+const packed_size = 8 * max_side + vector_size
+
+// The leftmost pixel is a row's lowest bit, but a digit's highest.
+const mirrored_digits: [u8; 16] = [
+  '0', '8', '4', 'C', '2', 'A', '6', 'E', '1', '9', '5', 'D', '3', 'B', '7', 'F',
+]
+
+// Makes room for so many lines.
+pub fn Lines.new(cell: Cell, count: Size) -> Lines {
+  Lines { cell, buffer: List.filled(count * longest_line(cell) + 2 * vector_size, 0), size: 0 }
+}
+
+pub fn Lines.text(self) -> [u8] { @buffer[..@size] }
+
+pub fn Lines.clear(edit self) { @size = 0 }
+
+pub fn Lines.add(edit self, code: Code, rows: [u64]) {
+  @size += put_line(
+    code,
+    rows[..@cell.height],
+    @cell.width.ceil_div(8),
+    edit @packed,
+    edit @buffer[@size..],
+  )
+}
+
+// Returns the size of the line.
+simd fn put_line(
+  code: Code,
+  rows: [u64],
+  row_size: Int,
+  edit packed: PackedRows,
+  edit line: [u8],
+) -> Int {
+  require rows.size <= max_side, 1 <= row_size <= 8
+
+  for y, row in rows { packed.store_le64(y * row_size, row) }
+
+  code_size = max(u64(code).bit_width().ceil_div(4), 4)
+  for i in 0..code_size {
+    line[code_size - 1 - i] = "0123456789ABCDEF"[(code >> (4 * i)) & 15]
   }
 
-  text
+  line[code_size] = ':'
+
+  edit digits = line[code_size + 1..]
+  size = rows.size * row_size
+  for at in 0..size by vector_size {
+    edit out = digits[2 * at..2 * (at + vector_size)]
+    for k in 0..vector_size {
+      out[2 * k] = mirrored_digits[Int(packed[at + k] & 15)]
+      out[2 * k + 1] = mirrored_digits[Int(packed[at + k] >> 4)]
+    }
+  }
+
+  digits[2 * size] = '\n'
+  code_size + 2 * size + 2
 }
 
 fn digits_per_row(cell: Cell) -> Int { 2 * cell.width.ceil_div(8) }

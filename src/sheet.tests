@@ -1,4 +1,5 @@
 import ./pictures { noisy_sheet, picture }
+import ./plain/sheet as plain_sheet
 
 test "the highest bit is the leftmost pixel, and codes are put in order" {
   sheet = parse("# A comment\r\nsize 9x2\r\n\r\n4e00:8080c000\n41:00000000")
@@ -13,6 +14,7 @@ expect parse("") == Sheet { cell: Cell { width: 16, height: 16 }, characters: []
 test "a sheet reads back as it was written" (cell: Cell, seed: u32) {
   sheet = noisy_sheet(cell, 3, seed)
   expect parse(sheet.to_text()) == sheet
+  expect plain_sheet.parse(sheet.to_text()).to_text() == sheet.to_text()
 }
 
 test "each mistake is reported with its line" {

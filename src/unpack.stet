@@ -1,10 +1,50 @@
 // Reads a whole packed font back.
 
+import parallel
 import ./bitmap { Shape, max_side }
 import ./design { Design, Ink, Mark, Recipe }
-import ./fields { Fields }
+import ./fields { Damaged, Fields }
 import ./font { Font }
-import ./sheet { Character, Code, Sheet }
+import ./painter { Painter, page_size }
+import ./sheet { Character, Code, Lines, Sheet }
+
+// Text is made a few pieces at a time, on all cores. Each is small enough to stay in the cache.
+const piece_bytes = 256 * 1024
+const pieces_at_once = 4
+
+// Passes the text of the font's sheet to `add`, a piece at a time.
+pub fn print<E>(painter: Painter, add: fn([u8]) fails E | Damaged) {
+  cell = painter.font.cell
+  add(sheet.size_line(cell))
+
+  piece_pages = piece_bytes.ceil_div(page_size * sheet.longest_line(cell))
+  piece_lines = min(piece_pages * page_size, painter.font.character_count)
+  var pieces =
+    List.filled_by(min(pieces_at_once, painter.page_count()), _ => Lines(cell, piece_lines))
+  for first in 0..painter.page_count() by pieces_at_once * piece_pages {
+    pieces.parallel_each((i, edit lines) => {
+      start = first + i * piece_pages
+      lines.clear()
+      var canvas = [u64(0); max_side]
+      for page in start..min(start + piece_pages, painter.page_count()) {
+        painter.each_code(page, code => {
+          _ = painter.draw(code, edit canvas)
+          lines.add(code, canvas)
+        })
+      }
+    })
+
+    for lines in pieces { add(lines.text()) }
+  }
+}
+
+// Fails as drawing the first damaged character does, if there is one.
+pub fn verify(painter: Painter) {
+  parallel.each_index(painter.page_count(), page => {
+    var canvas = [u64(0); max_side]
+    painter.each_code(page, code => _ = painter.draw(code, edit canvas))
+  })
+}
 
 // Draws every character.
 pub fn to_sheet(packed: Font) -> Sheet {

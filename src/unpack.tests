@@ -1,4 +1,7 @@
+import ./bitmap { Cell }
+import ./design { pixel }
 import ./designs { plain_draw, random_design }
+import ./plain/sheet as plain_sheet
 import ./writer
 
 test "a design reads back as it was written, and draws as the plain version does" (seed: u32) {
@@ -7,4 +10,22 @@ test "a design reads back as it was written, and draws as the plain version does
   expect to_design(font.open(file)) == written
   expect to_sheet(font.open(file)).characters.map(character => character.rows)
     == plain_draw(written)
+}
+
+test "a sheet is printed in order, across many pieces and gaps in its codes" {
+  cell = Cell { width: 64, height: 64 }
+  codes = [0, 63, 64] + List.filled_by(300, i => 0xFF00 + 5 * i) + [0x20000]
+  written = Design {
+    cell,
+    depth_limit: 1,
+    recipes: codes.map(code => Recipe { code, marks: [pixel(code % 64, code % 61)] }),
+  }
+
+  file = writer.write(written)
+  var text = List<u8>()
+  print(Painter(font.open(file)), piece => text.extend(piece))
+  bitmaps = plain_draw(written)
+  characters =
+    List.filled_by(codes.size, i => plain_sheet.Character { code: codes[i], rows: bitmaps[i] })
+  expect text == plain_sheet.Sheet { cell, characters }.to_text()
 }
