@@ -2,8 +2,14 @@
 
 pub const max_side = 64
 
+// Rows are handled this many at a time, which is one vector.
+pub const band = 8
+
 pub type Side = Int where 1 <= it <= max_side
 pub type Coordinate = Int where 0 <= it < max_side
+
+// Holds a bitmap of any size. The rows below it are blank.
+pub type Canvas = [u64; max_side]
 
 // The size that all characters of a font share.
 pub data Cell { width: Side, height: Side }
@@ -51,55 +57,147 @@ pub fn crop(rows: [u64]) -> Piece? {
   Piece { x: left, y: top, shape }
 }
 
-// Cuts a bitmap into its connected pieces, in the reading order of their first pixels. Pixels that
-// only meet at a corner are connected, as in a slanting stroke.
-pub fn cut(rows: [u64]) -> List<Piece> {
-  require rows.size <= max_side
-
-  var pieces = List<Piece>(), uncut = [u64(0); max_side]
-  uncut[..rows.size].copy_from(rows)
-  for top in 0..rows.size {
-    while uncut[top] != 0 {
-      var found = [u64(0); max_side]
-      height = flood(uncut[top..rows.size], edit found)
-      for i in 0..height { uncut[top + i] ^= found[i] }
-
-      piece = crop(found[..height]) else panic("a flood includes the pixel that it starts from")
-      pieces.push(Piece { ..piece, y: top })
-    }
+// Visits the first `height` rows and the rest of their last band, each with its lane in the band.
+// Hot loops pass the cell's height and not a shape's, since a count that never changes is
+// predicted.
+pub inline fn each_row(height: Int, visit: fn(Coordinate, Lane)) {
+  for b in 0..max_side / band {
+    if b * band >= height { break }
+    for lane in 0..band { visit(b * band + lane, lane) }
   }
+}
+
+pub type Lane = Int where 0 <= it < band
+
+pub inline fn sum_rows(height: Int, value: fn(Coordinate) -> u64) -> u64 {
+  var lanes = [u64(0); band], sum = u64(0)
+  each_row(height, (y, lane) => lanes[lane] +%= value(y))
+  for lane in 0..band { sum +%= lanes[lane] }
+  sum
+}
+
+pub inline fn or_rows(height: Int, value: fn(Coordinate) -> u64) -> u64 {
+  var lanes = [u64(0); band], all = u64(0)
+  each_row(height, (y, lane) => lanes[lane] |= value(y))
+  for lane in 0..band { all |= lanes[lane] }
+  all
+}
+
+// The rectangle that a piece of ink just fits in.
+pub data Frame { x: Coordinate, y: Coordinate, width: Side, height: Side }
+
+// Cuts a bitmap into its connected pieces, and visits them in the reading order of their first
+// pixels, each moved to the top left of a canvas. Pixels that only meet at a corner are connected,
+// as in a slanting stroke.
+pub inline fn each_piece(rows: Canvas, height: Side, visit: fn(Frame, Canvas)) {
+  var flood = Flood {}, piece = [u64(0); max_side]
+  each_row(height, (y, _) => flood.ink[y + 1] = rows[y])
+  loop {
+    inked = or_rows(height, y => if flood.ink[y + 1] != 0 { u64(1) << y } else { 0 })
+    if inked == 0 { return }
+
+    top = inked.trailing_zeros()
+    (columns, bottom) = flood.take_piece(top)
+    left = columns.trailing_zeros()
+    each_row(height, (y, _) => piece[y] = flood.found[top + y] >> left)
+    each_row(height, (y, _) => flood.found[y] = 0)
+    visit(
+      Frame { x: left, y: top, width: columns.bit_width() - left, height: bottom + 1 - top },
+      piece,
+    )
+  }
+}
+
+pub fn cut(rows: [u64]) -> List<Piece> {
+  var pieces = List<Piece>(), canvas = [u64(0); max_side]
+  canvas[..rows.size].copy_from(rows)
+  each_piece(canvas, rows.size, (frame, piece) => {
+    pieces.push(Piece {
+      x: frame.x,
+      y: frame.y,
+      shape: Shape { width: frame.width, rows: piece[..frame.height] },
+    })
+  })
 
   pieces
 }
 
-// Fills `found` with all that's connected to the top row's first pixel, and returns its height.
-fn flood(ink: [u64], edit found: [u64]) -> Int {
-  found[0] = fill_runs(u64(1) << ink[0].trailing_zeros(), ink[0])
-  var height = 1, y = 1
-  while y < ink.size and y <= height {
-    above = if y > 0 { found[y - 1] } else { 0 }
-    below = if y + 1 < height { found[y + 1] } else { 0 }
-    reached = widen(above | below) & ink[y] & ~found[y]
-    if reached == 0 {
-      y += 1
-    } else {
-      found[y] |= fill_runs(reached, ink[y])
-      height = max(height, y + 1)
-      y = max(y - 1, 0)  // The new pixels may lead back up, as at the bottom of a U.
+type Flood {
+  // The pixels that aren't in a piece yet, with a blank row above and below.
+  ink: [u64; max_side + 2] = [0; max_side + 2],
+  // The piece in hand, with blank rows enough to read a canvas from its top.
+  found: [u64; 2 * max_side] = [0; 2 * max_side],
+}
+
+// Moves all that's connected to the top row's first pixel from `ink` to `found`. Returns the
+// columns that it has, and its last row.
+fn Flood.take_piece(edit self, top: Coordinate) -> (u64, Coordinate) {
+  row = @ink[top + 1]
+  first = fill_rightward(row & (0 -% row), row)
+  @ink[top + 1] = row ^ first
+  @found[top] = first
+
+  // The masks have a bit for each row from which there's more to follow, as at the bottom of a U.
+  var leading_down = u64(1) << top, leading_up = u64(0), columns = first, bottom = top
+  while leading_down != 0 {
+    while leading_down != 0 {
+      start = leading_down.trailing_zeros()
+      leading_down &= leading_down - 1
+      bottom = max(bottom, @sweep(start, 1, edit leading_up, edit columns))
+    }
+
+    while leading_up != 0 {
+      start = leading_up.bit_width() - 1
+      leading_up ^= u64(1) << start
+      _ = @sweep(start, -1, edit leading_down, edit columns)
     }
   }
 
-  height
+  (columns, bottom)
+}
+
+// Follows the ink from one row in one direction, and returns the last row that it reaches.
+inline fn Flood.sweep(
+  edit self,
+  start: Coordinate,
+  step: Int,
+  edit leading_back: u64,
+  edit columns: u64,
+) -> Coordinate {
+  var y = start, near = widen(@found[start]), behind = @ink[start + 1]
+  loop {
+    row = @ink[y + 1 + step]
+    var reached = near & row
+    if reached == 0 { return y }
+
+    y += step
+    near = widen(reached)
+    if near & row != reached {
+      reached = fill_rightward(reached, row) | fill_leftward(reached, row)
+      near = widen(reached)
+    }
+
+    leading_back |= u64(near & behind != 0) << y
+    behind = row ^ reached
+    @ink[y + 1] = behind
+    @found[y] |= reached
+    columns |= reached
+  }
 }
 
 // Adds the pixels to the left and right of the ink.
 pub fn widen(row: u64) -> u64 { row | (row <<% 1) | (row >> 1) }
 
-// Returns the horizontal runs of `ink` that have a pixel of `seeds`.
-fn fill_runs(seeds: u64, ink: u64) -> u64 {
-  fill_rightward(seeds, ink)
-    | fill_rightward(seeds.reverse_bits(), ink.reverse_bits()).reverse_bits()
-}
-
 // Adding a seed to its run carries a bit to the run's end, and clears the bits on the way.
 fn fill_rightward(seeds: u64, ink: u64) -> u64 { seeds | (ink & ~(ink +% seeds)) }
+
+// No carry runs this way, so the seeds spread by steps that double.
+inline fn fill_leftward(seeds: u64, ink: u64) -> u64 {
+  var filled = seeds, open = ink
+  for doubling in 0..6 {
+    filled |= open & (filled >> (1 << doubling))
+    open &= open >> (1 << doubling)
+  }
+
+  filled
+}

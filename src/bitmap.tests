@@ -1,5 +1,6 @@
 import random
 import ./pictures { picture }
+import ./plain/bitmap as plain_bitmap
 
 test "a shape is the same wherever it's found" {
   pieces = cut(picture("##.... #...## ....#."))
@@ -48,4 +49,10 @@ test "cut matches a flood fill of single pixels" (seed: u32) {
   })
 
   expect found == plain_cut(rows)
+}
+
+test "cut matches the plain version at every height" (height: Side, seed: u32) {
+  var rng = random.new(seed)
+  rows = List.filled_by(height, _ => rng.next() & (rng.next() | rng.next() | rng.next()))
+  expect cut(rows) == plain_bitmap.cut(rows)
 }

@@ -2,13 +2,11 @@
 // is the code that a phone would run. It builds no tables, and trusts nothing that it reads.
 
 import crc
-import ./bitmap { Cell, Coordinate, Side, full_row, max_side }
+import ./bitmap { Canvas, Cell, Coordinate, Side, full_row, max_side }
 import ./design { DepthLimit, Order, max_depth_limit }
 import ./fields { Damaged, Fields }
 import ./layout { block_size, code_bits, coordinate_bits, group_size }
 import ./sheet { Code }
-
-pub type Canvas = [u64; max_side]
 
 type OffsetWidth = Int where 0 <= it <= layout.max_offset_bits
 type Count = Int where 0 <= it < 1 << layout.part_count_bits

@@ -1,8 +1,10 @@
+import ./pictures
+
 test "invented characters fit their cell, and are all different" {
   side = each(16, 23, 32, 47, 64)
   invented = invent(150, side, 7)
   expect Set.of(invented.characters.map(character => character.rows)).size == 150
-  expect sheet.parse(invented.to_text()) == invented
+  expect pictures.parse(invented.to_text()) == invented
 }
 
 test "the seed decides the script" {

@@ -1,10 +1,13 @@
 // The command line. This is the only module that touches files.
 
 import cli
+import cores
 import io
+import ./cuttings { Cuttings }
 import ./design { DepthLimit, Design }
 import ./fields { Damaged }
 import ./font { Font }
+import ./intake { Intake, piece_size }
 import ./invent
 import ./nesting
 import ./pack
@@ -113,7 +116,48 @@ fn design_of(packed: Font) -> Design {
 
 fn pack_file(input: cli.File, options: Pack) {
   refuse_to_overwrite(input, options.out)
-  write(options.out, pack.pack(sheet.parse(io.read(input.path())), options.depth))
+  write(options.out, pack.pack(read_sheet(input.path()), options.depth))
+}
+
+// A long file is read on all cores. Anything else is read whole, as is a file that changes
+// meanwhile.
+fn read_sheet(path: Path) -> Cuttings {
+  if io.stat(path) is some(found) and found.kind is :file and found.size > piece_size {
+    file = io.open(path)
+    {
+      return file.fail_if_changed(() => read_in_pieces(file))
+    } catch io.Error { reason: :changed, .. } {}
+  }
+
+  intake.read_all(io.read(path))
+}
+
+fn read_in_pieces(file: io.File) -> Cuttings {
+  size = file.size()
+  var reading = Intake(), at = 0
+  while at < size and reading.cell() is none {
+    text = read_piece(file, at, min(at + header_piece_size, size))
+    reading.add_text(text)
+    at += text.size
+  }
+
+  cell = reading.cell() else return reading.finish()
+  cores
+    .fold(
+      List.filled_by((size - at).ceil_div(piece_size), i => at + i * piece_size),
+      :in_order,
+      reading,
+      start => intake.scan(read_piece(file, start, min(start + piece_size, size)), cell),
+      (edit so_far, take found) => so_far.add_scan(found),
+    )
+    .finish()
+}
+
+// Only one core can work until the cell is known.
+const header_piece_size = 4096
+
+fn read_piece(file: io.File, start: Int, end: Int) -> List<u8> {
+  file.read_exact(start, end - start) else fail file.error(:changed)
 }
 
 fn unpack_file(input: cli.File, out: cli.File?) {

@@ -96,3 +96,18 @@ test "nothing is printed of a font whose last character is damaged" with scenari
       == refused("the font is damaged: it places a part that it doesn't have")
   })
 }
+
+test "a long sheet is read in pieces, and its mistakes are found by line" with scenarios {
+  comments = "# {"x".repeat(98)}\n".repeat(1500)
+  with_tool(() => {
+    write_file(
+      "long.hex",
+      "{comments[..5050]}size 4x4\n{comments}0049:E04040E0\n{comments}41:6090F090",
+    )
+    expect run_command("pack long.hex -o long.font") == CommandResult {}
+    expect run_command("unpack long.font") == CommandResult { stdout: small_sheet }
+    write_file("long.hex", "{small_sheet}{comments}41:00000000\n{comments}oops")
+    expect run_command("pack long.hex -o long.font")
+      == refused("line 1504: this code point already has a bitmap")
+  })
+}

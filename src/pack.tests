@@ -2,31 +2,39 @@ import random
 import ./bitmap { Cell }
 import ./design { Mark, Recipe, pixel, place }
 import ./designs
+import ./intake
 import ./invent { invent }
-import ./pictures { noisy_sheet }
+import ./pictures { cut_up, drawn_sheet, noisy_sheet }
 import ./plain/pack as plain_pack
 import ./plain/sheet as plain_sheet
+import ./sheet { Sheet }
 
 test "noise of any size is drawn as given" (cell: Cell, depth_limit: DepthLimit, seed: u32) {
   given = noisy_sheet(cell, 3, seed)
-  expect unpack.to_sheet(font.open(pack(given, depth_limit))) == given
+  expect drawn_sheet(pack(cut_up(given), depth_limit)) == given
 }
 
 test "the check notices a wrong pixel, a missing or extra character, and a broken file" {
   given = invent(5, 16, 1)
-  file = pack(given, 4)
+  file = pack(cut_up(given), 4)
   var retouched = copy given
   retouched.characters[4].rows[15] ^= 1 << 15
-  expect broken_rule(file, retouched, 4) == :draws_as_given
-  expect broken_rule(file, invent(each(4, 6), 16, 1), 4) == :draws_as_given
-  expect broken_rule(file[1..], given, 4) == :is_readable
+  expect broken_rule(file, cut_up(retouched), 4) == :draws_as_given
+  expect broken_rule(file, cut_up(invent(each(4, 6), 16, 1)), 4) == :draws_as_given
+  expect broken_rule(file[1..], cut_up(given), 4) == :is_readable
 }
 
 // Checks a font whose one character is a single pixel.
 fn check_dot(parts: List<List<Mark>>, mark: Mark) -> Rule? {
-  given = sheet.parse("size 8x1\n41:80")
+  given = intake.read_all("size 8x1\n41:80")
   recipes: List<Recipe> = [Recipe { code: 0x41, marks: [mark] }]
   broken_rule(writer.write(Design { cell: given.cell, depth_limit: 1, parts, recipes }), given, 4)
+}
+
+test "the check notices a wrong code or cell" {
+  file = pack(intake.read_all("size 8x1\n41:80"), 4)
+  other = each("size 8x1\n42:80", "size 7x1\n41:80", "size 8x2\n41:8000")
+  expect broken_rule(file, intake.read_all(other), 4) == :draws_as_given
 }
 
 test "the check notices a part that doesn't pay" {
@@ -40,7 +48,7 @@ test "the check notices a part that contains itself, even if no character uses i
 
 test "an invented font draws as given, and would be longer without any one of its parts" {
   given = invent(150, each(16, 24), 3)
-  written = unpack.to_design(font.open(pack(given, 4)))
+  written = unpack.to_design(font.open(pack(cut_up(given), 4)))
   expect designs.plain_draw(written) == given.characters.map(character => character.rows)
   expect written.parts.size > 20
   for part in 0..written.parts.size { expect designs.growth_without(written, part) > 0 }
@@ -78,7 +86,7 @@ fn self_similar_sheet(cell: Cell, seed: u32) -> Sheet {
 test "the spec's rules hold where groups recur at many levels" (cell: Cell, seed: u32) {
   limit = 1 + Int(seed % 3)
   given = self_similar_sheet(cell, seed)
-  written = unpack.to_design(font.open(pack(given, limit)))
+  written = unpack.to_design(font.open(pack(cut_up(given), limit)))
   expect designs.plain_draw(written) == given.characters.map(character => character.rows)
   for part, marks in written.parts {
     expect designs.growth_without(written, part) > 0
@@ -89,13 +97,13 @@ test "the spec's rules hold where groups recur at many levels" (cell: Cell, seed
 test "parts nest as deep as the limit lets them" {
   limit = each(1..=3)
   parts = unpack.to_design(
-    font.open(pack(self_similar_sheet(Cell { width: 64, height: 64 }, 1), limit))
+    font.open(pack(cut_up(self_similar_sheet(Cell { width: 64, height: 64 }, 1)), limit))
   ).parts
   expect parts.map(marks => designs.plain_depth(parts, marks)).max() == limit
 }
 
 fn expect_plain_font(given: Sheet, depth_limit: DepthLimit) {
-  expect pack(given, depth_limit)
+  expect pack(cut_up(given), depth_limit)
     == plain_pack.pack(plain_sheet.parse(given.to_text()), depth_limit)
 }
 

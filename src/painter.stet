@@ -5,15 +5,12 @@
 // always give the same answer, even if the font is damaged.
 
 import cursor/low_bits
-import ./bitmap { Coordinate, max_side }
+import ./bitmap { Canvas, Coordinate, each_row, max_side }
 import ./design { max_depth_limit }
 import ./fields { Fields, Position }
-import ./font { Canvas, Font, MarkHead }
+import ./font { Font, MarkHead }
 import ./layout { coordinate_bits }
 import ./sheet { Code }
-
-// A stamp is drawn this many rows at a time, which is one vector.
-const band = 8
 
 // Characters are looked up by pages of so many consecutive codes.
 pub const page_size = 64
@@ -216,13 +213,9 @@ inline fn Painter.flip_stamp(
   edit canvas: Canvas,
 ) {
   source = @rows[stamp.start - y..][..max_side]
-  for b in 0..max_side / band {
-    if b * band >= @font.cell.height { break }
-    for k in 0..band {
-      row = b * band + k
-      canvas[row] ^= if u64.wrap(row - y) < u64(stamp.reach.height) { source[row] <<% x } else { 0 }
-    }
-  }
+  each_row(@font.cell.height, (row, _) => {
+    canvas[row] ^= if u64.wrap(row - y) < u64(stamp.reach.height) { source[row] <<% x } else { 0 }
+  })
 }
 
 // Draws the patch whose mark starts at this position, and returns where it ends.

@@ -1,8 +1,11 @@
 // Helpers for tests that need bitmaps.
 
 import random
-import ./bitmap { Cell, full_row }
+import ./bitmap { Cell, full_row, max_side }
+import ./cuttings { Cuttings }
 import ./design { Mark }
+import ./font
+import ./intake
 import ./sheet { Character, Sheet }
 
 // Reads a picture such as "#.# .#.", which has a word for each row.
@@ -35,4 +38,34 @@ pub fn noisy_sheet(cell: Cell, count: Size, seed: u32) -> Sheet {
 
 pub fn patch_of(text: Str) -> Mark {
   design.patch(bitmap.crop(picture(text)) else panic("no ink"))
+}
+
+pub fn cut_up(sheet: Sheet) -> Cuttings { intake.read_all(sheet.to_text()) }
+
+// Puts each character's pieces back together.
+pub fn joined(given: Cuttings) -> Sheet {
+  characters = List.filled_by(given.count(), i => {
+    var rows = List.filled(given.cell.height, u64(0))
+    for piece in given.pieces_of(i) {
+      for y, row in given.shapes.rows_of(piece.shape) { rows[piece.y + y] |= row << piece.x }
+    }
+
+    Character { code: given.code_of(i), rows }
+  })
+
+  Sheet { cell: given.cell, characters }
+}
+
+pub fn parse(text: [u8]) -> Sheet { joined(intake.read_all(text)) }
+
+// Draws every character of a font, without a painter.
+pub fn drawn_sheet(file: [u8]) -> Sheet {
+  packed = font.open(file)
+  characters = packed.codes().map(code => {
+    var canvas = [u64(0); max_side]
+    _ = packed.draw(code, edit canvas)
+    Character { code, rows: canvas[..packed.cell.height] }
+  })
+
+  Sheet { cell: packed.cell, characters }
 }

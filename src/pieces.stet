@@ -2,11 +2,11 @@
 // character with placements of those, and corrections.
 
 import parallel
-import ./bitmap { Piece, Shape }
+import ./bitmap { Piece, Shape, max_side }
 import ./catalog { Catalog }
 import ./corrections
+import ./cuttings { Cuttings }
 import ./design { DepthLimit, Design, Mark, Recipe }
-import ./sheet { Sheet }
 import ./writer
 
 // Each round learns from the patches that the last one left, if they occur this often. So the
@@ -17,23 +17,29 @@ const least_counts = [2, 1]
 const max_rejected_matches = 4
 
 // Returns a design with a part for each shape that was learned, whether or not it pays.
-pub fn first_design(given: Sheet, depth_limit: DepthLimit) -> Design {
+pub fn first_design(given: Cuttings, depth_limit: DepthLimit) -> Design {
   var known = Catalog(given.cell)
-  var recipes = parallel.map(given.characters, character => Recipe {
-    code: character.code,
-    marks: bitmap.cut(character.rows).map(design.patch),
+  var recipes = parallel.filled_by(given.count(), i => Recipe {
+    code: given.code_of(i),
+    marks: bitmap.cut(rows_of(given, i)).map(design.patch),
   })
 
   for least_count in least_counts {
     learn(edit known, recipes, least_count)
-    recipes = parallel.map(given.characters, character => Recipe {
-      code: character.code,
-      marks: cover(known, character.rows),
+    recipes = parallel.filled_by(given.count(), i => Recipe {
+      code: given.code_of(i),
+      marks: cover(known, rows_of(given, i)),
     })
   }
 
   parts: List<List<Mark>> = known.shapes.map(shape => [Mark { x: 0, y: 0, ink: :patch(shape) }])
   Design { cell: given.cell, depth_limit, parts, recipes }
+}
+
+fn rows_of(given: Cuttings, index: Int) -> List<u64> {
+  var canvas = [u64(0); max_side]
+  given.flip(index, edit canvas)
+  copy canvas[..given.cell.height]
 }
 
 // Adds the patches' shapes to the catalog, commonest first, unless it can already draw them

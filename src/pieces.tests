@@ -1,8 +1,8 @@
 import ./bitmap { Cell }
 import ./design { pixel, place }
 import ./designs
-import ./pictures { picture }
-import ./sheet { Character }
+import ./pictures { cut_up, picture }
+import ./sheet { Character, Sheet }
 
 const field = "######### #...#...# #...#...# ######### #...#...# #...#...# #########"
 const tree = "....#.... ######### ...###... ..#.#.#.. .#..#..#. #...#...# ....#...."
@@ -23,7 +23,7 @@ fn marks_for(stamps: List<(Str, Int, Int)>) -> List<Mark> {
     characters: [stamped(0, stamps), stamped(1, others)],
   }
 
-  found = first_design(given, 4)
+  found = first_design(cut_up(given), 4)
   expect designs.plain_draw(found) == given.characters.map(character => character.rows)
   found.recipes[0].marks
 }

@@ -6,7 +6,8 @@
 // Each line has a code point and its rows from the top, in hex. A row is padded with zeros to whole
 // bytes, and its highest bit is the leftmost pixel. Without a size line, the cell is 16x16.
 
-import ./bitmap { Cell, Side, full_row, max_side }
+import arrays
+import ./bitmap { Canvas, Cell, Side, full_row, max_side }
 
 pub const max_code = 0x10FFFF
 
@@ -32,32 +33,37 @@ BadLine is Shown {
   fn text(self) -> LogLine { "line {@number}: {@problem.message}" }
 }
 
-const default_cell = Cell { width: 16, height: 16 }
+pub const default_cell = Cell { width: 16, height: 16 }
 
-pub fn parse(text: [u8]) -> Sheet {
-  var cell: Cell? = none, characters = List<Character>(), codes = Set<Int>(), number = 0
-  for padded in text.split('\n') {
-    number += 1
-    line = padded.trim()
-    if line.is_empty() or line.starts_with("#") { continue }
+// A comment counts as blank. A size is none if it's malformed.
+pub type LineKind = blank | size(Cell?) | character
 
-    if line.strip_prefix("size ") is some(size) {
-      if cell is not none or characters.size > 0 { fail BadLine { number, problem: :late_size } }
-      cell = some(parse_cell(size) else fail BadLine { number, problem: :bad_size })
-      continue
-    }
+pub fn kind_of(padded: [u8]) -> LineKind {
+  line = padded.trim()
+  if line.is_empty() or line.starts_with("#") { return :blank }
+  if line.strip_prefix("size ") is some(size) { :size(parse_cell(size)) } else { :character }
+}
 
-    character = parse_character(line, cell else default_cell) catch problem {
-      fail BadLine { number, problem }
-    }
-
-    if codes.has(character.code) { fail BadLine { number, problem: :repeated_code } }
-    codes.add(character.code)
-    characters.push(character)
+// Reads a line that comes after the cell is known. Returns its code, or none if it's blank.
+pub fn read_character(line: [u8], cell: Cell, edit rows: Canvas) -> Code? {
+  match kind_of(line) {
+    :blank => return none
+    :size(_) => fail Problem.late_size
+    :character => {}
   }
 
-  characters.sort_by_int(character => character.code)
-  Sheet { cell: cell else default_cell, characters }
+  (code_digits, some(digits)) = line.trim().cut(':') else fail Problem.bad_code
+  code = parse_code(code_digits) else fail Problem.bad_code
+  if digits.size != cell.height * digits_per_row(cell) { fail Problem.wrong_length }
+  if read_rows(digits, cell, edit rows) { return code }
+
+  // Of two mistakes, the one in the earlier row is reported.
+  for y, row_digits in digits.chunks(digits_per_row(cell)).list() {
+    if not row_digits.all(is_hex_digit) { fail Problem.not_hex }
+    if rows[y] > full_row(cell.width) { break }
+  }
+
+  fail Problem.ink_in_padding
 }
 
 pub fn parse_code(digits: [u8]) -> Code? { Code.of(try digits.parse_digits(16)) }
@@ -71,25 +77,32 @@ fn parse_cell(text: [u8]) -> Cell? {
 
 fn parse_side(digits: [u8]) -> Side? { Side.of(try digits.parse_digits(10)) }
 
-fn parse_character(line: [u8], cell: Cell) -> Character {
-  (code_digits, some(digits)) = line.cut(':') else fail Problem.bad_code
-  code = parse_code(code_digits) else fail Problem.bad_code
-  if digits.size != cell.height * digits_per_row(cell) { fail Problem.wrong_length }
+// Returns false if a digit isn't hex, or a row has ink in its padding.
+simd fn read_rows(digits: [u8], cell: Cell, edit rows: Canvas) -> Bool {
+  require digits.size <= 2 * 8 * max_side
 
-  var rows = List<u64>()
-  for row_digits in digits.chunks(digits_per_row(cell)) {
-    var mirrored = u64(0)
-    for i, digit in row_digits {
-      value = digit.to_digit(16) else fail Problem.not_hex
-      mirrored |= u64(value) << digit_shift(i)
-    }
-
-    row = mirrored.reverse_bits()
-    if row > full_row(cell.width) { fail Problem.ink_in_padding }
-    rows.push(row)
+  var packed: PackedRows = [0; packed_size], bad_digits = u8(0)
+  for i in 0..digits.size / 2 {
+    (left, right) = (digits[2 * i], digits[2 * i + 1])
+    bad_digits |= u8(not is_hex_digit(left)) | u8(not is_hex_digit(right))
+    packed[i] = mirrored_values[digit_value(left)] | (mirrored_values[digit_value(right)] <<% 4)
   }
 
-  Character { code, rows }
+  row_size = cell.width.ceil_div(8)
+  var columns = u64(0)
+  for y in 0..cell.height {
+    rows[y] = packed.load_le64(y * row_size) & full_row(8 * row_size)
+    columns |= rows[y]
+  }
+
+  bad_digits == 0 and columns <= full_row(cell.width)
+}
+
+inline fn is_hex_digit(byte: u8) -> Bool { (byte -% '0' < 10) | ((byte | 0x20) -% 'a' < 6) }
+
+// The answer means nothing unless the byte is a hex digit.
+inline fn digit_value(byte: u8) -> Int {
+  Int((if byte > '9' { byte +% 9 } else { byte }) & 15)
 }
 
 pub fn Sheet.to_text(self) -> List<u8> {
@@ -113,9 +126,8 @@ type PackedRows = [u8; packed_size]
 const packed_size = 8 * max_side + vector_size
 
 // The leftmost pixel is a row's lowest bit, but a digit's highest.
-const mirrored_digits: [u8; 16] = [
-  '0', '8', '4', 'C', '2', 'A', '6', 'E', '1', '9', '5', 'D', '3', 'B', '7', 'F',
-]
+const mirrored_values: [u8; 16] = [0, 8, 4, 12, 2, 10, 6, 14, 1, 9, 5, 13, 3, 11, 7, 15]
+const mirrored_digits = arrays.map(mirrored_values, value => "0123456789ABCDEF"[value])
 
 // Makes room for so many lines.
 pub fn Lines.new(cell: Cell, count: Size) -> Lines {
@@ -170,6 +182,3 @@ simd fn put_line(
 }
 
 fn digits_per_row(cell: Cell) -> Int { 2 * cell.width.ceil_div(8) }
-
-// Where a row's nth digit goes in a word whose highest bit is the leftmost pixel.
-fn digit_shift(n: Int) -> Int { max_side - 4 - 4 * n }

@@ -1,4 +1,4 @@
-import ./pictures { noisy_sheet, picture }
+import ./pictures { noisy_sheet, parse, picture }
 import ./plain/sheet as plain_sheet
 
 test "the highest bit is the leftmost pixel, and codes are put in order" {

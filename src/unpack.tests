@@ -1,6 +1,7 @@
 import ./bitmap { Cell }
 import ./design { pixel }
 import ./designs { plain_draw, random_design }
+import ./pictures
 import ./plain/sheet as plain_sheet
 import ./writer
 
@@ -8,7 +9,7 @@ test "a design reads back as it was written, and draws as the plain version does
   written = random_design(seed)
   file = writer.write(written)
   expect to_design(font.open(file)) == written
-  expect to_sheet(font.open(file)).characters.map(character => character.rows)
+  expect pictures.drawn_sheet(file).characters.map(character => character.rows)
     == plain_draw(written)
 }
 

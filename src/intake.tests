@@ -1,0 +1,40 @@
+import random
+import ./pictures { joined, noisy_sheet }
+import ./plain/sheet as plain_sheet
+
+// Reads the text in pieces of this size. Returns the sheet as it would be unpacked, or the mistake.
+fn outcome(text: [u8], size: Int) -> Text {
+  {
+    var intake = Intake()
+    for piece in text.chunks(size) { intake.add_text(piece) }
+    joined(intake.finish()).to_text().utf8_lossy()
+  } catch e {
+    "{e}"
+  }
+}
+
+fn plain_outcome(text: [u8]) -> Text {
+  plain_sheet.parse(text).to_text().utf8_lossy() catch e { "{e}" }
+}
+
+test "it doesn't matter where the text is split" {
+  text = each(
+    "\n# A comment\r\n size 9x2\r\n\r\n4e00:8080c000\n\n41:00000000\n",
+    "1:{"0f".repeat(32)}\n# No size\n0:{"80".repeat(32)}",
+    "size 4x1\n41:F0\n42:F0\n\n41:00\nsize 4x1\n",
+    "# Only a comment\nsize 4x",
+  )
+  expect outcome(text, each(1..20)) == plain_outcome(text)
+}
+
+test "every byte is a digit or a mistake, as in the plain version" {
+  var text = concat(["size 14x40\n41:", "00".repeat(80)])
+  text[each(14, 17, 173)] = u8(each(0..256))
+  expect outcome(text, 100) == plain_outcome(text)
+}
+
+test "a sheet with random mistakes is read as in the plain version" (cell: Cell, seed: u32) {
+  var rng = random.new(seed), text = noisy_sheet(cell, 4, seed).to_text()
+  for _ in 0..rng.below(4) { text[rng.below(text.size)] = "01Ff9g:# \n"[rng.below(10)] }
+  expect outcome(text, rng.between(1, text.size)) == plain_outcome(text)
+}
