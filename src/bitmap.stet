@@ -44,19 +44,6 @@ pub fn Shape.flip(self, edit rows: [u64], x: Coordinate, y: Coordinate) {
   for i, row in @rows { rows[y + i] ^= row << x }
 }
 
-// Returns all of the ink as one piece, or none if there's no ink.
-pub fn crop(rows: [u64]) -> Piece? {
-  top = try rows.find_where(row => row != 0)
-  bottom = try rows.find_last_where(row => row != 0)
-  inked = rows[top..bottom + 1]
-  var columns = u64(0)
-  for row in inked { columns |= row }
-
-  left = columns.trailing_zeros()
-  shape = Shape { width: columns.bit_width() - left, rows: inked.map(row => row >> left) }
-  Piece { x: left, y: top, shape }
-}
-
 // Visits the first `height` rows and the rest of their last band, each with its lane in the band.
 // Hot loops pass the cell's height and not a shape's, since a count that never changes is
 // predicted.
@@ -89,7 +76,9 @@ pub data Frame { x: Coordinate, y: Coordinate, width: Side, height: Side }
 // Cuts a bitmap into its connected pieces, and visits them in the reading order of their first
 // pixels, each moved to the top left of a canvas. Pixels that only meet at a corner are connected,
 // as in a slanting stroke.
-pub inline fn each_piece(rows: Canvas, height: Side, visit: fn(Frame, Canvas)) {
+pub inline fn each_piece(rows: [u64], height: Side, visit: fn(Frame, Canvas)) {
+  require rows.size >= max_side
+
   var flood = Flood {}, piece = [u64(0); max_side]
   each_row(height, (y, _) => flood.ink[y + 1] = rows[y])
   loop {
@@ -106,20 +95,6 @@ pub inline fn each_piece(rows: Canvas, height: Side, visit: fn(Frame, Canvas)) {
       piece,
     )
   }
-}
-
-pub fn cut(rows: [u64]) -> List<Piece> {
-  var pieces = List<Piece>(), canvas = [u64(0); max_side]
-  canvas[..rows.size].copy_from(rows)
-  each_piece(canvas, rows.size, (frame, piece) => {
-    pieces.push(Piece {
-      x: frame.x,
-      y: frame.y,
-      shape: Shape { width: frame.width, rows: piece[..frame.height] },
-    })
-  })
-
-  pieces
 }
 
 type Flood {

@@ -1,22 +1,22 @@
 import random
-import ./pictures { picture }
+import ./pictures { picture, pieces_of }
 import ./plain/bitmap as plain_bitmap
 
 test "a shape is the same wherever it's found" {
-  pieces = cut(picture("##.... #...## ....#."))
+  pieces = pieces_of(picture("##.... #...## ....#."))
   corner = Shape { width: 2, rows: picture("## #.") }
   expect pieces == [Piece { x: 0, y: 0, shape: corner }, Piece { x: 4, y: 1, shape: corner }]
 }
 
 test "a piece follows corners and turns back up" {
-  expect cut(picture("#...#.# .#.#..# ..#...#")).size == 2
-  expect cut(picture("#.###.# #.#.#.# ###.###")).size == 1
+  expect pieces_of(picture("#...#.# .#.#..# ..#...#")).size == 2
+  expect pieces_of(picture("#.###.# #.#.#.# ###.###")).size == 1
 }
 
 test "blank and full bitmaps" {
-  expect cut([0, 0]).is_empty() and crop([0, 0]) is none
+  expect pieces_of([0, 0]).is_empty()
   full = List.filled(max_side, full_row(max_side))
-  expect cut(full) == [Piece { x: 0, y: 0, shape: Shape { width: max_side, rows: full } }]
+  expect pieces_of(full) == [Piece { x: 0, y: 0, shape: Shape { width: max_side, rows: full } }]
 }
 
 // Finds the pieces a pixel at a time, and returns each as a whole bitmap.
@@ -42,7 +42,7 @@ fn plain_cut(rows: [u64]) -> List<List<u64>> {
 test "cut matches a flood fill of single pixels" (seed: u32) {
   var rng = random.new(seed)
   rows = List.filled_by(1 + rng.below(12), _ => rng.next() & (rng.next() | rng.next()))
-  found = cut(rows).map(piece => {
+  found = pieces_of(rows).map(piece => {
     var whole = List.filled(rows.size, u64(0))
     piece.shape.flip(edit whole, piece.x, piece.y)
     whole
@@ -54,5 +54,5 @@ test "cut matches a flood fill of single pixels" (seed: u32) {
 test "cut matches the plain version at every height" (height: Side, seed: u32) {
   var rng = random.new(seed)
   rows = List.filled_by(height, _ => rng.next() & (rng.next() | rng.next() | rng.next()))
-  expect cut(rows) == plain_bitmap.cut(rows)
+  expect pieces_of(rows) == plain_bitmap.cut(rows)
 }

@@ -1,113 +1,197 @@
 // The shapes that are known so far, with an index that finds them inside other ink, even where they
 // touch a neighbor or have been retouched.
 //
-// Trying every shape at every position would take minutes. So each is filed under its landmarks:
-// the small windows of packed rows at the tips of its strokes. Ink that has the same window
-// suggests the shape and its position, and only those suggestions are compared in full.
+// Trying every shape at every position would take minutes. So each is filed under its landmarks.
+// Ink that has the same landmark suggests the shape and its position.
 
-import ./bitmap { Cell, Coordinate, Piece, Shape, full_row }
+import masks
+import ./bitmap { Canvas, Cell, Coordinate, Side, band, each_row, max_side, sum_rows }
+import ./landmarks { Survey, Tip, window_count }
+import ./shapes { Shapes, Summary }
 
 // A window that many shapes share says little, so only the first of them are filed under it.
-const max_shapes_per_landmark = 64
+const max_filed = 64
 
-// A match may lack one pixel in this many of its shape's.
-const pixels_per_miss = 6
+// A shape at a position: its number, and then a byte each for y and x.
+pub type Placement = Int
+
+pub fn shape_of(placement: Placement) -> Int { placement >> 16 }
+pub fn y_of(placement: Placement) -> Coordinate { (placement >> 8) & 63 }
+pub fn x_of(placement: Placement) -> Coordinate { placement & 63 }
+
+// The shapes that are filed under one landmark. A tip whose smaller window is in a drawer is only
+// counted in those of its larger windows, since any ink that leads there has found it already.
+data Drawer { landmark: u64 = 0, start: u32 = 0, capacity: u8 = 0, stored: u8 = 0, filed: u8 = 0 }
+
+// A drawer has a column of bytes for each of these, so that all of its tips are compared at once.
+// The first four are how far the shape reaches from the tip.
+const to_left = 0
+const to_top = 1
+const to_right = 2
+const to_bottom = 3
+const weights = 4
+const column_count = 5
+
+// A drawer that a tip of some ink leads to. `fitting` has a bit for each shape that stays in the
+// cell.
+pub data Lead { fitting: u64, weights_at: Size, start: u32, tip: u32 }
 
 pub type Catalog {
   pub readonly cell: Cell,
-  pub readonly shapes: List<Shape> = [],
-  pixel_counts: List<Int> = [],
-  numbers: Map<Shape, Int> = Map(),
-  landmarks: Map<u64, List<Landmark>> = Map(),
+  pub readonly shapes: Shapes = Shapes(),
+  // Each shape's rows again, padded with blanks to `stride`, so that comparing them needs no masks.
+  padded_rows: List<u64> = List.filled(max_side, 0),
+  stride: Int,
+  // An open hash table, which is at most half full.
+  drawers: List<Drawer> = List.filled(64, Drawer {}),
+  drawer_count: Size = 0,
+  columns: List<u8> = List.filled(max_filed, 0),
+  // For each stored tip, where its shape would be if the tip were at 0,0.
+  placements: List<Placement> = [],
+  survey: Survey,
 }
 
-data Landmark { shape: u32, x: u8, y: u8 }
+pub fn Catalog.new(cell: Cell) -> Catalog {
+  Catalog { cell, stride: cell.height.round_up(band), survey: Survey(cell) }
+}
 
-// A shape at a position. `gain` is how many fewer pixels are left after it's placed there.
-pub data Match { shape: Int, x: Coordinate, y: Coordinate, gain: Int }
+// Adds a new shape, which is at the top left of the canvas.
+pub simd fn Catalog.add(edit self, summary: Summary, shape: Canvas) {
+  number = Int(@shapes.add(summary, shape[..summary.height]))
+  @padded_rows.grow_by(@stride, 0)
+  @padded_rows[number * @stride..][..@stride].copy_from(shape[..@stride])
 
-pub fn Catalog.new(cell: Cell) -> Catalog { Catalog { cell } }
+  @survey.find_tips(shape, @cell.height)
+  for i in 0..@survey.tips.size {
+    tip = @survey.tips[i]
+    var is_stored = false
+    for window in 0..window_count {
+      slot = @open_drawer(@survey.landmark(tip, window))
+      if @drawers[slot].filed == max_filed { continue }
 
-pub fn Catalog.number_of(self, shape: Shape) -> Int? { @numbers.get(shape) }
-
-pub fn Catalog.add(edit self, shape: Shape) {
-  number = @shapes.size
-  @shapes.push(shape)
-  @pixel_counts.push(bitmap.pixel_count(shape.rows))
-  @numbers[shape] = number
-  each_landmark(shape, @cell, (key, x, y) => {
-    edit filed = @landmarks.get_or_insert(key, [])
-    if filed.size < max_shapes_per_landmark {
-      filed.push(Landmark { shape: u32(number), x: u8(x), y: u8(y) })
+      @drawers[slot].filed += 1
+      if not is_stored { @store(slot, number, summary, tip) }
+      is_stored = true
     }
-  })
+  }
 }
 
-// Returns the shapes that share a landmark with the piece, and match the rows that it was cut from.
-// A match may be listed more than once.
-pub fn Catalog.matches(self, piece: Piece, rows: [u64]) -> List<Match> {
-  var found = List<Match>()
-  each_landmark(piece.shape, @cell, (key, x, y) => {
-    filed = @landmarks.get(key) else return
-    for landmark in filed {
-      (left, top) = (piece.x + x - landmark.x, piece.y + y - landmark.y)
-      if @match_at(landmark.shape, left, top, rows) is some(matched) { found.push(matched) }
-    }
-  })
-
-  found
-}
-
-// Compares a shape with the rows under it. Returns none if it leaves the cell, or lacks too much.
-pub fn Catalog.match_at(self, number: Int, x: Int, y: Int, rows: [u64]) -> Match? {
-  shape = @shapes[number]
-  if not (0 <= x <= @cell.width - shape.width and 0 <= y <= rows.size - shape.rows.size) {
-    return none
+inline fn Catalog.slot_for(self, landmark: u64) -> Int {
+  var slot = Int(landmark >> 32) & (@drawers.size - 1)
+  while (@drawers[slot].landmark != landmark) & (@drawers[slot].landmark != 0) {
+    slot = (slot + 1) & (@drawers.size - 1)
   }
 
-  var misses = 0
-  for i, row in shape.rows {
-    misses += (row & ~(rows[y + i] >> x)).count_ones()
-    if misses * pixels_per_miss > @pixel_counts[number] { return none }
-  }
-
-  Match { shape: number, x, y, gain: @pixel_counts[number] - 2 * misses }
+  slot
 }
 
-// Visits each tip, which is a pixel at one end of a run that has no ink over it, or none under it.
-// Its window faces into the shape, away from anything that might touch it there.
-fn each_landmark(shape: Shape, cell: Cell, visit: fn(u64, Int, Int)) {
-  side = max(cell.width, cell.height)
-  for y, row in shape.rows {
-    for down in [1, -1] {
-      exposed = row & ~bitmap.widen(row_or_blank(shape, y - down))
-      for right in [1, -1] {
-        tips = exposed & ~(if right == 1 { row <<% 1 } else { row >> 1 })
-        bitmap.each_pixel([tips], (x, _) => {
-          // A small window survives more damage, and a large one is shared by fewer shapes.
-          for size in [side.ceil_div(8), side.ceil_div(5), side.ceil_div(3)] {
-            visit(window_hash(shape, x, y, right, down, size), x, y)
-          }
+// Returns the slot of a landmark's drawer, which it makes if need be.
+fn Catalog.open_drawer(edit self, landmark: u64) -> Int {
+  if 2 * @drawer_count >= @drawers.size {
+    for drawer in replace(edit @drawers, List.filled(2 * @drawers.size, Drawer {})) {
+      if drawer.landmark != 0 { @drawers[@slot_for(drawer.landmark)] = drawer }
+    }
+  }
+
+  slot = @slot_for(landmark)
+  @drawer_count += Int(@drawers[slot].landmark == 0)
+  @drawers[slot].landmark = landmark
+  slot
+}
+
+fn Catalog.store(edit self, slot: Int, number: Int, summary: Summary, tip: Tip) {
+  if @drawers[slot].stored == @drawers[slot].capacity { @drawers[slot] = @enlarged(@drawers[slot]) }
+
+  edit drawer = @drawers[slot]
+  values = [tip.x, tip.y, summary.width - tip.x, summary.height - tip.y, weight_of(summary.pixels)]
+  for column, value in values { @columns[drawer.column_at(column) + drawer.stored] = value }
+  @placements[Int(drawer.start) + drawer.stored] = (number << 16) - (Int(tip.y) << 8) - tip.x
+  drawer.stored += 1
+}
+
+fn Drawer.column_at(self, column: Int) -> Int { column_count * Int(@start) + column * @capacity }
+
+fn Catalog.enlarged(edit self, full: Drawer) -> Drawer {
+  larger = Drawer { ..full, start: u32(@placements.size), capacity: max(4 * full.capacity, 1) }
+  @placements.grow_by(larger.capacity, 0)
+  @placements.copy_items(full.start, larger.start, full.stored)
+  @columns.grow_by(column_count * larger.capacity, 0)
+  for column in 0..column_count {
+    @columns.copy_items(full.column_at(column), larger.column_at(column), full.stored)
+  }
+
+  larger
+}
+
+// Lists the drawers that the surveyed shape leads to, if it's at this position in so many rows.
+pub inline fn Catalog.find_leads(
+  self,
+  survey: Survey,
+  left: Int,
+  top: Int,
+  height: Side,
+  edit leads: List<Lead>,
+) {
+  for tip in survey.tips {
+    (x, y) = (u8(left + tip.x), u8(top + tip.y))
+    (room_right, room_below) = (u8(@cell.width) - x, u8(height) - y)
+    for window in 0..window_count {
+      drawer = @drawers[@slot_for(survey.landmark(tip, window))]
+      if drawer.stored > 0 {
+        (lefts, tops) = (@column(drawer, to_left), @column(drawer, to_top))
+        (rights, bottoms) = (@column(drawer, to_right), @column(drawer, to_bottom))
+        fitting = masks.bitmask_x64(k => {
+          (lefts[k] <= x) & (tops[k] <= y) & (rights[k] <= room_right) & (bottoms[k] <= room_below)
+        })
+
+        leads.push(Lead {
+          fitting: fitting & bitmap.full_row(drawer.stored),
+          weights_at: drawer.column_at(weights),
+          start: drawer.start,
+          tip: (u32(y) << 8) | u32(x),
         })
       }
+
+      // A larger window can only add the shapes that a full drawer turned away.
+      if drawer.filed < max_filed { break }
     }
   }
 }
 
-fn window_hash(shape: Shape, x: Coordinate, y: Int, right: Int, down: Int, size: Int) -> u64 {
-  var hash = u64.wrap(8 * size + 2 * down + right)
-  for i in 0..size {
-    row = row_or_blank(shape, y + i * down)
-    window = if right == 1 {
-      (row >> x) & full_row(size)
-    } else {
-      (row <<% (63 - x)) >> (64 - size)
-    }
-
-    hash = (hash *% 0x9E37_79B9_7F4A_7C15).rotate_left(29) ^ window
-  }
-
-  hash
+inline fn Catalog.column(self, drawer: Drawer, column: Int) -> [u8] {
+  @columns[drawer.column_at(column)..][..max_filed]
 }
 
-fn row_or_blank(shape: Shape, y: Int) -> u64 { shape.rows.get(y) else 0 }
+// Returns a bit for each of a lead's shapes that fits, and whose weight is in this range.
+pub inline fn Catalog.select(self, lead: Lead, lightest: u8, heaviest: u8) -> u64 {
+  column = @columns[lead.weights_at..][..max_filed]
+  lead.fitting & masks.bitmask_x64(k => column[k] -% lightest <= heaviest -% lightest)
+}
+
+pub inline fn Catalog.placement(self, lead: Lead, index: Int) -> Placement {
+  @placements[lead.start + index] + lead.tip
+}
+
+// A bitmap with blank rows enough below it to compare a canvas's worth from any row.
+pub type TallCanvas = [u64; 2 * max_side]
+
+// Counts the pixels of a placed shape that the ink lacks.
+pub inline fn Catalog.misses(self, placement: Placement, ink: TallCanvas) -> Int {
+  (x, top) = (x_of(placement), y_of(placement))
+  shape = @padded_rows[shape_of(placement) * @stride..][..max_side]
+  Int(sum_rows(@cell.height, y => u64((shape[y] & ~(ink[top + y] >> x)).count_ones())))
+}
+
+// Puts a count of pixels in a byte, keeping its order. Large counts are rounded down by up to 3%.
+pub fn weight_of(pixels: Int) -> u8 {
+  require 1 <= pixels <= max_side * max_side
+
+  dropped = max(u64(pixels - 1).bit_width() - 6, 0)
+  u8(32 * dropped + ((pixels - 1) >> dropped))
+}
+
+// Returns the most pixels that a shape can have and be lighter than this.
+pub fn pixels_below(weight: Int) -> Int {
+  dropped = max(weight / 32 - 1, 0)
+  (weight - 32 * dropped) << dropped
+}

@@ -4,6 +4,7 @@ import random { Rng }
 import ./bitmap { Cell }
 import ./design { Design, Mark, Recipe }
 import ./layout
+import ./plain/bitmap as plain_bitmap
 import ./writer
 
 // Returns up to 12 parts, which may place earlier ones, and characters that place those.
@@ -29,7 +30,7 @@ fn random_marks(edit rng: Rng, part_count: Int) -> List<Mark> {
     (x, y) = (rng.below(3), rng.below(3))
     if part_count > 0 and rng.chance(0.7) { return design.place(rng.below(part_count), x, y) }
 
-    piece = bitmap.crop(List.filled_by(rng.below(5), _ => rng.next() & 255))
+    piece = plain_bitmap.crop(List.filled_by(rng.below(5), _ => rng.next() & 255))
       else return design.pixel(x, y)
     Mark { x, y, ink: :patch(piece.shape) }
   })

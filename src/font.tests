@@ -2,6 +2,7 @@ import cursor/low_bits
 import ./design { Design, Mark, Recipe, pixel, place }
 import ./designs
 import ./pictures { noisy_sheet, patch_of, picture }
+import ./plain/bitmap as plain_bitmap
 import ./plain/font as plain_font
 import ./writer
 
@@ -32,7 +33,7 @@ test "each code draws its own patch, and a missing code draws nothing" (cell: Ce
   count = [0, 1, 32, 33, 70][seed % 5]
   given = noisy_sheet(cell, count, seed).characters
   recipes = given.map(character => {
-    marks: List<Mark> = if bitmap.crop(character.rows) is some(piece) {
+    marks: List<Mark> = if plain_bitmap.crop(character.rows) is some(piece) {
       [design.patch(piece)]
     } else {
       []

@@ -2,6 +2,7 @@ import ./bitmap { Cell }
 import ./design { DepthLimit, Design, Mark, Recipe, pixel, place }
 import ./designs
 import ./pictures { noisy_sheet, patch_of }
+import ./plain/bitmap as plain_bitmap
 import ./plain/font as plain_font
 import ./writer
 
@@ -27,7 +28,11 @@ test "a painter agrees with the plain version, whichever bits are flipped" (seed
 test "a painter finds each code, however large the characters are" (cell: Cell, seed: u32) {
   recipes = noisy_sheet(cell, [0, 1, 70][seed % 3], seed).characters.map(character => Recipe {
     code: 1000 + character.code,
-    marks: if bitmap.crop(character.rows) is some(piece) { [design.patch(piece)] } else { [] },
+    marks: if plain_bitmap.crop(character.rows) is some(piece) {
+      [design.patch(piece)]
+    } else {
+      []
+    },
   })
 
   expect_plain_answers(

@@ -1,11 +1,15 @@
 // Helpers for tests that need bitmaps.
 
 import random
-import ./bitmap { Cell, full_row, max_side }
+import ./bitmap { Canvas, Cell, Frame, Piece, Shape, full_row, max_side }
 import ./cuttings { Cuttings }
 import ./design { Mark }
 import ./font
 import ./intake
+import ./marks
+import ./plain/bitmap as plain_bitmap
+import ./plain/design as plain
+import ./shapes
 import ./sheet { Character, Sheet }
 
 // Reads a picture such as "#.# .#.", which has a word for each row.
@@ -36,8 +40,43 @@ pub fn noisy_sheet(cell: Cell, count: Size, seed: u32) -> Sheet {
   Sheet { cell, characters }
 }
 
-pub fn patch_of(text: Str) -> Mark {
-  design.patch(bitmap.crop(picture(text)) else panic("no ink"))
+pub fn piece_of(text: Str) -> Piece { plain_bitmap.crop(picture(text)) else panic("no ink") }
+
+pub fn patch_of(text: Str) -> Mark { design.patch(piece_of(text)) }
+
+pub fn canvas_of(rows: [u64]) -> Canvas {
+  var canvas = [u64(0); max_side]
+  canvas[..rows.size].copy_from(rows)
+  canvas
+}
+
+pub fn summary_of(shape: Shape) -> shapes.Summary {
+  frame = Frame { x: 0, y: 0, width: shape.width, height: shape.rows.size }
+  shapes.summarize(frame, canvas_of(shape.rows), max_side)
+}
+
+// Lists what `each_piece` visits.
+pub fn pieces_of(rows: [u64]) -> List<Piece> {
+  var pieces = List<Piece>()
+  bitmap.each_piece(canvas_of(rows), rows.size, (frame, piece) => {
+    shape = Shape { width: frame.width, rows: piece[..frame.height] }
+    expect piece == canvas_of(shape.rows)
+    pieces.push(Piece { x: frame.x, y: frame.y, shape })
+  })
+
+  pieces
+}
+
+pub fn plain_marks(found: [marks.Mark], patches: [marks.Patch]) -> List<plain.Mark> {
+  found.map(mark => plain.Mark {
+    x: Int(mark.x),
+    y: Int(mark.y),
+    ink: match mark.ink {
+      :part(part) => :part(Int(part))
+      :pixel => :pixel
+      :patch(patch) => :patch(patches[patch].shape)
+    },
+  })
 }
 
 pub fn cut_up(sheet: Sheet) -> Cuttings { intake.read_all(sheet.to_text()) }

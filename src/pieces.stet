@@ -2,131 +2,171 @@
 // character with placements of those, and corrections.
 
 import parallel
-import ./bitmap { Piece, Shape, max_side }
+import ./bitmap { Canvas, Frame, Shape, Side, max_side }
 import ./catalog { Catalog }
-import ./corrections
+import ./cover { Coverer, placement_bits }
 import ./cuttings { Cuttings }
-import ./design { DepthLimit, Design, Mark, Recipe }
-import ./writer
+import ./design { DepthLimit, Design, Recipe }
+import ./marks { Mark, Patch }
+import ./prices
+import ./shapes { Placed, Shapes }
 
-// Each round learns from the patches that the last one left, if they occur this often. So the
-// second finds components that always touch another, or that are never quite the same twice.
-const least_counts = [2, 1]
+const characters_at_once = 512
 
-// Noise has thousands of small matches that don't help, so a cover gives up after this many.
-const max_rejected_matches = 4
+// The marks of some characters, one after another, and where each character's end.
+data Covers { marks: List<Mark> = [], ends: List<Size> = [], patches: List<Patch> = [] }
 
 // Returns a design with a part for each shape that was learned, whether or not it pays.
 pub fn first_design(given: Cuttings, depth_limit: DepthLimit) -> Design {
   var known = Catalog(given.cell)
-  var recipes = parallel.filled_by(given.count(), i => Recipe {
-    code: given.code_of(i),
-    marks: bitmap.cut(rows_of(given, i)).map(design.patch),
-  })
+  learn_pieces(edit known, given)
+  learn_patches(edit known, cover_all(known, given))
 
-  for least_count in least_counts {
-    learn(edit known, recipes, least_count)
-    recipes = parallel.filled_by(given.count(), i => Recipe {
-      code: given.code_of(i),
-      marks: cover(known, rows_of(given, i)),
-    })
+  var recipes = List<Recipe>()
+  for batch in cover_all(known, given) {
+    var start = 0
+    for end in batch.ends {
+      found = batch.marks[start..end].map(mark => design.Mark {
+        x: Int(mark.x),
+        y: Int(mark.y),
+        ink: match mark.ink {
+          :part(part) => :part(Int(part))
+          :pixel => :pixel
+          :patch(patch) => :patch(batch.patches[patch].shape)
+        },
+      })
+
+      recipes.push(Recipe { code: given.code_of(recipes.size), marks: found })
+      start = end
+    }
   }
 
-  parts: List<List<Mark>> = known.shapes.map(shape => [Mark { x: 0, y: 0, ink: :patch(shape) }])
+  parts: List<List<design.Mark>> = List.filled_by(known.shapes.count(), number => {
+    shape = Shape {
+      width: Int(known.shapes.summary(number).width),
+      rows: known.shapes.rows_of(number),
+    }
+
+    [design.Mark { x: 0, y: 0, ink: :patch(shape) }]
+  })
+
   Design { cell: given.cell, depth_limit, parts, recipes }
 }
 
-fn rows_of(given: Cuttings, index: Int) -> List<u64> {
-  var canvas = [u64(0); max_side]
-  given.flip(index, edit canvas)
-  copy canvas[..given.cell.height]
-}
-
-// Adds the patches' shapes to the catalog, commonest first, unless it can already draw them
-// cheaply. That passes over retouched copies, and blobs of components that touch.
-fn learn(edit known: Catalog, recipes: [Recipe], least_count: Int) {
-  var counts = Map<Shape, Int>()
-  for recipe in recipes {
-    for mark in recipe.marks {
-      if mark.ink is :patch(shape) { counts.increment(shape) }
+// Learns from the pieces that occur more than once.
+fn learn_pieces(edit known: Catalog, given: Cuttings) {
+  var counts = List.filled(given.shapes.count(), 0), in_order = List<u32>()
+  for i in 0..given.count() {
+    for piece in given.pieces_of(i) {
+      if counts[piece.shape] == 0 { in_order.push(piece.shape) }
+      counts[piece.shape] += 1
     }
   }
 
-  var candidates = counts.entry_list()
-    .filter(entry => entry.value >= least_count and bitmap.pixel_count(entry.key.rows) > 1)
-  candidates.sort_by(entry => (-entry.value, bitmap.pixel_count(entry.key.rows)))
-  for entry in candidates {
-    if is_worth_learning(known, entry.key, entry.value) { known.add(entry.key) }
-  }
+  learn(edit known, given.shapes, in_order.filter(shape => counts[shape] > 1), counts)
 }
 
-fn is_worth_learning(known: Catalog, shape: Shape, count: Int) -> Bool {
-  if known.number_of(shape) is not none { return false }
-
-  patch_bits = estimate(known, [Mark { x: 0, y: 0, ink: :patch(shape) }])
-  cover_bits = estimate(known, cover(known, shape.rows))
-  cover_bits >= patch_bits or count * (cover_bits - placement_bits(known)) > patch_bits
-}
-
-// Returns marks that draw the rows exactly.
-fn cover(known: Catalog, rows: [u64]) -> List<Mark> {
-  var marks = List<Mark>(), rest = copy rows, unknown = List<Piece>()
-  pieces = bitmap.cut(rows)
-  for piece in pieces {
-    if known.number_of(piece.shape) is some(number) {
-      marks.push(design.place(number, piece.x, piece.y))
-      piece.shape.flip(edit rest, piece.x, piece.y)
-    } else {
-      unknown.push(piece)
+// Learns from the patches that the first covers needed. That finds components that always touch
+// another, or that are never quite the same twice.
+simd fn learn_patches(edit known: Catalog, batches: [Covers]) {
+  var found = Shapes(), counts = List<Int>()
+  for batch in batches {
+    for patch in batch.patches {
+      var shape = [u64(0); max_side]
+      rows = patch.shape.rows
+      shape[..rows.size].copy_from(rows)
+      frame = Frame { x: 0, y: 0, width: patch.shape.width, height: rows.size }
+      number = found.add(shapes.summarize(frame, shape, known.cell.height), rows)
+      counts.grow_to(found.count(), 0)
+      counts[number] += 1
     }
   }
 
-  if unknown.is_empty() { return marks }
-
-  // A known piece may only be a fragment that a retouch broke off, so try without trusting those
-  // too.
-  from_scratch = cover_loosely(known, rows, pieces)
-  if marks.is_empty() { return from_scratch }
-
-  marks += cover_loosely(known, rest, unknown)
-  if estimate(known, from_scratch) < estimate(known, marks) { from_scratch } else { marks }
+  learn(edit known, found, List.filled_by(found.count(), number => u32(number)), counts)
 }
 
-// Tries the matches in these pieces from the largest down, and keeps each that shortens the marks.
-fn cover_loosely(known: Catalog, rows: [u64], pieces: [Piece]) -> List<Mark> {
-  var matches = pieces.flat_map(piece => known.matches(piece, rows))
-  matches.sort_by(found => (-found.gain, found.shape, found.y, found.x))
-  matches.dedup()
+// Adds candidates to the catalog, commonest first, unless it can already draw them cheaply. That
+// passes over retouched copies, and blobs of components that touch.
+simd fn learn(edit known: Catalog, table: Shapes, take candidates: List<u32>, counts: [Int]) {
+  var ranked = candidates
+  ranked.retain(number => table.summary(number).pixels > 1)
+  ranked.sort_by_int(number => Int(table.summary(number).pixels) - (counts[number] << 16))
 
-  var placements = List<Mark>(), rest = copy rows, spelled = corrections.spell(rows, known.cell)
-  var rejected = 0
-  for found in matches {
-    if known.match_at(found.shape, found.x, found.y, rest) is none { continue }
+  var coverer = Coverer(known.cell), shape = [u64(0); max_side]
+  for number in ranked {
+    summary = table.summary(number)
+    if known.shapes.find(summary, table.rows_of(number)) is not none { continue }
 
-    var after = copy rest
-    known.shapes[found.shape].flip(edit after, found.x, found.y)
-    respelled = corrections.spell(after, known.cell)
-    if placement_bits(known) + estimate(known, respelled) < estimate(known, spelled) {
-      placements.push(design.place(found.shape, found.x, found.y))
-      (rest, spelled) = (after, respelled)
-    } else {
-      rejected += 1
-      if rejected == max_rejected_matches { break }
+    table.load(number, known.cell.height, edit shape)
+    patch_bits = prices.patch_bits(shape, Int(summary.width), Int(summary.height), known.cell)
+    cover_bits = cover_shape(known, shape, Int(summary.height), edit coverer)
+    if cover_bits >= patch_bits
+        or counts[number] * (cover_bits - placement_bits(known)) > patch_bits {
+      known.add(summary, shape)
     }
   }
-
-  placements + spelled
 }
 
-fn estimate(known: Catalog, marks: [Mark]) -> Int {
-  marks.sum(mark => if mark.ink is :part(_) {
-    placement_bits(known)
-  } else {
-    writer.mark_bits(mark, known.cell, 0)
+// Returns the size of a shape's cover, in bits.
+simd fn cover_shape(known: Catalog, shape: Canvas, height: Side, edit coverer: Coverer) -> Int {
+  coverer.start(height)
+  bitmap.each_piece(shape, height, (frame, piece) => {
+    number = known.shapes.find(shapes.summarize(frame, piece, height), piece[..frame.height])
+    coverer.add_piece(known, frame, piece, number)
+  })
+
+  coverer.search(known)
+}
+
+fn cover_all(known: Catalog, given: Cuttings) -> List<Covers> {
+  numbers = List.filled_by(given.shapes.count(), shape => {
+    known.shapes.find(given.shapes.summary(shape), given.shapes.rows_of(shape))
+  })
+
+  parallel.filled_by(given.count().ceil_div(characters_at_once), batch => {
+    start = batch * characters_at_once
+    cover_some(known, given, numbers, start, min(start + characters_at_once, given.count()))
   })
 }
 
-// Parts aren't ranked yet, so this supposes that their numbers are all equally long.
-fn placement_bits(known: Catalog) -> Int {
-  writer.mark_bits(design.place(0, 0, 0), known.cell, 0) + u64(known.shapes.size).bit_width()
+// `numbers` has the catalog's number for each of the sheet's shapes that it knows.
+simd fn cover_some(
+  known: Catalog,
+  given: Cuttings,
+  numbers: [u32?],
+  start: Int,
+  end: Int,
+) -> Covers {
+  var covers = Covers {}, coverer = Coverer(known.cell), shape = [u64(0); max_side]
+  for i in start..end {
+    pieces = given.pieces_of(i)
+    if pieces.all(piece => numbers[piece.shape] is not none) {
+      for piece in pieces {
+        covers.marks.push(
+          marks.place(numbers[piece.shape] else panic("it's known"), piece.x, piece.y)
+        )
+      }
+    } else {
+      coverer.start(known.cell.height)
+      for piece in pieces {
+        summary = given.shapes.summary(piece.shape)
+        given.shapes.load(piece.shape, known.cell.height, edit shape)
+        frame = Frame {
+          x: Int(piece.x),
+          y: Int(piece.y),
+          width: Int(summary.width),
+          height: Int(summary.height),
+        }
+
+        coverer.add_piece(known, frame, shape, numbers[piece.shape])
+      }
+
+      _ = coverer.search(known)
+      coverer.write(known.cell, edit covers.marks, edit covers.patches)
+    }
+
+    covers.ends.push(covers.marks.size)
+  }
+
+  covers
 }

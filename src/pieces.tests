@@ -9,7 +9,7 @@ const tree = "....#.... ######### ...###... ..#.#.#.. .#..#..#. #...#...# ....#.
 
 // Returns the marks for a character that's made by flipping these pictures at these positions. Its
 // font also has four fields and two trees, so those are parts 0 and 1.
-fn marks_for(stamps: List<(Str, Int, Int)>) -> List<Mark> {
+fn marks_for(stamps: List<(Str, Int, Int)>) -> List<design.Mark> {
   others: List<(Str, Int, Int)> = [
     (field, 0, 0),
     (field, 10, 0),

@@ -68,13 +68,22 @@ fn Shapes.grow(edit self) {
 }
 
 // Flips the pixels under a shape, on a canvas that holds a bitmap of this height.
-pub inline fn Shapes.flip(self, placed: Placed, height: Side, edit canvas: Canvas) {
+pub inline fn Shapes.flip(self, placed: Placed, height: Side, edit canvas: [u64]) {
+  require canvas.size >= max_side
+
   entry = @entries[placed.shape]
   (x, top) = (Coordinate(placed.x), Int(placed.y))
   source = @rows[entry.start - top..][..max_side]
   each_row(height, (y, _) => {
     canvas[y] ^= if u64.wrap(y - top) < u64(entry.summary.height) { source[y] <<% x } else { 0 }
   })
+}
+
+// Puts a shape at the top left of a canvas, in place of another of at most this height.
+pub inline fn Shapes.load(self, number: Int, height: Side, edit canvas: Canvas) {
+  entry = @entries[number]
+  source = @rows[entry.start..][..max_side]
+  each_row(height, (y, _) => canvas[y] = if y < entry.summary.height { source[y] } else { 0 })
 }
 
 // Sums up the shape at the top left of a canvas, which holds a bitmap of this height.
