@@ -5,8 +5,6 @@ import ./plain/design as plain { pixel }
 
 const cell = Cell { width: 32, height: 32 }
 
-fn plain_patch(text: Str) -> plain.Mark { plain.patch(pictures.piece_of(text)) }
-
 // Also checks that the quote is the plain version's price for the marks.
 fn spelled(rows: [u64], in_cell: Cell = cell) -> List<plain.Mark> {
   var ink = [u64(0); 2 * max_side], found = List<Mark>(), patches = List<Patch>()
@@ -21,8 +19,9 @@ fn spelled(rows: [u64], in_cell: Cell = cell) -> List<plain.Mark> {
 test "a stray pixel is listed, and dense ink is one patch" {
   expect spelled([0, 0]) == []
   expect spelled(picture("#....#")) == [pixel(0, 0), pixel(5, 0)]
-  expect spelled(picture("###..................# ###")) == [plain_patch("### ###"), pixel(21, 0)]
-  expect spelled(picture("#.#.#.#")) == [plain_patch("#.#.#.#")]
+  expect spelled(picture("###..................# ###"))
+    == [pictures.patch_of("### ###"), pixel(21, 0)]
+  expect spelled(picture("#.#.#.#")) == [pictures.patch_of("#.#.#.#")]
 }
 
 test "ink is spelled as in the plain version" (in_cell: Cell, seed: u32) {

@@ -1,9 +1,8 @@
 // A design says how each character is drawn. The search edits it, and the writer turns it to bits.
-//
-// Every mark flips the pixels under it. So a correction can add ink or remove it, the order of the
-// marks doesn't matter, and a placement can always be replaced by its part's own marks.
 
-import ./bitmap { Cell, Coordinate, Shape }
+import ./bitmap { Cell }
+import ./marks { Mark, Patch }
+import ./prices
 import ./sheet { Code }
 
 pub const max_depth_limit = 16
@@ -15,84 +14,110 @@ pub type DepthLimit = Int where 1 <= it <= max_depth_limit
 // bits.
 pub type Order = Int where 0 <= it <= max_order
 
-pub type Ink = part(Int) | pixel | patch(Shape)
+// Every character's marks, one after another. `ends` says where each character's stop.
+pub data Recipes { codes: List<u32> = [], ends: List<Size> = [], marks: List<Mark> = [] }
 
-// The position is from the top left corner of the character or part that has the mark.
-pub data Mark { x: Coordinate, y: Coordinate, ink: Ink }
+pub fn Recipes.count(self) -> Size { @codes.size }
 
-pub data Recipe { code: Code, marks: List<Mark> }
+pub fn Recipes.code_of(self, index: Int) -> Code { Int(@codes[index]) }
+
+pub fn Recipes.start_of(self, index: Int) -> Size {
+  if index == 0 { 0 } else { @ends[index - 1] }
+}
+
+pub fn Recipes.marks_of(self, index: Int) -> [Mark] { @marks[@start_of(index)..@ends[index]] }
 
 pub data Design {
   cell: Cell,
   depth_limit: DepthLimit,
   number_order: Order = 0,
+  patches: List<Patch> = [],
   parts: List<List<Mark>> = [],
-  recipes: List<Recipe>,
+  recipes: Recipes = Recipes {},
 }
 
-pub fn place(part: Int, x: Coordinate, y: Coordinate) -> Mark { Mark { x, y, ink: :part(part) } }
-
-pub fn pixel(x: Coordinate, y: Coordinate) -> Mark { Mark { x, y, ink: :pixel } }
-
-pub fn patch(piece: bitmap.Piece) -> Mark {
-  Mark { x: piece.x, y: piece.y, ink: :patch(piece.shape) }
+pub inline fn Design.mark_bits(self, mark: Mark) -> Int {
+  match mark.ink {
+    :part(number) => prices.placement_bits(number, @cell, @number_order)
+    :pixel => prices.pixel_bits(@cell)
+    :patch(number) => @patches[number].bits
+  }
 }
+
+pub fn Design.marks_bits(self, listed: [Mark]) -> Int { listed.sum(mark => @mark_bits(mark)) }
 
 // Returns how many placements each part has, in characters and in other parts.
 pub fn Design.placement_counts(self) -> List<Int> {
   var counts = List.filled(@parts.size, 0)
-  for marks in @parts { each_placed(marks, part => counts[part] += 1) }
-  for recipe in @recipes { each_placed(recipe.marks, part => counts[part] += 1) }
+  for listed in @parts { each_placed(listed, part => counts[part] += 1) }
+  each_placed(@recipes.marks, part => counts[part] += 1)
   counts
 }
 
-pub fn each_placed(marks: [Mark], visit: fn(Int)) {
-  for mark in marks {
+pub fn each_placed(listed: [Mark], visit: fn(Int)) {
+  for mark in listed {
     if mark.ink is :part(part) { visit(part) }
   }
 }
 
 // Replaces each placement of a chosen part by that part's own marks, which draw the same pixels.
-pub fn expand(marks: [Mark], parts: [List<Mark>], is_chosen: fn(Int) -> Bool) -> List<Mark> {
+pub fn expand(listed: [Mark], parts: [List<Mark>], is_chosen: fn(Int) -> Bool) -> List<Mark> {
   var expanded = List<Mark>()
-  for mark in marks {
-    if mark.ink is :part(part) and is_chosen(part) {
-      for inner in parts[part] {
-        expanded.push(Mark { ..inner, x: mark.x + inner.x, y: mark.y + inner.y })
-      }
-    } else {
-      expanded.push(mark)
-    }
-  }
-
+  each_expanded(listed, parts, is_chosen, mark => expanded.push(mark))
   expanded
 }
 
-// Takes parts out of the library, and writes their marks wherever they were placed. None of them
-// may place another. The remaining parts keep their order.
-pub fn Design.dissolve(edit self, is_doomed: [Bool]) {
-  parts = copy @parts
-  @edit_marks((edit marks) => marks = expand(marks, parts, part => is_doomed[part]))
-  @renumber(List.filled_by(@parts.size, part => part).filter(part => not is_doomed[part]))
+inline fn each_expanded(
+  listed: [Mark],
+  parts: [List<Mark>],
+  is_chosen: fn(Int) -> Bool,
+  visit: fn(Mark),
+) {
+  for mark in listed {
+    if mark.ink is :part(part) and is_chosen(part) {
+      for inner in parts[part] {
+        visit(Mark { ..inner, x: mark.x + inner.x, y: mark.y + inner.y })
+      }
+    } else {
+      visit(mark)
+    }
+  }
 }
 
-// Keeps just these parts, in this order. They have to include all that are placed.
-pub fn Design.renumber(edit self, kept: [Int]) {
-  var numbers: List<Int?> = List.filled(@parts.size, none)
-  for number, part in kept { numbers[part] = number }
+// Keeps just these parts, in this order. The others are dissolved: their marks are written wherever
+// they were placed. Those may only place parts that are kept.
+pub fn Design.keep_only(edit self, kept: [Int]) {
+  var numbers: List<u32?> = List.filled(@parts.size, none)
+  for number, part in kept { numbers[part] = u32(number) }
 
-  @parts = kept.map(part => @parts[part])
-  @edit_marks((edit marks) => {
-    for edit mark in marks {
-      if mark.ink is :part(part) {
-        mark.ink = :part(numbers[part] else panic("a placed part was dropped"))
-      }
-    }
+  var rewritten = List<Mark>(), start = 0
+  rewritten.reserve(@recipes.marks.size + @recipes.marks.size / 8)
+  for edit end in @recipes.ends {
+    rewrite(@recipes.marks[start..end], @parts, numbers, edit rewritten)
+    (start, end) = (end, rewritten.size)
+  }
+
+  @recipes.marks = rewritten
+  @parts = kept.map(part => {
+    var listed = List<Mark>()
+    rewrite(@parts[part], @parts, numbers, edit listed)
+    listed
   })
 }
 
-// Calls `change` on the marks of each part and each character.
-pub fn Design.edit_marks(edit self, change: pure fn(edit List<Mark>)) {
-  @parts.parallel_each((_, edit marks) => change(edit marks))
-  @recipes.parallel_each((_, edit recipe) => change(edit recipe.marks))
+inline fn rewrite(listed: [Mark], parts: [List<Mark>], numbers: [u32?], edit out: List<Mark>) {
+  each_expanded(
+    listed,
+    parts,
+    part => numbers[part] is none,
+    mark => {
+      out.push(
+        if mark.ink is :part(part) {
+          Mark { ..mark, ink: :part(numbers[part] else panic("a dissolved part places another")) }
+        } else {
+          mark
+        }
+      )
+    },
+  )
 }

@@ -1,11 +1,14 @@
-// Helpers for tests that need designs.
+// Helpers for tests that need designs. Tests write them in the plain form.
 
 import random { Rng }
 import ./bitmap { Cell }
-import ./design { Design, Mark, Recipe }
+import ./design as compact
 import ./layout
+import ./marks as compact_marks { Patch }
+import ./pictures
 import ./plain/bitmap as plain_bitmap
-import ./writer
+import ./plain/design { Design, Mark, Recipe }
+import ./plain/writer
 
 // Returns up to 12 parts, which may place earlier ones, and characters that place those.
 pub fn random_design(seed: u32) -> Design {
@@ -81,4 +84,56 @@ pub fn damaged_font(seed: u32) -> List<u8> {
   }
 
   writer.seal(stream)
+}
+
+// Returns the form that the program uses.
+pub fn from_plain(font: Design) -> compact.Design {
+  var made = compact.Design {
+    cell: font.cell,
+    depth_limit: font.depth_limit,
+    number_order: font.number_order,
+  }
+
+  for marks in font.parts {
+    made.parts.push(compact_of(marks, font.cell, edit made.patches))
+  }
+
+  for recipe in font.recipes {
+    made.recipes.marks.append(compact_of(recipe.marks, font.cell, edit made.patches))
+    made.recipes.codes.push(u32(recipe.code))
+    made.recipes.ends.push(made.recipes.marks.size)
+  }
+
+  made
+}
+
+fn compact_of(marks: [Mark], cell: Cell, edit patches: List<Patch>) -> List<compact_marks.Mark> {
+  marks.map(mark => match mark.ink {
+    :part(part) => compact_marks.place(part, mark.x, mark.y)
+    :pixel => compact_marks.pixel(mark.x, mark.y)
+    :patch(shape) => {
+      patch = Patch(pictures.canvas_of(shape.rows), shape.width, shape.rows.size, cell)
+      compact_marks.patch(patch, mark.x, mark.y, edit patches)
+    }
+  })
+}
+
+pub fn to_plain(font: compact.Design) -> Design {
+  Design {
+    cell: font.cell,
+    depth_limit: font.depth_limit,
+    number_order: font.number_order,
+    parts: font.parts.map(marks => pictures.plain_marks(marks, font.patches)),
+    recipes: List.filled_by(font.recipes.count(), i => Recipe {
+      code: font.recipes.code_of(i),
+      marks: pictures.plain_marks(font.recipes.marks_of(i), font.patches),
+    }),
+  }
+}
+
+// Returns what one of the program's steps makes of a design.
+pub fn after(font: Design, step: fn(edit compact.Design)) -> Design {
+  var made = from_plain(font)
+  step(edit made)
+  to_plain(made)
 }

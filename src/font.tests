@@ -1,10 +1,10 @@
 import cursor/low_bits
-import ./design { Design, Mark, Recipe, pixel, place }
 import ./designs
 import ./pictures { noisy_sheet, patch_of, picture }
 import ./plain/bitmap as plain_bitmap
+import ./plain/design as plain { Design, Mark, Recipe, pixel, place }
 import ./plain/font as plain_font
-import ./writer
+import ./plain/writer
 
 // Returns an 8x4 font whose only character is A.
 fn font_of(parts: List<List<Mark>>, marks: List<Mark>, depth_limit: DepthLimit = 4) -> List<u8> {
@@ -34,7 +34,7 @@ test "each code draws its own patch, and a missing code draws nothing" (cell: Ce
   given = noisy_sheet(cell, count, seed).characters
   recipes = given.map(character => {
     marks: List<Mark> = if plain_bitmap.crop(character.rows) is some(piece) {
-      [design.patch(piece)]
+      [plain.patch(piece)]
     } else {
       []
     }

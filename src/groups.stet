@@ -4,7 +4,8 @@
 // then pair up with their own neighbors, until no pair occurs twice. Many of those parts are only
 // steps toward a larger one, and are left for the ledger to dissolve.
 
-import ./design { Design, Mark }
+import ./design { Design }
+import ./marks as mark_kinds { Mark, pixel, place }
 
 // A mark is paired with this many on each side of it in reading order. That's all of them in a real
 // character, and keeps the work linear in one that has hundreds of specks.
@@ -32,12 +33,17 @@ pub fn find_groups(edit font: Design) {
     font.parts.push(candidate.pair.marks())
   }
 
-  for i, edit recipe in font.recipes { recipe.marks = grouping.slots[i].filter_map(slot => slot) }
+  font.recipes.marks.clear()
+  for i, slots in grouping.slots {
+    font.recipes.marks.extend(slots.filter_map(slot => slot))
+    font.recipes.ends[i] = font.recipes.marks.size
+  }
 }
 
 fn Grouping.new(font: Design) -> Grouping {
-  slots = font.recipes.map(
-    recipe => recipe.marks.sorted_by(mark => (mark.y, mark.x)).map(mark => some(mark))
+  slots = List.filled_by(
+    font.recipes.count(),
+    i => font.recipes.marks_of(i).sorted_by(mark => (mark.y, mark.x)).map(mark => some(mark)),
   )
 
   var found = Map<Pair, List<Site>>()
@@ -87,7 +93,7 @@ fn Grouping.merge(edit self, candidate: Candidate, part: Int) {
     edit marks = @slots[site.character]
     first = marks[site.first].take() else panic("the site has its pair")
     second = marks[site.second].take() else panic("the site has its pair")
-    marks[site.first] = design.place(part, min(first.x, second.x), min(first.y, second.y))
+    marks[site.first] = place(part, min(first.x, second.x), min(first.y, second.y))
     each_neighbor(
       marks,
       site.first,
@@ -132,8 +138,8 @@ fn pair_at(marks: [Mark?], i: Int, j: Int) -> Pair? {
   Pair {
     first: part_of(first),
     second: part_of(second),
-    right: i8(second.x - first.x),
-    down: i8(second.y - first.y),
+    right: i8(Int(second.x) - first.x),
+    down: i8(Int(second.y) - first.y),
   }
 }
 
@@ -147,5 +153,5 @@ fn Pair.marks(self) -> List<Mark> {
 }
 
 fn mark_of(part: u32?, x: Int, y: Int) -> Mark {
-  if part is some(number) { design.place(number, x, y) } else { design.pixel(x, y) }
+  if part is some(number) { place(number, x, y) } else { pixel(x, y) }
 }

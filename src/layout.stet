@@ -36,6 +36,9 @@ pub const offset_width_bits = 6
 pub const part_count_bits = 32
 pub const code_bits = 21  // The count of characters has this width too.
 
+pub const header_bits =
+  2 * side_bits + depth_bits + order_bits + offset_width_bits + part_count_bits + code_bits
+
 // Over a million characters of 64x64 noise need only 33.
 pub const max_offset_bits = 40
 

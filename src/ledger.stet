@@ -1,7 +1,9 @@
 // Keeps a part in the library only if it saves more bits than it occupies.
 
-import ./design { Design, Mark, Order }
-import ./writer { number_bits }
+import ./design { Design, Order }
+import ./marks { Mark, place }
+import ./prices { number_bits }
+import ./writer
 
 pub data Account {
   placements: Int,
@@ -21,27 +23,19 @@ pub fn accounts(font: Design) -> List<Account> {
   entry_bits = writer.find_offsets(font).width
   crowding = crowding_bits(counts, font.number_order)
   List.filled_by(font.parts.size, part => {
-    marks = font.parts[part]
-    placement_bits = writer.mark_bits(design.place(part, 0, 0), font.cell, font.number_order)
-    replacement_bits = marks.sum(
-      mark => writer.mark_bits(renumbered_without(part, mark), font.cell, font.number_order)
-    )
+    listed = font.parts[part]
+    placement_bits = font.mark_bits(place(part, 0, 0))
+    replacement_bits = listed.sum(mark => font.mark_bits(renumbered_without(part, mark)))
     Account {
       placements: counts[part],
       saves: counts[part] * (replacement_bits - placement_bits),
-      occupies: writer.marks_bits(marks, font.cell, font.number_order)
-        + entry_bits
-        + crowding[part],
+      occupies: font.marks_bits(listed) + entry_bits + crowding[part],
     }
   })
 }
 
 fn renumbered_without(removed: Int, mark: Mark) -> Mark {
-  if mark.ink is :part(part) and part > removed {
-    design.place(part - 1, mark.x, mark.y)
-  } else {
-    mark
-  }
+  if mark.ink is :part(part) and part > removed { place(part - 1, mark.x, mark.y) } else { mark }
 }
 
 // For each part, returns the most that would be saved if all later parts moved down by one. A bit
@@ -65,7 +59,10 @@ pub fn prune(edit font: Design) {
     standing = accounts(font)
     if standing.all(account => account.pays()) { return }
 
-    font.dissolve(choose_losers(font.parts, standing))
+    is_doomed = choose_losers(font.parts, standing)
+    font.keep_only(
+      List.filled_by(font.parts.size, part => part).filter(part => not is_doomed[part])
+    )
   }
 }
 
@@ -73,7 +70,7 @@ pub fn prune(edit font: Design) {
 fn rank(edit font: Design) {
   counts = font.placement_counts()
   ranking = List.filled_by(counts.size, part => part).sorted_by(part => -counts[part])
-  font.renumber(ranking)
+  font.keep_only(ranking)
 
   totals = List.filled_by(design.max_order + 1, order => {
     var total = 0

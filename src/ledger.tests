@@ -1,16 +1,17 @@
 import ./bitmap { Cell }
-import ./design { Recipe, pixel, place }
-import ./designs { plain_draw, random_design }
+import ./designs { from_plain, plain_draw, random_design }
+import ./plain/design as plain { Recipe, pixel }
+import ./plain/ledger as plain_ledger
 
 // Returns a font whose one part is two pixels, and is placed so many times.
 fn two_dots(placements: Size) -> Design {
-  recipes = List.filled_by(placements, code => Recipe { code, marks: [place(0, 0, 0)] })
-  Design {
+  recipes = List.filled_by(placements, code => Recipe { code, marks: [plain.place(0, 0, 0)] })
+  from_plain(plain.Design {
     cell: Cell { width: 8, height: 8 },
     depth_limit: 1,
     parts: [[pixel(0, 0), pixel(2, 0)]],
     recipes,
-  }
+  })
 }
 
 test "an account, worked by hand" {
@@ -27,16 +28,21 @@ test "a part stays from the placement at which it starts to pay" {
 }
 
 test "pruning changes no pixel" (seed: u32) {
-  var font = random_design(seed)
-  prune(edit font)
+  font = designs.after(random_design(seed), prune)
   expect plain_draw(font) == plain_draw(random_design(seed))
+}
+
+test "pruning keeps the parts that the plain version does" (seed: u32) {
+  var expected = random_design(seed)
+  plain_ledger.prune(edit expected)
+  expect designs.after(random_design(seed), prune) == expected
 }
 
 test "without a part that pays, the whole font grows by at least what its account says" (
   seed: u32,
 ) {
   font = random_design(seed)
-  for part, account in accounts(font) {
+  for part, account in accounts(from_plain(font)) {
     if account.pays() {
       expect designs.growth_without(font, part) >= account.saves - account.occupies
     }

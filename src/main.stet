@@ -104,8 +104,8 @@ fn draw(packed: Font, code: Code) -> List<Text> {
 fn explain(packed: Font, code: Code) -> List<Text> {
   _ = draw(packed, code)  // This refuses a character that's missing or damaged.
   written = design_of(packed)
-  recipe = written.recipes.first_where(each => each.code == code) else panic("it was just drawn")
-  report.explain(written, recipe.marks)
+  index = written.recipes.codes.find(u32(code)) else panic("it was just drawn")
+  report.explain(written, written.recipes.marks_of(index))
 }
 
 fn design_of(packed: Font) -> Design {

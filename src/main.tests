@@ -1,8 +1,8 @@
 // These tests run the real main on a simulated machine.
 import server/scenarios { CommandResult, check_all_or_nothing, read_file, run_command, write_file }
 import ./bitmap { Cell }
-import ./design { Recipe, pixel, place }
-import ./writer
+import ./plain/design as plain { Recipe, pixel, place }
+import ./plain/writer
 
 const small_sheet = "size 4x4\n0041:6090F090\n0049:E04040E0\n"
 
@@ -86,7 +86,7 @@ test "nothing is printed of a font whose last character is damaged" with scenari
   })
 
   with_tool(() => {
-    write_file("bad.font", writer.write(Design {
+    write_file("bad.font", writer.write(plain.Design {
       cell: Cell { width: 64, height: 64 },
       depth_limit: 1,
       recipes,

@@ -3,7 +3,8 @@
 // Every mark flips the pixels under it. So a correction can add ink or remove it, the order of the
 // marks doesn't matter, and a placement can always be replaced by its part's own marks.
 
-import ./bitmap { Shape }
+import ./bitmap { Canvas, Cell, Shape, Side }
+import ./prices
 
 // A patch's number is its index in a list that goes with the marks.
 pub type Ink = part(u32) | pixel | patch(u32)
@@ -13,6 +14,14 @@ pub data Mark { x: u8, y: u8, ink: Ink }
 
 // `bits` is what a mark of this patch takes in the font.
 pub data Patch { shape: Shape, bits: Int }
+
+// The patch is at the top left of the canvas.
+pub simd fn Patch.new(shape: Canvas, width: Side, height: Side, cell: Cell) -> Patch {
+  Patch {
+    shape: Shape { width, rows: shape[..height] },
+    bits: prices.patch_bits(shape, width, height, cell),
+  }
+}
 
 pub fn place(part: Int, x: Int, y: Int) -> Mark {
   Mark { x: u8(x), y: u8(y), ink: :part(u32(part)) }

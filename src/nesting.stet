@@ -1,6 +1,7 @@
 // Parts may contain other parts, but never themselves, and never beyond the depth limit.
 
-import ./design { DepthLimit, Design, Mark }
+import ./design { DepthLimit, Design }
+import ./marks { Mark }
 
 // Checks the rule. It ends even if the parts place each other in a circle.
 pub fn is_within_limit(parts: [List<Mark>], limit: DepthLimit) -> Bool {
@@ -37,7 +38,7 @@ proof fn depth_falls(parts: [List<Mark>], depths: [Int], limit: DepthLimit, chai
 // Returns each part's depth, provided that they're within the limit. Each pass settles one level.
 pub fn measure(parts: [List<Mark>], limit: DepthLimit) -> List<Int> {
   var depths = List.filled(parts.size, 0)
-  for _ in 0..limit { depths = parts.map(marks => depth_above(marks, depths)) }
+  for _ in 0..limit { depths = parts.map(listed => depth_above(listed, depths)) }
   depths
 }
 
@@ -54,9 +55,9 @@ fn is_layered(parts: [List<Mark>], depths: [Int], limit: DepthLimit) -> Bool {
   }
 }
 
-fn depth_above(marks: [Mark], depths: [Int]) -> Int {
+fn depth_above(listed: [Mark], depths: [Int]) -> Int {
   var deepest = 0
-  design.each_placed(marks, part => deepest = max(deepest, depths[part]))
+  design.each_placed(listed, part => deepest = max(deepest, depths[part]))
   deepest + 1
 }
 
@@ -71,8 +72,8 @@ pub fn flatten(edit font: Design) {
 fn flatten_part(edit font: Design, part: Int, edit depths: [Int]) {
   if depths[part] > 0 { return }
 
-  marks = copy font.parts[part]
-  design.each_placed(marks, inner => flatten_part(edit font, inner, edit depths))
-  font.parts[part] = design.expand(marks, font.parts, inner => depths[inner] == font.depth_limit)
+  listed = copy font.parts[part]
+  design.each_placed(listed, inner => flatten_part(edit font, inner, edit depths))
+  font.parts[part] = design.expand(listed, font.parts, inner => depths[inner] == font.depth_limit)
   depths[part] = depth_above(font.parts[part], depths)
 }

@@ -1,5 +1,6 @@
-import ./design { pixel, place }
 import ./designs { plain_depth, plain_draw, random_design }
+import ./marks { pixel, place }
+import ./plain/design as plain
 
 test "the check refuses a circle, and one level too many" {
   expect not is_within_limit([[place(0, 0, 0)]], 16)
@@ -14,13 +15,12 @@ test "flattening meets the limit, changes no pixel, and leaves a shallow design 
   seed: u32,
   limit: DepthLimit,
 ) {
-  before = Design { ..random_design(seed), depth_limit: limit }
-  was_within = before.parts.all(marks => plain_depth(before.parts, marks) <= limit)
-  expect is_within_limit(before.parts, limit) == was_within
+  before = plain.Design { ..random_design(seed), depth_limit: limit }
+  was_within = before.parts.all(listed => plain_depth(before.parts, listed) <= limit)
+  expect is_within_limit(designs.from_plain(before).parts, limit) == was_within
 
-  var font = copy before
-  flatten(edit font)
-  expect font.parts.all(marks => plain_depth(font.parts, marks) <= limit)
+  font = designs.after(before, flatten)
+  expect font.parts.all(listed => plain_depth(font.parts, listed) <= limit)
   expect plain_draw(font) == plain_draw(before)
   expect (font == before) == was_within
 }

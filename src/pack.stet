@@ -33,8 +33,11 @@ fn search(given: Cuttings, depth_limit: DepthLimit) -> Design {
 
   // Pruning comes first too, so that no level is spent on a part that won't stay.
   ledger.prune(edit proposed)
-  nesting.flatten(edit proposed)
-  ledger.prune(edit proposed)
+  if not nesting.is_within_limit(proposed.parts, depth_limit) {
+    nesting.flatten(edit proposed)
+    ledger.prune(edit proposed)
+  }
+
   proposed
 }
 

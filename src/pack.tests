@@ -1,13 +1,15 @@
 import random
 import ./bitmap { Cell }
-import ./design { Mark, Recipe, pixel, place }
 import ./designs
 import ./intake
 import ./invent { invent }
 import ./pictures { cut_up, drawn_sheet, noisy_sheet }
+import ./plain/design as plain { Mark, Recipe, pixel, place }
 import ./plain/pack as plain_pack
 import ./plain/sheet as plain_sheet
 import ./sheet { Sheet }
+
+fn read_back(packed: font.Font) -> plain.Design { designs.to_plain(unpack.to_design(packed)) }
 
 test "noise of any size is drawn as given" (cell: Cell, depth_limit: DepthLimit, seed: u32) {
   given = noisy_sheet(cell, 3, seed)
@@ -28,7 +30,16 @@ test "the check notices a wrong pixel, a missing or extra character, and a broke
 fn check_dot(parts: List<List<Mark>>, mark: Mark) -> Rule? {
   given = intake.read_all("size 8x1\n41:80")
   recipes: List<Recipe> = [Recipe { code: 0x41, marks: [mark] }]
-  broken_rule(writer.write(Design { cell: given.cell, depth_limit: 1, parts, recipes }), given, 4)
+  broken_rule(
+    writer.write(designs.from_plain(plain.Design {
+      cell: given.cell,
+      depth_limit: 1,
+      parts,
+      recipes,
+    })),
+    given,
+    4,
+  )
 }
 
 test "the check notices a wrong code or cell" {
@@ -48,7 +59,7 @@ test "the check notices a part that contains itself, even if no character uses i
 
 test "an invented font draws as given, and would be longer without any one of its parts" {
   given = invent(150, each(16, 24), 3)
-  written = unpack.to_design(font.open(pack(cut_up(given), 4)))
+  written = read_back(font.open(pack(cut_up(given), 4)))
   expect designs.plain_draw(written) == given.characters.map(character => character.rows)
   expect written.parts.size > 20
   for part in 0..written.parts.size { expect designs.growth_without(written, part) > 0 }
@@ -86,7 +97,7 @@ fn self_similar_sheet(cell: Cell, seed: u32) -> Sheet {
 test "the spec's rules hold where groups recur at many levels" (cell: Cell, seed: u32) {
   limit = 1 + Int(seed % 3)
   given = self_similar_sheet(cell, seed)
-  written = unpack.to_design(font.open(pack(cut_up(given), limit)))
+  written = read_back(font.open(pack(cut_up(given), limit)))
   expect designs.plain_draw(written) == given.characters.map(character => character.rows)
   for part, marks in written.parts {
     expect designs.growth_without(written, part) > 0
@@ -96,7 +107,7 @@ test "the spec's rules hold where groups recur at many levels" (cell: Cell, seed
 
 test "parts nest as deep as the limit lets them" {
   limit = each(1..=3)
-  parts = unpack.to_design(
+  parts = read_back(
     font.open(pack(cut_up(self_similar_sheet(Cell { width: 64, height: 64 }, 1)), limit))
   ).parts
   expect parts.map(marks => designs.plain_depth(parts, marks)).max() == limit

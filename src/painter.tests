@@ -1,10 +1,11 @@
 import ./bitmap { Cell }
-import ./design { DepthLimit, Design, Mark, Recipe, pixel, place }
+import ./design { DepthLimit }
 import ./designs
 import ./pictures { noisy_sheet, patch_of }
 import ./plain/bitmap as plain_bitmap
+import ./plain/design as plain_design { Design, Mark, Recipe, pixel, place }
 import ./plain/font as plain_font
-import ./writer
+import ./plain/writer
 
 // Checks that a painter draws or refuses each code as the plain version does.
 fn expect_plain_answers(file: [u8], codes: [Code]) {
@@ -29,7 +30,7 @@ test "a painter finds each code, however large the characters are" (cell: Cell, 
   recipes = noisy_sheet(cell, [0, 1, 70][seed % 3], seed).characters.map(character => Recipe {
     code: 1000 + character.code,
     marks: if plain_bitmap.crop(character.rows) is some(piece) {
-      [design.patch(piece)]
+      [plain_design.patch(piece)]
     } else {
       []
     },

@@ -3,7 +3,6 @@
 import random
 import ./bitmap { Canvas, Cell, Frame, Piece, Shape, full_row, max_side }
 import ./cuttings { Cuttings }
-import ./design { Mark }
 import ./font
 import ./intake
 import ./marks
@@ -42,7 +41,7 @@ pub fn noisy_sheet(cell: Cell, count: Size, seed: u32) -> Sheet {
 
 pub fn piece_of(text: Str) -> Piece { plain_bitmap.crop(picture(text)) else panic("no ink") }
 
-pub fn patch_of(text: Str) -> Mark { design.patch(piece_of(text)) }
+pub fn patch_of(text: Str) -> plain.Mark { plain.patch(piece_of(text)) }
 
 pub fn canvas_of(rows: [u64]) -> Canvas {
   var canvas = [u64(0); max_side]

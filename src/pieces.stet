@@ -6,7 +6,7 @@ import ./bitmap { Canvas, Frame, Shape, Side, max_side }
 import ./catalog { Catalog }
 import ./cover { Coverer, placement_bits }
 import ./cuttings { Cuttings }
-import ./design { DepthLimit, Design, Recipe }
+import ./design { DepthLimit, Design }
 import ./marks { Mark, Patch }
 import ./prices
 import ./shapes { Placed, Shapes }
@@ -22,35 +22,32 @@ pub fn first_design(given: Cuttings, depth_limit: DepthLimit) -> Design {
   learn_pieces(edit known, given)
   learn_patches(edit known, cover_all(known, given))
 
-  var recipes = List<Recipe>()
-  for batch in cover_all(known, given) {
-    var start = 0
-    for end in batch.ends {
-      found = batch.marks[start..end].map(mark => design.Mark {
-        x: Int(mark.x),
-        y: Int(mark.y),
-        ink: match mark.ink {
-          :part(part) => :part(Int(part))
-          :pixel => :pixel
-          :patch(patch) => :patch(batch.patches[patch].shape)
-        },
-      })
-
-      recipes.push(Recipe { code: given.code_of(recipes.size), marks: found })
-      start = end
-    }
+  var font = Design { cell: given.cell, depth_limit }, shape = [u64(0); max_side]
+  for number in 0..known.shapes.count() {
+    summary = known.shapes.summary(number)
+    known.shapes.load(number, given.cell.height, edit shape)
+    patch = Patch(shape, Int(summary.width), Int(summary.height), given.cell)
+    font.parts.push([marks.patch(patch, 0, 0, edit font.patches)])
   }
 
-  parts: List<List<design.Mark>> = List.filled_by(known.shapes.count(), number => {
-    shape = Shape {
-      width: Int(known.shapes.summary(number).width),
-      rows: known.shapes.rows_of(number),
-    }
+  font.recipes.codes = List.filled_by(given.count(), i => u32(given.code_of(i)))
+  for batch in take cover_all(known, given) { add_covers(edit font, batch) }
+  font
+}
 
-    [design.Mark { x: 0, y: 0, ink: :patch(shape) }]
-  })
+fn add_covers(edit font: Design, take batch: Covers) {
+  for end in batch.ends { font.recipes.ends.push(font.recipes.marks.size + end) }
+  for mark in batch.marks {
+    font.recipes.marks.push(
+      if mark.ink is :patch(number) {
+        Mark { ..mark, ink: :patch(u32(font.patches.size + number)) }
+      } else {
+        mark
+      }
+    )
+  }
 
-  Design { cell: given.cell, depth_limit, parts, recipes }
+  font.patches.append(take batch.patches)
 }
 
 // Learns from the pieces that occur more than once.

@@ -1,7 +1,7 @@
 import ./bitmap { Cell }
-import ./design { pixel, place }
 import ./designs
 import ./pictures { cut_up, picture }
+import ./plain/design as plain { pixel, place }
 import ./sheet { Character, Sheet }
 
 const field = "######### #...#...# #...#...# ######### #...#...# #...#...# #########"
@@ -9,7 +9,7 @@ const tree = "....#.... ######### ...###... ..#.#.#.. .#..#..#. #...#...# ....#.
 
 // Returns the marks for a character that's made by flipping these pictures at these positions. Its
 // font also has four fields and two trees, so those are parts 0 and 1.
-fn marks_for(stamps: List<(Str, Int, Int)>) -> List<design.Mark> {
+fn marks_for(stamps: List<(Str, Int, Int)>) -> List<plain.Mark> {
   others: List<(Str, Int, Int)> = [
     (field, 0, 0),
     (field, 10, 0),
@@ -23,7 +23,7 @@ fn marks_for(stamps: List<(Str, Int, Int)>) -> List<design.Mark> {
     characters: [stamped(0, stamps), stamped(1, others)],
   }
 
-  found = first_design(cut_up(given), 4)
+  found = designs.to_plain(first_design(cut_up(given), 4))
   expect designs.plain_draw(found) == given.characters.map(character => character.rows)
   found.recipes[0].marks
 }

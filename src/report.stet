@@ -1,20 +1,21 @@
 // Says what's in a packed font, and how a character is built.
 
 import ./bitmap { has_pixel }
-import ./design { Design, Mark, max_depth_limit }
+import ./design { Design, max_depth_limit }
 import ./ledger
+import ./marks as mark_kinds { Mark }
 import ./nesting
 import ./writer
 
 pub fn summary(font: Design) -> List<Text> {
-  count = font.recipes.size
+  count = font.recipes.count()
   plain_bytes = (count * font.cell.width * font.cell.height).ceil_div(8)
   total_bits = writer.font_bits(font)
-  marks = font.recipes.flat_map(recipe => recipe.marks)
+  marks = font.recipes.marks
   placements = marks.filter(mark => mark.ink is :part(_))
   pixels = marks.filter(mark => mark.ink is :pixel)
   patches = marks.filter(mark => mark.ink is :patch(_))
-  library_bits = font.parts.sum(part => bits(font, part))
+  library_bits = font.parts.sum(part => font.marks_bits(part))
   deepest = nesting.measure(font.parts, font.depth_limit).max() else 0
   [
     size_line(
@@ -26,18 +27,17 @@ pub fn summary(font: Design) -> List<Text> {
       library_bits,
       "  {font.parts.size.with_noun("part", "parts")}, nested {deepest} deep (the limit is {font.depth_limit})",
     ),
-    size_line(bits(font, placements), "  {placements.size.with_noun("placement", "placements")}"),
     size_line(
-      bits(font, pixels),
+      font.marks_bits(placements),
+      "  {placements.size.with_noun("placement", "placements")}",
+    ),
+    size_line(
+      font.marks_bits(pixels),
       "  {pixels.size.with_noun("corrected pixel", "corrected pixels")}",
     ),
-    size_line(bits(font, patches), "  {patches.size.with_noun("patch", "patches")}"),
-    size_line(total_bits - library_bits - bits(font, marks), "  header and indexes"),
+    size_line(font.marks_bits(patches), "  {patches.size.with_noun("patch", "patches")}"),
+    size_line(total_bits - library_bits - font.marks_bits(marks), "  header and indexes"),
   ]
-}
-
-fn bits(font: Design, marks: [Mark]) -> Int {
-  writer.marks_bits(marks, font.cell, font.number_order)
 }
 
 fn size_line(bit_count: Int, what: Str) -> Text {
@@ -94,7 +94,7 @@ fn ink_of(font: Design, marks: [Mark]) -> List<u64> {
     match mark.ink {
       :part(_) => panic("a character that draws is within the depth limit")
       :pixel => rows[mark.y] ^= u64(1) << mark.x
-      :patch(shape) => shape.flip(edit rows, mark.x, mark.y)
+      :patch(patch) => font.patches[patch].shape.flip(edit rows, Int(mark.x), Int(mark.y))
     }
   }
 
@@ -107,7 +107,10 @@ fn list_mark(font: Design, mark: Mark, prefix: Str, edit lines: List<Text>) {
   what = match mark.ink {
     :part(part) => "part {part}"
     :pixel => "pixel"
-    :patch(shape) => "{shape.width}x{shape.rows.size} patch"
+    :patch(patch) => {
+      shape = font.patches[patch].shape
+      "{shape.width}x{shape.rows.size} patch"
+    }
   }
 
   lines.push("{prefix}{what} at {mark.x},{mark.y}")

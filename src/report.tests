@@ -1,20 +1,21 @@
 import ./bitmap { Cell }
-import ./design { Recipe, pixel, place }
+import ./designs
 import ./pictures { patch_of }
+import ./plain/design as plain { Recipe, pixel, place }
 
 fn sample() -> Design {
-  Design {
+  designs.from_plain(plain.Design {
     cell: Cell { width: 8, height: 4 },
     depth_limit: 2,
     parts: [[patch_of("## #.")], [place(0, 0, 0), place(0, 3, 1)]],
     recipes: [
       Recipe { code: 65, marks: [place(1, 3, 0), pixel(3, 0), place(0, 0, 2), pixel(0, 0)] },
     ],
-  }
+  })
 }
 
 test "explain shows where each pixel comes from" {
-  expect explain(sample(), sample().recipes[0].marks).join("\n") == """
+  expect explain(sample(), sample().recipes.marks).join("\n") == """
     + . . - A . . .
     . . . A . . A A
     B B . . . . A .

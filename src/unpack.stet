@@ -1,10 +1,11 @@
 // Reads a whole packed font back.
 
 import parallel
-import ./bitmap { Shape, max_side }
-import ./design { Design, Ink, Mark, Recipe }
+import ./bitmap { max_side }
+import ./design { Design }
 import ./fields { Damaged, Fields }
-import ./font { Font }
+import ./font { Font, MarkHead }
+import ./marks { Mark, Patch }
 import ./painter { Painter, page_size }
 import ./sheet { Character, Code, Lines, Sheet }
 
@@ -53,39 +54,44 @@ pub fn rows_of(packed: Font, code: Code) -> List<u64>? {
 
 // Recovers the design that the font was written from.
 pub fn to_design(packed: Font) -> Design {
-  parts = List.filled_by(packed.part_count, number => read_marks(packed, packed.part(number)))
-  recipes = packed.codes().map(code => {
-    Recipe {
-      code,
-      marks: read_marks(packed, packed.find(code) else panic("a font has each code that it lists")),
-    }
-  })
-
-  Design {
+  var written = Design {
     cell: packed.cell,
     depth_limit: packed.depth_limit,
     number_order: packed.number_order,
-    parts,
-    recipes,
   }
+
+  for number in 0..packed.part_count {
+    var listed = List<Mark>()
+    read_marks(packed, packed.part(number), edit listed, edit written.patches)
+    written.parts.push(listed)
+  }
+
+  written.recipes.codes = packed.codes().map(code => u32(code))
+  packed.each_character((_, record) => {
+    read_marks(packed, record, edit written.recipes.marks, edit written.patches)
+    written.recipes.ends.push(written.recipes.marks.size)
+  })
+
+  written
 }
 
-fn read_marks(packed: Font, record: Fields) -> List<Mark> {
-  var marks = List<Mark>(), input = record
+inline fn read_marks(
+  packed: Font,
+  record: Fields,
+  edit listed: List<Mark>,
+  edit patches: List<Patch>,
+) {
+  var input = record
   while input.remaining() > 0 {
-    head = packed.read_head(edit input, 0, 0)
-    ink: Ink = match head.kind {
-      :part(number) => :part(number)
-      :pixel => :pixel
+    MarkHead { x, y, kind } = packed.read_head(edit input, 0, 0)
+    listed.push(match kind {
+      :part(number) => marks.place(number, x, y)
+      :pixel => marks.pixel(x, y)
       :patch(width, height) => {
-        var rows = List.filled(height, u64(0))
-        font.flip_patch(edit input, width, 0, edit rows)
-        :patch(Shape { width, rows })
+        var shape = [u64(0); max_side]
+        font.flip_patch(edit input, width, 0, edit shape[..height])
+        marks.patch(Patch(shape, width, height, packed.cell), x, y, edit patches)
       }
-    }
-
-    marks.push(Mark { x: head.x, y: head.y, ink })
+    })
   }
-
-  marks
 }

@@ -1,14 +1,14 @@
 import ./bitmap { Cell }
-import ./design { pixel }
-import ./designs { plain_draw, random_design }
+import ./designs { from_plain, plain_draw, random_design }
 import ./pictures
+import ./plain/design as plain { Recipe, pixel }
 import ./plain/sheet as plain_sheet
 import ./writer
 
 test "a design reads back as it was written, and draws as the plain version does" (seed: u32) {
   written = random_design(seed)
-  file = writer.write(written)
-  expect to_design(font.open(file)) == written
+  file = writer.write(from_plain(written))
+  expect to_design(font.open(file)) == from_plain(written)
   expect pictures.drawn_sheet(file).characters.map(character => character.rows)
     == plain_draw(written)
 }
@@ -16,13 +16,13 @@ test "a design reads back as it was written, and draws as the plain version does
 test "a sheet is printed in order, across many pieces and gaps in its codes" {
   cell = Cell { width: 64, height: 64 }
   codes = [0, 63, 64] + List.filled_by(300, i => 0xFF00 + 5 * i) + [0x20000]
-  written = Design {
+  written = plain.Design {
     cell,
     depth_limit: 1,
     recipes: codes.map(code => Recipe { code, marks: [pixel(code % 64, code % 61)] }),
   }
 
-  file = writer.write(written)
+  file = writer.write(from_plain(written))
   var text = List<u8>()
   print(Painter(font.open(file)), piece => text.extend(piece))
   bitmaps = plain_draw(written)

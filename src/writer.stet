@@ -1,18 +1,37 @@
-// Writes a design as layout.stet describes. Sizes are measured by the code that writes, with a
-// `put` that only counts, so the search's prices are those of the file.
+// Writes a design as layout.stet describes.
 
 import crc
 import cursor/low_bits
-import ./bitmap { Cell, Shape }
-import ./design { Design, Mark, Order }
-import ./layout { block_size, coordinate_bits, group_size }
+import ./bitmap { Shape, Side }
+import ./design { Design, Order, Recipes }
+import ./layout { block_size, code_bits, coordinate_bits, group_size }
+import ./marks { Mark }
+import ./prices { number_bits }
 
 pub fn write(font: Design) -> List<u8> {
+  offsets = find_offsets(font)
   var stream = low_bits.Writer.new()
-  put_font(font, (value, width) => {
-    stream.put(u32.wrap(value), min(width, 32))
-    if width > 32 { stream.put(Int(value >> 32), width - 32) }
-  })
+  put(font.cell.width - 1, layout.side_bits, edit stream)
+  put(font.cell.height - 1, layout.side_bits, edit stream)
+  put(font.depth_limit - 1, layout.depth_bits, edit stream)
+  put(font.number_order, layout.order_bits, edit stream)
+  put(offsets.width, layout.offset_width_bits, edit stream)
+  put(font.parts.size, layout.part_count_bits, edit stream)
+  put(font.recipes.count(), code_bits, edit stream)
+
+  for end in offsets.part_ends { put(end, offsets.width, edit stream) }
+  for block, start in offsets.block_starts {
+    put(font.recipes.code_of(block * block_size), code_bits, edit stream)
+    put(start, offsets.width, edit stream)
+  }
+
+  for listed in font.parts { put_marks(font, listed, edit stream) }
+  for i in 0..font.recipes.count() {
+    listed = font.recipes.marks_of(i)
+    put_number(gap_before(font.recipes, i), layout.gap_order, edit stream)
+    put_number(font.marks_bits(listed), layout.length_order, edit stream)
+    put_marks(font, listed, edit stream)
+  }
 
   seal(stream.finish())
 }
@@ -23,125 +42,115 @@ pub fn seal(stream: [u8]) -> List<u8> {
 }
 
 pub fn font_bits(font: Design) -> Int {
-  var bits = 8 * layout.stream_at
-  put_font(font, (_, width) => bits += width)
-  bits
+  offsets = find_offsets(font)
+  8 * layout.stream_at
+    + layout.header_bits
+    + offsets.part_ends.size * offsets.width
+    + offsets.block_starts.size * (code_bits + offsets.width)
+    + offsets.end
 }
 
-pub fn marks_bits(marks: [Mark], cell: Cell, order: Order) -> Int {
-  marks.sum(mark => mark_bits(mark, cell, order))
-}
-
-pub fn mark_bits(mark: Mark, cell: Cell, order: Order) -> Int {
-  var bits = 0
-  put_mark(mark, cell, order, (_, width) => bits += width)
-  bits
-}
-
-pub fn number_bits(number: Int, order: Order) -> Int {
-  var bits = 0
-  put_number(number, order, (_, width) => bits += width)
-  bits
-}
-
-// Where each part ends and each block starts, and how wide a field has to be to hold those offsets.
-pub data Offsets { part_ends: List<Int>, block_starts: List<Int>, width: Int }
+// Where each part ends, each block starts and the last one ends, and how wide a field has to be to
+// hold those offsets.
+pub data Offsets { part_ends: List<Int>, block_starts: List<Int>, end: Int, width: Int }
 
 pub fn find_offsets(font: Design) -> Offsets {
   var part_ends = List<Int>(), block_starts = List<Int>(), at = 0
-  for marks in font.parts {
-    at += marks_bits(marks, font.cell, font.number_order)
+  for listed in font.parts {
+    at += font.marks_bits(listed)
     part_ends.push(at)
   }
 
-  for i in 0..font.recipes.size {
+  for i in 0..font.recipes.count() {
     if i % block_size == 0 { block_starts.push(at) }
-    put_character(font, i, (_, width) => at += width)
+    at += record_bits(font.recipes, i, font.marks_bits(font.recipes.marks_of(i)))
   }
 
-  Offsets { part_ends, block_starts, width: u64(at).bit_width() }
+  Offsets { part_ends, block_starts, end: at, width: u64(at).bit_width() }
 }
 
-fn put_font(font: Design, put: fn(u64, Int)) {
-  offsets = find_offsets(font)
-  put(u64(font.cell.width - 1), layout.side_bits)
-  put(u64(font.cell.height - 1), layout.side_bits)
-  put(u64(font.depth_limit - 1), layout.depth_bits)
-  put(u64(font.number_order), layout.order_bits)
-  put(u64(offsets.width), layout.offset_width_bits)
-  put(u64(font.parts.size), layout.part_count_bits)
-  put(u64(font.recipes.size), layout.code_bits)
-
-  for end in offsets.part_ends { put(u64(end), offsets.width) }
-  for block, start in offsets.block_starts {
-    put(u64(font.recipes[block * block_size].code), layout.code_bits)
-    put(u64(start), offsets.width)
-  }
-
-  for marks in font.parts {
-    for mark in marks { put_mark(mark, font.cell, font.number_order, put) }
-  }
-
-  for i in 0..font.recipes.size { put_character(font, i, put) }
+// Returns the size of a character's record, given that of its marks.
+pub inline fn record_bits(recipes: Recipes, index: Int, marks_bits: Int) -> Int {
+  number_bits(gap_before(recipes, index), layout.gap_order)
+    + number_bits(marks_bits, layout.length_order)
+    + marks_bits
 }
 
-fn put_character(font: Design, index: Int, put: fn(u64, Int)) {
-  recipe = font.recipes[index]
-  gap = if index % block_size == 0 { 0 } else { recipe.code - font.recipes[index - 1].code - 1 }
-  put_number(gap, layout.gap_order, put)
-  put_number(marks_bits(recipe.marks, font.cell, font.number_order), layout.length_order, put)
-  for mark in recipe.marks { put_mark(mark, font.cell, font.number_order, put) }
+inline fn gap_before(recipes: Recipes, index: Int) -> Int {
+  if index % block_size == 0 { 0 } else { recipes.code_of(index) - recipes.code_of(index - 1) - 1 }
 }
 
-fn put_mark(mark: Mark, cell: Cell, order: Order, put: fn(u64, Int)) {
-  put(u64(mark.x), coordinate_bits(cell.width))
-  put(u64(mark.y), coordinate_bits(cell.height))
-  match mark.ink {
-    :part(number) => {
-      put(0, 1)
-      put_number(number, order, put)
-    }
-    :pixel => put(0b01, 2)
-    :patch(shape) => {
-      put(0b11, 2)
-      put(u64(shape.width - 1), coordinate_bits(cell.width))
-      put(u64(shape.rows.size - 1), coordinate_bits(cell.height))
-      put_rows(shape, put)
+inline fn put_marks(font: Design, listed: [Mark], edit stream: low_bits.Writer) {
+  (x_bits, y_bits) = (coordinate_bits(font.cell.width), coordinate_bits(font.cell.height))
+  for mark in listed {
+    position = Int(mark.x) | (Int(mark.y) << x_bits)
+    match mark.ink {
+      :part(number) => {
+        put(position, x_bits + y_bits + 1, edit stream)
+        put_number(number, font.number_order, edit stream)
+      }
+      :pixel => put(position | (0b01 << (x_bits + y_bits)), x_bits + y_bits + 2, edit stream)
+      :patch(number) => {
+        patch = font.patches[number]
+        put(position | (0b11 << (x_bits + y_bits)), x_bits + y_bits + 2, edit stream)
+        put(patch.shape.width - 1, x_bits, edit stream)
+        put(patch.shape.rows.size - 1, y_bits, edit stream)
+        put_rows(
+          patch.shape,
+          patch.bits < prices.whole_patch_bits(patch.shape, font.cell),
+          edit stream,
+        )
+      }
     }
   }
 }
 
-fn put_rows(shape: Shape, put: fn(u64, Int)) {
-  var changes_bits = 0
-  put_changes(shape, (_, width) => changes_bits += width)
-  if changes_bits < shape.width * shape.rows.size {
-    put(1, 1)
-    put_changes(shape, put)
-  } else {
-    put(0, 1)
-    for row in shape.rows { put(row, shape.width) }
-  }
-}
-
-fn put_changes(shape: Shape, put: fn(u64, Int)) {
+fn put_rows(shape: Shape, is_changes: Bool, edit stream: low_bits.Writer) {
+  put(Int(is_changes), 1, edit stream)
   var above = u64(0)
   for row in shape.rows {
-    changes = row ^ above
-    above = row
-    put(u64(changes != 0), 1)
-    if changes == 0 { continue }
-
-    for x in 0..shape.width by group_size {
-      group = (changes >> x) & bitmap.full_row(group_size)
-      put(u64(group != 0), 1)
-      if group != 0 { put(group, min(group_size, shape.width - x)) }
+    if is_changes {
+      put_changes(row ^ above, shape.width, edit stream)
+    } else {
+      put(Int(u32.wrap(row)), min(shape.width, 32), edit stream)
+      put(Int(row >> 32), max(shape.width - 32, 0), edit stream)
     }
+
+    above = row
   }
 }
 
-fn put_number(number: Int, order: Order, put: fn(u64, Int)) {
-  biased = u64(number + (1 << order))
-  width = biased.bit_width() - 1
-  put(u64(1) << (width - order), width - order + 1)
-  put(biased - (u64(1) << width), width)
+// The groups that are the same are a zero each, so a run of them is written with the next group.
+inline fn put_changes(changes: u64, width: Side, edit stream: low_bits.Writer) {
+  put(Int(changes != 0), 1, edit stream)
+  if changes == 0 { return }
+
+  var left = changes, groups_done = 0
+  while left != 0 {
+    index = left.trailing_zeros() / group_size
+    (x, skipped) = (index * group_size, index - groups_done)
+    group = (left >> x) & bitmap.full_row(group_size)
+    put((1 + 2 * Int(group)) << skipped, skipped + 1 + min(group_size, width - x), edit stream)
+    left ^= group << x
+    groups_done = index + 1
+  }
+
+  put(0, width.ceil_div(group_size) - groups_done, edit stream)
+}
+
+inline fn put_number(number: Int, order: Order, edit stream: low_bits.Writer) {
+  biased = number + (1 << order)
+  width = u64(biased).bit_width() - 1
+  (zeros, low) = (width - order, biased - (1 << width))
+  if zeros + 1 + width <= 32 {
+    stream.put((1 + 2 * low) << zeros, zeros + 1 + width)
+  } else {
+    put(1 << zeros, zeros + 1, edit stream)
+    put(low, width, edit stream)
+  }
+}
+
+inline fn put(value: Int, width: Int, edit stream: low_bits.Writer) {
+  stream.put(value, min(width, 32))
+  if width > 32 { stream.put(value >> 32, width - 32) }
 }
