@@ -4,154 +4,297 @@
 // then pair up with their own neighbors, until no pair occurs twice. Many of those parts are only
 // steps toward a larger one, and are left for the ledger to dissolve.
 
+import parallel
 import ./design { Design }
-import ./marks as mark_kinds { Mark, pixel, place }
+import ./marks { Mark }
+import ./shapes { mix }
 
 // A mark is paired with this many on each side of it in reading order. That's all of them in a real
 // character, and keeps the work linear in one that has hundreds of specks.
 const reach = 12
 
-// Two marks, and how far the second is from the first. A part of none stands for a pixel.
-data Pair { first: u32?, second: u32?, right: i8, down: i8 }
+// A slot is emptied, and not removed, so that sites stay valid. There's a border around each
+// character's. A patch that recurs is already a part, so patches don't pair.
+type Content = pairable | patch | empty | border
 
-// Where a pair occurs: a character, and two of its slots.
-data Site { character: u32, first: u16, second: u16 }
+// A pairable slot's `item` is 0 for a pixel, or its part's number plus 1.
+data Slot { content: Content, x: u8 = 0, y: u8 = 0, item: u32 = 0 }
 
-data Candidate { pair: Pair, sites: List<Site> }
+// Where a pair occurs: its two slots, in reading order.
+data Site { first: u32, second: u32 }
 
-type Grouping {
-  // Each character's marks. A slot is emptied, and not removed, so that sites stay valid.
-  slots: List<List<Mark?>>,
-  // A candidate may list sites that have since been merged, so its count is an upper bound.
-  queue: Heap<Candidate>,
-}
+// A pair of items, and where its sites are listed. Some may have been merged since they were
+// counted.
+data Candidate { count: u32, first: u32, second: u32, start: Size }
+
+// Pairs that occur more than once.
+data Pairs { candidates: List<Candidate> = [], sites: List<Site> = [] }
+
+type Grouping { slots: List<Slot>, sites: List<Site>, queue: Heap<Candidate> = Heap() }
 
 pub fn find_groups(edit font: Design) {
-  var grouping = Grouping(font)
+  slots = slots_of(font)
+  first = first_pairs(slots, font.parts.size + 1)
+  var grouping = Grouping { slots, sites: first.sites }, tally = Tally {}, found = List<Candidate>()
+  for candidate in first.candidates { grouping.queue.push(candidate, is_commoner) }
   while grouping.pop_commonest() is some(candidate) {
-    grouping.merge(candidate, font.parts.size)
-    font.parts.push(candidate.pair.marks())
+    font.parts.push(grouping.marks_of(candidate))
+    item = u32(font.parts.size)
+    grouping.merge(candidate, item, edit tally)
+    found.clear()
+    tally.collect(item, edit found, edit grouping.sites)
+    for next in found { grouping.queue.push(next, is_commoner) }
   }
 
-  font.recipes.marks.clear()
-  for i, slots in grouping.slots {
-    font.recipes.marks.extend(slots.filter_map(slot => slot))
-    font.recipes.ends[i] = font.recipes.marks.size
-  }
-}
-
-fn Grouping.new(font: Design) -> Grouping {
-  slots = List.filled_by(
-    font.recipes.count(),
-    i => font.recipes.marks_of(i).sorted_by(mark => (mark.y, mark.x)).map(mark => some(mark)),
-  )
-
-  var found = Map<Pair, List<Site>>()
-  for character, marks in slots {
-    for i in 0..marks.size {
-      for j in i + 1..min(i + 1 + reach, marks.size) {
-        note_pair(marks, character, i, j, edit found)
+  var count = 0, character = 0
+  for slot in grouping.slots[1..] {
+    match slot.content {
+      :pairable | :patch => {
+        font.recipes.marks[count] = slot.mark()
+        count += 1
+      }
+      :empty => {}
+      :border => {
+        font.recipes.ends[character] = count
+        character += 1
       }
     }
   }
 
-  var grouping = Grouping { slots, queue: Heap() }
-  grouping.enqueue(found)
-  grouping
+  font.recipes.marks.truncate(count)
 }
 
-fn Grouping.enqueue(edit self, found: Map<Pair, List<Site>>) {
-  for pair, sites in found {
-    if sites.size >= 2 { @queue.push(Candidate { pair, sites }, is_commoner) }
+// Returns each character's marks in reading order.
+fn slots_of(font: Design) -> List<Slot> {
+  recipes = font.recipes
+  var slots = List.filled(recipes.marks.size + recipes.count() + 1, Slot { content: :border })
+  batches = recipes.count().ceil_div(characters_at_once)
+  bounds = List.filled_by(batches + 1, batch => {
+    index = min(batch * characters_at_once, recipes.count())
+    recipes.start_of(index) + index + 1
+  })
+
+  parallel.parts(edit slots, bounds, (batch, edit own) => {
+    var at = 0
+    for i in batch * characters_at_once..min((batch + 1) * characters_at_once, recipes.count()) {
+      listed = recipes.marks_of(i)
+      for k, mark in listed { own[at + k] = Slot(mark) }
+      own[at..at + listed.size].sort_by(slot => slot.position())
+      at += listed.size + 1
+    }
+  })
+
+  slots
+}
+
+const characters_at_once = 4096
+
+fn Slot.new(mark: Mark) -> Slot {
+  match mark.ink {
+    :part(part) => Slot { content: :pairable, x: mark.x, y: mark.y, item: part + 1 }
+    :pixel => Slot { content: :pairable, x: mark.x, y: mark.y }
+    :patch(patch) => Slot { content: :patch, x: mark.x, y: mark.y, item: patch }
   }
 }
 
-fn is_commoner(a: Candidate, b: Candidate) -> Bool { a.sites.size > b.sites.size }
+// Positions rise in reading order.
+fn Slot.position(self) -> Int { (Int(@y) << 8) | @x }
+
+fn Slot.mark(self) -> Mark {
+  ink: marks.Ink = if @content is :patch {
+    :patch(@item)
+  } else if @item == 0 {
+    :pixel
+  } else {
+    :part(@item - 1)
+  }
+
+  Mark { x: @x, y: @y, ink }
+}
+
+// Finds the pairs that the characters start with, in the order that they first occur. It takes one
+// first item at a time, which keeps each tally small enough for the cache.
+fn first_pairs(slots: [Slot], item_count: Int) -> Pairs {
+  var starts = List.filled(item_count + 1, 0)
+  for slot in slots {
+    if slot.content is :pairable { starts[slot.item + 1] += 1 }
+  }
+
+  for item in 0..item_count { starts[item + 1] += starts[item] }
+  var by_item = List.filled(starts[item_count], u32(0)), next = copy starts
+  for i, slot in slots {
+    if slot.content is :pairable {
+      by_item[next[slot.item]] = u32(i)
+      next[slot.item] += 1
+    }
+  }
+
+  shares = parallel.filled_by(share_count, share => {
+    var pairs = Pairs {}, tally = Tally {}
+    for item in share..item_count by share_count {
+      for i in by_item[starts[item]..starts[item + 1]] { note_following(slots, i, edit tally) }
+      tally.collect(u32(item), edit pairs.candidates, edit pairs.sites)
+    }
+
+    pairs
+  })
+
+  var all = Pairs {}
+  for share in take shares {
+    for candidate in share.candidates {
+      all.candidates.push(Candidate { ..candidate, start: all.sites.size + candidate.start })
+    }
+
+    all.sites.extend(share.sites)
+  }
+
+  all.candidates.sort_by_int(candidate => {
+    site = all.sites[candidate.start]
+    Int(site.first) * reach + (site.second - site.first - 1)
+  })
+
+  all
+}
+
+const share_count = 16
+
+inline fn note_following(slots: [Slot], i: Int, edit tally: Tally) {
+  for j in i + 1..=i + reach {
+    if slots[j].content is :border { return }
+    if slots[j].content is :pairable { tally.note(slots, i, j, slots[i].item) }
+  }
+}
+
+fn is_commoner(a: Candidate, b: Candidate) -> Bool { a.count > b.count }
 
 fn Grouping.pop_commonest(edit self) -> Candidate? {
   loop {
-    var candidate = try @queue.pop(is_commoner)
-    (pair, listed) = (candidate.pair, candidate.sites.size)
-    candidate.sites.retain(site => @still_has(pair, site))
-    if candidate.sites.size == listed { return candidate }
-    if candidate.sites.size >= 2 { @queue.push(candidate, is_commoner) }
-  }
-}
+    candidate = try @queue.pop(is_commoner)
+    edit sites = @sites[candidate.start..][..candidate.count]
+    var count = 0
+    for i in 0..sites.size {
+      sites[count] = sites[i]
+      count += Int(has_pair(@slots, sites[i], candidate))
+    }
 
-fn Grouping.still_has(self, pair: Pair, site: Site) -> Bool {
-  pair_at(@slots[site.character], site.first, site.second) == pair
-}
-
-// Replaces the pair by a placement of `part` wherever it occurs, and queues the pairs that this
-// makes.
-fn Grouping.merge(edit self, candidate: Candidate, part: Int) {
-  var found = Map<Pair, List<Site>>()
-  for site in candidate.sites {
-    // Sites can share a mark, as in a row of three equal dots.
-    if not @still_has(candidate.pair, site) { continue }
-
-    edit marks = @slots[site.character]
-    first = marks[site.first].take() else panic("the site has its pair")
-    second = marks[site.second].take() else panic("the site has its pair")
-    marks[site.first] = place(part, min(first.x, second.x), min(first.y, second.y))
-    each_neighbor(
-      marks,
-      site.first,
-      other => note_pair(marks, site.character, site.first, other, edit found),
-    )
-  }
-
-  @enqueue(found)
-}
-
-fn each_neighbor(marks: [Mark?], slot: Int, visit: fn(Int)) {
-  for step in [-1, 1] {
-    var other = slot + step, visited = 0
-    while 0 <= other < marks.size and visited < reach {
-      if marks[other] is not none {
-        visit(other)
-        visited += 1
-      }
-
-      other += step
+    if count == sites.size { return candidate }
+    if count >= 2 {
+      @queue.push(Candidate { ..candidate, count: u32(count) }, is_commoner)
     }
   }
 }
 
-// Records a pair with its marks in reading order, so that it has one spelling wherever it occurs.
-fn note_pair(marks: [Mark?], character: Int, i: Int, j: Int, edit found: Map<Pair, List<Site>>) {
-  pair = pair_at(marks, i, j) else return
-  if pair.down < 0 or (pair.down == 0 and pair.right < 0) {
-    return note_pair(marks, character, j, i, edit found)
+// A slot only moves when it gets a new item, so the distance needs no checking.
+inline fn has_pair(slots: [Slot], site: Site, candidate: Candidate) -> Bool {
+  (first, second) = (slots[site.first], slots[site.second])
+  (first.content is :pairable)
+    & (first.item == candidate.first)
+    & (second.content is :pairable)
+    & (second.item == candidate.second)
+}
+
+fn Grouping.marks_of(self, candidate: Candidate) -> List<Mark> {
+  site = @sites[candidate.start]
+  (first, second) = (@slots[site.first], @slots[site.second])
+  left = min(first.x, second.x)
+  [
+    Mark { ..first.mark(), x: first.x - left, y: 0 },
+    Mark { ..second.mark(), x: second.x - left, y: second.y - first.y },
+  ]
+}
+
+// Replaces the pair by a new item wherever it occurs, and notes the pairs that this makes.
+fn Grouping.merge(edit self, candidate: Candidate, item: u32, edit tally: Tally) {
+  for site in @sites[candidate.start..][..candidate.count] {
+    // Sites can share a mark, as in a row of three equal dots.
+    if not has_pair(@slots, site, candidate) { continue }
+
+    first = @slots[site.first]
+    @slots[site.first] = Slot { ..first, x: min(first.x, @slots[site.second].x), item }
+    @slots[site.second].content = :empty
+    note_neighbors(@slots, site.first, -1, edit tally)
+    note_neighbors(@slots, site.first, 1, edit tally)
+  }
+}
+
+inline fn note_neighbors(slots: [Slot], i: Int, step: Int, edit tally: Tally) {
+  var j = i + step, visited = 0
+  while visited < reach and slots[j].content is not :border {
+    if slots[j].content is :pairable {
+      is_before = slots[j].position() < slots[i].position()
+      tally.note(slots, if is_before { j } else { i }, if is_before { i } else { j }, slots[i].item)
+    }
+
+    visited += Int(slots[j].content is not :empty)
+    j += step
+  }
+}
+
+// Counts pairs that all have one item in common.
+type Tally {
+  notes: List<Note> = [],
+  // An open hash table of indexes into `kinds`, plus 1.
+  table: List<u32> = [],
+  kinds: List<Kind> = [],
+}
+
+// `kind` is the pair's key until the notes are counted, and then its index among the kinds.
+data Note { kind: u64, site: Site }
+
+// A pair that was noted. `next` is where its next site goes, once it's known to be a candidate.
+data Kind { key: u64, count: u32, next: Size = 0 }
+
+// The slots have to be in reading order, so that a pair has one key wherever it occurs.
+inline fn Tally.note(edit self, slots: [Slot], i: Int, j: Int, common: u32) {
+  (first, second) = (slots[i], slots[j])
+  is_first_common = first.item == common
+  other = if is_first_common { second.item } else { first.item }
+  distance = (u64(second.y - first.y) << 8) | u64(second.x -% first.x)
+  key = (u64(other) << 32) | (distance << 1) | u64(is_first_common)
+  @notes.push(Note { kind: key, site: Site { first: u32(i), second: u32(j) } })
+}
+
+// Adds the pairs that were noted more than once, in the order of their first notes, and starts
+// anew.
+fn Tally.collect(edit self, common: u32, edit candidates: List<Candidate>, edit sites: List<Site>) {
+  bits = u64(@notes.size).bit_width() + 2
+  @table.clear()
+  @table.grow_by(1 << bits, 0)
+  @kinds.clear()
+  for edit note in @notes {
+    var at = Int(mix(note.kind) >> (64 - bits))
+    while @table[at] != 0 and @kinds[@table[at] - 1].key != note.kind {
+      at = (at + 1) & (@table.size - 1)
+    }
+
+    if @table[at] == 0 {
+      @kinds.push(Kind { key: note.kind, count: 0 })
+      @table[at] = u32(@kinds.size)
+    }
+
+    note.kind = u64(@table[at] - 1)
+    @kinds[@table[at] - 1].count += 1
   }
 
-  found.get_or_insert(pair, [])
-    .push(Site { character: u32(character), first: u16(i), second: u16(j) })
-}
+  var end = sites.size
+  for edit kind in @kinds {
+    if kind.count < 2 { continue }
 
-// A patch that recurs is already a part, so patches don't pair.
-fn pair_at(marks: [Mark?], i: Int, j: Int) -> Pair? {
-  some(first) = marks[i] else return none
-  some(second) = marks[j] else return none
-  if first.ink is :patch(_) or second.ink is :patch(_) { return none }
-
-  Pair {
-    first: part_of(first),
-    second: part_of(second),
-    right: i8(Int(second.x) - first.x),
-    down: i8(Int(second.y) - first.y),
+    other = u32(kind.key >> 32)
+    (first, second) = if kind.key & 1 == 1 { (common, other) } else { (other, common) }
+    candidates.push(Candidate { count: kind.count, first, second, start: end })
+    kind.next = end
+    end += kind.count
   }
-}
 
-fn part_of(mark: Mark) -> u32? {
-  if mark.ink is :part(part) { u32(part) } else { none }
-}
+  sites.grow_to(end, Site { first: 0, second: 0 })
+  for note in @notes {
+    edit kind = @kinds[Int(note.kind)]
+    if kind.count >= 2 {
+      sites[kind.next] = note.site
+      kind.next += 1
+    }
+  }
 
-fn Pair.marks(self) -> List<Mark> {
-  right = Int(@right)
-  [mark_of(@first, max(-right, 0), 0), mark_of(@second, max(right, 0), @down)]
-}
-
-fn mark_of(part: u32?, x: Int, y: Int) -> Mark {
-  if part is some(number) { place(number, x, y) } else { pixel(x, y) }
+  @notes.clear()
 }

@@ -1,6 +1,8 @@
+import random
 import ./bitmap { Cell }
 import ./designs { plain_draw, random_design }
 import ./plain/design as plain { Recipe }
+import ./plain/groups as plain_groups
 
 fn grouped(characters: List<List<plain.Mark>>) -> plain.Design {
   recipes = List.filled_by(characters.size, code => Recipe { code, marks: characters[code] })
@@ -42,4 +44,17 @@ test "in a row of equal dots, no dot is used twice" {
 test "grouping changes no pixel" (seed: u32) {
   font = designs.after(random_design(seed), find_groups)
   expect plain_draw(font) == plain_draw(random_design(seed))
+}
+
+test "the groups are the plain version's, even among ties and crowds of marks" (seed: u32) {
+  var rng = random.new(seed), expected = random_design(seed)
+  for edit recipe in expected.recipes {
+    for _ in 0..rng.below(if rng.chance(0.2) { 40 } else { 4 }) {
+      recipe.marks.push(plain.pixel(rng.below(7), rng.below(5)))
+    }
+  }
+
+  font = designs.after(expected, find_groups)
+  plain_groups.find_groups(edit expected)
+  expect font == expected
 }
