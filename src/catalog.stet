@@ -7,17 +7,24 @@
 import masks
 import ./bitmap { Canvas, Cell, Coordinate, Side, band, each_row, max_side, sum_rows }
 import ./landmarks { Survey, Tip, window_count }
-import ./shapes { Shapes, Summary }
+import ./shapes { Placed, Shapes, Summary }
 
 // A window that many shapes share says little, so only the first of them are filed under it.
 const max_filed = 64
 
-// A shape at a position: its number, and then a byte each for y and x.
+// A match may lack one pixel in this many of its shape's.
+pub const pixels_per_miss = 6
+
+// A shape at a position, in one word: its count of pixels, 32 bits of number, and bytes for y and
+// x.
 pub type Placement = Int
 
-pub fn shape_of(placement: Placement) -> Int { placement >> 16 }
-pub fn y_of(placement: Placement) -> Coordinate { (placement >> 8) & 63 }
-pub fn x_of(placement: Placement) -> Coordinate { placement & 63 }
+pub fn pixels_of(placement: Placement) -> Int { placement >> 48 }
+pub fn shape_of(placement: Placement) -> Int { (placement >> 16) & 0xFFFF_FFFF }
+
+pub fn placed_of(placement: Placement) -> Placed {
+  Placed { shape: u32(shape_of(placement)), x: u8.wrap(placement), y: u8.wrap(placement >> 8) }
+}
 
 // The shapes that are filed under one landmark. A tip whose smaller window is in a drawer is only
 // counted in those of its larger windows, since any ink that leads there has found it already.
@@ -33,33 +40,41 @@ const weights = 4
 const column_count = 5
 
 // A drawer that a tip of some ink leads to. `fitting` has a bit for each shape that stays in the
-// cell.
+// cell. `tip` is its position, as in a placement.
 pub data Lead { fitting: u64, weights_at: Size, start: u32, tip: u32 }
+
+// Most suggestions are ruled out by a sample of the shape's first rows. In a narrow cell each word
+// of it has two rows, `sample_size` apart, and it covers the whole shape.
+const max_sample_size = 32
+type SampleSize = Int where 1 <= it <= max_sample_size
+
+fn is_narrow(cell: Cell) -> Bool { cell.width <= 32 }
 
 pub type Catalog {
   pub readonly cell: Cell,
   pub readonly shapes: Shapes = Shapes(),
-  // Each shape's rows again, padded with blanks to `stride`, so that comparing them needs no masks.
-  padded_rows: List<u64> = List.filled(max_side, 0),
-  stride: Int,
+  // A sample of each shape, padded with blanks so that comparing it needs no masks.
+  samples: List<u64> = List.filled(max_sample_size, 0),
+  sample_size: SampleSize,
   // An open hash table, which is at most half full.
   drawers: List<Drawer> = List.filled(64, Drawer {}),
   drawer_count: Size = 0,
   columns: List<u8> = List.filled(max_filed, 0),
   // For each stored tip, where its shape would be if the tip were at 0,0.
-  placements: List<Placement> = [],
+  pub readonly placements: List<Placement> = [],
   survey: Survey,
 }
 
 pub fn Catalog.new(cell: Cell) -> Catalog {
-  Catalog { cell, stride: cell.height.round_up(band), survey: Survey(cell) }
+  words = if is_narrow(cell) { cell.height.ceil_div(2) } else { cell.height }
+  Catalog { cell, sample_size: min(words.round_up(band), max_sample_size), survey: Survey(cell) }
 }
 
 // Adds a new shape, which is at the top left of the canvas.
 pub simd fn Catalog.add(edit self, summary: Summary, shape: Canvas) {
   number = Int(@shapes.add(summary, shape[..summary.height]))
-  @padded_rows.grow_by(@stride, 0)
-  @padded_rows[number * @stride..][..@stride].copy_from(shape[..@stride])
+  @samples.grow_by(@sample_size, 0)
+  for y in 0..@sample_size { @samples[number * @sample_size + y] = @sample_word(shape, y) }
 
   @survey.find_tips(shape, @cell.height)
   for i in 0..@survey.tips.size {
@@ -103,9 +118,11 @@ fn Catalog.store(edit self, slot: Int, number: Int, summary: Summary, tip: Tip) 
   if @drawers[slot].stored == @drawers[slot].capacity { @drawers[slot] = @enlarged(@drawers[slot]) }
 
   edit drawer = @drawers[slot]
-  values = [tip.x, tip.y, summary.width - tip.x, summary.height - tip.y, weight_of(summary.pixels)]
+  (x, y) = (tip.x, tip.y)
+  values = [x, y, summary.width - x, summary.height - y, weight_of(summary.pixels)]
   for column, value in values { @columns[drawer.column_at(column) + drawer.stored] = value }
-  @placements[Int(drawer.start) + drawer.stored] = (number << 16) - (Int(tip.y) << 8) - tip.x
+  @placements[Int(drawer.start) + drawer.stored] =
+    (Int(summary.pixels) << 48) + (number << 16) - (Int(y) << 8) - x
   drawer.stored += 1
 }
 
@@ -168,18 +185,44 @@ pub inline fn Catalog.select(self, lead: Lead, lightest: u8, heaviest: u8) -> u6
   lead.fitting & masks.bitmask_x64(k => column[k] -% lightest <= heaviest -% lightest)
 }
 
-pub inline fn Catalog.placement(self, lead: Lead, index: Int) -> Placement {
-  @placements[lead.start + index] + lead.tip
-}
-
 // A bitmap with blank rows enough below it to compare a canvas's worth from any row.
 pub type TallCanvas = [u64; 2 * max_side]
 
-// Counts the pixels of a placed shape that the ink lacks.
-pub inline fn Catalog.misses(self, placement: Placement, ink: TallCanvas) -> Int {
-  (x, top) = (x_of(placement), y_of(placement))
-  shape = @padded_rows[shape_of(placement) * @stride..][..max_side]
-  Int(sum_rows(@cell.height, y => u64((shape[y] & ~(ink[top + y] >> x)).count_ones())))
+inline fn Catalog.sample_word(self, rows: [u64], y: Int) -> u64 {
+  if is_narrow(@cell) { rows[y] | (rows[y + @sample_size] <<% 32) } else { rows[y] }
+}
+
+// Arranges ink as the samples are.
+pub inline fn Catalog.sample(self, ink: TallCanvas, edit sampled: TallCanvas) {
+  each_row(@cell.height, (y, _) => sampled[y] = @sample_word(ink, y))
+}
+
+// Counts the pixels that sampled ink lacks of four placed shapes' samples. Each count has 16 bits
+// of the result, so that they share one sum.
+pub inline fn Catalog.sample_misses(self, group: [Placement; 4], sampled: TallCanvas) -> u64 {
+  (a, b) = (@sample_of(group[0]), @sample_of(group[1]))
+  (c, d) = (@sample_of(group[2]), @sample_of(group[3]))
+  sum_rows(@sample_size, y => {
+    word_misses(a, group[0], sampled, y)
+      | (word_misses(b, group[1], sampled, y) <<% 16)
+      | (word_misses(c, group[2], sampled, y) <<% 32)
+      | (word_misses(d, group[3], sampled, y) <<% 48)
+  })
+}
+
+inline fn Catalog.sample_of(self, placement: Placement) -> [u64] {
+  start = shape_of(placement) * @sample_size
+  @samples[start..start + max_sample_size]
+}
+
+// The shift moves some of a word's second row into its first, but only beyond the shape's width.
+inline fn word_misses(
+  sample: [u64],
+  placement: Placement,
+  sampled: TallCanvas,
+  y: Coordinate,
+) -> u64 {
+  u64((sample[y] & ~(sampled[((placement >> 8) & 63) + y] >> (placement & 63))).count_ones())
 }
 
 // Puts a count of pixels in a byte, keeping its order. Large counts are rounded down by up to 3%.

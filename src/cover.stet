@@ -1,13 +1,12 @@
 // Covers a bitmap with placements of the catalog's shapes, and corrections.
 
 import ./bitmap { Canvas, Cell, Frame, Side, each_row, max_side }
-import ./catalog { Catalog, Lead, Placement, TallCanvas, shape_of, x_of, y_of }
+import ./catalog { Catalog, Lead, TallCanvas }
 import ./corrections { Quote }
 import ./landmarks { Survey }
 import ./marks { Mark, Patch }
-import ./matches { Matches }
+import ./matches { Match, Matches }
 import ./prices
-import ./shapes { Placed }
 
 // Noise has thousands of small matches that don't help, so a cover gives up after this many.
 const max_rejected_matches = 4
@@ -20,12 +19,14 @@ pub fn placement_bits(known: Catalog) -> Int {
 // Placements, and the ink that they leave to be spelled.
 type Attempt {
   placements: List<Mark> = [],
+  gains: List<Int> = [],
   rest: TallCanvas = [0; 2 * max_side],
   quoted: Quote = Quote {},
 }
 
 fn Attempt.clear(edit self) {
   @placements.clear()
+  @gains.clear()
   @rest[..max_side].fill(0)
   @quoted = Quote {}
 }
@@ -75,6 +76,7 @@ pub simd fn Coverer.add_piece(
   @survey.find_tips(shape, cell.height)
   if number is some(part) {
     @trusting.placements.push(marks.place(part, frame.x, frame.y))
+    @trusting.gains.push(quoted.pixels)
   } else {
     @trusting.add_ink(frame, shape, quoted, cell)
   }
@@ -97,10 +99,11 @@ pub fn Coverer.search(edit self, known: Catalog) -> Int {
   if @trusting.quoted.pixels == 0 { return @trusting.bits(known) }
 
   has_known_pieces = not @trusting.placements.is_empty()
-  @trusting.improve(known, @leads, Int.max_value(), edit @matches)
+  @trusting.improve(known, @leads, Int.max_value(), [], edit @matches)
   if has_known_pieces {
     @leads.extend(@known_leads)
-    @from_scratch.improve(known, @leads, @trusting.bits(known), edit @matches)
+    @trusting.gains.sort()
+    @from_scratch.improve(known, @leads, @trusting.bits(known), @trusting.gains, edit @matches)
     if @from_scratch.bits(known) < @trusting.bits(known) {
       swap(edit @trusting, edit @from_scratch)
     }
@@ -122,22 +125,24 @@ simd fn Attempt.improve(
   known: Catalog,
   leads: [Lead],
   bits_to_beat: Int,
+  likely_gains: [Int],
   edit matches: Matches,
 ) {
   (cell, price) = (known.cell, placement_bits(known))
   @quoted = @quoted.or_whole(@rest, cell)
-  ink = copy @rest
-  matches.restart()
+  matches.restart(known, @rest)
   var rejected = 0
   while @quoted.bits > price
       and (@placements.size + 1) * price < bits_to_beat
       and rejected < max_rejected_matches {
-    found = matches.next(known, leads, ink, @rest, @quoted) else return
-    placed = Placed { shape: u32(shape_of(found)), x: u8(x_of(found)), y: u8(y_of(found)) }
+    guess =
+      likely_gains.get(likely_gains.size - 1 - @placements.size) else @quoted.largest * 15 / 16
+    Match { placed, gain } = matches.next(known, leads, @rest, @quoted, guess) else return
     known.shapes.flip(placed, cell.height, edit @rest)
     after = corrections.quote(@rest, cell)
     if price + after.bits < @quoted.bits {
       @placements.push(marks.place(placed.shape, placed.x, placed.y))
+      @gains.push(gain)
       @quoted = after
     } else {
       known.shapes.flip(placed, cell.height, edit @rest)

@@ -4,136 +4,187 @@
 // So they're compared a range of weights at a time, from the heaviest, and only when they're
 // needed.
 
-import ./catalog { Catalog, Lead, Placement, TallCanvas, pixels_below, shape_of, weight_of }
+import ./bitmap { band, each_row, max_side }
+import ./catalog { Catalog, Lead, Placement, TallCanvas, pixels_below, pixels_per_miss, weight_of }
 import ./corrections { Quote }
+import ./shapes { Placed }
 
-// A match may lack one pixel in this many of its shape's.
-const pixels_per_miss = 6
+// A shape at a position. `gain` is how many fewer pixels of the ink are left if it's placed there.
+pub data Match { placed: Placed, gain: Int }
 
-// A match's rank has its gain, which is how many fewer pixels it leaves, above its placement. The
-// latter is inverted, so that of two equal gains, the lower shape, y and x rank higher.
+// A match's rank has its gain above its shape and position. Those are inverted, so that of two
+// equal gains, the lower shape, y and x rank higher.
 const gain_shift = 48
-const placement_mask = (1 << gain_shift) - 1
+const place_mask = (1 << gain_shift) - 1
 
 const memo_size = 2048
 
-data Selection { chosen: u64, lead: Lead }
+// So many placements are compared together, with a count for each in one word.
+const at_once = 4
+
+// `source` has the lead's tip in its high half, and the index of its first placement in the low.
+data Selection { chosen: u64, source: Int }
+
+// A selection's bits are read this many at a time, whether or not it has as many.
+const bits_at_once = 8
 
 pub type Matches {
+  ink: TallCanvas = [0; 2 * max_side],
+  sampled: TallCanvas = [0; 2 * max_side],
   // No shape of this weight or more is left to compare.
   floor: Int = 0,
-  // The ranks of the matches that haven't been handed out, in rising order.
+  // The ranks of the matches that were found and not yet handed out, in rising order.
   ranks: List<Int> = [],
-  // Most placements are suggested by several tips. This holds recent ones, each under its search.
+  // Most placements are suggested by several tips. This holds recent ones, marked with `pass`.
   memo: List<Int> = List.filled(memo_size, 0),
-  search: u16 = 0,
+  pass: u16 = 0,
   selections: List<Selection> = [],
   suggested: List<Placement> = [],
+  distinct: List<Placement> = [],
 }
 
 pub fn Matches.new() -> Matches { Matches {} }
 
-pub fn Matches.restart(edit self) {
+pub inline fn Matches.restart(edit self, known: Catalog, ink: TallCanvas) {
+  each_row(known.cell.height, (y, _) => @ink[y] = ink[y])
+  known.sample(ink, edit @sampled)
   @floor = 256
   @ranks.clear()
-  @search += 1
-  if @search == 1 << 14 {
-    @search = 1
+  @pass += 1
+  if @pass == 1 << 14 {
+    @pass = 1
     @memo.fill(0)
   }
 }
 
-// Returns the best match with `ink` that's left, passing over any that don't also match `rest`.
-// `quoted` describes `rest`, which must only lose pixels in number from one call to the next.
+fn weight_above(pixels: Int) -> Int { Int(weight_of(min(pixels, max_side * max_side))) + 1 }
+
+// Returns the next best match that also matches `rest`, which `quoted` describes. A good
+// guess at its gain saves work.
 pub simd fn Matches.next(
   edit self,
   known: Catalog,
   leads: [Lead],
-  ink: TallCanvas,
   rest: TallCanvas,
   quoted: Quote,
-) -> Placement? {
+  guess: Int,
+) -> Match? {
   if quoted.pixels == 0 { return none }
 
   most_pixels = quoted.pixels + quoted.pixels / (pixels_per_miss - 1)
-  @floor = min(@floor, Int(weight_of(min(most_pixels, 64 * 64))) + 1)
+  @floor = min(@floor, weight_above(most_pixels))
   loop {
     // A match can't gain more than its shape's pixels, so one that gains more than this is the
     // best.
     bound = pixels_below(@floor)
-    var wanted = if bound >= quoted.largest { quoted.largest * 15 / 16 } else { bound * 3 / 4 }
-    while @ranks.last() is some(rank) {
-      placement = ~rank & placement_mask
-      pixels = Int(known.shapes.summary(shape_of(placement)).pixels)
-      is_match = pixels <= most_pixels and known.misses(placement, rest) * pixels_per_miss <= pixels
-      if is_match and rank >> gain_shift <= bound {
-        wanted = rank >> gain_shift
-        break
+    while @ranks.last() is some(best) and best >> gain_shift > bound {
+      while @ranks.last() == best { _ = @ranks.pop() }
+      placed = catalog.placed_of(~best)
+      pixels = Int(known.shapes.summary(placed.shape).pixels)
+      if pixels <= most_pixels
+          and known.shapes.misses(placed, known.cell.height, rest) * pixels_per_miss <= pixels {
+        return Match { placed, gain: best >> gain_shift }
       }
-
-      if rank >> gain_shift <= bound { break }
-      while @ranks.last() == rank { _ = @ranks.pop() }
-      if is_match { return placement }
     }
 
     if @floor == 0 { return none }
-    lightest = weight_of(max(wanted, 1))
-    @compare(known, leads, ink, lightest, u8(@floor - 1))
+    lightest = weight_of(max(if guess <= bound { guess } else { bound * 3 / 4 }, 1))
+    count = @suggest(known, leads, lightest, u8(@floor - 1))
+    @compare(known, count)
     @floor = lightest
   }
 }
 
-// Ranks the matches among the shapes in this range of weights. The loops store every item and count
-// those that they keep, since a branch would often be mispredicted.
-inline fn Matches.compare(
+// Lists the placements in this range of weights that might match, and returns how many there are.
+// The loops store every item and count those that they keep, since a branch would often be
+// mispredicted.
+inline fn Matches.suggest(
   edit self,
   known: Catalog,
   leads: [Lead],
-  ink: TallCanvas,
   lightest: u8,
   heaviest: u8,
-) {
-  @selections.grow_to(leads.size + 1, Selection {
-    chosen: 0,
-    lead: Lead { fitting: 0, weights_at: 0, start: 0, tip: 0 },
-  })
-
+) -> Int {
+  @selections.grow_to(leads.size + 1, Selection { chosen: 0, source: 0 })
+  edit selections = @selections[..]
   var selected = 0, total = 0
   for lead in leads {
     chosen = known.select(lead, lightest, heaviest)
-    @selections[selected] = Selection { chosen, lead }
+    selections[selected] = Selection { chosen, source: (Int(lead.tip) << 32) | lead.start }
     selected += Int(chosen != 0)
     total += chosen.count_ones()
   }
 
-  @suggested.grow_to(total + 1, 0)
+  @suggested.grow_to(total + bits_at_once, 0)
   edit suggested = @suggested[..]
-  edit memo = @memo[..memo_size]
-  search = Int(@search) << gain_shift
   var count = 0
-  for selection in @selections[..selected] {
+  for selection in selections[..selected] {
     var left = selection.chosen
-    while left != 0 {
-      placement = known.placement(selection.lead, left.trailing_zeros())
-      left &= left - 1
-      slot = Int((u64.wrap(placement) *% 0x9E37_79B9_7F4A_7C15) >> 53)
-      suggested[count] = placement
-      count += Int(memo[slot] != search | placement)
-      memo[slot] = search | placement
+    end = count + left.count_ones()
+    while count < end {
+      edit out = suggested[count..count + bits_at_once]
+      for k in 0..bits_at_once {
+        out[k] = selection.source +% left.trailing_zeros()
+        left &= left -% 1
+      }
+
+      count += bits_at_once
+    }
+
+    count = end
+  }
+
+  edit memo = @memo[..memo_size]
+  placements = known.placements[..]
+  pass = Int(@pass) << gain_shift
+  for edit source in suggested[..count] {
+    source = placements[source & 0xFFFF_FFFF] + (source >> 32)
+  }
+
+  @distinct.grow_to(count + at_once, 0)
+  edit distinct = @distinct[..]
+  var kept = 0
+  for placement in suggested[..count] {
+    slot = Int((u64.wrap(placement) *% 0x9E37_79B9_7F4A_7C15) >> 53)
+    marked = pass | (placement & place_mask)
+    is_new = memo[slot] != marked
+    memo[slot] = marked
+    distinct[kept] = placement
+    kept += Int(is_new)
+  }
+
+  kept
+}
+
+// Ranks the matches among the first `count` suggestions.
+inline fn Matches.compare(edit self, known: Catalog, count: Int) {
+  edit suggested = @suggested[..count + at_once]
+  edit distinct = @distinct[..count + at_once]
+
+  // The last group is filled with a shape that has -1 pixels, and so can't match.
+  for i in 0..at_once { distinct[count + i] = -1 << 48 }
+  var kept = 0
+  for first in 0..count by at_once {
+    group = [distinct[first], distinct[first + 1], distinct[first + 2], distinct[first + 3]]
+    misses = known.sample_misses(group, @sampled)
+    for k in 0..at_once {
+      suggested[kept] = group[k]
+      kept += Int(
+        Int((misses >> (16 * k)) & 0xFFFF) * pixels_per_miss <= catalog.pixels_of(group[k])
+      )
     }
   }
 
-  var kept = 0
-  for i in 0..count {
-    placement = suggested[i]
-    pixels = Int(known.shapes.summary(shape_of(placement)).pixels)
-    misses = known.misses(placement, ink)
-    suggested[kept] = ((pixels - 2 * misses) << gain_shift) | (~placement & placement_mask)
-    kept += Int(misses * pixels_per_miss <= pixels)
+  var ranked = 0
+  for placement in suggested[..kept] {
+    pixels = catalog.pixels_of(placement)
+    misses = known.shapes.misses(catalog.placed_of(placement), known.cell.height, @ink)
+    distinct[ranked] = ((pixels - 2 * misses) << gain_shift) | (~placement & place_mask)
+    ranked += Int(misses * pixels_per_miss <= pixels)
   }
 
-  if kept > 0 {
-    @ranks.extend(suggested[..kept])
+  if ranked > 0 {
+    @ranks.extend(distinct[..ranked])
     @ranks.sort()
   }
 }

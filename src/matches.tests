@@ -3,7 +3,7 @@ import ./bitmap { Cell, Shape, max_side }
 import ./corrections
 import ./landmarks { Survey }
 import ./pictures { canvas_of, picture, pieces_of, summary_of }
-import ./plain/catalog as plain_catalog { Match }
+import ./plain/catalog as plain_catalog
 
 fn catalog_of(cell: Cell, learned: [Shape]) -> Catalog {
   var known = Catalog(cell)
@@ -12,7 +12,7 @@ fn catalog_of(cell: Cell, learned: [Shape]) -> Catalog {
 }
 
 // Returns every match that's handed out, in order.
-fn matches_in(known: Catalog, rows: [u64]) -> List<Match> {
+fn matches_in(known: Catalog, rows: [u64]) -> List<plain_catalog.Match> {
   var survey = Survey(known.cell), leads = List<Lead>(), ink = [u64(0); 2 * max_side]
   for piece in pieces_of(rows) {
     survey.find_tips(canvas_of(piece.shape.rows), known.cell.height)
@@ -20,29 +20,30 @@ fn matches_in(known: Catalog, rows: [u64]) -> List<Match> {
   }
 
   ink[..rows.size].copy_from(rows)
-  var matches = Matches(), found = List<Match>()
-  matches.restart()
-  while matches.next(known, leads, ink, ink, corrections.quote(ink, known.cell)) is some(next) {
-    gain = known.shapes.summary(shape_of(next)).pixels - 2 * known.misses(next, ink)
-    found.push(Match { shape: shape_of(next), x: catalog.x_of(next), y: catalog.y_of(next), gain })
+  var matches = Matches(), found = List<plain_catalog.Match>()
+  matches.restart(known, ink)
+  quoted = corrections.quote(ink, known.cell)
+  while matches.next(known, leads, ink, quoted, quoted.largest) is some(next) {
+    Placed { shape, x, y } = next.placed
+    found.push(plain_catalog.Match { shape: Int(shape), x: Int(x), y: Int(y), gain: next.gain })
   }
 
   found
 }
 
 // Returns where the catalog finds a small window frame in a picture.
-fn frames_in(text: Str) -> List<Match> {
+fn frames_in(text: Str) -> List<plain_catalog.Match> {
   frame = Shape { width: 5, rows: picture("##### #.#.# #####") }
   matches_in(catalog_of(Cell { width: 10, height: 10 }, [frame]), picture(text))
 }
 
 test "a shape is found where it touches other ink" {
   expect frames_in("#....... ######## #..#.#.# #..#####")
-    == [Match { shape: 0, x: 3, y: 1, gain: 13 }]
+    == [plain_catalog.Match { shape: 0, x: 3, y: 1, gain: 13 }]
 }
 
 test "a shape is found if it lacks a little, but not if it lacks much" {
-  expect frames_in("##### #.#.. #####") == [Match { shape: 0, x: 0, y: 0, gain: 11 }]
+  expect frames_in("##### #.#.. #####") == [plain_catalog.Match { shape: 0, x: 0, y: 0, gain: 11 }]
   expect frames_in("####. #.#.. ####.") == []
 }
 

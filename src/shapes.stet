@@ -86,6 +86,16 @@ pub inline fn Shapes.load(self, number: Int, height: Side, edit canvas: Canvas) 
   each_row(height, (y, _) => canvas[y] = if y < entry.summary.height { source[y] } else { 0 })
 }
 
+// Counts the pixels of a shape that the ink under it lacks.
+pub inline fn Shapes.misses(self, placed: Placed, height: Side, ink: [u64]) -> Int {
+  entry = @entries[placed.shape]
+  (source, under) = (@rows[entry.start..][..max_side], ink[placed.y..][..max_side])
+  x = Coordinate(placed.x)
+  Int(sum_rows(height, y => {
+    if y < entry.summary.height { u64((source[y] & ~(under[y] >> x)).count_ones()) } else { 0 }
+  }))
+}
+
 // Sums up the shape at the top left of a canvas, which holds a bitmap of this height.
 pub inline fn summarize(frame: Frame, shape: Canvas, height: Side) -> Summary {
   sum = sum_rows(height, y => (shape[y] ^ (shape[y] >> 29)) *% row_keys[y])
