@@ -5,6 +5,7 @@
 // Ink that has the same landmark suggests the shape and its position.
 
 import masks
+import parallel
 import ./bitmap { Canvas, Cell, Coordinate, Side, band, each_row, max_side, sum_rows }
 import ./landmarks { Survey, Tip, window_count }
 import ./shapes { Placed, Shapes, Summary }
@@ -22,13 +23,18 @@ pub type Placement = Int
 pub fn pixels_of(placement: Placement) -> Int { placement >> 48 }
 pub fn shape_of(placement: Placement) -> Int { (placement >> 16) & 0xFFFF_FFFF }
 
+// Leaves out the count of pixels.
+pub fn placement_of(placed: Placed) -> Placement {
+  (Int(placed.shape) << 16) | (Int(placed.y) << 8) | placed.x
+}
+
 pub fn placed_of(placement: Placement) -> Placed {
   Placed { shape: u32(shape_of(placement)), x: u8.wrap(placement), y: u8.wrap(placement >> 8) }
 }
 
 // The shapes that are filed under one landmark. A tip whose smaller window is in a drawer is only
 // counted in those of its larger windows, since any ink that leads there has found it already.
-data Drawer { landmark: u64 = 0, start: u32 = 0, capacity: u8 = 0, stored: u8 = 0, filed: u8 = 0 }
+data Drawer { landmark: u64 = 0, start: u32 = 0, stored: u8 = 0, old: u8 = 0, filed: u8 = 0 }
 
 // A drawer has a column of bytes for each of these, so that all of its tips are compared at once.
 // The first four are how far the shape reaches from the tip.
@@ -39,8 +45,11 @@ const to_bottom = 3
 const weights = 4
 const column_count = 5
 
-// A drawer that a tip of some ink leads to. `fitting` has a bit for each shape that stays in the
-// cell. `tip` is its position, as in a placement.
+// A drawer that a tip of some ink leads to, and where that tip is.
+pub data Visit { start: u32, stored: u8, old: u8, x: u8, y: u8 }
+
+// A visit that's ready to be searched. `fitting` has a bit for each shape that stays in the cell,
+// and `tip` is the position, as in a placement.
 pub data Lead { fitting: u64, weights_at: Size, start: u32, tip: u32 }
 
 // Most suggestions are ruled out by a sample of the shape's first rows. In a narrow cell each word
@@ -63,6 +72,8 @@ pub type Catalog {
   // For each stored tip, where its shape would be if the tip were at 0,0.
   pub readonly placements: List<Placement> = [],
   survey: Survey,
+  // Each shape's own visits, if they were noted after the last shape was added.
+  own_visits: List<List<Visit>> = [],
 }
 
 pub fn Catalog.new(cell: Cell) -> Catalog {
@@ -73,6 +84,7 @@ pub fn Catalog.new(cell: Cell) -> Catalog {
 // Adds a new shape, which is at the top left of the canvas.
 pub simd fn Catalog.add(edit self, summary: Summary, shape: Canvas) {
   number = Int(@shapes.add(summary, shape[..summary.height]))
+  @own_visits.clear()
   @samples.grow_by(@sample_size, 0)
   for y in 0..@sample_size { @samples[number * @sample_size + y] = @sample_word(shape, y) }
 
@@ -91,8 +103,12 @@ pub simd fn Catalog.add(edit self, summary: Summary, shape: Canvas) {
   }
 }
 
+inline fn Catalog.first_slot(self, landmark: u64) -> Int {
+  Int(landmark >> 32) & (@drawers.size - 1)
+}
+
 inline fn Catalog.slot_for(self, landmark: u64) -> Int {
-  var slot = Int(landmark >> 32) & (@drawers.size - 1)
+  var slot = @first_slot(landmark)
   while (@drawers[slot].landmark != landmark) & (@drawers[slot].landmark != 0) {
     slot = (slot + 1) & (@drawers.size - 1)
   }
@@ -115,68 +131,167 @@ fn Catalog.open_drawer(edit self, landmark: u64) -> Int {
 }
 
 fn Catalog.store(edit self, slot: Int, number: Int, summary: Summary, tip: Tip) {
-  if @drawers[slot].stored == @drawers[slot].capacity { @drawers[slot] = @enlarged(@drawers[slot]) }
+  if @drawers[slot].stored == capacity_for(@drawers[slot].stored) {
+    @drawers[slot] = @enlarged(@drawers[slot])
+  }
 
   edit drawer = @drawers[slot]
+  (index, capacity) = (drawer.stored, capacity_for(drawer.stored + 1))
   (x, y) = (tip.x, tip.y)
   values = [x, y, summary.width - x, summary.height - y, weight_of(summary.pixels)]
-  for column, value in values { @columns[drawer.column_at(column) + drawer.stored] = value }
-  @placements[Int(drawer.start) + drawer.stored] =
+  for column, value in values {
+    @columns[column_at(drawer.start, capacity, column) + index] = value
+  }
+
+  @placements[Int(drawer.start) + index] =
     (Int(summary.pixels) << 48) + (number << 16) - (Int(y) << 8) - x
   drawer.stored += 1
 }
 
-fn Drawer.column_at(self, column: Int) -> Int { column_count * Int(@start) + column * @capacity }
+// A drawer has room for 0, 1, 4, 16 or 64 tips.
+inline fn capacity_for(stored: u8) -> Int {
+  if stored == 0 { 0 } else { 1 << (stored - 1).bit_width().round_up(2) }
+}
+
+inline fn column_at(start: u32, capacity: Int, column: Int) -> Int {
+  column_count * Int(start) + column * capacity
+}
 
 fn Catalog.enlarged(edit self, full: Drawer) -> Drawer {
-  larger = Drawer { ..full, start: u32(@placements.size), capacity: max(4 * full.capacity, 1) }
-  @placements.grow_by(larger.capacity, 0)
-  @placements.copy_items(full.start, larger.start, full.stored)
-  @columns.grow_by(column_count * larger.capacity, 0)
+  (start, capacity) = (u32(@placements.size), capacity_for(full.stored + 1))
+  @placements.grow_by(capacity, 0)
+  @placements.copy_items(full.start, start, full.stored)
+  @columns.grow_by(column_count * capacity, 0)
   for column in 0..column_count {
-    @columns.copy_items(full.column_at(column), larger.column_at(column), full.stored)
+    @columns.copy_items(
+      column_at(full.start, full.stored, column),
+      column_at(start, capacity, column),
+      full.stored,
+    )
   }
 
-  larger
+  Drawer { ..full, start }
 }
 
-// Lists the drawers that the surveyed shape leads to, if it's at this position in so many rows.
-pub inline fn Catalog.find_leads(
-  self,
-  survey: Survey,
-  left: Int,
-  top: Int,
-  height: Side,
-  edit leads: List<Lead>,
-) {
-  for tip in survey.tips {
-    (x, y) = (u8(left + tip.x), u8(top + tip.y))
-    (room_right, room_below) = (u8(@cell.width) - x, u8(height) - y)
-    for window in 0..window_count {
-      drawer = @drawers[@slot_for(survey.landmark(tip, window))]
-      if drawer.stored > 0 {
-        (lefts, tops) = (@column(drawer, to_left), @column(drawer, to_top))
-        (rights, bottoms) = (@column(drawer, to_right), @column(drawer, to_bottom))
-        fitting = masks.bitmask_x64(k => {
-          (lefts[k] <= x) & (tops[k] <= y) & (rights[k] <= room_right) & (bottoms[k] <= room_below)
-        })
+// Marks the shapes so far as old, so that a search can leave them out.
+pub fn Catalog.mark_old(edit self) {
+  @own_visits.clear()
+  for edit drawer in @drawers { drawer.old = drawer.stored }
+}
 
-        leads.push(Lead {
-          fitting: fitting & bitmap.full_row(drawer.stored),
-          weights_at: drawer.column_at(weights),
-          start: drawer.start,
-          tip: (u32(y) << 8) | u32(x),
-        })
+// Saves looking a known shape's landmarks up each time that it's met, until the catalog changes.
+pub fn Catalog.note_own_visits(edit self) {
+  noted = parallel.filled_by(@shapes.count(), number => @visits_of(number))
+  @own_visits = noted
+}
+
+simd fn Catalog.visits_of(self, number: Int) -> List<Visit> {
+  var scout = Scout(@cell), shape = [u64(0); max_side], visits = List<Visit>()
+  @shapes.load(number, @cell.height, edit shape)
+  scout.look_up(self, shape, 0, 0, edit visits)
+  visits
+}
+
+// Finds the drawers that a piece leads to.
+pub type Scout { survey: Survey, landmarks: List<u64> = [] }
+
+pub fn Scout.new(cell: Cell) -> Scout { Scout { survey: Survey(cell) } }
+
+// Adds the visits of the piece at the top left of the canvas, as if it were at `left` and `top`.
+// `number` is the catalog's for it, if any.
+pub fn Scout.find_visits(
+  edit self,
+  known: Catalog,
+  shape: Canvas,
+  number: u32?,
+  left: u8,
+  top: u8,
+  edit visits: List<Visit>,
+) {
+  if number is some(own) and own < known.own_visits.size {
+    for visit in known.own_visits[own] {
+      visits.push(Visit { ..visit, x: left + visit.x, y: top + visit.y })
+    }
+  } else {
+    @look_up(known, shape, left, top, edit visits)
+  }
+}
+
+// Takes one size of window at a time, so that the drawers of all tips are loading at once.
+simd fn Scout.look_up(
+  edit self,
+  known: Catalog,
+  shape: Canvas,
+  left: u8,
+  top: u8,
+  edit visits: List<Visit>,
+) {
+  @survey.find_tips(shape, known.cell.height)
+  var open_tips = @survey.tips.size, count = visits.size
+  @landmarks.grow_to(open_tips, 0)
+  visits.grow_by(window_count * open_tips, Visit { start: 0, stored: 0, old: 0, x: 0, y: 0 })
+  for window in 0..window_count {
+    for i, edit landmark in @landmarks[..open_tips] {
+      landmark = @survey.landmark(@survey.tips[i], window)
+      known.drawers.prefetch(known.first_slot(landmark))
+    }
+
+    var still_open = 0
+    for i, landmark in @landmarks[..open_tips] {
+      (tip, drawer) = (@survey.tips[i], known.drawers[known.slot_for(landmark)])
+      visits[count] = Visit {
+        start: drawer.start,
+        stored: drawer.stored,
+        old: drawer.old,
+        x: left + tip.x,
+        y: top + tip.y,
       }
 
+      count += Int(drawer.stored > 0)
+
       // A larger window can only add the shapes that a full drawer turned away.
-      if drawer.filed < max_filed { break }
+      @survey.tips[still_open] = tip
+      still_open += Int(drawer.filed == max_filed)
     }
+
+    open_tips = still_open
   }
+
+  visits.truncate(count)
 }
 
-inline fn Catalog.column(self, drawer: Drawer, column: Int) -> [u8] {
-  @columns[drawer.column_at(column)..][..max_filed]
+// Lists the leads for ink that has so many rows, to all shapes or to just those that aren't old.
+pub inline fn Catalog.find_leads(
+  self,
+  visits: [Visit],
+  height: Side,
+  only_new: Bool,
+  edit leads: List<Lead>,
+) {
+  leads.clear()
+  for visit in visits {
+    if only_new and visit.old == visit.stored { continue }
+
+    capacity = capacity_for(visit.stored)
+    columns = @columns[column_at(visit.start, capacity, 0)..][..weights * capacity + max_filed]
+    (x, y) = (visit.x, visit.y)
+    (room_right, room_below) = (u8(@cell.width) - x, u8(height) - y)
+    fitting = masks.bitmask_x64(k => {
+      (columns[to_left * capacity + k] <= x)
+        & (columns[to_top * capacity + k] <= y)
+        & (columns[to_right * capacity + k] <= room_right)
+        & (columns[to_bottom * capacity + k] <= room_below)
+    })
+
+    leads.push(Lead {
+      fitting: fitting
+        & bitmap.full_row(visit.stored)
+        & (u64.max_value() <<% (Int(only_new) * visit.old)),
+      weights_at: column_at(visit.start, capacity, weights),
+      start: visit.start,
+      tip: (u32(y) << 8) | u32(x),
+    })
+  }
 }
 
 // Returns a bit for each of a lead's shapes that fits, and whose weight is in this range.

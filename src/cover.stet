@@ -1,9 +1,8 @@
 // Covers a bitmap with placements of the catalog's shapes, and corrections.
 
 import ./bitmap { Canvas, Cell, Frame, Side, each_row, max_side }
-import ./catalog { Catalog, Lead, TallCanvas }
+import ./catalog { Catalog, Scout, TallCanvas, Visit }
 import ./corrections { Quote }
-import ./landmarks { Survey }
 import ./marks { Mark, Patch }
 import ./matches { Match, Matches }
 import ./prices
@@ -16,10 +15,23 @@ pub fn placement_bits(known: Catalog) -> Int {
   prices.placement_bits(0, known.cell, 0) + u64(known.shapes.count()).bit_width()
 }
 
+// A match that was tried, what it left, and whether it was kept. It's none if no match was left.
+pub data Step {
+  tried: Match?,
+  is_kept: Bool = false,
+  bits: u16 = 0,
+  pixels: u16 = 0,
+  largest: u16 = 0,
+}
+
+// The steps of a search that was made before some shapes were added, and how many pieces it knew.
+pub data Trail { known_pieces: Size = 0, trusting: [Step] = [], from_scratch: [Step] = [] }
+
 // Placements, and the ink that they leave to be spelled.
 type Attempt {
   placements: List<Mark> = [],
   gains: List<Int> = [],
+  steps: List<Step> = [],
   rest: TallCanvas = [0; 2 * max_side],
   quoted: Quote = Quote {},
 }
@@ -27,6 +39,7 @@ type Attempt {
 fn Attempt.clear(edit self) {
   @placements.clear()
   @gains.clear()
+  @steps.clear()
   @rest[..max_side].fill(0)
   @quoted = Quote {}
 }
@@ -43,22 +56,26 @@ pub type Coverer {
   trusting: Attempt = Attempt {},
   // A known piece may only be a fragment that a retouch broke off, so this one trusts none.
   from_scratch: Attempt = Attempt {},
-  // The leads of the unknown pieces, and then of the known ones.
-  leads: List<Lead> = [],
-  known_leads: List<Lead> = [],
-  survey: Survey,
+  is_from_scratch_better: Bool = false,
+  known_pieces: Size = 0,
+  // The visits of the unknown pieces, and then of the known ones.
+  visits: List<Visit> = [],
+  known_visits: List<Visit> = [],
+  scout: Scout,
   matches: Matches = Matches(),
 }
 
-pub fn Coverer.new(cell: Cell) -> Coverer { Coverer { height: cell.height, survey: Survey(cell) } }
+pub fn Coverer.new(cell: Cell) -> Coverer { Coverer { height: cell.height, scout: Scout(cell) } }
 
 // Placements have to stay within so many rows.
 pub fn Coverer.start(edit self, height: Side) {
   @height = height
   @trusting.clear()
   @from_scratch.clear()
-  @leads.clear()
-  @known_leads.clear()
+  @is_from_scratch_better = false
+  @known_pieces = 0
+  @visits.clear()
+  @known_visits.clear()
 }
 
 // The piece's shape is at the top left of the canvas. `number` is the catalog's for it, if any.
@@ -73,16 +90,16 @@ pub simd fn Coverer.add_piece(
   var quoted = Quote {}
   quoted.add(frame, shape, cell)
   @from_scratch.add_ink(frame, shape, quoted, cell)
-  @survey.find_tips(shape, cell.height)
   if number is some(part) {
     @trusting.placements.push(marks.place(part, frame.x, frame.y))
     @trusting.gains.push(quoted.pixels)
+    @known_pieces += 1
   } else {
     @trusting.add_ink(frame, shape, quoted, cell)
   }
 
-  edit leads = if number is none { @leads } else { @known_leads }
-  known.find_leads(@survey, frame.x, frame.y, @height, edit leads)
+  edit visits = if number is none { @visits } else { @known_visits }
+  @scout.find_visits(known, shape, number, u8(frame.x), u8(frame.y), edit visits)
 }
 
 inline fn Attempt.add_ink(edit self, frame: Frame, shape: Canvas, quoted: Quote, cell: Cell) {
@@ -94,59 +111,142 @@ inline fn Attempt.add_ink(edit self, frame: Frame, shape: Canvas, quoted: Quote,
   }
 }
 
-// Finds the cover, and returns its size in bits.
-pub fn Coverer.search(edit self, known: Catalog) -> Int {
+// Finds the cover, and returns its size in bits. An earlier trail saves work, and changes nothing.
+pub fn Coverer.search(edit self, known: Catalog, earlier: Trail = Trail {}) -> Int {
   if @trusting.quoted.pixels == 0 { return @trusting.bits(known) }
 
-  has_known_pieces = not @trusting.placements.is_empty()
-  @trusting.improve(known, @leads, Int.max_value(), [], edit @matches)
-  if has_known_pieces {
-    @leads.extend(@known_leads)
-    @trusting.gains.sort()
-    @from_scratch.improve(known, @leads, @trusting.bits(known), @trusting.gains, edit @matches)
-    if @from_scratch.bits(known) < @trusting.bits(known) {
-      swap(edit @trusting, edit @from_scratch)
-    }
+  trail = if earlier.known_pieces == @known_pieces { earlier } else { Trail {} }
+  @trusting.improve(
+    known,
+    Task { visits: @visits, height: @height, earlier: trail.trusting },
+    edit @matches,
+  )
+  bits_to_beat = @trusting.bits(known)
+  if @known_pieces == 0 { return bits_to_beat }
+
+  @visits.extend(@known_visits)
+  @trusting.gains.sort()
+  task = Task {
+    visits: @visits,
+    height: @height,
+    earlier: trail.from_scratch,
+    bits_to_beat,
+    likely_gains: @trusting.gains,
   }
 
-  @trusting.bits(known)
+  @from_scratch.improve(known, task, edit @matches)
+  @is_from_scratch_better = @from_scratch.bits(known) < bits_to_beat
+  min(@from_scratch.bits(known), bits_to_beat)
+}
+
+// Returns the trail of the last search.
+pub fn Coverer.trail(self) -> Trail {
+  Trail {
+    known_pieces: @known_pieces,
+    trusting: @trusting.steps,
+    from_scratch: @from_scratch.steps,
+  }
 }
 
 // Adds the marks of the cover that `search` found.
 pub fn Coverer.write(self, cell: Cell, edit found: List<Mark>, edit patches: List<Patch>) {
-  found.extend(@trusting.placements)
-  corrections.spell(@trusting.rest, @trusting.quoted, cell, edit found, edit patches)
+  best = if @is_from_scratch_better { @from_scratch } else { @trusting }
+  found.extend(best.placements)
+  corrections.spell(best.rest, best.quoted, cell, edit found, edit patches)
 }
 
-// Tries the matches from the largest down, and keeps each that shortens the marks. It stops early
-// if they can't come to less than `bits_to_beat`.
-simd fn Attempt.improve(
-  edit self,
-  known: Catalog,
-  leads: [Lead],
-  bits_to_beat: Int,
-  likely_gains: [Int],
-  edit matches: Matches,
-) {
+data Task {
+  visits: [Visit],
+  height: Side,
+  earlier: [Step],
+  // An attempt stops early if it can't come to less than this.
+  bits_to_beat: Int = Int.max_value(),
+  // What its placements will probably gain, from the last to the first.
+  likely_gains: [Int] = [],
+}
+
+// Tries the matches from the largest down, and keeps each that shortens the marks.
+//
+// As long as it retraces the earlier steps, the next of those is the best match among the old
+// shapes, so only the new ones have to be searched.
+simd fn Attempt.improve(edit self, known: Catalog, task: Task, edit matches: Matches) {
   (cell, price) = (known.cell, placement_bits(known))
   @quoted = @quoted.or_whole(@rest, cell)
   matches.restart(known, @rest)
-  var rejected = 0
+  for step in task.earlier {
+    if step.tried is some(found) { matches.recall(found) }
+  }
+
+  var ahead = task.earlier, is_following_only_new: Bool? = none, rejected = 0
   while @quoted.bits > price
-      and (@placements.size + 1) * price < bits_to_beat
+      and (@placements.size + 1) * price < task.bits_to_beat
       and rejected < max_rejected_matches {
-    guess =
-      likely_gains.get(likely_gains.size - 1 - @placements.size) else @quoted.largest * 15 / 16
-    Match { placed, gain } = matches.next(known, leads, @rest, @quoted, guess) else return
-    known.shapes.flip(placed, cell.height, edit @rest)
-    after = corrections.quote(@rest, cell)
-    if price + after.bits < @quoted.bits {
-      @placements.push(marks.place(placed.shape, placed.x, placed.y))
-      @gains.push(gain)
+    expected = ahead.first()
+    if is_following_only_new != some(expected is not none) {
+      is_following_only_new = expected is not none
+      matches.follow(known, task.visits, task.height, expected is not none)
+    }
+
+    guess = if expected is some(step) {
+      Int(step.tried?.gain else 1)
+    } else {
+      task.likely_gains.get(task.likely_gains.size - 1 - @placements.size)
+        else @quoted.largest * 15 / 16
+    }
+
+    found = matches.next(known, @rest, @quoted, guess) else return @steps.push(Step { tried: none })
+    known.shapes.flip(found.placed, cell.height, edit @rest)
+    is_retraced = expected?.tried == found
+    after = if is_retraced { ahead[0].after() } else { corrections.quote(@rest, cell) }
+    is_kept = price + after.bits < @quoted.bits
+    @steps.push(Step {
+      tried: found,
+      is_kept,
+      bits: u16(after.bits),
+      pixels: u16(after.pixels),
+      largest: u16(after.largest),
+    })
+
+    if is_kept != (is_retraced and ahead[0].is_kept) {
+      ahead = []
+    } else if is_retraced {
+      ahead = ahead[1..]
+    }
+
+    if is_kept {
+      @placements.push(marks.place(found.placed.shape, found.placed.x, found.placed.y))
+      @gains.push(found.gain)
       @quoted = after
     } else {
-      known.shapes.flip(placed, cell.height, edit @rest)
+      known.shapes.flip(found.placed, cell.height, edit @rest)
       rejected += 1
     }
   }
+}
+
+fn Step.after(self) -> Quote { Quote { bits: @bits, pixels: @pixels, largest: @largest } }
+
+// Many trails, one after another.
+pub type Trails { steps: List<Step> = [], entries: List<TrailEntry> = [] }
+
+data TrailEntry { known_pieces: u32, start: u32, middle: u32, end: u32 }
+
+pub fn Trails.new() -> Trails { Trails {} }
+
+pub fn Trails.add(edit self, trail: Trail) {
+  start = u32(@steps.size)
+  @steps.extend(trail.trusting)
+  middle = u32(@steps.size)
+  @steps.extend(trail.from_scratch)
+  @entries.push(TrailEntry {
+    known_pieces: u32(trail.known_pieces),
+    start,
+    middle,
+    end: u32(@steps.size),
+  })
+}
+
+pub fn Trails.get(self, index: Int) -> Trail {
+  TrailEntry { known_pieces, start, middle, end } = @entries[index]
+  Trail { known_pieces, trusting: @steps[start..middle], from_scratch: @steps[middle..end] }
 }

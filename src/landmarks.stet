@@ -28,7 +28,7 @@ pub type Survey {
   windows: [Window; window_count],
   // Blank rows above and below let a window hang over the edge.
   rows: [u64; max_side + 2 * window_rows] = [0; max_side + 2 * window_rows],
-  pub readonly tips: List<Tip> = [],
+  pub tips: List<Tip> = [],
 }
 
 pub fn Survey.new(cell: Cell) -> Survey {

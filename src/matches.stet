@@ -4,18 +4,24 @@
 // So they're compared a range of weights at a time, from the heaviest, and only when they're
 // needed.
 
-import ./bitmap { band, each_row, max_side }
-import ./catalog { Catalog, Lead, Placement, TallCanvas, pixels_below, pixels_per_miss, weight_of }
+import ./bitmap { Side, each_row, max_side }
+import ./catalog {
+  Catalog, Lead, Placement, TallCanvas, Visit, pixels_below, pixels_per_miss, weight_of,
+}
 import ./corrections { Quote }
 import ./shapes { Placed }
 
 // A shape at a position. `gain` is how many fewer pixels of the ink are left if it's placed there.
-pub data Match { placed: Placed, gain: Int }
+pub data Match { placed: Placed, gain: u16 }
 
 // A match's rank has its gain above its shape and position. Those are inverted, so that of two
 // equal gains, the lower shape, y and x rank higher.
 const gain_shift = 48
 const place_mask = (1 << gain_shift) - 1
+
+fn rank_of(placement: Placement, gain: Int) -> Int {
+  (gain << gain_shift) | (~placement & place_mask)
+}
 
 const memo_size = 2048
 
@@ -31,6 +37,9 @@ const bits_at_once = 8
 pub type Matches {
   ink: TallCanvas = [0; 2 * max_side],
   sampled: TallCanvas = [0; 2 * max_side],
+  leads: List<Lead> = [],
+  // The rank of the last match that was handed out.
+  last_rank: Int = 0,
   // No shape of this weight or more is left to compare.
   floor: Int = 0,
   // The ranks of the matches that were found and not yet handed out, in rising order.
@@ -45,11 +54,31 @@ pub type Matches {
 
 pub fn Matches.new() -> Matches { Matches {} }
 
+// Starts on new ink, which has no leads yet.
 pub inline fn Matches.restart(edit self, known: Catalog, ink: TallCanvas) {
   each_row(known.cell.height, (y, _) => @ink[y] = ink[y])
   known.sample(ink, edit @sampled)
-  @floor = 256
+  @last_rank = rank_of(0, 2 * max_side * max_side)
   @ranks.clear()
+}
+
+// Adds a match that's already known. They have to come from the best down.
+pub fn Matches.recall(edit self, found: Match) {
+  @ranks.insert(0, rank_of(catalog.placement_of(found.placed), found.gain))
+}
+
+// Takes its further matches from these visits, to all shapes or to just those that aren't old.
+pub simd fn Matches.follow(
+  edit self,
+  known: Catalog,
+  visits: [Visit],
+  height: Side,
+  only_new: Bool,
+) {
+  known.find_leads(visits, height, only_new, edit @leads)
+
+  // A match gains at least two thirds of its pixels.
+  @floor = weight_above((@last_rank >> gain_shift) * 3 / 2)
   @pass += 1
   if @pass == 1 << 14 {
     @pass = 1
@@ -64,7 +93,6 @@ fn weight_above(pixels: Int) -> Int { Int(weight_of(min(pixels, max_side * max_s
 pub simd fn Matches.next(
   edit self,
   known: Catalog,
-  leads: [Lead],
   rest: TallCanvas,
   quoted: Quote,
   guess: Int,
@@ -83,13 +111,14 @@ pub simd fn Matches.next(
       pixels = Int(known.shapes.summary(placed.shape).pixels)
       if pixels <= most_pixels
           and known.shapes.misses(placed, known.cell.height, rest) * pixels_per_miss <= pixels {
-        return Match { placed, gain: best >> gain_shift }
+        @last_rank = best
+        return Match { placed, gain: u16(best >> gain_shift) }
       }
     }
 
     if @floor == 0 { return none }
     lightest = weight_of(max(if guess <= bound { guess } else { bound * 3 / 4 }, 1))
-    count = @suggest(known, leads, lightest, u8(@floor - 1))
+    count = @suggest(known, lightest, u8(@floor - 1))
     @compare(known, count)
     @floor = lightest
   }
@@ -98,17 +127,11 @@ pub simd fn Matches.next(
 // Lists the placements in this range of weights that might match, and returns how many there are.
 // The loops store every item and count those that they keep, since a branch would often be
 // mispredicted.
-inline fn Matches.suggest(
-  edit self,
-  known: Catalog,
-  leads: [Lead],
-  lightest: u8,
-  heaviest: u8,
-) -> Int {
-  @selections.grow_to(leads.size + 1, Selection { chosen: 0, source: 0 })
+inline fn Matches.suggest(edit self, known: Catalog, lightest: u8, heaviest: u8) -> Int {
+  @selections.grow_to(@leads.size + 1, Selection { chosen: 0, source: 0 })
   edit selections = @selections[..]
   var selected = 0, total = 0
-  for lead in leads {
+  for lead in @leads {
     chosen = known.select(lead, lightest, heaviest)
     selections[selected] = Selection { chosen, source: (Int(lead.tip) << 32) | lead.start }
     selected += Int(chosen != 0)
@@ -179,8 +202,8 @@ inline fn Matches.compare(edit self, known: Catalog, count: Int) {
   for placement in suggested[..kept] {
     pixels = catalog.pixels_of(placement)
     misses = known.shapes.misses(catalog.placed_of(placement), known.cell.height, @ink)
-    distinct[ranked] = ((pixels - 2 * misses) << gain_shift) | (~placement & place_mask)
-    ranked += Int(misses * pixels_per_miss <= pixels)
+    distinct[ranked] = rank_of(placement, pixels - 2 * misses)
+    ranked += Int((misses * pixels_per_miss <= pixels) & (distinct[ranked] < @last_rank))
   }
 
   if ranked > 0 {

@@ -1,7 +1,6 @@
 import random
 import ./bitmap { Cell, Shape, max_side }
 import ./corrections
-import ./landmarks { Survey }
 import ./pictures { canvas_of, picture, pieces_of, summary_of }
 import ./plain/catalog as plain_catalog
 
@@ -13,17 +12,24 @@ fn catalog_of(cell: Cell, learned: [Shape]) -> Catalog {
 
 // Returns every match that's handed out, in order.
 fn matches_in(known: Catalog, rows: [u64]) -> List<plain_catalog.Match> {
-  var survey = Survey(known.cell), leads = List<Lead>(), ink = [u64(0); 2 * max_side]
+  var scout = catalog.Scout(known.cell), visits = List<Visit>(), ink = [u64(0); 2 * max_side]
   for piece in pieces_of(rows) {
-    survey.find_tips(canvas_of(piece.shape.rows), known.cell.height)
-    known.find_leads(survey, piece.x, piece.y, rows.size, edit leads)
+    scout.find_visits(
+      known,
+      canvas_of(piece.shape.rows),
+      none,
+      u8(piece.x),
+      u8(piece.y),
+      edit visits,
+    )
   }
 
   ink[..rows.size].copy_from(rows)
   var matches = Matches(), found = List<plain_catalog.Match>()
   matches.restart(known, ink)
+  matches.follow(known, visits, rows.size, false)
   quoted = corrections.quote(ink, known.cell)
-  while matches.next(known, leads, ink, quoted, quoted.largest) is some(next) {
+  while matches.next(known, ink, quoted, quoted.largest) is some(next) {
     Placed { shape, x, y } = next.placed
     found.push(plain_catalog.Match { shape: Int(shape), x: Int(x), y: Int(y), gain: next.gain })
   }

@@ -4,7 +4,7 @@
 import parallel
 import ./bitmap { Canvas, Frame, Shape, Side, max_side }
 import ./catalog { Catalog }
-import ./cover { Coverer, placement_bits }
+import ./cover { Coverer, Trail, Trails, placement_bits }
 import ./cuttings { Cuttings }
 import ./design { DepthLimit, Design }
 import ./marks { Mark, Patch }
@@ -16,11 +16,17 @@ const characters_at_once = 512
 // The marks of some characters, one after another, and where each character's end.
 data Covers { marks: List<Mark> = [], ends: List<Size> = [], patches: List<Patch> = [] }
 
+// What's kept of the first covers of some characters: which had an unknown piece, the trails of
+// those, and the patches that they needed.
+data Draft { searched: List<u32> = [], trails: Trails = Trails(), patches: List<Patch> = [] }
+
 // Returns a design with a part for each shape that was learned, whether or not it pays.
 pub fn first_design(given: Cuttings, depth_limit: DepthLimit) -> Design {
   var known = Catalog(given.cell)
   learn_pieces(edit known, given)
-  learn_patches(edit known, cover_all(known, given))
+  drafts = draft_all(edit known, given)
+  known.mark_old()
+  learn_patches(edit known, drafts)
 
   var font = Design { cell: given.cell, depth_limit }, shape = [u64(0); max_side]
   for number in 0..known.shapes.count() {
@@ -31,7 +37,7 @@ pub fn first_design(given: Cuttings, depth_limit: DepthLimit) -> Design {
   }
 
   font.recipes.codes = List.filled_by(given.count(), i => u32(given.code_of(i)))
-  for batch in take cover_all(known, given) { add_covers(edit font, batch) }
+  for batch in take cover_all(edit known, given, drafts) { add_covers(edit font, batch) }
   font
 }
 
@@ -65,7 +71,7 @@ fn learn_pieces(edit known: Catalog, given: Cuttings) {
 
 // Learns from the patches that the first covers needed. That finds components that always touch
 // another, or that are never quite the same twice.
-simd fn learn_patches(edit known: Catalog, batches: [Covers]) {
+simd fn learn_patches(edit known: Catalog, batches: [Draft]) {
   var found = Shapes(), counts = List<Int>()
   for batch in batches {
     for patch in batch.patches {
@@ -115,55 +121,80 @@ simd fn cover_shape(known: Catalog, shape: Canvas, height: Side, edit coverer: C
   coverer.search(known)
 }
 
-fn cover_all(known: Catalog, given: Cuttings) -> List<Covers> {
-  numbers = List.filled_by(given.shapes.count(), shape => {
+// Readies the catalog for a pass over the sheet, and returns its number for each of the sheet's
+// shapes.
+fn prepare(edit known: Catalog, given: Cuttings) -> List<u32?> {
+  known.note_own_visits()
+  List.filled_by(given.shapes.count(), shape => {
     known.shapes.find(given.shapes.summary(shape), given.shapes.rows_of(shape))
-  })
-
-  parallel.filled_by(given.count().ceil_div(characters_at_once), batch => {
-    start = batch * characters_at_once
-    cover_some(known, given, numbers, start, min(start + characters_at_once, given.count()))
   })
 }
 
-// `numbers` has the catalog's number for each of the sheet's shapes that it knows.
-simd fn cover_some(
+fn draft_all(edit known: Catalog, given: Cuttings) -> List<Draft> {
+  numbers = prepare(edit known, given)
+  parallel.filled_by(given.count().ceil_div(characters_at_once), batch => {
+    var draft = Draft {}, coverer = Coverer(known.cell), unused = List<Mark>()
+    for i in batch * characters_at_once..min((batch + 1) * characters_at_once, given.count()) {
+      if given.pieces_of(i).all(piece => numbers[piece.shape] is not none) { continue }
+
+      search(known, given, numbers, i, Trail {}, edit coverer)
+      draft.searched.push(u32(i))
+      draft.trails.add(coverer.trail())
+      unused.clear()
+      coverer.write(known.cell, edit unused, edit draft.patches)
+    }
+
+    draft
+  })
+}
+
+fn cover_all(edit known: Catalog, given: Cuttings, take drafts: List<Draft>) -> List<Covers> {
+  numbers = prepare(edit known, given)
+  parallel.filled_by(drafts.size, batch => {
+    draft = drafts[batch]
+    var covers = Covers {}, coverer = Coverer(known.cell), searched = 0
+    for i in batch * characters_at_once..min((batch + 1) * characters_at_once, given.count()) {
+      if draft.searched.get(searched) == u32(i) {
+        search(known, given, numbers, i, draft.trails.get(searched), edit coverer)
+        coverer.write(known.cell, edit covers.marks, edit covers.patches)
+        searched += 1
+      } else {
+        for piece in given.pieces_of(i) {
+          number = numbers[piece.shape] else panic("its pieces were all known before")
+          covers.marks.push(marks.place(number, piece.x, piece.y))
+        }
+      }
+
+      covers.ends.push(covers.marks.size)
+    }
+
+    covers
+  })
+}
+
+// Searches for one character's cover, which the coverer then holds.
+simd fn search(
   known: Catalog,
   given: Cuttings,
   numbers: [u32?],
-  start: Int,
-  end: Int,
-) -> Covers {
-  var covers = Covers {}, coverer = Coverer(known.cell), shape = [u64(0); max_side]
-  for i in start..end {
-    pieces = given.pieces_of(i)
-    if pieces.all(piece => numbers[piece.shape] is not none) {
-      for piece in pieces {
-        covers.marks.push(
-          marks.place(numbers[piece.shape] else panic("it's known"), piece.x, piece.y)
-        )
-      }
-    } else {
-      coverer.start(known.cell.height)
-      for piece in pieces {
-        summary = given.shapes.summary(piece.shape)
-        given.shapes.load(piece.shape, known.cell.height, edit shape)
-        frame = Frame {
-          x: Int(piece.x),
-          y: Int(piece.y),
-          width: Int(summary.width),
-          height: Int(summary.height),
-        }
-
-        coverer.add_piece(known, frame, shape, numbers[piece.shape])
-      }
-
-      _ = coverer.search(known)
-      coverer.write(known.cell, edit covers.marks, edit covers.patches)
+  index: Int,
+  earlier: Trail,
+  edit coverer: Coverer,
+) {
+  var shape = [u64(0); max_side]
+  coverer.start(known.cell.height)
+  for piece in given.pieces_of(index) {
+    summary = given.shapes.summary(piece.shape)
+    given.shapes.load(piece.shape, known.cell.height, edit shape)
+    frame = Frame {
+      x: Int(piece.x),
+      y: Int(piece.y),
+      width: Int(summary.width),
+      height: Int(summary.height),
     }
 
-    covers.ends.push(covers.marks.size)
+    coverer.add_piece(known, frame, shape, numbers[piece.shape])
   }
 
-  covers
+  _ = coverer.search(known, earlier)
 }

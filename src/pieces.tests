@@ -1,7 +1,10 @@
+import random
 import ./bitmap { Cell }
 import ./designs
 import ./pictures { cut_up, picture }
 import ./plain/design as plain { pixel, place }
+import ./plain/pieces as plain_pieces
+import ./plain/sheet as plain_sheet
 import ./sheet { Character, Sheet }
 
 const field = "######### #...#...# #...#...# ######### #...#...# #...#...# #########"
@@ -53,4 +56,37 @@ test "components that touch are told apart, and an overlap is corrected" {
   expect marks_for([(tree, 3, 3), (field, 3, 10)]) == [place(0, 3, 10), place(1, 3, 3)]
   expect marks_for([(tree, 3, 3), (field, 3, 9), ("#", 7, 9)])
     == [place(0, 3, 9), place(1, 3, 3), pixel(7, 9)]
+}
+
+// Returns characters of a few overlapping stamps and stray pixels. The second covers of those often
+// leave the first ones' trails, as new shapes match or placements get dearer.
+fn crowded_sheet(seed: u32) -> Sheet {
+  var rng = random.new(seed)
+  cell = Cell { width: [9, 20, 33][seed % 3], height: rng.between(6, 16) }
+  stamps = List.filled_by(rng.between(2, 12), _ => {
+    List.filled_by(rng.between(2, 6), _ => (rng.next() | rng.next()) & bitmap.full_row(6))
+  })
+
+  characters = List.filled_by(60, code => {
+    var rows = cell.blank()
+    for _ in 0..rng.between(1, 4) {
+      stamp = stamps[rng.below(stamps.size)]
+      (x, y) = (rng.between(0, cell.width - 6), rng.between(0, cell.height - stamp.size))
+      for i, row in stamp { rows[y + i] |= row << x }
+    }
+
+    for _ in 0..rng.below(3) {
+      rows[rng.below(cell.height)] ^= u64(1) << rng.below(cell.width)
+    }
+
+    Character { code, rows }
+  })
+
+  Sheet { cell, characters }
+}
+
+test "the covers are the plain version's" (seed: u32) {
+  given = crowded_sheet(seed)
+  expect designs.to_plain(first_design(cut_up(given), 4))
+    == plain_pieces.first_design(plain_sheet.parse(given.to_text()), 4)
 }

@@ -3,7 +3,8 @@
 # that it can invent.
 set -eu
 
-# Takes a count of characters, their size, a depth limit, and the most bytes that the font may take.
+# Takes a count of characters, their size, a depth limit, the most bytes that the font may take,
+# and the checksum of the font that the plain version packs.
 check_font() {
   echo "checking $*"
   "$PROGRAM" invent --count "$1" --size "$2" -o sheet.hex
@@ -11,6 +12,7 @@ check_font() {
   "$PROGRAM" unpack packed.font -o unpacked.hex
   cmp sheet.hex unpacked.hex
   test "$(wc -c < packed.font)" -le "$4"
+  test "$(cksum < packed.font | cut -d " " -f 1)" = "$5"
 
   # Every part pays and is within the limit, and some parts nest if the limit lets them.
   "$PROGRAM" parts packed.font > parts.txt
@@ -26,7 +28,7 @@ check_font() {
   test "$(awk '$1 == "slowest" { print $2 }' time.txt)" -le 100
 }
 
-check_font 30000 32 4 320000
-check_font 30000 16 1 280000
-check_font 30000 24 2 305000
-check_font 131072 64 16 1700000
+check_font 30000 32 4 320000 3816460424
+check_font 30000 16 1 280000 2829572236
+check_font 30000 24 2 305000 1457156209
+check_font 131072 64 16 1700000 911865913
