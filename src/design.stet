@@ -75,9 +75,7 @@ inline fn each_expanded(
 ) {
   for mark in listed {
     if mark.ink is :part(part) and is_chosen(part) {
-      for inner in parts[part] {
-        visit(Mark { ..inner, x: mark.x + inner.x, y: mark.y + inner.y })
-      }
+      for inner in parts[part] { visit(inner.moved_to(mark)) }
     } else {
       visit(mark)
     }

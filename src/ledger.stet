@@ -1,6 +1,7 @@
 // Keeps a part in the library only if it saves more bits than it occupies.
 
-import ./design { Design, Order }
+import ./design { Design, Order, Recipes }
+import ./layout
 import ./marks { Mark, place }
 import ./prices { number_bits }
 import ./writer
@@ -19,8 +20,13 @@ pub fn Account.pays(self) -> Bool { @saves > @occupies }
 pub fn accounts(font: Design) -> List<Account> {
   claim result.size == font.parts.size
 
-  counts = font.placement_counts()
-  entry_bits = writer.find_offsets(font).width
+  accounts_with(font, font.placement_counts(), writer.find_offsets(font).width)
+}
+
+// `entry_bits` is the size of an entry in the part table.
+fn accounts_with(font: Design, counts: [Int], entry_bits: Int) -> List<Account> {
+  claim result.size == font.parts.size
+
   crowding = crowding_bits(counts, font.number_order)
   List.filled_by(font.parts.size, part => {
     listed = font.parts[part]
@@ -51,25 +57,115 @@ fn crowding_bits(counts: [Int], order: Order) -> List<Int> {
 }
 
 // Dissolves parts until all that remain pay their way, and numbers those from the most placed down.
+//
+// The characters are set aside meanwhile, so that a round only costs as much as the library. In
+// their place is a stand-in for each part, which begins as one placement of it, and ends as
+// whatever the characters' placements of it have to become.
 pub fn prune(edit font: Design) {
-  claim every account in accounts(font) { account.saves > account.occupies }
+  tested claim every account in accounts(font) { account.saves > account.occupies }
 
+  aside = set_aside(edit font)
   loop {
-    rank(edit font)
-    standing = accounts(font)
-    if standing.all(account => account.pays()) { return }
+    counts = rank(edit font, aside.placement_counts(font))
+    standing = accounts_with(font, counts, aside.entry_bits(font))
+    if standing.all(account => account.pays()) { break }
 
     is_doomed = choose_losers(font.parts, standing)
     font.keep_only(
       List.filled_by(font.parts.size, part => part).filter(part => not is_doomed[part])
     )
   }
+
+  font.recipes = aside.restore(font.recipes)
+}
+
+type Aside {
+  recipes: Recipes,
+  // How many placements each stand-in stands for.
+  weights: List<Int>,
+  // The size of the characters' corrections, and of their records if they had no marks.
+  correction_bits: Int,
+  empty_bits: Int,
+}
+
+fn set_aside(edit font: Design) -> Aside {
+  count = font.parts.size
+  recipes = replace(edit font.recipes, Recipes {
+    codes: List.filled(count, 0),
+    ends: List.filled_by(count, part => part + 1),
+    marks: List.filled_by(count, part => place(part, 0, 0)),
+  })
+
+  var weights = List.filled(count, 0), correction_bits = 0, empty_bits = 0
+  for mark in recipes.marks {
+    if mark.ink is :part(part) {
+      weights[part] += 1
+    } else {
+      correction_bits += font.mark_bits(mark)
+    }
+  }
+
+  for i in 0..recipes.count() { empty_bits += writer.record_bits(recipes, i, 0) }
+  Aside { recipes, weights, correction_bits, empty_bits }
+}
+
+fn Aside.placement_counts(self, font: Design) -> List<Int> {
+  var counts = List.filled(font.parts.size, 0)
+  for listed in font.parts { design.each_placed(listed, part => counts[part] += 1) }
+  for i, weight in @weights {
+    design.each_placed(font.recipes.marks_of(i), part => counts[part] += weight)
+  }
+
+  counts
+}
+
+// Returns the width that an offset would have, with the characters back in the font.
+fn Aside.entry_bits(self, font: Design) -> Int {
+  stand_in_bits = List.filled_by(@weights.size, i => font.marks_bits(font.recipes.marks_of(i)))
+  library_bits = font.parts.sum(listed => font.marks_bits(listed))
+  var marks_bits = @correction_bits
+  for i, weight in @weights { marks_bits += weight * stand_in_bits[i] }
+
+  // A length takes at most 2 more bits for every 2^order, so bounds usually settle the width.
+  least = library_bits + marks_bits + @empty_bits
+  most = least + 2 * (marks_bits >> layout.length_order)
+  if u64(least).bit_width() == u64(most).bit_width() { return u64(least).bit_width() }
+
+  var total = library_bits
+  for i in 0..@recipes.count() {
+    length = @recipes.marks_of(i)
+      .sum(mark => if mark.ink is :part(part) { stand_in_bits[part] } else { font.mark_bits(mark) })
+    total += writer.record_bits(@recipes, i, length)
+  }
+
+  u64(total).bit_width()
+}
+
+// Returns the characters, with each placement replaced by its stand-in's marks.
+fn Aside.restore(take self, stand_ins: Recipes) -> Recipes {
+  var recipes = take @recipes, restored = List<Mark>(), start = 0
+  restored.reserve(recipes.marks.size)
+  for edit end in recipes.ends {
+    for mark in recipes.marks[start..end] {
+      if mark.ink is :part(part) {
+        for inner in stand_ins.marks_of(part) { restored.push(inner.moved_to(mark)) }
+      } else {
+        restored.push(mark)
+      }
+    }
+
+    (start, end) = (end, restored.size)
+  }
+
+  recipes.marks = restored
+  recipes
 }
 
 // Gives the shortest numbers to the parts that are placed most, and picks the code that suits them.
-fn rank(edit font: Design) {
-  counts = font.placement_counts()
-  ranking = List.filled_by(counts.size, part => part).sorted_by(part => -counts[part])
+// Returns the counts in their new order.
+fn rank(edit font: Design, counts: [Int]) -> List<Int> {
+  var ranking = List.filled_by(counts.size, part => part)
+  ranking.sort_by_int(part => -counts[part])
   font.keep_only(ranking)
 
   totals = List.filled_by(design.max_order + 1, order => {
@@ -79,6 +175,7 @@ fn rank(edit font: Design) {
   })
 
   font.number_order = totals.find_min_by(total => total) else panic("there's always an order")
+  ranking.map(part => counts[part])
 }
 
 // Chooses parts that don't pay, worst first. Dissolving a part makes those that it places more

@@ -23,6 +23,11 @@ pub simd fn Patch.new(shape: Canvas, width: Side, height: Side, cell: Cell) -> P
   }
 }
 
+// Returns where a part's mark lands, given a placement of that part.
+pub fn Mark.moved_to(self, placement: Mark) -> Mark {
+  Mark { ..self, x: placement.x + @x, y: placement.y + @y }
+}
+
 pub fn place(part: Int, x: Int, y: Int) -> Mark {
   Mark { x: u8(x), y: u8(y), ink: :part(u32(part)) }
 }
