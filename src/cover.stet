@@ -49,7 +49,7 @@ fn Attempt.bits(self, known: Catalog) -> Int {
 }
 
 // Covers one bitmap after another. Call `start`, then `add_piece` for each piece, and then
-// `search`.
+// `search` or `can_beat`.
 pub type Coverer {
   height: Side,
   // This one takes each known piece as it is.
@@ -111,9 +111,9 @@ inline fn Attempt.add_ink(edit self, frame: Frame, shape: Canvas, quoted: Quote,
   }
 }
 
-// Finds the cover, and returns its size in bits. An earlier trail saves work, and changes nothing.
-pub fn Coverer.search(edit self, known: Catalog, earlier: Trail = Trail {}) -> Int {
-  if @trusting.quoted.pixels == 0 { return @trusting.bits(known) }
+// Finds the cover. An earlier trail saves work, and changes nothing.
+pub fn Coverer.search(edit self, known: Catalog, earlier: Trail) {
+  if @trusting.quoted.pixels == 0 { return }
 
   trail = if earlier.known_pieces == @known_pieces { earlier } else { Trail {} }
   @trusting.improve(
@@ -121,9 +121,9 @@ pub fn Coverer.search(edit self, known: Catalog, earlier: Trail = Trail {}) -> I
     Task { visits: @visits, height: @height, earlier: trail.trusting },
     edit @matches,
   )
-  bits_to_beat = @trusting.bits(known)
-  if @known_pieces == 0 { return bits_to_beat }
+  if @known_pieces == 0 { return }
 
+  bits_to_beat = @trusting.bits(known)
   @visits.extend(@known_visits)
   @trusting.gains.sort()
   task = Task {
@@ -136,7 +136,27 @@ pub fn Coverer.search(edit self, known: Catalog, earlier: Trail = Trail {}) -> I
 
   @from_scratch.improve(known, task, edit @matches)
   @is_from_scratch_better = @from_scratch.bits(known) < bits_to_beat
-  min(@from_scratch.bits(known), bits_to_beat)
+}
+
+// Says whether `search` would find a cover of fewer bits than this, and stops as soon as it knows.
+pub fn Coverer.can_beat(edit self, known: Catalog, bits: Int) -> Bool {
+  if @trusting.quoted.pixels == 0 { return @trusting.bits(known) < bits }
+
+  @trusting.improve(
+    known,
+    Task { visits: @visits, height: @height, bits_to_beat: bits, is_any_win_enough: true },
+    edit @matches,
+  )
+  if @trusting.bits(known) < bits { return true }
+  if @known_pieces == 0 { return false }
+
+  @visits.extend(@known_visits)
+  @from_scratch.improve(
+    known,
+    Task { visits: @visits, height: @height, bits_to_beat: bits, is_any_win_enough: true },
+    edit @matches,
+  )
+  @from_scratch.bits(known) < bits
 }
 
 // Returns the trail of the last search.
@@ -158,9 +178,10 @@ pub fn Coverer.write(self, cell: Cell, edit found: List<Mark>, edit patches: Lis
 data Task {
   visits: [Visit],
   height: Side,
-  earlier: [Step],
+  earlier: [Step] = [],
   // An attempt stops early if it can't come to less than this.
   bits_to_beat: Int = Int.max_value(),
+  is_any_win_enough: Bool = false,
   // What its placements will probably gain, from the last to the first.
   likely_gains: [Int] = [],
 }
@@ -181,6 +202,8 @@ simd fn Attempt.improve(edit self, known: Catalog, task: Task, edit matches: Mat
   while @quoted.bits > price
       and (@placements.size + 1) * price < task.bits_to_beat
       and rejected < max_rejected_matches {
+    if task.is_any_win_enough and @bits(known) < task.bits_to_beat { return }
+
     expected = ahead.first()
     if is_following_only_new != some(expected is not none) {
       is_following_only_new = expected is not none

@@ -26,6 +26,14 @@ pub fn Cuttings.pieces_of(self, index: Int) -> [Placed] {
   @pieces[character.start..character.start + character.count]
 }
 
+// Starts loading a character's shapes, which are seldom in the cache.
+pub fn Cuttings.prefetch(self, index: Int) {
+  for piece in @pieces_of(index) {
+    rows = @shapes.rows_of(piece.shape)
+    for y in 0..@cell.height by bitmap.band { rows.prefetch(y) }
+  }
+}
+
 // Flips the pixels of one character.
 pub inline fn Cuttings.flip(self, index: Int, edit canvas: Canvas) {
   for piece in @pieces_of(index) { @shapes.flip(piece, @cell.height, edit canvas) }

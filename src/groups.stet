@@ -132,7 +132,11 @@ fn first_pairs(slots: [Slot], item_count: Int) -> Pairs {
   shares = parallel.filled_by(share_count, share => {
     var pairs = Pairs {}, tally = Tally {}
     for item in share..item_count by share_count {
-      for i in by_item[starts[item]..starts[item + 1]] { note_following(slots, i, edit tally) }
+      for k in starts[item]..starts[item + 1] {
+        if by_item.get(k + look_ahead) is some(later) { slots.prefetch(later) }
+        note_following(slots, by_item[k], edit tally)
+      }
+
       tally.collect(u32(item), edit pairs.candidates, edit pairs.sites)
     }
 
@@ -157,6 +161,7 @@ fn first_pairs(slots: [Slot], item_count: Int) -> Pairs {
 }
 
 const share_count = 16
+const look_ahead = 8
 
 inline fn note_following(slots: [Slot], i: Int, edit tally: Tally) {
   for j in i + 1..=i + reach {
@@ -170,6 +175,10 @@ fn is_commoner(a: Candidate, b: Candidate) -> Bool { a.count > b.count }
 fn Grouping.pop_commonest(edit self) -> Candidate? {
   loop {
     candidate = try @queue.pop(is_commoner)
+    if @queue.peek() is some(next) {
+      for site in @sites[next.start..][..2] { @slots.prefetch(site.first) }
+    }
+
     edit sites = @sites[candidate.start..][..candidate.count]
     var count = 0
     for i in 0..sites.size {

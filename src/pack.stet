@@ -42,14 +42,20 @@ fn search(given: Cuttings, depth_limit: DepthLimit) -> Design {
 }
 
 pub fn broken_rule(file: [u8], given: Cuttings, depth_limit: DepthLimit) -> Rule? {
-  (is_as_given, written) = {
+  {
     packed = font.open(file)
-    (draws_as_given(Painter(packed), given), unpack.to_design(packed))
-  } catch _ {
-    return :is_readable
-  }
+    (is_as_given, library_rule) = parallel.both_complete(
+      () => draws_as_given(Painter(packed), given),
+      () => broken_library_rule(unpack.to_design(packed), depth_limit),
+    )
 
-  if not is_as_given { return :draws_as_given }
+    if is_as_given { library_rule } else { some(Rule.draws_as_given) }
+  } catch _ {
+    some(Rule.is_readable)
+  }
+}
+
+fn broken_library_rule(written: Design, depth_limit: DepthLimit) -> Rule? {
   if not nesting.is_within_limit(written.parts, depth_limit) { return :nests_within_limit }
   if not ledger.accounts(written).all(account => account.pays()) { return :every_part_pays }
   none

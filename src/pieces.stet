@@ -102,23 +102,30 @@ simd fn learn(edit known: Catalog, table: Shapes, take candidates: List<u32>, co
 
     table.load(number, known.cell.height, edit shape)
     patch_bits = prices.patch_bits(shape, Int(summary.width), Int(summary.height), known.cell)
-    cover_bits = cover_shape(known, shape, Int(summary.height), edit coverer)
-    if cover_bits >= patch_bits
-        or counts[number] * (cover_bits - placement_bits(known)) > patch_bits {
+
+    // A shape is learned if its cover is no shorter than its patch, or if its placements would save
+    // more than the patch takes.
+    worth_learning_from = min(patch_bits, placement_bits(known) + patch_bits / counts[number] + 1)
+    if not has_cover_under(worth_learning_from, known, shape, Int(summary.height), edit coverer) {
       known.add(summary, shape)
     }
   }
 }
 
-// Returns the size of a shape's cover, in bits.
-simd fn cover_shape(known: Catalog, shape: Canvas, height: Side, edit coverer: Coverer) -> Int {
+simd fn has_cover_under(
+  bits: Int,
+  known: Catalog,
+  shape: Canvas,
+  height: Side,
+  edit coverer: Coverer,
+) -> Bool {
   coverer.start(height)
   bitmap.each_piece(shape, height, (frame, piece) => {
     number = known.shapes.find(shapes.summarize(frame, piece, height), piece[..frame.height])
     coverer.add_piece(known, frame, piece, number)
   })
 
-  coverer.search(known)
+  coverer.can_beat(known, bits)
 }
 
 // Readies the catalog for a pass over the sheet, and returns its number for each of the sheet's
@@ -135,10 +142,14 @@ fn draft_all(edit known: Catalog, given: Cuttings) -> List<Draft> {
   parallel.filled_by(given.count().ceil_div(characters_at_once), batch => {
     var draft = Draft {}, coverer = Coverer(known.cell), unused = List<Mark>()
     for i in batch * characters_at_once..min((batch + 1) * characters_at_once, given.count()) {
-      if given.pieces_of(i).all(piece => numbers[piece.shape] is not none) { continue }
+      if given.pieces_of(i).any(piece => numbers[piece.shape] is none) {
+        draft.searched.push(u32(i))
+      }
+    }
 
+    for k, i in draft.searched {
+      if draft.searched.get(k + 1) is some(next) { given.prefetch(next) }
       search(known, given, numbers, i, Trail {}, edit coverer)
-      draft.searched.push(u32(i))
       draft.trails.add(coverer.trail())
       unused.clear()
       coverer.write(known.cell, edit unused, edit draft.patches)
@@ -155,6 +166,7 @@ fn cover_all(edit known: Catalog, given: Cuttings, take drafts: List<Draft>) -> 
     var covers = Covers {}, coverer = Coverer(known.cell), searched = 0
     for i in batch * characters_at_once..min((batch + 1) * characters_at_once, given.count()) {
       if draft.searched.get(searched) == u32(i) {
+        if draft.searched.get(searched + 1) is some(next) { given.prefetch(next) }
         search(known, given, numbers, i, draft.trails.get(searched), edit coverer)
         coverer.write(known.cell, edit covers.marks, edit covers.patches)
         searched += 1
@@ -196,5 +208,5 @@ simd fn search(
     coverer.add_piece(known, frame, shape, numbers[piece.shape])
   }
 
-  _ = coverer.search(known, earlier)
+  coverer.search(known, earlier)
 }
