@@ -29,6 +29,9 @@ pub fn Fields.new(bytes: [u8]) -> Fields { Fields { bytes, at: 0, end: 8 * bytes
 
 pub fn Fields.remaining(self) -> Position { @end - @at }
 
+// Returns at least 57 of the next bits, without moving. Those beyond the record mean nothing.
+pub inline fn Fields.peek(self) -> u64 { low_bits.peek_at(@bytes, @at) }
+
 // Moves past so many bits, and returns a reader of just those.
 pub inline fn Fields.split_off(edit self, bits: Int) -> Fields {
   if not (0 <= bits <= @remaining()) { fail Damaged.bad_offset }
@@ -47,7 +50,7 @@ pub inline fn Fields.unsigned(edit self, width: Int) -> Int {
   claim if succeeds { 0 <= result < 1 << width and result < 1 << 40 }
 
   if width > @remaining() { fail Damaged.bad_offset }
-  word = low_bits.peek_at(@bytes, @at)
+  word = @peek()
   @at += width
   Int(word & ((u64(1) << width) - 1))
 }
@@ -64,7 +67,7 @@ pub inline fn Fields.row(edit self, width: Side) -> u64 {
 pub inline fn Fields.number(edit self, order: Order) -> Int {
   claim if succeeds { 0 <= result < 1 << 41 }
 
-  zeros = low_bits.peek_at(@bytes, @at).trailing_zeros()
+  zeros = @peek().trailing_zeros()
   width = zeros + order
   if width > 32 { fail Damaged.bad_number }
 

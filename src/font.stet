@@ -166,23 +166,28 @@ inline fn read_changes(edit input: Fields, width: Side) -> u64 {
 
   if not input.flag() { return 0 }
 
-  var changes = u64(0)
-  for x in 0..width by group_size {
-    if input.flag() {
-      group_width = min(group_size, width - x)
-      group = shifted(input.row(group_width), group_width, x)
-      proof flip_fits(changes, width, group, x + group_width)
-      changes ^= group
-    }
-  }
-
-  changes
+  low = read_groups(edit input, min(width, 32))
+  if width > 32 { low | (read_groups(edit input, width - 32) << 32) } else { low }
 }
 
-// Flipping a row by one that's no wider leaves it within its width.
-proof fn flip_fits(row: u64, width: Side, ink: u64, ink_width: Side) {
-  require row <= full_row(width), ink <= full_row(ink_width), ink_width <= width
-  claim (row ^ ink) <= full_row(width) by bits
+// Reads the groups of up to 32 pixels from one word. Which of them changed is too hard to predict,
+// so each takes the same steps.
+inline fn read_groups(edit input: Fields, width: Side) -> u64 {
+  require width <= 32
+  claim if succeeds { result <= full_row(width) }
+
+  var word = input.peek(), changes = u64(0), used = 0, extra = 0
+  for x in 0..width by group_size {
+    is_changed = word & 1 == 1
+    changes |= (if is_changed { (word >> 1) & full_row(group_size) } else { 0 }) <<% x
+    extra = Int(word & 1) * group_size
+    word >>= 1 + extra
+    used += 1 + extra
+  }
+
+  // The last group may be narrower, and then what was read beyond it belongs to the next field.
+  _ = input.split_off(used - min(extra, width.round_up(group_size) - width))
+  changes & full_row(width)
 }
 
 // Returns a reader of a part's marks.

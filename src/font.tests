@@ -1,3 +1,4 @@
+import random
 import cursor/low_bits
 import ./designs
 import ./pictures { noisy_sheet, patch_of, picture }
@@ -152,4 +153,26 @@ fn plain_answer(file: [u8], code: Code) -> Text {
 test "a font is drawn or refused as in the plain version, whichever bits are flipped" (seed: u32) {
   file = designs.damaged_font(seed)
   for code in 0..42 { expect answer(file, code) == plain_answer(file, code) }
+}
+
+test "rows that repeat are drawn from their changes, and damage is met as in the plain version" (
+  cell: Cell,
+  seed: u32,
+) {
+  var rng = random.new(seed), row = bitmap.full_row(cell.width)
+  rows = List.filled_by(cell.height, _ => {
+    if rng.chance(0.3) {
+      row ^= rng.next() & rng.next() & rng.next() & bitmap.full_row(cell.width)
+    }
+
+    row
+  })
+
+  marks: List<Mark> = [Mark { x: 0, y: 0, ink: :patch(bitmap.Shape { width: cell.width, rows }) }]
+  file = writer.write(Design { cell, depth_limit: 1, recipes: [Recipe { code: 65, marks }] })
+  expect drawn(file) == rows
+
+  var stream = copy file[layout.stream_at..]
+  stream[stream.size - 1 - rng.below(min(stream.size, 9))] ^= u8(1) << rng.below(8)
+  expect answer(writer.seal(stream), 65) == plain_answer(writer.seal(stream), 65)
 }
