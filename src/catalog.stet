@@ -72,7 +72,7 @@ pub type Catalog {
   // For each stored tip, where its shape would be if the tip were at 0,0.
   pub readonly placements: List<Placement> = [],
   survey: Survey,
-  // Each shape's own visits, if they were noted after the last shape was added.
+  // The first shapes' own visits, if they were noted after the last shape was added.
   own_visits: List<List<Visit>> = [],
 }
 
@@ -80,6 +80,8 @@ pub fn Catalog.new(cell: Cell) -> Catalog {
   words = if is_narrow(cell) { cell.height.ceil_div(2) } else { cell.height }
   Catalog { cell, sample_size: min(words.round_up(band), max_sample_size), survey: Survey(cell) }
 }
+
+pub fn Catalog.into_shapes(take self) -> Shapes { take @shapes }
 
 // Adds a new shape, which is at the top left of the canvas.
 pub simd fn Catalog.add(edit self, summary: Summary, shape: Canvas) {
@@ -179,9 +181,10 @@ pub fn Catalog.mark_old(edit self) {
   for edit drawer in @drawers { drawer.old = drawer.stored }
 }
 
-// Saves looking a known shape's landmarks up each time that it's met, until the catalog changes.
-pub fn Catalog.note_own_visits(edit self) {
-  noted = parallel.filled_by(@shapes.count(), number => @visits_of(number))
+// Saves looking the first shapes' landmarks up each time that they're met, until the catalog
+// changes.
+pub fn Catalog.note_own_visits(edit self, shape_count: Size) {
+  noted = parallel.filled_by(shape_count, number => @visits_of(number))
   @own_visits = noted
 }
 
@@ -189,6 +192,7 @@ simd fn Catalog.visits_of(self, number: Int) -> List<Visit> {
   var scout = Scout(@cell), shape = [u64(0); max_side], visits = List<Visit>()
   @shapes.load(number, @cell.height, edit shape)
   scout.look_up(self, shape, 0, 0, edit visits)
+  visits.shrink_to_fit()
   visits
 }
 

@@ -22,23 +22,36 @@ data Draft { searched: List<u32> = [], trails: Trails = Trails(), patches: List<
 
 // Returns a design with a part for each shape that was learned, whether or not it pays.
 pub fn first_design(given: Cuttings, depth_limit: DepthLimit) -> Design {
-  var known = Catalog(given.cell)
-  learn_pieces(edit known, given)
-  drafts = draft_all(edit known, given)
-  known.mark_old()
-  learn_patches(edit known, drafts)
-
+  (parts, covers) = search_all(given)
   var font = Design { cell: given.cell, depth_limit }, shape = [u64(0); max_side]
-  for number in 0..known.shapes.count() {
-    summary = known.shapes.summary(number)
-    known.shapes.load(number, given.cell.height, edit shape)
+  for number in 0..parts.count() {
+    summary = parts.summary(number)
+    parts.load(number, given.cell.height, edit shape)
     patch = Patch(shape, Int(summary.width), Int(summary.height), given.cell)
     font.parts.push([marks.patch(patch, 0, 0, edit font.patches)])
   }
 
   font.recipes.codes = List.filled_by(given.count(), i => u32(given.code_of(i)))
-  for batch in take cover_all(edit known, given, drafts) { add_covers(edit font, batch) }
+  font.recipes.ends.reserve(given.count())
+  font.recipes.marks.reserve(covers.sum(batch => batch.marks.size))
+  for batch in take covers { add_covers(edit font, batch) }
   font
+}
+
+// Returns the shapes that were learned, and every character's cover.
+fn search_all(given: Cuttings) -> (Shapes, List<Covers>) {
+  var known = Catalog(given.cell)
+  learn_pieces(edit known, given)
+  recurring = known.shapes.count()
+  known.note_own_visits(recurring)
+  var drafts = draft_all(known, given)
+
+  known.mark_old()
+  learn_patches(edit known, drafts)
+  for edit draft in drafts { draft.patches = [] }
+  known.note_own_visits(recurring)
+  covers = cover_all(known, given, drafts)
+  (known.into_shapes(), covers)
 }
 
 fn add_covers(edit font: Design, take batch: Covers) {
@@ -128,17 +141,15 @@ simd fn has_cover_under(
   coverer.can_beat(known, bits)
 }
 
-// Readies the catalog for a pass over the sheet, and returns its number for each of the sheet's
-// shapes.
-fn prepare(edit known: Catalog, given: Cuttings) -> List<u32?> {
-  known.note_own_visits()
+// Returns the catalog's number for each of the sheet's shapes that it knows.
+fn known_numbers(known: Catalog, given: Cuttings) -> List<u32?> {
   List.filled_by(given.shapes.count(), shape => {
     known.shapes.find(given.shapes.summary(shape), given.shapes.rows_of(shape))
   })
 }
 
-fn draft_all(edit known: Catalog, given: Cuttings) -> List<Draft> {
-  numbers = prepare(edit known, given)
+fn draft_all(known: Catalog, given: Cuttings) -> List<Draft> {
+  numbers = known_numbers(known, given)
   parallel.filled_by(given.count().ceil_div(characters_at_once), batch => {
     var draft = Draft {}, coverer = Coverer(known.cell), unused = List<Mark>()
     for i in batch * characters_at_once..min((batch + 1) * characters_at_once, given.count()) {
@@ -159,8 +170,8 @@ fn draft_all(edit known: Catalog, given: Cuttings) -> List<Draft> {
   })
 }
 
-fn cover_all(edit known: Catalog, given: Cuttings, take drafts: List<Draft>) -> List<Covers> {
-  numbers = prepare(edit known, given)
+fn cover_all(known: Catalog, given: Cuttings, drafts: [Draft]) -> List<Covers> {
+  numbers = known_numbers(known, given)
   parallel.filled_by(drafts.size, batch => {
     draft = drafts[batch]
     var covers = Covers {}, coverer = Coverer(known.cell), searched = 0
