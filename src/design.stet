@@ -19,6 +19,11 @@ pub data Recipes { codes: List<u32> = [], ends: List<Size> = [], marks: List<Mar
 
 pub fn Recipes.count(self) -> Size { @codes.size }
 
+// Whether each character has an end, and each mark belongs to a character.
+pub fn Recipes.is_whole(self) -> Bool {
+  @ends.size == @codes.size and @ends.is_sorted() and (@ends.last() else 0) == @marks.size
+}
+
 pub fn Recipes.code_of(self, index: Int) -> Code { Int(@codes[index]) }
 
 pub fn Recipes.start_of(self, index: Int) -> Size {

@@ -62,6 +62,7 @@ fn crowding_bits(counts: [Int], order: Order) -> List<Int> {
 // their place is a stand-in for each part, which begins as one placement of it, and ends as
 // whatever the characters' placements of it have to become.
 pub fn prune(edit font: Design) {
+  require font.recipes.is_whole()
   tested claim every account in accounts(font) { account.saves > account.occupies }
 
   aside = set_aside(edit font)

@@ -13,7 +13,7 @@ pub type Ink = part(u32) | pixel | patch(u32)
 pub data Mark { x: u8, y: u8, ink: Ink }
 
 // `bits` is what a mark of this patch takes in the font.
-pub data Patch { shape: Shape, bits: Int }
+pub data Patch { shape: Shape, bits: Size }
 
 // The patch is at the top left of the canvas.
 pub simd fn Patch.new(shape: Canvas, width: Side, height: Side, cell: Cell) -> Patch {

@@ -157,6 +157,9 @@ pub fn Painter.each_code<E>(self, page: Int, visit: fn(Code) fails E) {
 
 // Clears the canvas and draws one character on it. Returns false if the font has no such character.
 pub simd fn Painter.draw(self, code: Code, edit canvas: Canvas) -> Bool {
+  claim never allocates
+  claim terminates
+
   for y in 0..max_side { canvas[y] = 0 }
   page = @pages.get(code / page_size - @first_page) else return false
   bit = u64(1) << (code % page_size)
