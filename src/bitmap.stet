@@ -17,9 +17,6 @@ pub data Cell { width: Side, height: Side }
 // A bitmap that's cropped to its ink, so that it's equal to itself wherever it was found.
 pub data Shape { width: Side, rows: List<u64> }
 
-// A shape, and where its top left corner was.
-pub data Piece { x: Coordinate, y: Coordinate, shape: Shape }
-
 pub fn Cell.blank(self) -> List<u64> { List.filled(@height, u64(0)) }
 
 // Returns a row whose first `width` pixels are on.
@@ -45,8 +42,7 @@ pub fn Shape.flip(self, edit rows: [u64], x: Coordinate, y: Coordinate) {
 }
 
 // Visits the first `height` rows and the rest of their last band, each with its lane in the band.
-// Hot loops pass the cell's height and not a shape's, since a count that never changes is
-// predicted.
+// Hot loops pass the cell's height and not a shape's, since a fixed count is always predicted.
 pub inline fn each_row(height: Int, visit: fn(Coordinate, Lane)) {
   for b in 0..max_side / band {
     if b * band >= height { break }
@@ -56,6 +52,7 @@ pub inline fn each_row(height: Int, visit: fn(Coordinate, Lane)) {
 
 pub type Lane = Int where 0 <= it < band
 
+// The sum wraps, as a hash needs it to.
 pub inline fn sum_rows(height: Int, value: fn(Coordinate) -> u64) -> u64 {
   var lanes = [u64(0); band], sum = u64(0)
   each_row(height, (y, lane) => lanes[lane] +%= value(y))

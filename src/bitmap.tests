@@ -1,6 +1,6 @@
 import random
 import ./pictures { picture, pieces_of }
-import ./plain/bitmap as plain_bitmap
+import ./plain/bitmap as plain_bitmap { Piece }
 
 test "a shape is the same wherever it's found" {
   pieces = pieces_of(picture("##.... #...## ....#."))

@@ -16,8 +16,7 @@ const max_filed = 64
 // A match may lack one pixel in this many of its shape's.
 pub const pixels_per_miss = 6
 
-// A shape at a position, in one word: its count of pixels, 32 bits of number, and bytes for y and
-// x.
+// A shape at a position, in one word: its count of pixels, 32 bits of number, then y and x.
 pub type Placement = Int
 
 pub fn pixels_of(placement: Placement) -> Int { placement >> 48 }

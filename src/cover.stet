@@ -15,7 +15,8 @@ pub fn placement_bits(known: Catalog) -> Int {
   prices.placement_bits(0, known.cell, 0) + u64(known.shapes.count()).bit_width()
 }
 
-// A match that was tried, what it left, and whether it was kept. It's none if no match was left.
+// A match that was tried, whether it was kept, and the quote for what it left. `tried` is none if
+// there were no more matches.
 pub data Step {
   tried: Match?,
   is_kept: Bool = false,
@@ -142,20 +143,14 @@ pub fn Coverer.search(edit self, known: Catalog, earlier: Trail) {
 pub fn Coverer.can_beat(edit self, known: Catalog, bits: Int) -> Bool {
   if @trusting.quoted.pixels == 0 { return @trusting.bits(known) < bits }
 
-  @trusting.improve(
-    known,
-    Task { visits: @visits, height: @height, bits_to_beat: bits, is_any_win_enough: true },
-    edit @matches,
-  )
+  unknown = @visits.size
+  @visits.extend(@known_visits)
+  task = Task { visits: @visits, height: @height, bits_to_beat: bits, is_any_win_enough: true }
+  @trusting.improve(known, Task { ..task, visits: task.visits[..unknown] }, edit @matches)
   if @trusting.bits(known) < bits { return true }
   if @known_pieces == 0 { return false }
 
-  @visits.extend(@known_visits)
-  @from_scratch.improve(
-    known,
-    Task { visits: @visits, height: @height, bits_to_beat: bits, is_any_win_enough: true },
-    edit @matches,
-  )
+  @from_scratch.improve(known, task, edit @matches)
   @from_scratch.bits(known) < bits
 }
 

@@ -161,6 +161,8 @@ fn first_pairs(slots: [Slot], item_count: Int) -> Pairs {
 }
 
 const share_count = 16
+
+// A slot is prefetched so many turns before its own.
 const look_ahead = 8
 
 inline fn note_following(slots: [Slot], i: Int, edit tally: Tally) {

@@ -105,12 +105,11 @@ fn Intake.add_findings(edit self, found: Findings) {
 }
 
 pub fn scan(text: [u8], cell: Cell) -> Scan {
-  (head, rest) = text.cut('\n')
-  end = (rest else []).find_last('\n')
-    else return Scan { head, findings: no_findings(cell), tail: rest.map(bytes => copy bytes) }
-
-  lines = rest else panic("it has a line's end")
-  Scan { head, findings: read_lines(lines[..end], cell), tail: copy lines[end + 1..] }
+  (head, some(rest)) = text.cut('\n')
+    else return Scan { head: text, findings: no_findings(cell), tail: none }
+  (lines, some(tail)) = rest.cut_last('\n')
+    else return Scan { head, findings: no_findings(cell), tail: copy rest }
+  Scan { head, findings: read_lines(lines, cell), tail: copy tail }
 }
 
 fn no_findings(cell: Cell) -> Findings {

@@ -1,8 +1,7 @@
 // Finds where the catalog's shapes match some ink, and hands out the matches from the best down.
 //
 // A character's landmarks suggest thousands of placements, but its cover only uses the few largest.
-// So they're compared a range of weights at a time, from the heaviest, and only when they're
-// needed.
+// So they're only compared as they're needed, a range of weights at a time from the heaviest.
 
 import ./bitmap { Side, each_row, max_side }
 import ./catalog {
@@ -88,8 +87,8 @@ pub simd fn Matches.follow(
 
 fn weight_above(pixels: Int) -> Int { Int(weight_of(min(pixels, max_side * max_side))) + 1 }
 
-// Returns the next best match that also matches `rest`, which `quoted` describes. A good
-// guess at its gain saves work.
+// Returns the next best match that also matches `rest`, which `quoted` describes and which may only
+// lose pixels in number. A good guess at its gain saves work.
 pub simd fn Matches.next(
   edit self,
   known: Catalog,
@@ -102,8 +101,7 @@ pub simd fn Matches.next(
   most_pixels = quoted.pixels + quoted.pixels / (pixels_per_miss - 1)
   @floor = min(@floor, weight_above(most_pixels))
   loop {
-    // A match can't gain more than its shape's pixels, so one that gains more than this is the
-    // best.
+    // A match gains at most its shape's pixels, so none that's still to be found gains more.
     bound = pixels_below(@floor)
     while @ranks.last() is some(best) and best >> gain_shift > bound {
       while @ranks.last() == best { _ = @ranks.pop() }

@@ -1,12 +1,12 @@
 // Helpers for tests that need bitmaps.
 
 import random
-import ./bitmap { Canvas, Cell, Frame, Piece, Shape, full_row, max_side }
+import ./bitmap { Canvas, Cell, Frame, Shape, full_row, max_side }
 import ./cuttings { Cuttings }
 import ./font
 import ./intake
 import ./marks
-import ./plain/bitmap as plain_bitmap
+import ./plain/bitmap as plain_bitmap { Piece }
 import ./plain/design as plain
 import ./shapes
 import ./sheet { Character, Sheet }

@@ -1,6 +1,9 @@
 // The plain way to cut a bitmap into pieces.
 
-import /src/bitmap { Coordinate, Piece, Shape, Side, max_side }
+import /src/bitmap { Coordinate, Shape, Side, max_side }
+
+// A shape, and where its top left corner was.
+pub data Piece { x: Coordinate, y: Coordinate, shape: Shape }
 
 // Returns a row whose first `width` pixels are on.
 pub fn full_row(width: Side) -> u64 { u64.max_value() >> (max_side - width) }

@@ -1,7 +1,7 @@
 // The plain catalog, which compares every shape that a landmark suggests.
 
-import /src/bitmap as types { Cell, Coordinate, Piece, Shape }
-import ./bitmap { full_row }
+import /src/bitmap as types { Cell, Coordinate, Shape }
+import ./bitmap { Piece, full_row }
 
 // A window that many shapes share says little, so only the first of them are filed under it.
 const max_shapes_per_landmark = 64

@@ -1,7 +1,7 @@
 // The plain way to spell out the pixels that no part accounts for.
 
-import /src/bitmap as types { Cell, Piece }
-import ./bitmap
+import /src/bitmap as types { Cell }
+import ./bitmap { Piece }
 import ./design { Mark }
 import ./writer
 

@@ -1,8 +1,9 @@
 // The plain form of a design, in which each character has a list of marks.
 
-import /src/bitmap { Cell, Coordinate, Shape }
+import /src/bitmap as types { Cell, Coordinate, Shape }
 import /src/design { DepthLimit, Order }
 import /src/sheet { Code }
+import ./bitmap
 
 pub type Ink = part(Int) | pixel | patch(Shape)
 

@@ -1,8 +1,8 @@
 // The plain way to learn shapes, and to cover characters with them.
 
 import parallel
-import /src/bitmap as types { Piece, Shape }
-import ./bitmap
+import /src/bitmap as types { Shape }
+import ./bitmap { Piece }
 import ./catalog { Catalog }
 import ./corrections
 import /src/design as limits { DepthLimit }
