@@ -6,7 +6,6 @@
 // Each line has a code point and its rows from the top, in hex. A row is padded with zeros to whole
 // bytes, and its highest bit is the leftmost pixel. Without a size line, the cell is 16x16.
 
-import arrays
 import ./bitmap { Canvas, Cell, Side, full_row, max_side }
 
 pub const max_code = 0x10FFFF
@@ -127,7 +126,10 @@ const packed_size = 8 * max_side + vector_size
 
 // The leftmost pixel is a row's lowest bit, but a digit's highest.
 const mirrored_values: [u8; 16] = [0, 8, 4, 12, 2, 10, 6, 14, 1, 9, 5, 13, 3, 11, 7, 15]
-const mirrored_digits = arrays.map(mirrored_values, value => "0123456789ABCDEF"[value])
+
+const mirrored_digits: [u8; 16] = [
+  '0', '8', '4', 'C', '2', 'A', '6', 'E', '1', '9', '5', 'D', '3', 'B', '7', 'F',
+]
 
 // Makes room for so many lines.
 pub fn Lines.new(cell: Cell, count: Size) -> Lines {
