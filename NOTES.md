@@ -8,6 +8,9 @@
 - **What does a part "save" against?** We compare with the same font in which each placement of that
   part is replaced by the part's own contents. The other parts keep their order, and their numbers
   keep their code. We don't compare with the best font that a fresh search might find.
+- **May drawing keep tables?** The spec only says that a character draws without unpacking the others.
+  A painter keeps every part's pixels and where each character starts, and leaves the characters
+  packed. `Font.draw` keeps nothing, and is about ten times slower.
 
 ## Rules that must always hold
 1. Every character is drawn pixel for pixel as it was given, and no other character is drawn.
@@ -25,5 +28,7 @@
 - A font is refused as damaged if one character expands to more than 2 × pixels × (depth limit + 1)
   marks. The packer never needs that many.
 - `pack` and `unpack` refuse to write over their input. They replace any other file.
+- `unpack` writes nothing of a font that has a damaged character, even to a pipe.
+- `time` measures a painter's draws, and leaves out the time that it takes to make the painter.
 - `invent` makes square cells of 16 to 64 pixels. Its codes run from U+F0000, so it makes at most
   131,072 characters. They're all different, and the same options always give the same sheet.
