@@ -27,6 +27,7 @@
 - Every mark flips pixels, so two parts that overlap cancel there, and need a correction.
 - A font is refused as damaged if one character expands to more than 2 × pixels × (depth limit + 1)
   marks. The packer never needs that many.
+- A font is refused as soon as it's opened if a part is empty, overlaps another or runs past the end.
 - `pack` and `unpack` refuse to write over their input. They replace any other file.
 - `unpack` writes nothing of a font that has a damaged character, even to a pipe.
 - `time` measures a painter's draws, and leaves out the time that it takes to make the painter.

@@ -27,11 +27,14 @@ pub type Font {
 pub data MarkHead { x: Coordinate, y: Coordinate, kind: MarkKind }
 pub type MarkKind = part(Count) | pixel | patch(width: Side, height: Side)
 
-// Verifies the checksum and reads the header.
+// Verifies the checksum and the part table, and reads the header.
 pub fn open(file: [u8]) -> Font {
   claim never panics
   claim never allocates
   claim terminates
+
+  // So a table with an entry for each part is in proportion to the file.
+  claim if succeeds { result.part_count <= 8 * file.size }
 
   if file.size < layout.stream_at or not file.starts_with(layout.magic) { fail Damaged.not_a_font }
   stream = file[layout.stream_at..]
@@ -48,6 +51,7 @@ pub fn open(file: [u8]) -> Font {
   character_count = input.unsigned(code_bits)
   part_table = input.split_off(part_count * offset_width)
   block_table = input.split_off(character_count.ceil_div(block_size) * (code_bits + offset_width))
+  check_part_table(part_table, part_count, offset_width, input.remaining())
   Font {
     cell: Cell { width, height },
     depth_limit,
@@ -59,6 +63,23 @@ pub fn open(file: [u8]) -> Font {
     block_table,
     records: input,
   }
+}
+
+// Each part has to have some bits of its own. Otherwise a small file could have billions of parts,
+// or make a caller that reads them all go over the same marks again and again.
+fn check_part_table(part_table: Fields, count: Count, width: OffsetWidth, record_bits: Int) {
+  claim if succeeds { count <= record_bits }
+
+  var table = part_table, start = 0
+  for done in 0..count {
+    invariant done <= start
+
+    end = table.unsigned(width)
+    if end <= start { fail Damaged.bad_offset }
+    start = end
+  }
+
+  if start > record_bits { fail Damaged.bad_offset }
 }
 
 // Clears the canvas and draws one character on it. Returns false if the font has no such character.

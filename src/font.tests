@@ -136,6 +136,23 @@ test "blocks that overlap, or whose codes are wrong, are refused" {
   expect codes_with_second_block(each(31, 0x110000), 256) fails :bad_code
 }
 
+// Returns how many parts a font has, given its part table. There are 16 bits of records.
+fn count_parts(ends: [Int]) -> Int {
+  var stream = low_bits.Writer.new()
+  for (value, width) in [(0, 20), (8, 6), (ends.size, 32), (0, 21)] { stream.put(value, width) }
+  for end in ends { stream.put(end, 8) }
+  stream.put(0, 16)
+  file = writer.seal(stream.finish())
+  open(file).part_count
+}
+
+test "parts that are empty, overlap or run past the end are refused" {
+  expect count_parts([2, 4, 16]) == 3
+  expect count_parts([0, 4, 16]) fails :bad_offset
+  expect count_parts([2, each(2, 1), 16]) fails :bad_offset
+  expect count_parts([2, 4, 24]) fails :bad_offset
+}
+
 fn answer(file: [u8], code: Code) -> Text {
   "{drawn(file, code) else []}" catch e { e.name }
 }

@@ -5,7 +5,7 @@
 //
 //   header       width - 1, height - 1, depth limit - 1, the order of part numbers, the width of an
 //                offset, the count of parts and the count of characters
-//   part table   for each part, the offset at which it ends
+//   part table   for each part, the offset at which it ends. No part is empty
 //   block table  for each block of 32 characters, its first code and the offset at which it starts
 //   parts        the marks of each part. Offsets count bits from here
 //   characters   for each, how many codes were skipped since the last one in its block (a number of

@@ -1,4 +1,5 @@
 // These tests run the real main on a simulated machine.
+import codec
 import server/scenarios { CommandResult, check_all_or_nothing, read_file, run_command, write_file }
 import ./bitmap { Cell }
 import ./plain/design as plain { Recipe, pixel, place }
@@ -94,6 +95,26 @@ test "nothing is printed of a font whose last character is damaged" with scenari
 
     expect run_command("unpack bad.font")
       == refused("the font is damaged: it places a part that it doesn't have")
+  })
+}
+
+// Every command that reads a font, here the file bad.font.
+const readers: List<Text> = [
+  "unpack bad.font",
+  "draw bad.font 0",
+  "explain bad.font 0",
+  "info bad.font",
+  "parts bad.font",
+  "time bad.font",
+]
+
+test "every command refuses a tiny font that says it has 2^31 parts" with scenarios {
+  with_tool(() => {
+    write_file("bad.font", codec.from_hex("4348503138b201fec3300000000020000000") else [])
+    for command in readers {
+      expect run_command(command)
+        == refused("the font is damaged: an offset or a length is out of range")
+    }
   })
 }
 

@@ -9,7 +9,11 @@ import ./plain/writer
 
 // Checks that a painter draws or refuses each code as the plain version does.
 fn expect_plain_answers(file: [u8], codes: [Code]) {
-  plain = plain_font.open(file) catch _ { return }
+  plain = plain_font.open(file) catch e {
+    expect ("{font.open(file).part_count}" catch error { error.name }) == e.name
+    return
+  }
+
   painter = Painter(font.open(file)) catch e {
     expect ("{plain.codes()}" catch plain_error { plain_error.name }) == e.name
     return
@@ -75,11 +79,14 @@ test "a painter keeps the limit on marks, and to the cell" {
 test "a painter refuses a circle, and a part that's placed outside the cell" {
   check_font([[place(0, 0, 0)]], [each(place(0, 0, 0), pixel(0, 0))])
   check_font(
-    [[], [place(0, 4, 2)], [patch_of("## ##")]],
+    [[pixel(0, 0)], [place(0, 4, 2)], [patch_of("## ##")]],
     [place(each(0..4), each(3, 4, 7), each(1, 2, 3))],
   )
 }
 
 test "a painter reads the longest numbers" {
-  check_font(List.filled(40_000, []) + [[pixel(1, 1)]], [place(40_000, 2, 2), pixel(0, 0)])
+  check_font(List.filled(40_000, [pixel(0, 0)]) + [[pixel(1, 1)]], [
+    place(40_000, 2, 2),
+    pixel(0, 0),
+  ])
 }

@@ -29,7 +29,7 @@ pub type Font {
 pub data MarkHead { x: Coordinate, y: Coordinate, kind: MarkKind }
 pub type MarkKind = part(Count) | pixel | patch(width: Side, height: Side)
 
-// Verifies the checksum and reads the header.
+// Verifies the checksum and the part table, and reads the header.
 pub fn open(file: [u8]) -> Font {
   if file.size < layout.stream_at or not file.starts_with(layout.magic) { fail Damaged.not_a_font }
   stream = file[layout.stream_at..]
@@ -46,7 +46,7 @@ pub fn open(file: [u8]) -> Font {
   character_count = input.unsigned(code_bits)
   part_table = input.split_off(part_count * offset_width)
   block_table = input.split_off(character_count.ceil_div(block_size) * (code_bits + offset_width))
-  Font {
+  font = Font {
     cell: Cell { width, height },
     depth_limit,
     number_order,
@@ -57,6 +57,12 @@ pub fn open(file: [u8]) -> Font {
     block_table,
     records: input,
   }
+
+  for number in 0..part_count {
+    if font.part(number).remaining() == 0 { fail Damaged.bad_offset }
+  }
+
+  font
 }
 
 // Clears the canvas and draws one character on it. Returns false if the font has no such character.
