@@ -45,6 +45,13 @@ pub inline fn Fields.after(self, bits: Int) -> Fields {
   Fields { bytes: @bytes, at: @at + bits, end: @end }
 }
 
+// Returns a reader of another stretch of the same bytes.
+pub inline fn Fields.between(self, at: Position, end: Position) -> Fields {
+  require at <= end
+
+  Fields { bytes: @bytes, at, end }
+}
+
 pub inline fn Fields.unsigned(edit self, width: Int) -> Int {
   require 0 <= width <= 40
   claim if succeeds { 0 <= result < 1 << width and result < 1 << 40 }

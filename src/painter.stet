@@ -7,13 +7,11 @@
 import cursor/low_bits
 import ./bitmap { Canvas, Coordinate, each_row, max_side }
 import ./design { max_depth_limit }
+import ./directory { Directory }
 import ./fields { Fields, Position }
 import ./font { Font, MarkHead }
 import ./layout { coordinate_bits }
 import ./sheet { Code }
-
-// Characters are looked up by pages of so many consecutive codes.
-pub const page_size = 64
 
 // With more zeros than this in its number, a placement might not fit in the 57 bits of one read.
 const max_zeros = 15
@@ -27,22 +25,9 @@ data Stamp { start: u32, reach: Reach }
 // It fits nowhere, so any character that places it is left to `Font.draw`.
 const unusable = Stamp { start: 0, reach: Reach { width: max_side + 1 } }
 
-// Says which of its codes the font has, how many characters come before those, and where
-// the marks of the first one start.
-data Page { present: u64, earlier: u32, start: Position }
-
-// Where a character's marks are, in bits from the start of its page's.
-data Extent { offset: u16, size: u16 }
-
-// Stands for an extent that's too large to note. Only noise has those.
-const far = Extent { offset: 0, size: u16.max_value() }
-
 pub type Painter {
   pub readonly font: Font,
-  first_page: Size = 0,
-  pages: List<Page> = [],
-  extents: List<Extent> = [],
-  mean_bits: u16 = 0,  // from one character to the next, or 0 if they're far apart
+  pub readonly directory: Directory,
   // The first stamp is a single pixel, and the parts' follow.
   stamps: List<Stamp> = [],
   // A canvas's worth of blank rows at each end lets a stamp be read as if it filled the canvas.
@@ -51,12 +36,7 @@ pub type Painter {
 
 // Fails as `Font.codes` does. Other damage is only reported by drawing a character that has it.
 pub fn Painter.new(packed: Font) -> Painter {
-  var painter = Painter { font: packed }
-  packed.each_character((code, marks) => painter.note_character(code, marks))
-  if painter.pages.first() is some(page) {
-    painter.mean_bits = u16.of((packed.records.end - page.start) / packed.character_count) else 0
-  }
-
+  var painter = Painter { font: packed, directory: Directory(packed) }
   painter.rows.grow_by(max_side, 0)
   painter.stamps.push(painter.keep([1], Reach {}))
   painter.stamps.grow_by(packed.part_count, unusable)
@@ -67,23 +47,6 @@ pub fn Painter.new(packed: Font) -> Painter {
 
   painter.rows.grow_by(max_side, 0)
   painter
-}
-
-fn Painter.note_character(edit self, code: Code, marks: Fields) {
-  if @pages.is_empty() { @first_page = code / page_size }
-  while @first_page + @pages.size <= code / page_size {
-    @pages.push(Page { present: 0, earlier: u32(@extents.size), start: marks.at })
-  }
-
-  edit page = @pages[@pages.size - 1]
-  page.present |= u64(1) << (code % page_size)
-  @extents.push(
-    if marks.end - page.start < far.size {
-      Extent { offset: u16(marks.at - page.start), size: u16(marks.remaining()) }
-    } else {
-      far
-    }
-  )
 }
 
 // Makes the stamps of a part and those in it, down to so many levels.
@@ -144,34 +107,14 @@ inline fn Painter.fits(self, stamp: Stamp, x: Coordinate, y: Coordinate) -> Bool
   x + stamp.reach.width <= @font.cell.width and y + stamp.reach.height <= @font.cell.height
 }
 
-pub fn Painter.page_count(self) -> Size { @pages.size }
-
-// Visits the codes that the font has on one page, in rising order.
-pub fn Painter.each_code<E>(self, page: Int, visit: fn(Code) fails E) {
-  var left = @pages[page].present
-  while left != 0 {
-    visit((@first_page + page) * page_size + left.trailing_zeros())
-    left &= left - 1
-  }
-}
-
 // Clears the canvas and draws one character on it. Returns false if the font has no such character.
 pub simd fn Painter.draw(self, code: Code, edit canvas: Canvas) -> Bool {
   claim never allocates
   claim terminates
 
   for y in 0..max_side { canvas[y] = 0 }
-  page = @pages.get(code / page_size - @first_page) else return false
-  bit = u64(1) << (code % page_size)
-  if page.present & bit == 0 { return false }
-
-  // A guess at where the marks are lets them load while their extent does.
-  rank = (page.present & (bit - 1)).count_ones()
-  @font.records.bytes.prefetch((page.start + rank * @mean_bits) / 8)
-  extent = @extents[page.earlier + rank]
-  start = page.start + extent.offset
-  (extent.size != far.size and @draw_marks(start, start + extent.size, edit canvas))
-    or @font.draw(code, edit canvas)
+  marks = @directory.find(@font, code) else return false
+  @draw_marks(marks.at, marks.end, edit canvas) or @font.draw(code, edit canvas)
 }
 
 // Returns false if the marks may be damaged. A placement or a pixel is taken from one word.

@@ -3,10 +3,11 @@
 import parallel
 import ./bitmap { max_side }
 import ./design { Design }
+import ./directory { page_size }
 import ./fields { Damaged, Fields }
 import ./font { Font, MarkHead }
 import ./marks { Mark, Patch }
-import ./painter { Painter, page_size }
+import ./painter { Painter }
 import ./sheet { Character, Code, Lines, Sheet }
 
 // Text is made a few pieces at a time, on all cores. Each is small enough to stay in the cache.
@@ -20,15 +21,17 @@ pub fn print<E>(painter: Painter, add: fn([u8]) fails E | Damaged) {
 
   piece_pages = piece_bytes.ceil_div(page_size * sheet.longest_line(cell))
   piece_lines = min(piece_pages * page_size, painter.font.character_count)
-  var pieces =
-    List.filled_by(min(pieces_at_once, painter.page_count()), _ => Lines(cell, piece_lines))
-  for first in 0..painter.page_count() by pieces_at_once * piece_pages {
+  var pieces = List.filled_by(
+    min(pieces_at_once, painter.directory.page_count()),
+    _ => Lines(cell, piece_lines),
+  )
+  for first in 0..painter.directory.page_count() by pieces_at_once * piece_pages {
     pieces.parallel_each((i, edit lines) => {
       start = first + i * piece_pages
       lines.clear()
       var canvas = [u64(0); max_side]
-      for page in start..min(start + piece_pages, painter.page_count()) {
-        painter.each_code(page, code => {
+      for page in start..min(start + piece_pages, painter.directory.page_count()) {
+        painter.directory.each_code(page, code => {
           _ = painter.draw(code, edit canvas)
           lines.add(code, canvas)
         })
@@ -41,9 +44,9 @@ pub fn print<E>(painter: Painter, add: fn([u8]) fails E | Damaged) {
 
 // Fails as drawing the first damaged character does, if there is one.
 pub fn verify(painter: Painter) {
-  parallel.each_index(painter.page_count(), page => {
+  parallel.each_index(painter.directory.page_count(), page => {
     var canvas = [u64(0); max_side]
-    painter.each_code(page, code => _ = painter.draw(code, edit canvas))
+    painter.directory.each_code(page, code => _ = painter.draw(code, edit canvas))
   })
 }
 
