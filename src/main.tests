@@ -2,6 +2,7 @@
 import codec
 import server/scenarios { CommandResult, check_all_or_nothing, read_file, run_command, write_file }
 import ./bitmap { Cell }
+import ./designs
 import ./plain/design as plain { Recipe, pixel, place }
 import ./plain/writer
 
@@ -114,6 +115,20 @@ test "every command refuses a tiny font that says it has 2^31 parts" with scenar
     for command in readers {
       expect run_command(command)
         == refused("the font is damaged: an offset or a length is out of range")
+    }
+  })
+}
+
+test "no command crashes on a font with flipped bits and a right checksum" (seed: u32)
+    with scenarios {
+  with_tool(() => {
+    write_file("bad.font", designs.damaged_font(seed))
+    for command in readers {
+      ran = run_command(command)
+      if ran.exit_code != 0 {
+        expect ran.exit_code == 1 and ran.stdout == ""
+        expect ran.stderr.starts_with("charparts: the font ")
+      }
     }
   })
 }

@@ -23,6 +23,12 @@ fn expect_plain_answers(file: [u8], codes: [Code]) {
     var canvas = [u64.max_value(); max_side], plain_canvas = [u64.max_value(); max_side]
     drawn = "{painter.draw(code, edit canvas)} {canvas}" catch e { e.name }
     expect drawn == ("{plain.draw(code, edit plain_canvas)} {plain_canvas}" catch e { e.name })
+
+    // `Font.draw` goes through every mark, so a font that sent many characters there would be slow.
+    if drawn.starts_with("true") {
+      marks = painter.font.find(code) else panic("it was just drawn")
+      expect painter.stamps.draw(painter.font, marks, edit canvas)
+    }
   }
 }
 
@@ -63,7 +69,7 @@ test "a painter keeps the depth limit, in whichever order the parts come" {
   )
   check_font(
     List.filled_by(depth - 1, i => [place(i + 1, 0, 0)]) + [dot],
-    [place(each(0, depth - 1), 0, 0)],
+    [place(each(0..depth), 0, 0)],
     limit,
   )
 }

@@ -42,11 +42,18 @@ pub fn print<E>(painter: Painter, add: fn([u8]) fails E | Damaged) {
   }
 }
 
+// Each share stops at its first damaged character. One of those can take milliseconds to refuse, so
+// there are only a few shares.
+const share_count = 16
+
 // Fails as drawing the first damaged character does, if there is one.
 pub fn verify(painter: Painter) {
-  parallel.each_index(painter.directory.page_count(), page => {
+  pages = painter.directory.page_count()
+  parallel.each_index(share_count, share => {
     var canvas = [u64(0); max_side]
-    painter.directory.each_code(page, code => _ = painter.draw(code, edit canvas))
+    for page in share * pages / share_count..(share + 1) * pages / share_count {
+      painter.directory.each_code(page, code => _ = painter.draw(code, edit canvas))
+    }
   })
 }
 

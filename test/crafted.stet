@@ -1,0 +1,95 @@
+// Runs the built program, $PROGRAM, on small fonts that are crafted to keep it busy. In each, every
+// character expands to about as many marks as one may, which takes `Font.draw` some milliseconds.
+
+import exec
+import io
+import /src/bitmap { Cell, max_side }
+import /src/design { Design }
+import /src/marks { Mark, Patch, pixel, place }
+import /src/writer
+
+const cell = Cell { width: max_side, height: max_side }
+
+// This part expands to 98,303 marks, and a character may have 139,264.
+const heavy = 15
+
+// Returns a font with no characters. Its first part fills the cell, and each later one places the
+// one before it twice.
+fn doubling_parts() -> Design {
+  var font = Design { cell, depth_limit: 16 }, rows = [u64(0); max_side]
+  for y in 0..max_side { rows[y] = u64(y + 1) *% 0x9E37_79B9_7F4A_7C15 }
+  font.parts.push([marks.patch(Patch(rows, max_side, max_side, cell), 0, 0, edit font.patches)])
+  for part in 0..heavy { font.parts.push([place(part, 0, 0), place(part, 0, 0)]) }
+  font
+}
+
+fn add_character(edit font: Design, code: Int, listed: [Mark]) {
+  font.recipes.codes.push(u32(code))
+  font.recipes.marks.extend(listed)
+  font.recipes.ends.push(font.recipes.marks.size)
+}
+
+// The first character of each page is so long that a painter's directory can't note the others.
+fn far_apart() -> Design {
+  var font = doubling_parts()
+  for code in 0..10_000 {
+    padding = List.filled(if code % 64 == 0 { 5000 } else { 0 }, pixel(0, 0))
+    add_character(edit font, code, padding + [place(heavy, 0, 0)])
+  }
+
+  font
+}
+
+// Each character also has a placement whose number is too long to take from one word.
+fn long_numbers() -> Design {
+  var font = doubling_parts()
+  font.parts.grow_to(70_000, [pixel(0, 0)])
+  for code in 0..10_000 {
+    add_character(edit font, code, [place(heavy, 0, 0), place(69_999, 0, 0)])
+  }
+
+  font
+}
+
+// Each character is on a page of its own, and has too many marks.
+fn all_damaged() -> Design {
+  var font = doubling_parts()
+  for page in 0..10_000 {
+    add_character(edit font, 64 * page, List.filled(2, place(heavy, 0, 0)))
+  }
+
+  font
+}
+
+fn check(name: Str, font: Design, problem: Str) {
+  Console.print("checking {name}")
+  io.save("crafted.font", writer.write(font))
+  program = Env.get("PROGRAM") else panic("PROGRAM isn't set")
+  commands: List<Command> = [
+    "{program} unpack crafted.font -o crafted.hex",
+    "{program} time crafted.font",
+    "{program} draw crafted.font 40",
+    "{program} explain crafted.font 40",
+  ]
+
+  for command in commands {
+    ran = exec.run(command, timeout: 10s)
+    if ran.error != problem or (ran.output_if_ok() is none) == problem.is_empty() {
+      panic("{name}: {ran.error.utf8_lossy()}")
+    }
+  }
+
+  // These two draw nothing, so they don't count a character's marks.
+  _ = exec.output("{program} info crafted.font", timeout: 10s)
+  _ = exec.output("{program} parts crafted.font", timeout: 10s)
+}
+
+fn main() {
+  check("far apart", far_apart(), "")
+  check("long numbers", long_numbers(), "")
+  check(
+    "all damaged",
+    all_damaged(),
+    "charparts: the font is damaged: a character has far more marks than pixels\n",
+  )
+}
