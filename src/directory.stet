@@ -26,8 +26,12 @@ pub type Directory {
 
 // Fails as `Font.codes` does.
 pub fn Directory.new(packed: Font) -> Directory {
-  var made = Directory {}
-  packed.each_character((code, marks) => made.note(code, marks))
+  var made = Directory {}, walk = packed.walk()
+  while walk.done < packed.character_count {
+    (code, marks) = walk.next()
+    made.note(code, marks)
+  }
+
   if made.pages.first() is some(page) {
     made.mean_bits = u16.of((packed.records.end - page.start) / packed.character_count) else 0
   }

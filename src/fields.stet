@@ -1,7 +1,8 @@
 // Reads the fields of a packed font, and refuses to read past the end of their record.
 
+part proofs/fields
+
 import cursor/low_bits
-import ./bitmap { Side, full_row }
 import ./design { Order }
 
 pub table Damaged | message: LogLine {
@@ -20,7 +21,9 @@ Damaged is Shown {
   fn text(self) -> LogLine { @message }
 }
 
-pub type Position = Int where 0 <= it <= 1 << 59
+pub const max_position = 1 << 59
+
+pub type Position = Int where 0 <= it <= max_position
 
 pub type Fields { pub readonly bytes: [u8], pub readonly at: Position, pub readonly end: Position }
   where at <= end
@@ -52,28 +55,66 @@ pub inline fn Fields.between(self, at: Position, end: Position) -> Fields {
   Fields { bytes: @bytes, at, end }
 }
 
+// Whether this is what's left of an earlier reader, once that has moved to `at`.
+pub spec fn Fields.is_rest_of(self, earlier: Fields, at: Int) -> Bool {
+  @bytes == earlier.bytes and @end == earlier.end and @at == at
+}
+
+// The field of this width that starts at a position.
+pub spec fn field_at(bytes: [u8], at: Int, width: Int) -> Int {
+  opaque
+
+  claim 0 <= result < 1 << 40
+  claim if 0 <= width <= 40 { result < 1 << width }
+
+  if 0 <= width <= 40 { Int(low_bits.word_at(bytes, at) & ((u64(1) << width) - 1)) } else { 0 }
+}
+
 pub inline fn Fields.unsigned(edit self, width: Int) -> Int {
   require 0 <= width <= 40
   claim if succeeds { 0 <= result < 1 << width and result < 1 << 40 }
+  claim succeeds == (old @at + width <= old @end)
+  claim if succeeds {
+    result == field_at(@bytes, old @at, width) and @is_rest_of(old self, old @at + width)
+  }
 
   if width > @remaining() { fail Damaged.bad_offset }
   word = @peek()
+  proof peek_has_field(@bytes, @at, 0, width)
   @at += width
   Int(word & ((u64(1) << width) - 1))
 }
 
 pub inline fn Fields.flag(edit self) -> Bool { @unsigned(1) == 1 }
 
-pub inline fn Fields.row(edit self, width: Side) -> u64 {
-  claim if succeeds { result <= full_row(width) }
+// A number in Exp-Golomb code, and the position after it.
+pub spec data Number { value: Int, end: Int }
 
-  low = u64(@unsigned(min(width, 32)))
-  if width > 32 { low | (u64(@unsigned(width - 32)) << 32) } else { low }
+// The number that starts at a position, or none if it's too long.
+pub spec fn number_at(bytes: [u8], at: Int, order: Order) -> Number? {
+  opaque
+
+  claim if result is some(number) { 0 <= number.value < 1 << 41 and number.end > at }
+
+  zeros = low_bits.word_at(bytes, at).trailing_zeros()
+  width = zeros + order
+  if width > 32 { return none }
+  Number {
+    value: (1 << width) - (1 << order) + field_at(bytes, at + zeros + 1, width),
+    end: at + zeros + 1 + width,
+  }
 }
 
 pub inline fn Fields.number(edit self, order: Order) -> Int {
+  spec written = number_at(old @bytes, old @at, order)
   claim if succeeds { 0 <= result < 1 << 41 }
+  claim succeeds == (written is some(number) and number.end <= old @end)
+  claim if succeeds {
+    written is some(number) and result == number.value and @is_rest_of(old self, number.end)
+  }
 
+  proof peek_has_zeros(@bytes, @at, 0, 32)
+  proof unfold number_at(@bytes, @at, order)
   zeros = @peek().trailing_zeros()
   width = zeros + order
   if width > 32 { fail Damaged.bad_number }

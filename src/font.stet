@@ -1,10 +1,15 @@
 // Draws characters straight from a packed font's bytes, which are laid out as in layout.stet. This
 // is the code that a phone would run. It builds no tables, and trusts nothing that it reads.
 
+part proofs/font
+
 import crc
-import ./bitmap { Canvas, Cell, Coordinate, Side, full_row, max_side }
+import cursor/low_bits
+import ./bitmap { Canvas, Cell, Coordinate, Frame, Side, full_row, max_side }
 import ./design { DepthLimit, Order, max_depth_limit }
-import ./fields { Damaged, Fields }
+import ./entries { character, entry, is_indexed, start_of }
+import ./fields { Damaged, Fields, Position }
+import ./figures { Figure, bounds, fits, is_drawable, is_inked, mark_at, marks_in, row_after }
 import ./layout { block_size, code_bits, coordinate_bits, group_size }
 import ./sheet { Code }
 
@@ -17,11 +22,13 @@ pub type Font {
   pub readonly number_order: Order,
   pub readonly part_count: Count,
   pub readonly character_count: Count,
-  offset_width: OffsetWidth,
+  pub readonly offset_width: OffsetWidth,
   part_table: Fields,
-  block_table: Fields,
+  pub readonly block_table: Fields,
   pub readonly records: Fields,
 }
+  claim @block_table.remaining()
+    == @character_count.ceil_div(block_size) * (code_bits + @offset_width)
 
 // The start of a mark. A patch's rows come next.
 pub data MarkHead { x: Coordinate, y: Coordinate, kind: MarkKind }
@@ -87,6 +94,13 @@ pub fn Font.draw(self, code: Code, edit canvas: Canvas) -> Bool {
   claim never panics
   claim never allocates
   claim terminates
+  claim if is_indexed(self) {
+    match character(self, code) {
+      some(marks) => succeeds == is_drawable(self, marks)
+        and if succeeds { result and figures.shows(canvas, self, marks) }
+      none => succeeds and not result and every row in canvas { row == 0 }
+    }
+  }
 
   canvas.fill(0)
   marks = @find(code) else return false
@@ -103,32 +117,56 @@ pub fn Font.max_marks(self) -> Size { 2 * @cell.width * @cell.height * (@depth_l
 data Level { input: Fields, left: Coordinate, top: Coordinate }
 
 fn Font.draw_marks(self, marks: Fields, edit canvas: Canvas) {
+  proved require marks.bytes == @records.bytes
+  proved require every y in 0..max_side { canvas[y] == 0 }
+  claim succeeds == is_drawable(self, marks_in(marks))
+  claim if succeeds { figures.shows(canvas, self, marks_in(marks)) }
+
   var level = Level { input: marks, left: 0, top: 0 }
   var outer = [level; max_depth_limit], depth = 0, allowance = @max_marks()
   loop {
     invariant 0 <= depth <= @depth_limit and allowance >= 0
+    invariant @can_resume(level) and every i in 0..depth { @can_resume(outer[i]) }
+    invariant is_drawable(self, marks_in(marks))
+      == (@level_fits(level, depth)
+        and @all_fit(outer[..depth])
+        and @level_marks(level, depth) + @all_marks(outer[..depth]) <= allowance)
+    invariant @owes(marks, level, outer[..depth], canvas)
     decreases (allowance, depth)
 
     if level.input.remaining() == 0 {
       if depth == 0 { return }
+      proof @last_level(outer[..depth], outer[..depth - 1], outer[depth - 1])
+      proof @leaving_part(marks, level, outer[..depth], outer[..depth - 1], canvas)
       depth -= 1
       level = outer[depth]
       continue
     }
 
+    proof figures.first_mark(self, level.input.at, level.input.end, @depth_limit - depth)
     if allowance == 0 { fail Damaged.too_many_marks }
     allowance -= 1
 
+    spec (before, drawn, below) = (level, canvas, outer[..depth])
     MarkHead { x, y, kind } = @read_head(edit level.input, level.left, level.top)
     match kind {
       :part(number) => {
+        proof unfold figures.marks_of_part(self, number)
         if depth == @depth_limit { fail Damaged.too_deep }
         outer[depth] = level
         depth += 1
         level = Level { input: @part(number), left: x, top: y }
+        proof @last_level(outer[..depth], below, outer[depth - 1])
+        proof @entering_part(marks, before, level, outer[..depth], canvas, number)
       }
-      :pixel => canvas[y] ^= u64(1) << x
-      :patch(width, height) => flip_patch(edit level.input, width, x, edit canvas[y..y + height])
+      :pixel => {
+        flip_pixel(x, y, edit canvas)
+        proof @flipping_mark(marks, before, level, below, drawn, canvas)
+      }
+      :patch(width, height) => {
+        flip_patch(edit level.input, Frame { x, y, width, height }, edit canvas)
+        proof @flipping_mark(marks, before, level, below, drawn, canvas)
+      }
     }
   }
 }
@@ -140,6 +178,33 @@ pub inline fn Font.read_head(
   left: Coordinate,
   top: Coordinate,
 ) -> MarkHead {
+  spec mark = mark_at(self, old input.at)
+  proved require input.bytes == @records.bytes
+  claim if succeeds { result.x == left + mark.x and result.y == top + mark.y }
+  claim if succeeds { result.x < @cell.width and result.y < @cell.height }
+  claim if succeeds {
+    input.is_rest_of(old input, input.at) and input.at > old input.at
+  }
+
+  claim if succeeds {
+    match result.kind {
+      :part(number) =>
+        mark.figure == :part(number) and number < @part_count and input.at == mark.end
+      :pixel => mark.figure == :pixel and input.at == mark.end
+      :patch(width, height) => mark.figure == :patch(input.at, width, height)
+        and row_after(input.bytes, input.at, width, height).end == mark.end
+        and result.x + width <= @cell.width
+        and result.y + height <= @cell.height
+    }
+  }
+
+  claim if fails {
+    mark.end > old input.end or every levels in 0..=max_depth_limit {
+      not fits(self, mark.figure, levels, left + mark.x, top + mark.y)
+    }
+  }
+
+  proof unfold mark_at(self, input.at)
   (x_bits, y_bits) = (coordinate_bits(@cell.width), coordinate_bits(@cell.height))
   x = left + input.unsigned(x_bits)
   y = top + input.unsigned(y_bits)
@@ -159,45 +224,113 @@ pub inline fn Font.read_head(
   MarkHead { x, y, kind: :patch(width, height) }
 }
 
-// Reads a row of the patch for each of `rows`, and flips its pixels there, starting at column x.
-pub fn flip_patch(edit input: Fields, width: Side, x: Coordinate, edit rows: [u64]) {
-  require x + width <= max_side
+inline fn flip_pixel(x: Coordinate, y: Coordinate, edit canvas: Canvas) {
+  claim every row in 0..max_side {
+    every column in 0..max_side {
+      has_bit(canvas[row], column)
+        == (has_bit((old canvas)[row], column) != (column == x and row == y))
+    }
+  }
 
+  canvas[y] ^= u64(1) << x
+}
+
+// Reads a patch's rows, and flips their pixels in its frame.
+pub fn flip_patch(edit input: Fields, frame: Frame, edit canvas: Canvas) {
+  spec end = row_after(old input.bytes, old input.at, frame.width, frame.height).end
+  require frame.y + frame.height <= max_side
+  claim succeeds == (end <= old input.end)
+  claim if succeeds { input.is_rest_of(old input, end) }
+  claim if succeeds {
+    every y in 0..max_side {
+      every x in 0..max_side {
+        has_bit(canvas[y], x)
+          == (has_bit((old canvas)[y], x) != figures.patch_has(
+            input.bytes,
+            old input.at,
+            frame.width,
+            frame.height,
+            x - frame.x,
+            y - frame.y,
+          ))
+      }
+    }
+  }
+
+  spec (start, before) = (input, canvas)
   is_changes = input.flag()
   var ink = u64(0)
-  for edit row in rows {
-    invariant ink <= full_row(width)
+  for i in 0..frame.height {
+    spec above = row_after(start.bytes, start.at, frame.width, i)
 
-    ink = if is_changes { ink ^ read_changes(edit input, width) } else { input.row(width) }
-    row ^= shifted(ink, width, x)
+    invariant ink == above.pixels and input.is_rest_of(start, above.end)
+    invariant every y in 0..max_side {
+      canvas[y]
+        == if frame.y <= y < frame.y + i {
+          before[y]
+            ^ (row_after(start.bytes, start.at, frame.width, y - frame.y + 1).pixels <<% frame.x)
+        } else {
+          before[y]
+        }
+    }
+
+    proof figures.rows_go_on(start.bytes, start.at, frame.width, i + 1, frame.height)
+    (word, bits) = peek_row(input.bytes, input.at, frame.width, is_changes)
+    _ = input.split_off(bits)
+    ink = if is_changes { ink ^ word } else { word }
+    canvas[frame.y + i] ^= ink <<% frame.x
+  }
+
+  prove every y in 0..max_side {
+    every x in 0..max_side {
+      has_bit(canvas[y], x)
+        == (has_bit(before[y], x) != figures.patch_has(
+          start.bytes,
+          start.at,
+          frame.width,
+          frame.height,
+          x - frame.x,
+          y - frame.y,
+        ))
+    }
+  } by {
+    figures.flip_row(
+      before[y],
+      row_after(start.bytes, start.at, frame.width, y - frame.y + 1).pixels,
+      frame.x,
+      x,
+    )
   }
 }
 
-// Moves a row of this width so that it starts at column x.
-fn shifted(ink: u64, width: Side, x: Coordinate) -> u64 {
-  require x + width <= max_side, ink <= full_row(width)
+// Returns the pixels or the changes of the row at this position, and how many bits it takes.
+pub inline fn peek_row(bytes: [u8], at: Position, width: Side, is_changes: Bool) -> (u64, Int) {
   claim never panics
-  claim result <= full_row(x + width) by bits
+  claim terminates
+  claim result.0 <= full_row(width) and 0 <= result.1 <= 81
 
-  ink << x
+  first = low_bits.peek_at(bytes, at)
+  if not is_changes {
+    high = if width > 32 { low_bits.peek_at(bytes, at + 32) <<% 32 } else { 0 }
+    return (((first & full_row(32)) | high) & full_row(width), width)
+  }
+
+  if first & 1 == 0 { return (0, 1) }
+
+  (low, low_size) = read_groups(first >> 1, min(width, 32))
+  if width <= 32 { return (low, 1 + low_size) }
+
+  (high, high_size) = read_groups(low_bits.peek_at(bytes, at + 1 + low_size), width - 32)
+  (low | (high << 32), 1 + low_size + high_size)
 }
 
-inline fn read_changes(edit input: Fields, width: Side) -> u64 {
-  claim if succeeds { result <= full_row(width) }
-
-  if not input.flag() { return 0 }
-
-  low = read_groups(edit input, min(width, 32))
-  if width > 32 { low | (read_groups(edit input, width - 32) << 32) } else { low }
-}
-
-// Reads the groups of up to 32 pixels from one word. Which of them changed is too hard to predict,
-// so each takes the same steps.
-inline fn read_groups(edit input: Fields, width: Side) -> u64 {
+// Reads the groups of up to 32 pixels from one word, and returns how many bits they take too. Which
+// of them changed is too hard to predict, so each takes the same steps.
+inline fn read_groups(groups: u64, width: Side) -> (u64, Int) {
   require width <= 32
-  claim if succeeds { result <= full_row(width) }
+  claim result.0 <= full_row(width) and 0 <= result.1 <= 40
 
-  var word = input.peek(), changes = u64(0), used = 0, extra = 0
+  var word = groups, changes = u64(0), used = 0, extra = 0
   for x in 0..width by group_size {
     is_changed = word & 1 == 1
     changes |= (if is_changed { (word >> 1) & full_row(group_size) } else { 0 }) <<% x
@@ -207,8 +340,7 @@ inline fn read_groups(edit input: Fields, width: Side) -> u64 {
   }
 
   // The last group may be narrower, and then what was read beyond it belongs to the next field.
-  _ = input.split_off(used - min(extra, width.round_up(group_size) - width))
-  changes & full_row(width)
+  (changes & full_row(width), used - min(extra, width.round_up(group_size) - width))
 }
 
 // Returns a reader of a part's marks.
@@ -222,64 +354,166 @@ pub fn Font.part(self, number: Count) -> Fields {
 
 // Returns a reader of a character's marks. It steps over the others in its block by their lengths.
 pub fn Font.find(self, code: Code) -> Fields? {
-  var low: Count = 0, high: Count = @block_count()
-  while low < high {
-    middle = (low + high) / 2
-    var entry = @block_entry(middle)
-    if entry.unsigned(code_bits) <= code { low = middle + 1 } else { high = middle }
+  claim if succeeds and result is some(marks) { marks.bytes == @records.bytes }
+  claim if is_indexed(self) { succeeds and is_character(result, self, code) }
+
+  blocks = @blocks_up_to(code)
+  if blocks == 0 { return none }
+
+  proof if is_indexed(self) {
+    entries.each_is_readable(self, @character_count, (blocks - 1) * block_size)
   }
 
-  if low == 0 { return none }
+  first = (blocks - 1) * block_size
+  var cursor = @block(blocks - 1)
+  for index in first..min(first + block_size, @character_count) {
+    invariant cursor.input.bytes == @records.bytes
+    invariant index == first + block_size or cursor.is_at(self, start_of(self, index))
+    invariant if is_indexed(self) {
+      every i in 0..index { entry(self, i).code != code }
+    }
 
-  var block = @block(low - 1)
-  for _ in 0..block.count {
-    (found, marks) = block.read_character()
+    proof if is_indexed(self) {
+      entries.each_is_readable(self, @character_count, index)
+      entries.only_one_has(self, index)
+    }
+
+    (found, marks) = cursor.read_character(self)
     if found == code { return marks }
   }
 
   none
 }
 
-// Visits every character's code and marks, in rising order. It refuses blocks that overlap, with
-// which a small file could fill the memory of a caller that reads them all.
-pub inline fn Font.each_character<E>(self, visit: fn(Code, Fields) fails E | Damaged) {
-  var next_code = 0, read_to = 0
-  for index in 0..@block_count() {
-    var block = @block(index)
-    if block.next_code < next_code { fail Damaged.bad_code }
-    if block.input.at < read_to { fail Damaged.bad_offset }
-
-    for _ in 0..block.count {
-      (code, marks) = block.read_character()
-      visit(code, marks)
-    }
-
-    (next_code, read_to) = (block.next_code, block.input.at)
+// Whether these are the marks of the character that has this code, or none if there isn't one.
+pub spec fn is_character(found: Fields?, packed: Font, code: Code) -> Bool {
+  if found is some(marks) {
+    character(packed, code) == marks_in(marks)
+  } else {
+    character(packed, code) is none
   }
 }
 
+// Returns how many blocks start at or before this code.
+fn Font.blocks_up_to(self, code: Code) -> Count {
+  claim succeeds and result <= @block_count()
+  claim if succeeds and is_indexed(self) {
+    every i in 0..@character_count {
+      if entry(self, i).code == code { (result - 1) * block_size <= i < result * block_size }
+    }
+  }
+
+  var low: Count = 0, high: Count = @block_count()
+  while low < high {
+    invariant low <= high <= @block_count()
+    invariant low == 0 or entries.block_start(self, low - 1).code <= code
+    invariant high == @block_count() or entries.block_start(self, high).code > code
+
+    middle = (low + high) / 2
+    var table = @block_entry(middle)
+    if table.unsigned(code_bits) <= code { low = middle + 1 } else { high = middle }
+  }
+
+  proof if is_indexed(self) {
+    if low > 0 { entries.block_divides(self, low - 1) }
+    if low < @block_count() { entries.block_divides(self, low) }
+  }
+
+  low
+}
+
+// Reads every character's code and marks, in rising order. It refuses blocks that overlap, with
+// which a small file could fill the memory of a caller that reads them all.
+pub type Walk { pub readonly font: Font, pub readonly done: Count, cursor: Cursor }
+  claim @done <= @font.character_count and entries.are_in_order(@font, @done)
+  claim @done == 0 or @cursor.is_after(@font, entry(@font, @done - 1))
+
+pub fn Font.walk(self) -> Walk {
+  claim result.font == self and result.done == 0
+
+  Walk { font: self, done: 0, cursor: Cursor { next_code: 0, input: @records } }
+}
+
+pub inline fn Walk.next(edit self) -> (Code, Fields) {
+  spec expected = entry(old @font, old @done)
+  require @done < @font.character_count
+  claim @font == old @font
+  claim if succeeds {
+    @done == old @done + 1 and is_entry(result.0, result.1, @font, expected)
+  }
+
+  var cursor = @cursor
+  if @done % block_size == 0 {
+    cursor = @font.block(@done / block_size)
+    if cursor.next_code < @cursor.next_code { fail Damaged.bad_code }
+    if cursor.input.at < @cursor.input.at { fail Damaged.bad_offset }
+  }
+
+  prove cursor.is_at(@font, start_of(@font, @done))
+  found = cursor.read_character(@font)
+  @cursor = cursor
+  @done += 1
+  found
+}
+
+pub spec fn is_entry(code: Code, marks: Fields, packed: Font, expected: entries.Entry) -> Bool {
+  expected.is_readable
+    and code == expected.code
+    and marks.bytes == packed.records.bytes
+    and marks.at == expected.at
+    and marks.end == expected.end
+}
+
 pub fn Font.codes(self) -> List<Code> {
-  var codes = List<Code>()
-  @each_character((code, _) => codes.push(code))
+  var codes = List<Code>(), walk = @walk()
+  while walk.done < walk.font.character_count { codes.push(walk.next().0) }
   codes
 }
 
-type Block { count: Int, next_code: Size, input: Fields }
+// The next character's record, and the least code that it can have.
+type Cursor { next_code: Size, input: Fields }
+
+spec fn Cursor.is_at(self, packed: Font, start: entries.Start) -> Bool {
+  @next_code == start.code and @input.is_rest_of(packed.records, start.at)
+}
+
+spec fn Cursor.is_after(self, packed: Font, last: entries.Entry) -> Bool {
+  @next_code == last.code + 1 and @input.is_rest_of(packed.records, last.end)
+}
 
 fn Font.block_count(self) -> Count { @character_count.ceil_div(block_size) }
 
 fn Font.block_entry(self, index: Count) -> Fields {
+  claim if index < @block_count() {
+    succeeds
+      and result.is_rest_of(@block_table, @block_table.at + index * (code_bits + @offset_width))
+      and result.remaining() >= code_bits + @offset_width
+  }
+
   @block_table.after(index * (code_bits + @offset_width))
 }
 
-fn Font.block(self, index: Count) -> Block {
-  var entry = @block_entry(index)
-  next_code = entry.unsigned(code_bits)
-  input = @records.after(entry.unsigned(@offset_width))
-  Block { count: min(block_size, @character_count - index * block_size), next_code, input }
+fn Font.block(self, index: Count) -> Cursor {
+  spec start = entries.block_start(self, index)
+  proved require index < @block_count()
+  claim succeeds == (start.at <= @records.end)
+  claim if succeeds { result.is_at(self, start) }
+
+  var table = @block_entry(index)
+  next_code = table.unsigned(code_bits)
+  Cursor { next_code, input: @records.after(table.unsigned(@offset_width)) }
 }
 
-inline fn Block.read_character(edit self) -> (Code, Fields) {
+inline fn Cursor.read_character(edit self, _packed: Font) -> (Code, Fields) {
+  spec start = entries.Start { code: old @next_code, at: old @input.at }
+  spec expected = entries.entry_at(_packed, start)
+  proved require @input.is_rest_of(_packed.records, @input.at)
+  claim succeeds == expected.is_readable
+  claim if succeeds {
+    is_entry(result.0, result.1, _packed, expected) and @is_after(_packed, expected)
+  }
+
+  proof unfold entries.entry_at(_packed, start)
   code = Code.of(@next_code + @input.number(layout.gap_order)) else fail Damaged.bad_code
   @next_code = code + 1
   length = @input.number(layout.length_order)

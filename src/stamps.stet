@@ -2,7 +2,7 @@
 // it expands to. Making the stamps and drawing with them take time in proportion to the bits read.
 
 import cursor/low_bits
-import ./bitmap { Canvas, Coordinate, each_row, max_side }
+import ./bitmap { Canvas, Coordinate, Frame, each_row, max_side }
 import ./fields { Fields }
 import ./font { Font, MarkHead }
 import ./layout { coordinate_bits }
@@ -72,9 +72,11 @@ fn Stamps.flip_mark(
   before: Reach,
   edit canvas: Canvas,
 ) -> Reach? {
+  proved require input.bytes == packed.records.bytes
+
   MarkHead { x, y, kind } = packed.read_head(edit input, 0, 0)
   own = if kind is :patch(width, height) {
-    font.flip_patch(edit input, width, x, edit canvas[y..y + height])
+    font.flip_patch(edit input, Frame { x, y, width, height }, edit canvas)
     Reach { width: u8(width), height: u8(height) }
   } else {
     stamp = @stamps[if kind is :part(number) { number + 1 } else { 0 }]
@@ -98,6 +100,8 @@ inline fn Stamp.fits(self, packed: Font, x: Coordinate, y: Coordinate) -> Bool {
 
 // Flips the pixels of a character's marks. Returns false if they're damaged.
 pub inline fn Stamps.draw(self, packed: Font, record: Fields, edit canvas: Canvas) -> Bool {
+  proved require record.bytes == packed.records.bytes
+
   var at: Int = record.at, marks = 0
   while at < record.end {
     if read_short(packed, at) is some(mark) {

@@ -1,7 +1,7 @@
 // Reads a whole packed font back.
 
 import parallel
-import ./bitmap { max_side }
+import ./bitmap { Frame, max_side }
 import ./design { Design }
 import ./directory { page_size }
 import ./fields { Damaged, Fields }
@@ -76,11 +76,13 @@ pub fn to_design(packed: Font) -> Design {
     written.parts.push(listed)
   }
 
-  written.recipes.codes = packed.codes().map(code => u32(code))
-  packed.each_character((_, record) => {
+  var walk = packed.walk()
+  while walk.done < packed.character_count {
+    (code, record) = walk.next()
     read_marks(packed, record, edit written.recipes.marks, edit written.patches)
+    written.recipes.codes.push(u32(code))
     written.recipes.ends.push(written.recipes.marks.size)
-  })
+  }
 
   written
 }
@@ -91,6 +93,8 @@ inline fn read_marks(
   edit listed: List<Mark>,
   edit patches: List<Patch>,
 ) {
+  proved require record.bytes == packed.records.bytes
+
   var input = record
   while input.remaining() > 0 {
     MarkHead { x, y, kind } = packed.read_head(edit input, 0, 0)
@@ -99,7 +103,7 @@ inline fn read_marks(
       :pixel => marks.pixel(x, y)
       :patch(width, height) => {
         var shape = [u64(0); max_side]
-        font.flip_patch(edit input, width, 0, edit shape[..height])
+        font.flip_patch(edit input, Frame { x: 0, y: 0, width, height }, edit shape)
         marks.patch(Patch(shape, width, height, packed.cell), x, y, edit patches)
       }
     })

@@ -1,0 +1,87 @@
+part of figures
+
+// A figure has no ink outside its bounds.
+pub proof fn ink_is_in_bounds(packed: Font, figure: Figure, levels: Int, x: Int, y: Int) {
+  spec size = bounds(packed, figure, levels)
+  claim if is_inked(packed, figure, levels, x, y) { 0 <= x < size.width and 0 <= y < size.height }
+
+  decreases (max(levels, 0), length(figure))
+
+  if figure is :patch(at, width, _) {
+    row_is_in_bounds(row_after(packed.records.bytes, at, width, y + 1).pixels, width, x)
+  }
+
+  if figure is :part(number) and levels > 0 {
+    ink_is_in_bounds(packed, marks_of_part(packed, number), levels - 1, x, y)
+  }
+
+  if figure is :marks(at, end) and at < end {
+    mark = mark_at(packed, at)
+    ink_is_in_bounds(packed, mark.figure, levels, x - mark.x, y - mark.y)
+    ink_is_in_bounds(packed, :marks(mark.end, end), levels, x, y)
+  }
+}
+
+proof fn row_is_in_bounds(row: u64, width: Side, x: Int) {
+  require row <= bitmap.full_row(width)
+  claim if has_bit(row, x) { x < width }
+}
+
+// Levels that a figure doesn't need make no difference to it.
+pub proof fn spare_levels(packed: Font, figure: Figure, levels: Int, more: Int, x: Int, y: Int) {
+  require levels <= more, bounds(packed, figure, levels).is_sound
+  claim bounds(packed, figure, more) == bounds(packed, figure, levels)
+  claim is_inked(packed, figure, more, x, y) == is_inked(packed, figure, levels, x, y)
+  decreases (max(levels, 0), length(figure))
+
+  if figure is :part(number) and levels > 0 {
+    spare_levels(packed, marks_of_part(packed, number), levels - 1, more - 1, x, y)
+  }
+
+  if figure is :marks(at, end) and at < end {
+    mark = mark_at(packed, at)
+    spare_levels(packed, mark.figure, levels, more, x - mark.x, y - mark.y)
+    spare_levels(packed, :marks(mark.end, end), levels, more, x, y)
+  }
+}
+
+// Flipping a row of ink at some column flips just the pixels under it.
+pub proof fn flip_row(row: u64, ink: u64, left: Int, x: Int) {
+  require 0 <= left < 64, 0 <= x < 64
+  claim has_bit(row ^ (ink <<% left), x) == (has_bit(row, x) != has_bit(ink, x - left)) by bits
+}
+
+pub proof fn rows_go_on(bytes: [u8], at: Int, width: Side, count: Int, more: Int) {
+  require count <= more
+  claim row_after(bytes, at, width, count).end <= row_after(bytes, at, width, more).end
+  decreases more - count
+
+  if count < more { rows_go_on(bytes, at, width, count, more - 1) }
+}
+
+// Some marks are their first one and the rest.
+pub proof fn first_mark(packed: Font, at: Int, end: Int, levels: Int) {
+  require at < end
+
+  spec mark = mark_at(packed, at)
+  spec all = bounds(packed, :marks(at, end), levels)
+  spec own = bounds(packed, mark.figure, levels)
+  spec rest = bounds(packed, :marks(mark.end, end), levels)
+  claim all.is_sound == (own.is_sound and rest.is_sound) and all.marks == 1 + own.marks + rest.marks
+  claim all.width == max(mark.x + own.width, rest.width)
+  claim all.height == max(mark.y + own.height, rest.height)
+  claim if rest.is_sound { mark.end <= end }
+}
+
+pub proof fn first_ink(packed: Font, at: Int, end: Int, levels: Int, left: Int, top: Int) {
+  require at < end
+
+  spec mark = mark_at(packed, at)
+  claim every y in 0..64 {
+    every x in 0..64 {
+      is_inked(packed, :marks(at, end), levels, x - left, y - top)
+        == (is_inked(packed, mark.figure, levels, x - (left + mark.x), y - (top + mark.y))
+          != is_inked(packed, :marks(mark.end, end), levels, x - left, y - top))
+    }
+  }
+}
