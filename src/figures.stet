@@ -3,6 +3,7 @@
 
 part proofs/figures
 
+import lemmas
 import ./bitmap { Canvas, Side }
 import ./fields { Fields, Position, field_at, number_at }
 import ./font { Font }
@@ -174,8 +175,8 @@ pub spec fn is_flipped(
 }
 
 // Whether the canvas has just the pixels of a character that has these marks.
-pub spec fn shows(canvas: [u64], packed: Font, marks: Figure) -> Bool {
-  canvas.size == 64 and every y in 0..64 {
+pub spec fn shows(canvas: Canvas, packed: Font, marks: Figure) -> Bool {
+  every y in 0..64 {
     every x in 0..64 {
       has_bit(canvas[y], x) == is_inked(packed, marks, packed.depth_limit, x, y)
     }

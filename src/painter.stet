@@ -11,18 +11,30 @@ import ./sheet { Code }
 import ./stamps { Stamps }
 
 pub type Painter { pub readonly font: Font, pub readonly directory: Directory, stamps: Stamps }
+  claim @directory.is_for(@font) and @stamps.are_for(@font)
 
 // Fails as `Font.codes` does. Other damage is only reported by drawing a character that has it.
 pub fn Painter.new(packed: Font) -> Painter {
+  claim never panics
+  claim terminates
+  claim if succeeds { result.font == packed }
+
   Painter { font: packed, directory: Directory(packed), stamps: Stamps(packed) }
 }
 
 // Clears the canvas and draws one character on it. Returns false if the font has no such character.
 pub simd fn Painter.draw(self, code: Code, edit canvas: Canvas) -> Bool {
+  claim never panics
   claim never allocates
   claim terminates
+  claim same as Painter.draw_slowly
 
   for y in 0..max_side { canvas[y] = 0 }
   marks = @directory.find(@font, code) else return false
   @stamps.draw(@font, marks, edit canvas) or @font.draw(code, edit canvas)
+}
+
+// This is only here for the claim on `draw`.
+fn Painter.draw_slowly(self, code: Code, edit canvas: Canvas) -> Bool {
+  @font.draw(code, edit canvas)
 }

@@ -1,9 +1,13 @@
 // Keeps each part's pixels as a stamp, so that a placement is drawn in one step, however many marks
 // it expands to. Making the stamps and drawing with them take time in proportion to the bits read.
 
+part proofs/stamps
+
 import cursor/low_bits
 import ./bitmap { Canvas, Coordinate, Frame, each_row, max_side }
-import ./fields { Fields }
+import ./design
+import ./fields { Fields, Position }
+import ./figures { Figure, bounds, is_flipped, is_inked, mark_at, marks_in }
 import ./font { Font, MarkHead }
 import ./layout { coordinate_bits }
 
@@ -30,6 +34,10 @@ pub type Stamps {
 
 // Each pass makes the stamps of the parts that have one depth.
 pub fn Stamps.new(packed: Font) -> Stamps {
+  claim never panics
+  claim terminates
+  claim result.are_for(packed)
+
   var made = Stamps {
     stamps: List.filled(1 + packed.part_count, unusable),
     rows: List.filled(2 * max_side + 1, 0),
@@ -37,8 +45,13 @@ pub fn Stamps.new(packed: Font) -> Stamps {
 
   made.stamps[0] = one_pixel
   made.rows[one_pixel.start] = 1
+  proof unfold made.is_right(packed, one_pixel, :pixel)
   for levels in 0..packed.depth_limit {
+    invariant made.are_for(packed)
+
     for part in 0..packed.part_count {
+      invariant made.are_for(packed)
+
       if made.stamps[part + 1] == unusable { made.prepare(packed, part, levels) }
     }
   }
@@ -48,23 +61,65 @@ pub fn Stamps.new(packed: Font) -> Stamps {
 
 // Makes a part's stamp, unless it's damaged, or has more than so many levels of parts below it.
 fn Stamps.prepare(edit self, packed: Font, part: Int, levels: Int) {
-  var input = packed.part(part) catch _ { return }
-  var canvas = [u64(0); max_side], reach = Reach {}
-  while input.remaining() > 0 {
-    reach =
-      (@flip_mark(packed, levels, edit input, reach, edit canvas) catch _ { none }) else return
+  require 0 <= part < packed.part_count, 0 <= levels < packed.depth_limit
+  proved require @are_for(packed)
+  claim @are_for(packed)
+
+  var canvas = [u64(0); max_side]
+  reach = (@flip_part(packed, part, levels, edit canvas) catch _ { none }) else return
+  start = u32.of(@rows.size - max_side) else return
+  spec earlier = self
+  @rows.grow_by(reach.height, 0)
+  @rows[start..][..reach.height].copy_from(canvas[..reach.height])
+  Reach { marks, width, height } = reach
+  stamp = Stamp { start, marks, width, height, depth: u8(levels + 1) }
+  @stamps[part + 1] = stamp
+  prove @is_right(packed, stamp, :part(part)) by { unfold @is_right(packed, stamp, :part(part)) }
+  prove every i in 0..@stamps.size {
+    @stamps[i] == unusable or @is_right(packed, @stamps[i], figure_of(i))
+  } by {
+    if i != part + 1 and @stamps[i] != unusable {
+      stays_right(earlier, self, packed, @stamps[i], figure_of(i))
+    }
+  }
+}
+
+// Draws a part on a blank canvas, or returns none as `flip_mark` does.
+fn Stamps.flip_part(self, packed: Font, part: Int, levels: Int, edit canvas: Canvas) -> Reach? {
+  spec whole = figures.marks_of_part(packed, part)
+  require 0 <= part < packed.part_count
+  proved require @are_for(packed), every row in canvas { row == 0 }
+  claim if succeeds and result is some(reach) {
+    reach.is_inside(packed)
+      and bounds(packed, whole, levels) == reach.bounds()
+      and every y in 0..max_side {
+        every x in 0..max_side {
+          has_bit(canvas[y], x) == is_inked(packed, whole, levels, x, y)
+        }
+      }
   }
 
-  start = u32.of(@rows.size - max_side) else return
-  @rows.grow_by(reach.height, 0)
-  @rows[start..start + reach.height].copy_from(canvas[..reach.height])
-  Reach { marks, width, height } = reach
-  @stamps[part + 1] = Stamp { start, marks, width, height, depth: u8(levels + 1) }
+  proof unfold figures.marks_of_part(packed, part)
+  var input = packed.part(part), reach = Reach {}
+  while input.remaining() > 0 {
+    invariant input.bytes == packed.records.bytes and reach.is_inside(packed)
+    invariant bounds(packed, whole, levels)
+      == reach.followed_by(bounds(packed, marks_in(input), levels))
+    invariant lacks(canvas, packed, whole, marks_in(input), levels)
+    decreases input.remaining()
+
+    spec (at, earlier) = (input.at, canvas)
+    proof figures.first_mark(packed, at, input.end, levels)
+    reach = try @flip_mark(packed, levels, edit input, reach, edit canvas)
+    proof flipping_first(canvas, earlier, packed, whole, at, input.end, levels)
+  }
+
+  reach
 }
 
 // Reads a mark and flips its pixels, and returns its reach together with that of the marks before
 // it. Returns none if they leave the cell, nest too deep or expand to too many.
-fn Stamps.flip_mark(
+simd fn Stamps.flip_mark(
   self,
   packed: Font,
   levels: Int,
@@ -72,7 +127,21 @@ fn Stamps.flip_mark(
   before: Reach,
   edit canvas: Canvas,
 ) -> Reach? {
-  proved require input.bytes == packed.records.bytes
+  spec mark = mark_at(packed, old input.at)
+  spec size = bounds(packed, mark.figure, levels)
+  proved require @are_for(packed), input.bytes == packed.records.bytes, before.is_inside(packed)
+  claim if succeeds and result is some(reach) {
+    input.is_rest_of(old input, mark.end)
+      and size.is_sound
+      and reach.is_inside(packed)
+      and reach.marks == before.marks + 1 + size.marks
+      and reach.width == max(before.width, mark.x + size.width)
+      and reach.height == max(before.height, mark.y + size.height)
+  }
+
+  claim if succeeds and result is not none {
+    is_flipped(canvas, old canvas, packed, mark.figure, levels, mark.x, mark.y)
+  }
 
   MarkHead { x, y, kind } = packed.read_head(edit input, 0, 0)
   own = if kind is :patch(width, height) {
@@ -81,7 +150,8 @@ fn Stamps.flip_mark(
   } else {
     stamp = @stamps[if kind is :part(number) { number + 1 } else { 0 }]
     if stamp.depth > levels or not stamp.fits(packed, x, y) { return none }
-    for i in 0..stamp.height { canvas[y + i] ^= @rows[stamp.start + i] <<% x }
+    @flip_stamp(packed, stamp, x, y, edit canvas)
+    proof stamping(self, packed, stamp, mark.figure, levels, x, y, canvas, old canvas)
     Reach { marks: stamp.marks, width: stamp.width, height: stamp.height }
   }
 
@@ -100,15 +170,42 @@ inline fn Stamp.fits(self, packed: Font, x: Coordinate, y: Coordinate) -> Bool {
 
 // Flips the pixels of a character's marks. Returns false if they're damaged.
 pub inline fn Stamps.draw(self, packed: Font, record: Fields, edit canvas: Canvas) -> Bool {
-  proved require record.bytes == packed.records.bytes
+  spec whole = marks_in(record)
+  spec levels = packed.depth_limit
+  proved require @are_for(packed), record.bytes == packed.records.bytes
+  proved require every row in canvas { row == 0 }
+  claim if result {
+    figures.is_drawable(packed, whole) and figures.shows(canvas, packed, whole)
+  }
 
   var at: Int = record.at, marks = 0
   while at < record.end {
+    invariant at >= 0 and 0 <= marks <= packed.max_marks()
+    invariant figures.fits(packed, whole, levels, 0, 0)
+      == figures.fits(packed, :marks(at, record.end), levels, 0, 0)
+    invariant bounds(packed, whole, levels).marks
+      == marks + bounds(packed, :marks(at, record.end), levels).marks
+    invariant lacks(canvas, packed, whole, :marks(at, record.end), levels)
+    decreases record.end - at
+
+    spec (start, earlier) = (at, canvas)
+    proof figures.first_mark(packed, at, record.end, levels)
     if read_short(packed, at) is some(mark) {
       stamp = @stamps.get(mark.stamp) else return false
       if not stamp.fits(packed, mark.x, mark.y) { return false }
 
-      @flip_stamp(stamp, mark.x, mark.y, packed.cell.height, edit canvas)
+      @flip_stamp(packed, stamp, mark.x, mark.y, edit canvas)
+      proof stamping(
+        self,
+        packed,
+        stamp,
+        figure_of(mark.stamp),
+        levels,
+        mark.x,
+        mark.y,
+        canvas,
+        earlier,
+      )
       marks += 1 + stamp.marks
       at += mark.bits
     } else {
@@ -121,6 +218,7 @@ pub inline fn Stamps.draw(self, packed: Font, record: Fields, edit canvas: Canva
       at = input.at
     }
 
+    proof flipping_first(canvas, earlier, packed, whole, start, record.end, levels)
     if marks > packed.max_marks() { return false }
   }
 
@@ -131,7 +229,18 @@ pub inline fn Stamps.draw(self, packed: Font, record: Fields, edit canvas: Canva
 data ShortMark { x: Coordinate, y: Coordinate, stamp: Size, bits: Size }
 
 // Takes a mark from one word. Returns none if it's a patch, or its number is too long for that.
-inline fn read_short(packed: Font, at: Int) -> ShortMark? {
+inline fn read_short(packed: Font, at: Position) -> ShortMark? {
+  spec written = mark_at(packed, at)
+  claim never panics
+  claim if result is some(mark) and mark.stamp <= packed.part_count {
+    written == figures.Written {
+      x: mark.x,
+      y: mark.y,
+      figure: figure_of(mark.stamp),
+      end: at + mark.bits,
+    }
+  }
+
   (x_bits, y_bits) = (coordinate_bits(packed.cell.width), coordinate_bits(packed.cell.height))
   order = packed.number_order
   word = low_bits.peek_at(packed.records.bytes, at)
@@ -140,6 +249,14 @@ inline fn read_short(packed: Font, at: Int) -> ShortMark? {
   // The zeros are a placement's flag and the start of its number, so a pixel has none.
   zeros = ink.trailing_zeros()
   if ink & 3 == 3 or zeros > max_zeros { return none }
+
+  proof {
+    bytes = packed.records.bytes
+    unfold mark_at(packed, at)
+    fields.peek_has_field(bytes, at, 0, x_bits)
+    fields.peek_has_field(bytes, at, x_bits, y_bits)
+    short_kind(bytes, at, x_bits + y_bits, order)
+  }
 
   top_bit = (1 << (zeros + order)) >> 1
   biased = top_bit + (Int(ink >> (zeros + 1)) & (top_bit - 1))
@@ -155,14 +272,18 @@ inline fn read_short(packed: Font, at: Int) -> ShortMark? {
 // predict.
 inline fn Stamps.flip_stamp(
   self,
+  packed: Font,
   stamp: Stamp,
   x: Coordinate,
   y: Coordinate,
-  cell_height: Int,
   edit canvas: Canvas,
 ) {
+  proved require @has_rows_of(stamp), y + stamp.height <= packed.cell.height
+  claim never panics
+  claim @is_stamped(canvas, old canvas, stamp, x, y)
+
   source = @rows[stamp.start - y..][..max_side]
-  each_row(cell_height, (row, _) => {
+  each_row(packed.cell.height, (row, _) => {
     canvas[row] ^= if u64.wrap(row - y) < u64(stamp.height) { source[row] <<% x } else { 0 }
   })
 }

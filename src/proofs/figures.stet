@@ -85,3 +85,12 @@ pub proof fn first_ink(packed: Font, at: Int, end: Int, levels: Int, left: Int, 
     }
   }
 }
+
+pub proof fn only_one_canvas(a: Canvas, b: Canvas, packed: Font, marks: Figure) {
+  require shows(a, packed, marks), shows(b, packed, marks)
+
+  about shows(a, packed, marks), shows(b, packed, marks)
+  claim a == b
+
+  prove every y in 0..64 { a[y] == b[y] } by { lemmas.same_bits_are_equal(a[y], b[y]) }
+}
