@@ -4,6 +4,7 @@ import ./bitmap { Cell }
 import ./marks { Mark, Patch }
 import ./prices
 import ./sheet { Code }
+import ./sizes { bits_in, library_total, total, weigh }
 
 pub const max_depth_limit = 16
 pub const max_order = 15
@@ -30,7 +31,11 @@ pub fn Recipes.start_of(self, index: Int) -> Size {
   if index == 0 { 0 } else { @ends[index - 1] }
 }
 
-pub fn Recipes.marks_of(self, index: Int) -> [Mark] { @marks[@start_of(index)..@ends[index]] }
+pub fn Recipes.marks_of(self, index: Int) -> [Mark] {
+  claim result == sizes.listed_in(self, index)
+
+  @marks[@start_of(index)..@ends[index]]
+}
 
 pub data Design {
   cell: Cell,
@@ -42,6 +47,8 @@ pub data Design {
 }
 
 pub inline fn Design.mark_bits(self, mark: Mark) -> Int {
+  claim result == weigh(bits_in(self), mark.ink)
+
   match mark.ink {
     :part(number) => prices.placement_bits(number, @cell, @number_order)
     :pixel => prices.pixel_bits(@cell)
@@ -49,14 +56,54 @@ pub inline fn Design.mark_bits(self, mark: Mark) -> Int {
   }
 }
 
-pub fn Design.marks_bits(self, listed: [Mark]) -> Int { listed.sum(mark => @mark_bits(mark)) }
+pub fn Design.marks_bits(self, listed: [Mark]) -> Int {
+  claim result == total(bits_in(self), listed)
+
+  listed.sum(mark => @mark_bits(mark))
+}
 
 // Returns how many placements each part has, in characters and in other parts.
 pub fn Design.placement_counts(self) -> List<Int> {
-  var counts = List.filled(@parts.size, 0)
-  for listed in @parts { each_placed(listed, part => counts[part] += 1) }
-  each_placed(@recipes.marks, part => counts[part] += 1)
+  claim result == sizes.placements(self)
+
+  var counts = @library_counts()
+  count_placed(@recipes.marks, 1, edit counts)
   counts
+}
+
+// Returns how many placements each part has in other parts.
+pub fn Design.library_counts(self) -> List<Int> {
+  claim result.size == @parts.size
+  claim every part in 0..result.size { result[part] == library_total(:placements(part), @parts) }
+
+  var counts = List.filled(@parts.size, 0)
+  for done, listed in @parts {
+    invariant counts.size == @parts.size
+    invariant every part in 0..counts.size {
+      counts[part] == library_total(:placements(part), @parts[..done])
+    }
+
+    count_placed(listed, 1, edit counts)
+  }
+
+  counts
+}
+
+// Adds `weight` to a part's count for each placement of it.
+pub inline fn count_placed(listed: [Mark], weight: Int, edit counts: List<Int>) {
+  claim counts.size == old counts.size
+  claim every part in 0..counts.size {
+    counts[part] == (old counts)[part] + weight * total(:placements(part), listed)
+  }
+
+  for done, mark in listed {
+    invariant counts.size == old counts.size
+    invariant every part in 0..counts.size {
+      counts[part] == (old counts)[part] + weight * total(:placements(part), listed[..done])
+    }
+
+    if mark.ink is :part(part) { counts[part] += weight }
+  }
 }
 
 pub fn each_placed(listed: [Mark], visit: fn(Int)) {

@@ -1,9 +1,13 @@
 // Keeps a part in the library only if it saves more bits than it occupies.
 
+part proofs/ledger
+
+import ./bitmap { Cell }
 import ./design { Design, Order, Recipes }
 import ./layout
-import ./marks { Mark, place }
+import ./marks { Mark, Patch, place }
 import ./prices { number_bits }
+import ./sizes { Measure, bits_in, library_total, listed_in, number_size, total, weigh }
 import ./writer
 
 pub data Account {
@@ -17,8 +21,48 @@ pub data Account {
 
 pub fn Account.pays(self) -> Bool { @saves > @occupies }
 
+// What a part saves, given how many placements each part has.
+pub spec fn saving(measure: Measure, listed: [Mark], part: u32, counts: [Int]) -> Int {
+  replacement = listed.sum(
+    mark => weigh(
+      measure,
+      if mark.ink is :part(inner) and inner > part { :part(inner - 1) } else { mark.ink },
+    )
+  )
+  (counts.get(part) else 0) * (replacement - weigh(measure, :part(part)))
+}
+
+// The most that a part adds to the rest of the font, as `crowding_bits` explains.
+pub spec fn crowding(counts: [Int], order: Order, part: Int) -> Int {
+  decreases counts.size - part
+
+  if part < 0 or part + 1 >= counts.size { return 0 }
+  crowding(counts, order, part + 1)
+    + 2 * counts[part + 1] * (number_size(part + 1, order) - number_size(part, order))
+}
+
+pub spec fn is_account(
+  account: Account,
+  font: Design,
+  part: Int,
+  counts: [Int],
+  entry_bits: Int,
+) -> Bool {
+  0 <= part < min(font.parts.size, counts.size)
+    and part < 1 << 32
+    and account.placements == counts[part]
+    and account.saves == saving(bits_in(font), font.parts[part], u32(part), counts)
+    and account.occupies
+      == total(bits_in(font), font.parts[part])
+        + entry_bits
+        + crowding(counts, font.number_order, part)
+}
+
 pub fn accounts(font: Design) -> List<Account> {
   claim result.size == font.parts.size
+  claim every part, account in result {
+    is_account(account, font, part, sizes.placements(font), sizes.offset_width(font))
+  }
 
   accounts_with(font, font.placement_counts(), writer.find_offsets(font).width)
 }
@@ -26,18 +70,27 @@ pub fn accounts(font: Design) -> List<Account> {
 // `entry_bits` is the size of an entry in the part table.
 fn accounts_with(font: Design, counts: [Int], entry_bits: Int) -> List<Account> {
   claim result.size == font.parts.size
+  claim every part, account in result { is_account(account, font, part, counts, entry_bits) }
 
-  crowding = crowding_bits(counts, font.number_order)
-  List.filled_by(font.parts.size, part => {
-    listed = font.parts[part]
+  crowded = crowding_bits(counts, font.number_order)
+  var standing = List<Account>()
+  standing.reserve(font.parts.size)
+  for part, listed in font.parts {
+    invariant standing.size == part
+    invariant every done, account in standing {
+      is_account(account, font, done, counts, entry_bits)
+    }
+
     placement_bits = font.mark_bits(place(part, 0, 0))
     replacement_bits = listed.sum(mark => font.mark_bits(renumbered_without(part, mark)))
-    Account {
+    standing.push(Account {
       placements: counts[part],
       saves: counts[part] * (replacement_bits - placement_bits),
-      occupies: font.marks_bits(listed) + entry_bits + crowding[part],
-    }
-  })
+      occupies: font.marks_bits(listed) + entry_bits + crowded[part],
+    })
+  }
+
+  standing
 }
 
 fn renumbered_without(removed: Int, mark: Mark) -> Mark {
@@ -47,8 +100,16 @@ fn renumbered_without(removed: Int, mark: Mark) -> Mark {
 // For each part, returns the most that would be saved if all later parts moved down by one. A bit
 // counts twice, since a shorter character may also get a shorter length field.
 fn crowding_bits(counts: [Int], order: Order) -> List<Int> {
+  claim result.size == counts.size
+  claim every part in 0..counts.size { result[part] == crowding(counts, order, part) }
+
   var bits = List.filled(counts.size, 0)
   for part in reverse 1..counts.size {
+    invariant bits.size == counts.size
+    invariant every done in max(part - 1, 0)..counts.size {
+      bits[done] == crowding(counts, order, done)
+    }
+
     bits[part - 1] =
       bits[part] + 2 * counts[part] * (number_bits(part, order) - number_bits(part - 1, order))
   }
@@ -63,21 +124,31 @@ fn crowding_bits(counts: [Int], order: Order) -> List<Int> {
 // whatever the characters' placements of it have to become.
 pub fn prune(edit font: Design) {
   require font.recipes.is_whole()
-  tested claim every account in accounts(font) { account.saves > account.occupies }
+  claim every account in accounts(font) { account.saves > account.occupies }
 
   aside = set_aside(edit font)
   loop {
-    counts = rank(edit font, aside.placement_counts(font))
-    standing = accounts_with(font, counts, aside.entry_bits(font))
-    if standing.all(account => account.pays()) { break }
+    invariant aside.is_for(font)
+
+    rank(edit font, aside.placement_counts(font))
+    (counts, entry_bits) = (aside.placement_counts(font), aside.entry_bits(font))
+    standing = accounts_with(font, counts, entry_bits)
+    if standing.all(account => account.pays()) {
+      spec (kept, stood_in) = (aside, font)
+      font.recipes = aside.restore(font.recipes)
+      proof restoring(kept, stood_in, font, counts, entry_bits)
+      prove every part, account in standing {
+        is_account(account, font, part, sizes.placements(font), sizes.offset_width(font))
+      }
+
+      return
+    }
 
     is_doomed = choose_losers(font.parts, standing)
     font.keep_only(
       List.filled_by(font.parts.size, part => part).filter(part => not is_doomed[part])
     )
   }
-
-  font.recipes = aside.restore(font.recipes)
 }
 
 type Aside {
@@ -90,6 +161,9 @@ type Aside {
 }
 
 fn set_aside(edit font: Design) -> Aside {
+  proved require font.recipes.is_whole()
+  claim result.is_for(font)
+
   count = font.parts.size
   recipes = replace(edit font.recipes, Recipes {
     codes: List.filled(count, 0),
@@ -98,7 +172,11 @@ fn set_aside(edit font: Design) -> Aside {
   })
 
   var weights = List.filled(count, 0), correction_bits = 0, empty_bits = 0
-  for mark in recipes.marks {
+  for done, mark in recipes.marks {
+    invariant are_weights(weights, recipes.marks[..done])
+    invariant correction_bits
+      == corrections(:bits(font.cell, 0, font.patches), recipes.marks[..done])
+
     if mark.ink is :part(part) {
       weights[part] += 1
     } else {
@@ -106,15 +184,33 @@ fn set_aside(edit font: Design) -> Aside {
     }
   }
 
-  for i in 0..recipes.count() { empty_bits += writer.record_bits(recipes, i, 0) }
+  for i in 0..recipes.count() {
+    invariant empty_bits == empty_size(recipes.codes, i)
+
+    empty_bits += writer.record_bits(recipes, i, 0)
+  }
+
   Aside { recipes, weights, correction_bits, empty_bits }
 }
 
 fn Aside.placement_counts(self, font: Design) -> List<Int> {
-  var counts = List.filled(font.parts.size, 0)
-  for listed in font.parts { design.each_placed(listed, part => counts[part] += 1) }
+  claim result.size == font.parts.size
+  claim every part in 0..result.size {
+    result[part]
+      == library_total(:placements(part), font.parts)
+        + weighted(:placements(part), font.recipes, @weights, @weights.size)
+  }
+
+  var counts = font.library_counts()
   for i, weight in @weights {
-    design.each_placed(font.recipes.marks_of(i), part => counts[part] += weight)
+    invariant counts.size == font.parts.size
+    invariant every part in 0..counts.size {
+      counts[part]
+        == library_total(:placements(part), font.parts)
+          + weighted(:placements(part), font.recipes, @weights, i)
+    }
+
+    design.count_placed(font.recipes.marks_of(i), weight, edit counts)
   }
 
   counts
@@ -122,61 +218,117 @@ fn Aside.placement_counts(self, font: Design) -> List<Int> {
 
 // Returns the width that an offset would have, with the characters back in the font.
 fn Aside.entry_bits(self, font: Design) -> Int {
+  spec measure = bits_in(font)
+  proved require @is_for(font)
+  claim result == sizes.bit_length(
+    library_total(measure, font.parts)
+      + restored_size(measure, font.recipes, @recipes, @recipes.count())
+  )
+
   stand_in_bits = List.filled_by(@weights.size, i => font.marks_bits(font.recipes.marks_of(i)))
+  prove every i in 0..@weights.size {
+    stand_in_bits[i] == total(measure, listed_in(font.recipes, i))
+  }
+
   library_bits = font.parts.sum(listed => font.marks_bits(listed))
+  prove library_bits == library_total(measure, font.parts)
   var marks_bits = @correction_bits
-  for i, weight in @weights { marks_bits += weight * stand_in_bits[i] }
+  for i, weight in @weights {
+    invariant marks_bits == @correction_bits + weighted(measure, font.recipes, @weights, i)
+
+    marks_bits += weight * stand_in_bits[i]
+  }
 
   // A length takes at most 2 more bits for every 2^order, so bounds usually settle the width.
   least = library_bits + marks_bits + @empty_bits
   most = least + 2 * (marks_bits >> layout.length_order)
-  if u64(least).bit_width() == u64(most).bit_width() { return u64(least).bit_width() }
-
-  var total = library_bits
-  for i in 0..@recipes.count() {
-    length = @recipes.marks_of(i)
-      .sum(mark => if mark.ink is :part(part) { stand_in_bits[part] } else { font.mark_bits(mark) })
-    total += writer.record_bits(@recipes, i, length)
+  proof {
+    exact = library_bits + restored_size(measure, font.recipes, @recipes, @recipes.count())
+    weights_add_up(measure, font.recipes, @weights, @recipes.marks)
+    order_is_ignored(font.cell, font.number_order, font.patches, @recipes.marks)
+    size_is_bounded(measure, font.recipes, @recipes, @recipes.count())
+    sizes.lengths_rise(least, exact)
+    sizes.lengths_rise(exact, most)
   }
 
-  u64(total).bit_width()
+  if u64(least).bit_width() == u64(most).bit_width() { return u64(least).bit_width() }
+
+  var all_bits = library_bits
+  for i in 0..@recipes.count() {
+    invariant all_bits == library_bits + restored_size(measure, font.recipes, @recipes, i)
+
+    listed = @recipes.marks_of(i)
+    var length = 0
+    for done, mark in listed {
+      invariant length == restored_total(measure, font.recipes, listed[..done])
+
+      length += if mark.ink is :part(part) { stand_in_bits[part] } else { font.mark_bits(mark) }
+    }
+
+    all_bits += writer.record_bits(@recipes, i, length)
+  }
+
+  u64(all_bits).bit_width()
 }
 
 // Returns the characters, with each placement replaced by its stand-in's marks.
 fn Aside.restore(take self, stand_ins: Recipes) -> Recipes {
+  spec kept = old @recipes
+  proved require kept.is_whole()
+  claim is_restored(result, stand_ins, kept)
+
   var recipes = take @recipes, restored = List<Mark>(), start = 0
   restored.reserve(recipes.marks.size)
-  for edit end in recipes.ends {
-    for mark in recipes.marks[start..end] {
-      if mark.ink is :part(part) {
-        for inner in stand_ins.marks_of(part) { restored.push(inner.moved_to(mark)) }
-      } else {
-        restored.push(mark)
-      }
+  for i in 0..recipes.ends.size {
+    invariant recipes.ends.size == kept.ends.size
+      and start == if i == 0 { 0 } else { kept.ends[i - 1] }
+    invariant start <= kept.marks.size and restored == replaced(stand_ins, kept.marks[..start])
+    invariant every j in i..kept.ends.size { recipes.ends[j] == kept.ends[j] }
+    invariant every j in 0..i { ends_right(recipes.ends[j], stand_ins, kept, j) }
+
+    end = recipes.ends[i]
+    for done, mark in recipes.marks[start..end] {
+      invariant restored == replaced(stand_ins, kept.marks[..start + done])
+
+      restore_mark(mark, stand_ins, edit restored)
+      proof one_more(stand_ins, kept.marks, start + done)
     }
 
-    (start, end) = (end, restored.size)
+    (start, recipes.ends[i]) = (end, restored.size)
   }
 
   recipes.marks = restored
   recipes
 }
 
+inline fn restore_mark(mark: Mark, stand_ins: Recipes, edit restored: List<Mark>) {
+  claim restored == old restored + replacement(stand_ins, mark)
+
+  if mark.ink is :part(part) {
+    listed = stand_ins.marks_of(part)
+    for done, inner in listed {
+      invariant restored == old restored + listed[..done].map(each => moved(each, mark))
+
+      restored.push(inner.moved_to(mark))
+    }
+  } else {
+    restored.push(mark)
+  }
+}
+
 // Gives the shortest numbers to the parts that are placed most, and picks the code that suits them.
-// Returns the counts in their new order.
-fn rank(edit font: Design, counts: [Int]) -> List<Int> {
+fn rank(edit font: Design, counts: [Int]) {
   var ranking = List.filled_by(counts.size, part => part)
   ranking.sort_by_int(part => -counts[part])
   font.keep_only(ranking)
 
   totals = List.filled_by(design.max_order + 1, order => {
-    var total = 0
-    for number, part in ranking { total += counts[part] * number_bits(number, order) }
-    total
+    var bits = 0
+    for number, part in ranking { bits += counts[part] * number_bits(number, order) }
+    bits
   })
 
-  font.number_order = totals.find_min_by(total => total) else panic("there's always an order")
-  ranking.map(part => counts[part])
+  font.number_order = totals.find_min_by(bits => bits) else panic("there's always an order")
 }
 
 // Chooses parts that don't pay, worst first. Dissolving a part makes those that it places more

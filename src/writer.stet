@@ -7,6 +7,7 @@ import ./design { Design, Order, Recipes }
 import ./layout { block_size, code_bits, coordinate_bits, group_size }
 import ./marks { Mark }
 import ./prices { number_bits }
+import ./sizes { bits_in, library_total }
 
 pub fn write(font: Design) -> List<u8> {
   offsets = find_offsets(font)
@@ -55,13 +56,21 @@ pub fn font_bits(font: Design) -> Int {
 pub data Offsets { part_ends: List<Int>, block_starts: List<Int>, end: Int, width: Int }
 
 pub fn find_offsets(font: Design) -> Offsets {
+  claim result.width == sizes.offset_width(font)
+
   var part_ends = List<Int>(), block_starts = List<Int>(), at = 0
-  for listed in font.parts {
+  for done, listed in font.parts {
+    invariant at == library_total(bits_in(font), font.parts[..done])
+
     at += font.marks_bits(listed)
     part_ends.push(at)
   }
 
   for i in 0..font.recipes.count() {
+    invariant at
+      == library_total(bits_in(font), font.parts)
+        + sizes.records_size(bits_in(font), font.recipes, i)
+
     if i % block_size == 0 { block_starts.push(at) }
     at += record_bits(font.recipes, i, font.marks_bits(font.recipes.marks_of(i)))
   }
@@ -71,6 +80,9 @@ pub fn find_offsets(font: Design) -> Offsets {
 
 // Returns the size of a character's record, given that of its marks.
 pub inline fn record_bits(recipes: Recipes, index: Int, marks_bits: Int) -> Int {
+  proved require 0 <= index < recipes.count()
+  claim result == sizes.record_size(recipes.codes, index, marks_bits)
+
   number_bits(gap_before(recipes, index), layout.gap_order)
     + number_bits(marks_bits, layout.length_order)
     + marks_bits
