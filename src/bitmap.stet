@@ -67,6 +67,14 @@ pub inline fn or_rows(height: Int, value: fn(Coordinate) -> u64) -> u64 {
   all
 }
 
+pub inline fn is_blank(canvas: Canvas, height: Side) -> Bool {
+  claim if result {
+    every y in 0..height { canvas[y] == 0 }
+  }
+
+  or_rows(height, y => canvas[y]) == 0
+}
+
 // The rectangle that a piece of ink just fits in.
 pub data Frame { x: Coordinate, y: Coordinate, width: Side, height: Side }
 

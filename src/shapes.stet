@@ -17,6 +17,27 @@ pub type Shapes {
   // An open hash table, which is at most half full. It holds each shape's number plus 1, or else 0.
   slots: List<u32> = List.filled(16, 0),
 }
+  claim @rows.size >= 2 * max_side
+  claim every entry in @entries { entry.start + entry.summary.height + max_side <= @rows.size }
+
+// The rows of a shape, or none if there's no such shape.
+pub spec fn Shapes.stored(self, number: Int) -> [u64] {
+  entry = @entries.get(number) else return []
+  if entry.start + entry.summary.height > @rows.size { return [] }
+  @rows[entry.start..entry.start + entry.summary.height]
+}
+
+// A shape's rows, and where it was put.
+pub spec data Laid { rows: List<u64>, x: Int, y: Int }
+
+// The pixels that it has in one row of the cell.
+pub spec fn Laid.row(self, y: Int) -> u64 {
+  if 0 <= y - @y < @rows.size and 0 <= @x < max_side { @rows[y - @y] <<% @x } else { 0 }
+}
+
+pub spec fn Shapes.laid(self, placed: Placed) -> Laid {
+  Laid { rows: @stored(placed.shape), x: placed.x, y: placed.y }
+}
 
 pub fn Shapes.new() -> Shapes { Shapes {} }
 
@@ -35,6 +56,11 @@ pub fn Shapes.find(self, summary: Summary, rows: [u64]) -> u32? {
 
 // Returns the shape's number, and adds it first if it's new.
 pub fn Shapes.add(edit self, summary: Summary, rows: [u64]) -> u32 {
+  require rows.size == summary.height
+  claim result < @count() and @stored(result) == rows
+  claim @count() >= (old self).count()
+  claim every number in 0..(old self).count() { @stored(number) == (old self).stored(number) }
+
   slot = @slot_for(summary, rows)
   if @slots[slot] != 0 { return @slots[slot] - 1 }
 
@@ -48,6 +74,9 @@ pub fn Shapes.add(edit self, summary: Summary, rows: [u64]) -> u32 {
 }
 
 inline fn Shapes.slot_for(self, summary: Summary, rows: [u64]) -> Int {
+  claim 0 <= result < @slots.size
+  claim @slots[result] == 0 or (@slots[result] <= @count() and @stored(@slots[result] - 1) == rows)
+
   var slot = Int(summary.hash) & (@slots.size - 1)
   while @slots[slot] != 0 {
     number = Int(@slots[slot]) - 1
@@ -70,6 +99,7 @@ fn Shapes.grow(edit self) {
 // Flips the pixels under a shape, on a canvas that holds a bitmap of this height.
 pub inline fn Shapes.flip(self, placed: Placed, height: Side, edit canvas: [u64]) {
   require canvas.size >= max_side
+  claim every y in 0..height { canvas[y] == (old canvas)[y] ^ @laid(placed).row(y) }
 
   entry = @entries[placed.shape]
   (x, top) = (Coordinate(placed.x), Int(placed.y))

@@ -13,6 +13,9 @@ pub const max_code = 0x10FFFF
 pub type Code = Int where 0 <= it <= max_code
 pub data Character { code: Code, rows: List<u64> }
 
+// A character as the sheet gives it, for proofs.
+pub spec data Given { code: Int, rows: List<u64> }
+
 // The characters are in rising order of their codes, and each has the cell's size.
 pub data Sheet { cell: Cell, characters: List<Character> }
 
