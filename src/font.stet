@@ -465,8 +465,19 @@ pub spec fn is_entry(code: Code, marks: Fields, packed: Font, expected: entries.
 }
 
 pub fn Font.codes(self) -> List<Code> {
+  claim if succeeds { is_indexed(self) and result.size == @character_count }
+  claim if succeeds {
+    every i, code in result { code == entry(self, i).code }
+  }
+
   var codes = List<Code>(), walk = @walk()
-  while walk.done < walk.font.character_count { codes.push(walk.next().0) }
+  while walk.done < @character_count {
+    invariant walk.font == self and codes.size == walk.done
+    invariant every i, code in codes { code == entry(self, i).code }
+
+    codes.push(walk.next().0)
+  }
+
   codes
 }
 

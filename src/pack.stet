@@ -1,23 +1,44 @@
 // Packs a sheet. A search proposes a design, and the finished bytes are then checked against the
 // rules, so a mistake in the search can't produce a bad font.
 
+part proofs/pack
+
+import lemmas
 import parallel
-import ./bitmap { max_side, or_rows }
+import ./bitmap { Canvas, max_side }
 import ./cuttings { Cuttings }
 import ./design { DepthLimit, Design }
-import ./font
+import ./entries { entry }
+import ./figures
+import ./font { Font }
 import ./groups
 import ./ledger
 import ./nesting
 import ./painter { Painter }
 import ./pieces
+import ./sheet { Code, Given }
 import ./unpack
 import ./writer
 
 pub type Rule = is_readable | draws_as_given | every_part_pays | nests_within_limit
 
+// Whether `Font.draw` draws each given character pixel for pixel, and finds no other.
+pub spec fn draws_just(packed: Font, given: [Given]) -> Bool {
+  (every character in given {
+    Code.of(character.code) is some(code)
+      and unpack.rows_of(packed, code) returns some(rows)
+      and rows == character.rows
+  })
+    and every code: Code {
+      given.any(character => character.code == code) or unpack.rows_of(packed, code) returns none
+    }
+}
+
 pub fn pack(given: Cuttings, depth_limit: DepthLimit) -> List<u8> {
   claim broken_rule(result, given, depth_limit) is none
+  claim font.open(result) returns packed
+    and packed.cell == given.cell
+    and draws_just(packed, given.given())
 
   file = writer.write(search(given, depth_limit))
   if broken_rule(file, given, depth_limit) is some(rule) {
@@ -42,6 +63,12 @@ fn search(given: Cuttings, depth_limit: DepthLimit) -> Design {
 }
 
 pub fn broken_rule(file: [u8], given: Cuttings, depth_limit: DepthLimit) -> Rule? {
+  claim if result is none {
+    font.open(file) returns packed
+      and packed.cell == given.cell
+      and draws_just(packed, given.given())
+  }
+
   {
     packed = font.open(file)
     (is_as_given, library_rule) = parallel.both_complete(
@@ -64,24 +91,44 @@ fn broken_library_rule(written: Design, depth_limit: DepthLimit) -> Rule? {
 const characters_at_once = 1024
 
 fn draws_as_given(painter: Painter, given: Cuttings) -> Bool {
-  if painter.font.cell != given.cell or painter.font.character_count != given.count() {
-    return false
+  claim if succeeds and result {
+    painter.font.cell == given.cell and draws_just(painter.font, given.given())
   }
 
-  parallel
-    .filled_by(given.count().ceil_div(characters_at_once), batch => {
-      start = batch * characters_at_once
-      each_draws_as_given(painter, given, start, min(start + characters_at_once, given.count()))
-    })
-    .all(is_as_given => is_as_given)
+  codes = painter.font.codes()
+  if painter.font.cell != given.cell or codes.size != given.count() { return false }
+  if any i in 0..codes.size { codes[i] != given.code_of(i) } { return false }
+
+  verdicts = parallel.filled_by(codes.size.ceil_div(characters_at_once), batch => {
+    start = batch * characters_at_once
+    each_draws_as_given(painter, given, start, min(start + characters_at_once, given.count()))
+  })
+
+  if verdicts.has(false) { return false }
+  prove every i in 0..codes.size { has_bitmap(painter.font, given.given()[i]) } by {
+    prove verdicts[i / characters_at_once]
+  }
+
+  proof drawing_just(painter.font, given.given())
+  true
 }
 
+// A character that's damaged isn't drawn as given.
 simd fn each_draws_as_given(painter: Painter, given: Cuttings, start: Int, end: Int) -> Bool {
+  proved require 0 <= start and end <= given.count() and painter.font.cell == given.cell
+  claim if result {
+    every i in start..end { has_bitmap(painter.font, given.given()[i]) }
+  }
+
   var canvas = [u64(0); max_side]
   for i in start..end {
-    if not painter.draw(given.code_of(i), edit canvas) { return false }
+    invariant every done in start..i { has_bitmap(painter.font, given.given()[done]) }
+
+    if not (painter.draw(given.code_of(i), edit canvas) catch _ { false }) { return false }
+    spec drawn = canvas
     given.flip(i, edit canvas)
-    if or_rows(max_side, y => canvas[y]) != 0 { return false }
+    if not bitmap.is_blank(canvas, given.cell.height) { return false }
+    proof nothing_is_left(painter.font, given.given()[i], drawn)
   }
 
   true

@@ -6,6 +6,8 @@
 
 import ./bitmap { Canvas, max_side }
 import ./directory { Directory }
+import ./entries
+import ./figures
 import ./font { Font }
 import ./sheet { Code }
 import ./stamps { Stamps }
@@ -28,6 +30,11 @@ pub simd fn Painter.draw(self, code: Code, edit canvas: Canvas) -> Bool {
   claim never allocates
   claim terminates
   claim same as Painter.draw_slowly
+  claim if succeeds and result {
+    entries.character(@font, code) is some(marks)
+      and figures.is_drawable(@font, marks)
+      and figures.shows(canvas, @font, marks)
+  }
 
   for y in 0..max_side { canvas[y] = 0 }
   marks = @directory.find(@font, code) else return false

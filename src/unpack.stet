@@ -58,6 +58,9 @@ pub fn verify(painter: Painter) {
 }
 
 pub fn rows_of(packed: Font, code: Code) -> List<u64>? {
+  claim never panics
+  claim terminates
+
   var canvas = [u64(0); max_side]
   if packed.draw(code, edit canvas) { copy canvas[..packed.cell.height] } else { none }
 }
