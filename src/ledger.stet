@@ -58,6 +58,17 @@ pub spec fn is_account(
         + crowding(counts, font.number_order, part)
 }
 
+// Whether a part saves more bits than it occupies.
+pub spec fn pays(font: Design, part: Int) -> Bool {
+  counts = sizes.placements(font)
+  0 <= part < font.parts.size
+    and part < 1 << 32
+    and saving(bits_in(font), font.parts[part], u32(part), counts)
+      > total(bits_in(font), font.parts[part])
+        + sizes.offset_width(font)
+        + crowding(counts, font.number_order, part)
+}
+
 pub fn accounts(font: Design) -> List<Account> {
   claim result.size == font.parts.size
   claim every part, account in result {

@@ -17,10 +17,16 @@ import ./nesting
 import ./painter { Painter }
 import ./pieces
 import ./sheet { Code, Given }
+import ./sizes
 import ./unpack
 import ./writer
 
-pub type Rule = is_readable | draws_as_given | every_part_pays | nests_within_limit
+pub type Rule =
+  | is_readable
+  | draws_as_given
+  | has_counted_size
+  | every_part_pays
+  | nests_within_limit
 
 // Whether `Font.draw` draws each given character pixel for pixel, and finds no other.
 pub spec fn draws_just(packed: Font, given: [Given]) -> Bool {
@@ -34,11 +40,28 @@ pub spec fn draws_just(packed: Font, given: [Given]) -> Bool {
     }
 }
 
+// Whether this is the design that a font of so many bytes has, and its library keeps the rules.
+// `nesting.check_is_sound` says what the nesting check means.
+pub spec fn has_sound_library(
+  written: Design,
+  packed: Font,
+  size: Int,
+  depth_limit: DepthLimit,
+) -> Bool {
+  unpack.is_read_from(written, packed)
+    and sizes.font_size(written).ceil_div(8) == size
+    and nesting.is_within_limit(written.parts, depth_limit)
+    and every part in 0..written.parts.size { ledger.pays(written, part) }
+}
+
 pub fn pack(given: Cuttings, depth_limit: DepthLimit) -> List<u8> {
   claim broken_rule(result, given, depth_limit) is none
   claim font.open(result) returns packed
     and packed.cell == given.cell
     and draws_just(packed, given.given())
+  claim font.open(result) returns packed
+    and unpack.to_design(packed) returns written
+    and has_sound_library(written, packed, result.size, depth_limit)
 
   file = writer.write(search(given, depth_limit))
   if broken_rule(file, given, depth_limit) is some(rule) {
@@ -69,11 +92,17 @@ pub fn broken_rule(file: [u8], given: Cuttings, depth_limit: DepthLimit) -> Rule
       and draws_just(packed, given.given())
   }
 
+  claim if result is none {
+    font.open(file) returns packed
+      and unpack.to_design(packed) returns written
+      and has_sound_library(written, packed, file.size, depth_limit)
+  }
+
   {
     packed = font.open(file)
     (is_as_given, library_rule) = parallel.both_complete(
       () => draws_as_given(Painter(packed), given),
-      () => broken_library_rule(unpack.to_design(packed), depth_limit),
+      () => broken_library_rule(unpack.to_design(packed), file.size, depth_limit),
     )
 
     if is_as_given { library_rule } else { some(Rule.draws_as_given) }
@@ -82,7 +111,14 @@ pub fn broken_rule(file: [u8], given: Cuttings, depth_limit: DepthLimit) -> Rule
   }
 }
 
-fn broken_library_rule(written: Design, depth_limit: DepthLimit) -> Rule? {
+fn broken_library_rule(written: Design, size: Int, depth_limit: DepthLimit) -> Rule? {
+  claim if result is none {
+    sizes.font_size(written).ceil_div(8) == size
+      and nesting.is_within_limit(written.parts, depth_limit)
+      and every part in 0..written.parts.size { ledger.pays(written, part) }
+  }
+
+  if writer.font_bits(written).ceil_div(8) != size { return :has_counted_size }
   if not nesting.is_within_limit(written.parts, depth_limit) { return :nests_within_limit }
   if not ledger.accounts(written).all(account => account.pays()) { return :every_part_pays }
   none

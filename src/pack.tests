@@ -3,6 +3,7 @@ import ./bitmap { Cell }
 import ./designs
 import ./intake
 import ./invent { invent }
+import ./layout
 import ./pictures { cut_up, drawn_sheet, noisy_sheet }
 import ./plain/design as plain { Mark, Recipe, pixel, place }
 import ./plain/pack as plain_pack
@@ -46,6 +47,13 @@ test "the check notices a wrong code or cell" {
   file = pack(intake.read_all("size 8x1\n41:80"), 4)
   other = each("size 8x1\n42:80", "size 7x1\n41:80", "size 8x2\n41:8000")
   expect broken_rule(file, intake.read_all(other), 4) == :draws_as_given
+}
+
+test "the check notices bytes that no account covers" {
+  given = intake.read_all("size 8x1\n41:80")
+  file = pack(given, 4)
+  expect broken_rule(writer.seal(concat([file[layout.stream_at..], [0]])), given, 4)
+    == :has_counted_size
 }
 
 test "the check notices a part that doesn't pay" {

@@ -86,10 +86,24 @@ pub spec fn records_size(measure: Measure, recipes: Recipes, count: Int) -> Int 
     + record_size(recipes.codes, count - 1, total(measure, listed_in(recipes, count - 1)))
 }
 
+// The size of all the parts' and characters' records.
+pub spec fn body_size(font: Design) -> Int {
+  library_total(bits_in(font), font.parts)
+    + records_size(bits_in(font), font.recipes, font.recipes.codes.size)
+}
+
 // How wide a field has to be to hold any offset.
-pub spec fn offset_width(font: Design) -> Int {
-  bit_length(
-    library_total(bits_in(font), font.parts)
-      + records_size(bits_in(font), font.recipes, font.recipes.codes.size)
-  )
+pub spec fn offset_width(font: Design) -> Int { bit_length(body_size(font)) }
+
+// The size of a file that has this much in its records, before it's padded to a whole byte.
+pub spec fn file_size(part_count: Int, character_count: Int, body: Int) -> Int {
+  8 * layout.stream_at
+    + layout.header_bits
+    + part_count * bit_length(body)
+    + character_count.ceil_div(block_size) * (layout.code_bits + bit_length(body))
+    + body
+}
+
+pub spec fn font_size(font: Design) -> Int {
+  file_size(font.parts.size, font.recipes.codes.size, body_size(font))
 }

@@ -1,14 +1,21 @@
 // Reads a whole packed font back.
 
+part proofs/unpack
+
 import parallel
-import ./bitmap { Frame, max_side }
-import ./design { Design }
+import cursor/low_bits
+import ./bitmap { Frame, Shape, max_side }
+import ./design { Design, Recipes }
 import ./directory { page_size }
+import ./entries { entry }
 import ./fields { Damaged, Fields }
+import ./figures { mark_at }
 import ./font { Font, MarkHead }
+import ./layout
 import ./marks { Mark, Patch }
 import ./painter { Painter }
-import ./sheet { Character, Code, Lines, Sheet }
+import ./sheet { Code, Lines }
+import ./sizes { listed_in }
 
 // Text is made a few pieces at a time, on all cores. Each is small enough to stay in the cache.
 const piece_bytes = 256 * 1024
@@ -65,29 +72,117 @@ pub fn rows_of(packed: Font, code: Code) -> List<u64>? {
   if packed.draw(code, edit canvas) { copy canvas[..packed.cell.height] } else { none }
 }
 
+// Whether a design has just the font's marks, in order, each priced at the bits that it takes
+// there.
+pub spec fn is_read_from(written: Design, packed: Font) -> Bool {
+  written.cell == packed.cell
+    and written.number_order == packed.number_order
+    and written.parts.size == packed.part_count
+    and written.recipes.count() == packed.character_count
+    and written.recipes.is_whole()
+    and parts_are_read(packed, written.patches, written.parts)
+    and characters_are_read(packed, written.patches, written.recipes)
+}
+
+spec fn parts_are_read(packed: Font, patches: [Patch], parts: [List<Mark>]) -> Bool {
+  every part, listed in parts {
+    figures.marks_of_part(packed, part) is :marks(at, end)
+      and spelled_to(packed, patches, listed, at) == end
+  }
+}
+
+spec fn characters_are_read(packed: Font, patches: [Patch], recipes: Recipes) -> Bool {
+  every i, code in recipes.codes {
+    code == entry(packed, i).code
+      and spelled_to(packed, patches, listed_in(recipes, i), entry(packed, i).at)
+        == entry(packed, i).end
+  }
+}
+
+// Where these marks end, if they're the ones that the font has at this position.
+spec fn spelled_to(packed: Font, patches: [Patch], listed: [Mark], at: Int) -> Int? {
+  last = listed.last() else return at
+  start = try spelled_to(packed, patches, listed[..listed.size - 1], at)
+  if is_written_at(packed, patches, last, start) { mark_at(packed, start).end } else { none }
+}
+
+spec fn is_written_at(packed: Font, patches: [Patch], mark: Mark, at: Int) -> Bool {
+  written = mark_at(packed, at)
+  mark.x == written.x
+    and mark.y == written.y
+    and sizes.weigh(:bits(packed.cell, packed.number_order, patches), mark.ink) == written.end - at
+    and match mark.ink {
+      :part(number) => written.figure == :part(number) and number < packed.part_count
+      :pixel => written.figure == :pixel
+      :patch(number) => written.figure is :patch(_, _, _) and number < patches.size
+    }
+}
+
 // Recovers the design that the font was written from.
 pub fn to_design(packed: Font) -> Design {
-  var written = Design {
+  // Only a font of gigabytes can have more patches than a mark can number.
+  claim never panics except [marks.patch]
+  claim terminates
+  claim if succeeds { is_read_from(result, packed) }
+
+  var patches = List<Patch>()
+  parts = read_parts(packed, edit patches)
+  spec earlier = patches
+  recipes = read_characters(packed, edit patches)
+  proof parts_stay_read(packed, earlier, patches, parts)
+  Design {
     cell: packed.cell,
     depth_limit: packed.depth_limit,
     number_order: packed.number_order,
+    patches,
+    parts,
+    recipes,
+  }
+}
+
+fn read_parts(packed: Font, edit patches: List<Patch>) -> List<List<Mark>> {
+  claim if succeeds {
+    result.size == packed.part_count and parts_are_read(packed, patches, result)
   }
 
+  var parts = List<List<Mark>>()
   for number in 0..packed.part_count {
+    invariant parts.size == number and parts_are_read(packed, patches, parts)
+
+    spec earlier = patches
     var listed = List<Mark>()
-    read_marks(packed, packed.part(number), edit listed, edit written.patches)
-    written.parts.push(listed)
+    proof unfold figures.marks_of_part(packed, number)
+    read_marks(packed, packed.part(number), edit listed, edit patches)
+    proof parts_stay_read(packed, earlier, patches, parts)
+    parts.push(listed)
   }
 
-  var walk = packed.walk()
+  parts
+}
+
+fn read_characters(packed: Font, edit patches: List<Patch>) -> Recipes {
+  claim if succeeds { (old patches).is_prefix_of(patches) }
+  claim if succeeds {
+    result.count() == packed.character_count and result.is_whole()
+  }
+
+  claim if succeeds { characters_are_read(packed, patches, result) }
+
+  var recipes = Recipes {}, walk = packed.walk()
   while walk.done < packed.character_count {
+    invariant walk.font == packed and recipes.count() == walk.done and recipes.is_whole()
+    invariant (old patches).is_prefix_of(patches) and characters_are_read(packed, patches, recipes)
+    decreases packed.character_count - walk.done
+
+    spec (earlier, before) = (patches, recipes)
     (code, record) = walk.next()
-    read_marks(packed, record, edit written.recipes.marks, edit written.patches)
-    written.recipes.codes.push(u32(code))
-    written.recipes.ends.push(written.recipes.marks.size)
+    read_marks(packed, record, edit recipes.marks, edit patches)
+    recipes.codes.push(u32(code))
+    recipes.ends.push(recipes.marks.size)
+    proof one_more_character(packed, earlier, patches, before, recipes)
   }
 
-  written
+  recipes
 }
 
 inline fn read_marks(
@@ -97,18 +192,51 @@ inline fn read_marks(
   edit patches: List<Patch>,
 ) {
   proved require record.bytes == packed.records.bytes
+  claim if succeeds {
+    (old listed).is_prefix_of(listed) and (old patches).is_prefix_of(patches)
+  }
+
+  claim if succeeds {
+    spelled_to(packed, patches, listed[old listed.size..], record.at) == record.end
+  }
 
   var input = record
   while input.remaining() > 0 {
-    MarkHead { x, y, kind } = packed.read_head(edit input, 0, 0)
-    listed.push(match kind {
-      :part(number) => marks.place(number, x, y)
-      :pixel => marks.pixel(x, y)
-      :patch(width, height) => {
-        var shape = [u64(0); max_side]
-        font.flip_patch(edit input, Frame { x: 0, y: 0, width, height }, edit shape)
-        marks.patch(Patch(shape, width, height, packed.cell), x, y, edit patches)
-      }
-    })
+    invariant input.is_rest_of(record, input.at)
+    invariant (old listed).is_prefix_of(listed) and (old patches).is_prefix_of(patches)
+    invariant spelled_to(packed, patches, listed[old listed.size..], record.at) == input.at
+    decreases input.remaining()
+
+    spec (earlier, done) = (patches, listed[old listed.size..])
+    mark = read_mark(packed, edit input, edit patches)
+    listed.push(mark)
+    proof stays_spelled(packed, earlier, patches, done, record.at)
+    prove listed[old listed.size..] == done + [mark] and (done + [mark])[..done.size] == done
+  }
+}
+
+// A patch is priced at the bits that were read, whether or not it could have been shorter.
+inline fn read_mark(packed: Font, edit input: Fields, edit patches: List<Patch>) -> Mark {
+  proved require input.bytes == packed.records.bytes
+  claim if succeeds {
+    input.is_rest_of(old input, mark_at(packed, old input.at).end)
+  }
+
+  claim if succeeds {
+    (old patches).is_prefix_of(patches) and is_written_at(packed, patches, result, old input.at)
+  }
+
+  start = input.at
+  proof mark_has_its_price(packed, start)
+  MarkHead { x, y, kind } = packed.read_head(edit input, 0, 0)
+  match kind {
+    :part(number) => marks.place(number, x, y)
+    :pixel => marks.pixel(x, y)
+    :patch(width, height) => {
+      var rows = [u64(0); max_side]
+      font.flip_patch(edit input, Frame { x: 0, y: 0, width, height }, edit rows)
+      patch = Patch { shape: Shape { width, rows: rows[..height] }, bits: input.at - start }
+      marks.patch(patch, x, y, edit patches)
+    }
   }
 }

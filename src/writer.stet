@@ -43,6 +43,8 @@ pub fn seal(stream: [u8]) -> List<u8> {
 }
 
 pub fn font_bits(font: Design) -> Int {
+  claim result == sizes.font_size(font)
+
   offsets = find_offsets(font)
   8 * layout.stream_at
     + layout.header_bits
@@ -56,7 +58,9 @@ pub fn font_bits(font: Design) -> Int {
 pub data Offsets { part_ends: List<Int>, block_starts: List<Int>, end: Int, width: Int }
 
 pub fn find_offsets(font: Design) -> Offsets {
-  claim result.width == sizes.offset_width(font)
+  claim result.end == sizes.body_size(font) and result.width == sizes.offset_width(font)
+  claim result.part_ends.size == font.parts.size
+  claim result.block_starts.size == font.recipes.count().ceil_div(block_size)
 
   var part_ends = List<Int>(), block_starts = List<Int>(), at = 0
   for done, listed in font.parts {
