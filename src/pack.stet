@@ -16,6 +16,7 @@ import ./ledger
 import ./nesting
 import ./painter { Painter }
 import ./pieces
+import ./savings
 import ./sheet { Code, Given }
 import ./sizes
 import ./unpack
@@ -51,7 +52,9 @@ pub spec fn has_sound_library(
   unpack.is_read_from(written, packed)
     and sizes.font_size(written).ceil_div(8) == size
     and nesting.is_within_limit(written.parts, depth_limit)
-    and every part in 0..written.parts.size { ledger.pays(written, part) }
+    and every part in 0..written.parts.size {
+      ledger.pays(written, part) and savings.is_worth_keeping(written, part)
+    }
 }
 
 pub fn pack(given: Cuttings, depth_limit: DepthLimit) -> List<u8> {
@@ -102,7 +105,7 @@ pub fn broken_rule(file: [u8], given: Cuttings, depth_limit: DepthLimit) -> Rule
     packed = font.open(file)
     (is_as_given, library_rule) = parallel.both_complete(
       () => draws_as_given(Painter(packed), given),
-      () => broken_library_rule(unpack.to_design(packed), file.size, depth_limit),
+      () => broken_library_rule(unpack.to_design(packed), packed, file.size, depth_limit),
     )
 
     if is_as_given { library_rule } else { some(Rule.draws_as_given) }
@@ -111,16 +114,22 @@ pub fn broken_rule(file: [u8], given: Cuttings, depth_limit: DepthLimit) -> Rule
   }
 }
 
-fn broken_library_rule(written: Design, size: Int, depth_limit: DepthLimit) -> Rule? {
-  claim if result is none {
-    sizes.font_size(written).ceil_div(8) == size
-      and nesting.is_within_limit(written.parts, depth_limit)
-      and every part in 0..written.parts.size { ledger.pays(written, part) }
-  }
+fn broken_library_rule(
+  written: Design,
+  _packed: Font,
+  size: Int,
+  depth_limit: DepthLimit,
+) -> Rule? {
+  proved require unpack.is_read_from(written, _packed)
+  claim if result is none { has_sound_library(written, _packed, size, depth_limit) }
 
   if writer.font_bits(written).ceil_div(8) != size { return :has_counted_size }
   if not nesting.is_within_limit(written.parts, depth_limit) { return :nests_within_limit }
   if not ledger.accounts(written).all(account => account.pays()) { return :every_part_pays }
+  prove every part in 0..written.parts.size { savings.is_worth_keeping(written, part) } by {
+    savings.account_is_honest(written, part)
+  }
+
   none
 }
 

@@ -49,6 +49,13 @@ pub spec fn placements(font: Design) -> [Int] {
   })
 }
 
+// Whether these marks place only the first so many parts.
+pub spec fn places_below(listed: [Mark], count: Int) -> Bool {
+  every mark in listed {
+    if mark.ink is :part(part) { part < count }
+  }
+}
+
 pub spec fn bit_length(number: Int) -> Int {
   claim 0 <= result <= 64
 

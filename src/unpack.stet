@@ -80,6 +80,7 @@ pub spec fn is_read_from(written: Design, packed: Font) -> Bool {
     and written.parts.size == packed.part_count
     and written.recipes.count() == packed.character_count
     and written.recipes.is_whole()
+    and sizes.places_below(written.recipes.marks, packed.part_count)
     and parts_are_read(packed, written.patches, written.parts)
     and characters_are_read(packed, written.patches, written.recipes)
 }
@@ -101,6 +102,8 @@ spec fn characters_are_read(packed: Font, patches: [Patch], recipes: Recipes) ->
 
 // Where these marks end, if they're the ones that the font has at this position.
 spec fn spelled_to(packed: Font, patches: [Patch], listed: [Mark], at: Int) -> Int? {
+  claim if result is not none { sizes.places_below(listed, packed.part_count) }
+
   last = listed.last() else return at
   start = try spelled_to(packed, patches, listed[..listed.size - 1], at)
   if is_written_at(packed, patches, last, start) { mark_at(packed, start).end } else { none }
@@ -166,12 +169,14 @@ fn read_characters(packed: Font, edit patches: List<Patch>) -> Recipes {
     result.count() == packed.character_count and result.is_whole()
   }
 
+  claim if succeeds { sizes.places_below(result.marks, packed.part_count) }
   claim if succeeds { characters_are_read(packed, patches, result) }
 
   var recipes = Recipes {}, walk = packed.walk()
   while walk.done < packed.character_count {
     invariant walk.font == packed and recipes.count() == walk.done and recipes.is_whole()
     invariant (old patches).is_prefix_of(patches) and characters_are_read(packed, patches, recipes)
+    invariant sizes.places_below(recipes.marks, packed.part_count)
     decreases packed.character_count - walk.done
 
     spec (earlier, before) = (patches, recipes)
