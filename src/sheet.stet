@@ -6,6 +6,9 @@
 // Each line has a code point and its rows from the top, in hex. A row is padded with zeros to whole
 // bytes, and its highest bit is the leftmost pixel. Without a size line, the cell is 16x16.
 
+part proofs/sheet
+
+import lemmas
 import ./bitmap { Canvas, Cell, Side, full_row, max_side }
 
 pub const max_code = 0x10FFFF
@@ -46,8 +49,43 @@ pub fn kind_of(padded: [u8]) -> LineKind {
   if line.strip_prefix("size ") is some(size) { :size(parse_cell(size)) } else { :character }
 }
 
+// Whether a row that's written with these digits has this pixel.
+pub spec fn digits_have(digits: [u8], x: Int) -> Bool {
+  0 <= x < 4 * digits.size and ((digits[x / 4].to_digit(16) else 0) >> (3 - x % 4)) & 1 == 1
+}
+
+// The first so many pixels of that row.
+pub spec fn row_from(digits: [u8], count: Int) -> u64 {
+  if not (0 < count <= max_side) { return 0 }
+  row_from(digits, count - 1)
+    | if digits_have(digits, count - 1) { u64(1) <<% (count - 1) } else { 0 }
+}
+
+pub spec fn rows_from(digits: [u8], cell: Cell) -> [u64] {
+  size = 2 * cell.width.ceil_div(8)
+  range_list(0, cell.height)
+    .map(y => row_from(digits.slice(y * size, y * size + size) else [], max_side))
+}
+
+// The character on a line, unless it's blank, a comment or the size. One that's malformed is
+// refused.
+pub spec fn character_on(line: [u8], cell: Cell) -> [Given] {
+  if kind_of(line) is not :character { return [] }
+  (code, digits) = line.trim().cut(':')
+  [Given { code: code.parse_digits(16) else -1, rows: rows_from(digits else [], cell) }]
+}
+
+pub spec fn characters_on(lines: [[u8]], cell: Cell) -> [Given] {
+  lines.flat_map(line => character_on(line, cell))
+}
+
 // Reads a line that comes after the cell is known. Returns its code, or none if it's blank.
 pub fn read_character(line: [u8], cell: Cell, edit rows: Canvas) -> Code? {
+  claim if succeeds {
+    character_on(line, cell)
+      == if result is some(code) { [Given { code, rows: rows[..cell.height] }] } else { [] }
+  }
+
   match kind_of(line) {
     :blank => return none
     :size(_) => fail Problem.late_size
@@ -81,23 +119,37 @@ fn parse_side(digits: [u8]) -> Side? { Side.of(try digits.parse_digits(10)) }
 
 // Returns false if a digit isn't hex, or a row has ink in its padding.
 simd fn read_rows(digits: [u8], cell: Cell, edit rows: Canvas) -> Bool {
-  require digits.size <= 2 * 8 * max_side
+  require digits.size <= 2 * 8 * max_side, digits.size == cell.height * digits_per_row(cell)
+  claim if result { rows[..cell.height] == rows_from(digits, cell) }
 
   var packed: PackedRows = [0; packed_size], bad_digits = u8(0)
   for i in 0..digits.size / 2 {
+    invariant if bad_digits == 0 { are_packed(packed, digits, i) }
+
     (left, right) = (digits[2 * i], digits[2 * i + 1])
     bad_digits |= u8(not is_hex_digit(left)) | u8(not is_hex_digit(right))
-    packed[i] = mirrored_values[digit_value(left)] | (mirrored_values[digit_value(right)] <<% 4)
+    packed[i] = pack_digits(left, right)
   }
 
   row_size = cell.width.ceil_div(8)
   var columns = u64(0)
   for y in 0..cell.height {
+    invariant if bad_digits == 0 {
+      every done in 0..y { rows[done] == rows_from(digits, cell)[done] }
+    }
+
+    proof if bad_digits == 0 { loading_row(packed, digits, cell, y) }
     rows[y] = packed.load_le64(y * row_size) & full_row(8 * row_size)
     columns |= rows[y]
   }
 
   bad_digits == 0 and columns <= full_row(cell.width)
+}
+
+inline fn pack_digits(left: u8, right: u8) -> u8 {
+  claim if is_hex_digit(left) and is_hex_digit(right) { is_packed(result, left, right) }
+
+  mirrored_values[digit_value(left)] | (mirrored_values[digit_value(right)] <<% 4)
 }
 
 inline fn is_hex_digit(byte: u8) -> Bool { (byte -% '0' < 10) | ((byte | 0x20) -% 'a' < 6) }
