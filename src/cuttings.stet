@@ -65,7 +65,7 @@ pub inline fn Cuttings.flip(self, index: Int, edit canvas: Canvas) {
 }
 
 pub fn Cuttings.add(edit self, batch: Batch) {
-  require batch.height == @cell.height
+  require batch.cell == @cell
   claim @given() == (old self).given() + batch.given()
 
   offset = @pieces.size
@@ -105,8 +105,8 @@ pub fn Cuttings.sort_by_code(edit self) {
 }
 
 // Characters that one core has cut up, and that haven't been compared with the others yet.
-pub type Batch { pub readonly height: Side, characters: List<Character> = [], pile: Pile = Pile {} }
-  claim all_add_up(@characters, @pile.laid(), @height)
+pub type Batch { pub readonly cell: Cell, characters: List<Character> = [], pile: Pile = Pile {} }
+  claim all_add_up(@characters, @pile.laid(), @cell.height)
 
 pub spec fn Batch.given(self) -> [Given] { given_of(@characters) }
 
@@ -122,17 +122,17 @@ type Pile {
 data Piece { x: u8, y: u8, summary: Summary, start: Size }
 
 pub fn Batch.new(cell: Cell) -> Batch {
-  claim result.height == cell.height and result.given() == []
+  claim result.cell == cell and result.given() == []
 
-  Batch { height: cell.height }
+  Batch { cell }
 }
 
 // The bitmap itself isn't kept, so this checks that the pieces which are kept add up to it.
 pub simd fn Batch.add(edit self, code: Code, rows: Canvas) {
-  claim @height == old @height
-  claim @given() == (old self).given() + [Given { code, rows: rows[..@height] }]
+  claim @cell == old @cell
+  claim @given() == (old self).given() + [Given { code, rows: rows[..@cell.height] }]
 
-  (start, height) = (@pile.pieces.size, @height)
+  (start, height) = (@pile.pieces.size, @cell.height)
   spec earlier = @pile.laid()
   missing = @pile.cut(rows, height)
   if not bitmap.is_blank(missing, height) { panic("a character's pieces don't add up to it") }

@@ -3,9 +3,11 @@
 // Once the cell is known, any core can `scan` a piece. The scans are then added in order, which is
 // when the lines that were split between two pieces are read.
 
-import ./bitmap { Cell, max_side }
+part proofs/intake
+
+import ./bitmap { Canvas, Cell, max_side }
 import ./cuttings { Batch, Cuttings }
-import ./sheet { BadLine, Code, Problem }
+import ./sheet { BadLine, Code, Problem, characters_on }
 
 // A piece of this size, and what's made of it, stay in one core's cache.
 pub const piece_size = 128 * 1024
@@ -14,13 +16,29 @@ pub type Intake {
   // This is none until the size line or the first character.
   given: Cuttings? = none,
   lines_read: Size = 0,
+  finished: ProofOnly<List<List<u8>>> = proof_only([]),
   unfinished: List<u8> = [],
   // A bit for each code that has been read.
   codes: List<u64> = List.filled(sheet.max_code / 64 + 1, 0),
 }
+  claim if @given is some(given) {
+    given.given() == characters_on(@finished, given.cell)
+  } else {
+    every line in @finished { not sheet.has_character(line) }
+  }
+
+// The lines that it was given. The last one may go on.
+pub spec fn Intake.lines(self) -> [[u8]] { @finished + [@unfinished] }
 
 // What's in some whole lines, as far as the first mistake. They're numbered from 1.
-type Findings { batch: Batch, codes: List<Sighting>, line_count: Size, mistake: BadLine? }
+type Findings {
+  batch: Batch,
+  codes: List<Sighting>,
+  line_count: Size,
+  mistake: BadLine?,
+  lines: ProofOnly<List<List<u8>>>,
+}
+  claim if @mistake is none { @batch.given() == characters_on(@lines, @batch.cell) }
 
 data Sighting { code: Code, line: Size }
 
@@ -28,22 +46,59 @@ data Sighting { code: Code, line: Size }
 // end.
 pub type Scan { head: List<u8>, findings: Findings, tail: List<u8>? }
 
-pub fn Intake.new() -> Intake { Intake {} }
+pub spec fn Scan.lines(self) -> [[u8]] {
+  if @tail is some(tail) { [@head] + @findings.lines + [tail] } else { [@head] }
+}
+
+// The lines of two texts that are put together.
+pub spec fn continued(first: [[u8]], second: [[u8]]) -> [[u8]] {
+  if first.is_empty() or second.is_empty() { return first + second }
+  first[..first.size - 1] + [first[first.size - 1] + second[0]] + second[1..]
+}
+
+// Whether these are the characters on some lines, in any order.
+pub spec fn has_characters_of(given: Cuttings, lines: [[u8]]) -> Bool {
+  is_permutation(given.given(), characters_on(lines, given.cell))
+}
+
+pub fn Intake.new() -> Intake {
+  claim result.lines() == [[]]
+
+  Intake {}
+}
 
 pub fn Intake.cell(self) -> Cell? { @given?.cell }
 
 pub fn read_all(text: [u8]) -> Cuttings {
-  var intake = Intake()
-  for piece in text.chunks(piece_size) { intake.add_text(piece) }
+  claim if succeeds { has_characters_of(result, text.parts('\n')) }
+
+  var intake = Intake(), at = 0
+  while at < text.size {
+    invariant 0 <= at <= text.size and intake.lines() == text[..at].parts('\n')
+
+    end = min(at + piece_size, text.size)
+    intake.add_text(text[at..end])
+    proof texts_continue(text[..at], text[at..end])
+    prove text[..at] + text[at..end] == text[..end]
+    at = end
+  }
+
   intake.finish()
 }
 
 pub fn Intake.add_text(edit self, text: [u8]) {
+  claim if succeeds { @lines() == continued((old self).lines(), text.parts('\n')) }
+
   var rest = text
   loop {
+    invariant continued(@lines(), rest.parts('\n'))
+      == continued((old self).lines(), text.parts('\n'))
+
     if @cell() is some(cell) { return @add_scan(scan(rest, cell)) }
 
     (head, after) = rest.cut('\n')
+    proof cutting_first(rest)
+    proof if after is some(more) { ending_line(@finished, @unfinished, head, more.parts('\n')) }
     @unfinished.extend(head)
     rest = after else return
     @end_line()
@@ -51,6 +106,8 @@ pub fn Intake.add_text(edit self, text: [u8]) {
 }
 
 pub fn Intake.add_scan(edit self, found: Scan) {
+  claim if succeeds { @lines() == continued((old self).lines(), found.lines()) }
+
   @unfinished.extend(found.head)
   tail = found.tail else return
   @end_line()
@@ -60,34 +117,56 @@ pub fn Intake.add_scan(edit self, found: Scan) {
 
 // Returns the characters in rising order of their codes.
 pub fn Intake.finish(take self) -> Cuttings {
+  claim if succeeds { has_characters_of(result, (old self).lines()) }
+
   var intake = self
   intake.end_line()
-  var given = intake.given.take() else Cuttings(sheet.default_cell)
+  spec lines = intake.finished
+  proof if intake.given is none { no_characters(lines, sheet.default_cell) }
+  var given = take intake.given else Cuttings(sheet.default_cell)
   given.sort_by_code()
   given
 }
 
 fn Intake.end_line(edit self) {
+  claim if succeeds { @finished == (old self).lines() and @unfinished == [] }
+
   line = replace(edit @unfinished, [])
   if @given is none {
     match sheet.kind_of(line) {
-      :blank => {
-        @lines_read += 1
-        return
-      }
+      :blank => return @skip(line)
       :size(cell) => {
-        @lines_read += 1
-        @given = Cuttings(cell else fail BadLine { number: @lines_read, problem: :bad_size })
-        return
+        @skip(line)
+        return @start(cell else fail BadLine { number: @lines_read, problem: :bad_size })
       }
-      :character => @given = Cuttings(sheet.default_cell)
+      :character => @start(sheet.default_cell)
     }
   }
 
-  @add_findings(read_lines(line, @cell() else panic("the cell is known by now")))
+  var found = no_findings(@cell() else panic("the cell is known by now"))
+  var rows = [u64(0); max_side]
+  found.add_line(line, edit rows)
+  @add_findings(found)
+}
+
+fn Intake.skip(edit self, _line: [u8]) {
+  proved require @given is none and not sheet.has_character(_line)
+  claim @finished == old @finished + [_line]
+
+  @lines_read += 1
+  @finished = proof_only(@finished + [_line])
+}
+
+fn Intake.start(edit self, cell: Cell) {
+  proved require @given is none
+
+  proof no_characters(@finished, cell)
+  @given = Cuttings(cell)
 }
 
 fn Intake.add_findings(edit self, found: Findings) {
+  claim if succeeds { @finished == old @finished + found.lines }
+
   for seen in found.codes {
     edit word = @codes[seen.code / 64]
     bit = u64(1) << (seen.code % 64)
@@ -102,9 +181,14 @@ fn Intake.add_findings(edit self, found: Findings) {
   @lines_read += found.line_count
   edit given = @given else panic("nothing is scanned until the cell is known")
   given.add(found.batch)
+  @finished = proof_only(@finished + found.lines)
 }
 
 pub fn scan(text: [u8], cell: Cell) -> Scan {
+  claim result.lines() == text.parts('\n')
+
+  proof cutting_first(text)
+  proof if text.cut('\n').1 is some(after) { cutting_last(after) }
   (head, some(rest)) = text.cut('\n')
     else return Scan { head: text, findings: no_findings(cell), tail: none }
   (lines, some(tail)) = rest.cut_last('\n')
@@ -113,22 +197,38 @@ pub fn scan(text: [u8], cell: Cell) -> Scan {
 }
 
 fn no_findings(cell: Cell) -> Findings {
-  Findings { batch: Batch(cell), codes: [], line_count: 0, mistake: none }
+  Findings { batch: Batch(cell), codes: [], line_count: 0, mistake: none, lines: proof_only([]) }
 }
 
 fn read_lines(text: [u8], cell: Cell) -> Findings {
+  claim result.lines == text.parts('\n')
+
   var found = no_findings(cell), rows = [u64(0); max_side]
   for line in text.split('\n') {
-    found.line_count += 1
-    read = sheet.read_character(line, cell, edit rows) catch problem {
-      found.mistake = BadLine { number: found.line_count, problem }
-      return found
-    }
+    invariant found.lines + _rest.remaining() == text.parts('\n')
 
-    code = read else continue
-    found.codes.push(Sighting { code, line: found.line_count })
-    found.batch.add(code, rows)
+    found.add_line(line, edit rows)
   }
 
   found
+}
+
+// Lines after the first mistake aren't read. `rows` is scratch space.
+inline fn Findings.add_line(edit self, line: [u8], edit rows: Canvas) {
+  claim @lines == old @lines + [line]
+
+  if @mistake is none {
+    @line_count += 1
+    read = sheet.read_character(line, @batch.cell, edit rows) catch problem {
+      @mistake = BadLine { number: @line_count, problem }
+      none
+    }
+
+    if read is some(code) {
+      @codes.push(Sighting { code, line: @line_count })
+      @batch.add(code, rows)
+    }
+  }
+
+  @lines = proof_only(@lines + [line])
 }

@@ -43,7 +43,14 @@ pub const default_cell = Cell { width: 16, height: 16 }
 // A comment counts as blank. A size is none if it's malformed.
 pub type LineKind = blank | size(Cell?) | character
 
+pub spec fn has_character(padded: [u8]) -> Bool {
+  line = padded.trim()
+  not (line.is_empty() or line.starts_with("#") or line.starts_with("size "))
+}
+
 pub fn kind_of(padded: [u8]) -> LineKind {
+  claim (result is :character) == has_character(padded)
+
   line = padded.trim()
   if line.is_empty() or line.starts_with("#") { return :blank }
   if line.strip_prefix("size ") is some(size) { :size(parse_cell(size)) } else { :character }
@@ -70,7 +77,7 @@ pub spec fn rows_from(digits: [u8], cell: Cell) -> [u64] {
 // The character on a line, unless it's blank, a comment or the size. One that's malformed is
 // refused.
 pub spec fn character_on(line: [u8], cell: Cell) -> [Given] {
-  if kind_of(line) is not :character { return [] }
+  if not has_character(line) { return [] }
   (code, digits) = line.trim().cut(':')
   [Given { code: code.parse_digits(16) else -1, rows: rows_from(digits else [], cell) }]
 }
