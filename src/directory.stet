@@ -26,12 +26,15 @@ pub type Directory {
   extents: List<Extent> = [],
   mean_bits: u16 = 0,  // from one character to the next, or 0 if they're far apart
 }
+  claim @first_page + @pages.size <= (sheet.max_code + 1) / page_size
 
 // Fails as `Font.codes` does.
 pub fn Directory.new(packed: Font) -> Directory {
   claim never panics
   claim terminates
-  claim if succeeds { result.is_for(packed) }
+  claim if succeeds {
+    result.is_for(packed) and result.extents.size == packed.character_count
+  }
 
   var made = Directory {}, walk = packed.walk()
   while walk.done < packed.character_count {
@@ -98,9 +101,11 @@ fn Directory.add_pages(edit self, code: Code, start: Position) {
 pub fn Directory.page_count(self) -> Size { @pages.size }
 
 // Visits the codes that the font has on one page, in rising order.
-pub fn Directory.each_code<E>(self, page: Int, visit: fn(Code) fails E) {
+pub inline fn Directory.each_code<E>(self, page: Int, visit: fn(Code) fails E) {
   var left = @pages[page].present
   while left != 0 {
+    decreases left
+
     visit((@first_page + page) * page_size + left.trailing_zeros())
     left &= left - 1
   }

@@ -38,6 +38,10 @@ pub fn Stamps.new(packed: Font) -> Stamps {
   claim terminates
   claim result.are_for(packed)
 
+  // So their memory is in proportion to the file.
+  claim result.stamps.size == 1 + packed.part_count
+  claim result.rows.size <= 1 + max_side * (2 + packed.part_count)
+
   var made = Stamps {
     stamps: List.filled(1 + packed.part_count, unusable),
     rows: List.filled(2 * max_side + 1, 0),
@@ -47,10 +51,10 @@ pub fn Stamps.new(packed: Font) -> Stamps {
   made.rows[one_pixel.start] = 1
   proof unfold made.is_right(packed, one_pixel, :pixel)
   for levels in 0..packed.depth_limit {
-    invariant made.are_for(packed)
+    invariant made.are_for(packed) and made.has_no_spare_rows()
 
     for part in 0..packed.part_count {
-      invariant made.are_for(packed)
+      invariant made.are_for(packed) and made.has_no_spare_rows()
 
       if made.stamps[part + 1] == unusable { made.prepare(packed, part, levels) }
     }
@@ -63,7 +67,8 @@ pub fn Stamps.new(packed: Font) -> Stamps {
 fn Stamps.prepare(edit self, packed: Font, part: Int, levels: Int) {
   require 0 <= part < packed.part_count, 0 <= levels < packed.depth_limit
   proved require @are_for(packed)
-  claim @are_for(packed)
+  proved require @stamps[part + 1] == unusable and @has_no_spare_rows()
+  claim @are_for(packed) and @has_no_spare_rows()
 
   var canvas = [u64(0); max_side]
   reach = (@flip_part(packed, part, levels, edit canvas) catch _ { none }) else return

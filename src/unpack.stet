@@ -55,6 +55,9 @@ const share_count = 16
 
 // Fails as drawing the first damaged character does, if there is one.
 pub fn verify(painter: Painter) {
+  claim never panics
+  claim terminates
+
   pages = painter.directory.page_count()
   parallel.each_index(share_count, share => {
     var canvas = [u64(0); max_side]

@@ -11,6 +11,10 @@ pub spec fn Stamps.are_for(self, packed: Font) -> Bool {
     }
 }
 
+spec fn Stamps.has_no_spare_rows(self) -> Bool {
+  @rows.size <= 1 + max_side * (1 + @stamps.count(stamp => stamp != unusable))
+}
+
 spec fn figure_of(index: Int) -> Figure {
   if index == 0 { :pixel } else { :part(index - 1) }
 }
