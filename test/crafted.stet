@@ -5,6 +5,7 @@ import exec
 import io
 import /src/bitmap { Cell, max_side }
 import /src/design { Design }
+import /src/font
 import /src/marks { Mark, Patch, pixel, place }
 import /src/writer
 
@@ -16,54 +17,59 @@ const heavy = 15
 // Returns a font with no characters. Its first part fills the cell, and each later one places the
 // one before it twice.
 fn doubling_parts() -> Design {
-  var font = Design { cell, depth_limit: 16 }, rows = [u64(0); max_side]
+  var made = Design { cell, depth_limit: 16 }, rows = [u64(0); max_side]
   for y in 0..max_side { rows[y] = u64(y + 1) *% 0x9E37_79B9_7F4A_7C15 }
-  font.parts.push([marks.patch(Patch(rows, max_side, max_side, cell), 0, 0, edit font.patches)])
-  for part in 0..heavy { font.parts.push([place(part, 0, 0), place(part, 0, 0)]) }
-  font
+  made.parts.push([marks.patch(Patch(rows, max_side, max_side, cell), 0, 0, edit made.patches)])
+  for part in 0..heavy { made.parts.push([place(part, 0, 0), place(part, 0, 0)]) }
+  made
 }
 
-fn add_character(edit font: Design, code: Int, listed: [Mark]) {
-  font.recipes.codes.push(u32(code))
-  font.recipes.marks.extend(listed)
-  font.recipes.ends.push(font.recipes.marks.size)
+fn add_character(edit made: Design, code: Int, listed: [Mark]) {
+  made.recipes.codes.push(u32(code))
+  made.recipes.marks.extend(listed)
+  made.recipes.ends.push(made.recipes.marks.size)
 }
 
 // The first character of each page is so long that a painter's directory can't note the others.
 fn far_apart() -> Design {
-  var font = doubling_parts()
+  var made = doubling_parts()
   for code in 0..10_000 {
     padding = List.filled(if code % 64 == 0 { 5000 } else { 0 }, pixel(0, 0))
-    add_character(edit font, code, padding + [place(heavy, 0, 0)])
+    add_character(edit made, code, padding + [place(heavy, 0, 0)])
   }
 
-  font
+  made
 }
 
 // Each character also has a placement whose number is too long to take from one word.
 fn long_numbers() -> Design {
-  var font = doubling_parts()
-  font.parts.grow_to(70_000, [pixel(0, 0)])
+  var made = doubling_parts()
+  made.parts.grow_to(70_000, [pixel(0, 0)])
   for code in 0..10_000 {
-    add_character(edit font, code, [place(heavy, 0, 0), place(69_999, 0, 0)])
+    add_character(edit made, code, [place(heavy, 0, 0), place(69_999, 0, 0)])
   }
 
-  font
+  made
 }
 
 // Each character is on a page of its own, and has too many marks.
 fn all_damaged() -> Design {
-  var font = doubling_parts()
+  var made = doubling_parts()
   for page in 0..10_000 {
-    add_character(edit font, 64 * page, List.filled(2, place(heavy, 0, 0)))
+    add_character(edit made, 64 * page, List.filled(2, place(heavy, 0, 0)))
   }
 
-  font
+  made
 }
 
-fn check(name: Str, font: Design, problem: Str) {
+fn check(name: Str, made: Design, problem: Str) {
   Console.print("checking {name}")
-  io.save("crafted.font", writer.write(font))
+  file = writer.write(made)
+  var canvas = [u64(0); max_side]
+  is_drawn = font.open(file).draw(0x40, edit canvas) catch _ { false }
+  if is_drawn != problem.is_empty() { panic("{name}: the font isn't what it's meant to be") }
+
+  io.save("crafted.font", file)
   program = Env.get("PROGRAM") else panic("PROGRAM isn't set")
   commands: List<Command> = [
     "{program} unpack crafted.font -o crafted.hex",
