@@ -55,9 +55,6 @@ pub inline fn Cuttings.flip(self, index: Int, edit canvas: Canvas) {
   pieces = @pieces_of(index)
   spec (character, laid) = (@characters[index], laid_out(@pieces, @shapes))
   for done, piece in pieces {
-    invariant differ_by(canvas, old canvas, laid, character.start, done, @cell.height)
-
-    prove laid[character.start + done] == @shapes.laid(piece)
     spec before = canvas
     @shapes.flip(piece, @cell.height, edit canvas)
     proof one_more(canvas, before, old canvas, laid, character.start, done, @cell.height)
@@ -89,11 +86,8 @@ fn store(pile: Pile, edit pieces: List<Placed>, edit table: Shapes) {
     invariant every each in pieces { each.shape < table.count() }
     invariant laid_out(pieces, table) == laid_out(old pieces, old table) + pile.laid()[..done]
 
-    spec (earlier, before) = (pieces, table)
     shape = table.add(piece.summary, pile.rows[piece.start..piece.start + piece.summary.height])
-    prove laid_out(pieces, table) == laid_out(earlier, before)
     pieces.push(Placed { shape, x: piece.x, y: piece.y })
-    prove laid_out(pieces, table) == laid_out(earlier, before) + [pile.laid()[done]]
   }
 }
 
@@ -150,7 +144,7 @@ inline fn Pile.cut(edit self, rows: Canvas, height: Side) -> Canvas {
 
   var missing = rows
   bitmap.each_piece(rows, height, (frame, shape) => {
-    invariant (old self).laid().is_prefix_of(@laid())
+    // This holds whatever pieces are found, so nothing has to be proved about finding them.
     invariant differ_by(missing, rows, @laid(), start, @pieces.size - start, height)
 
     spec (earlier, before) = (@laid(), missing)

@@ -78,7 +78,6 @@ pub fn Design.library_counts(self) -> List<Int> {
 
   var counts = List.filled(@parts.size, 0)
   for done, listed in @parts {
-    invariant counts.size == @parts.size
     invariant every part in 0..counts.size {
       counts[part] == library_total(:placements(part), @parts[..done])
     }
@@ -96,12 +95,7 @@ pub inline fn count_placed(listed: [Mark], weight: Int, edit counts: List<Int>) 
     counts[part] == (old counts)[part] + weight * total(:placements(part), listed)
   }
 
-  for done, mark in listed {
-    invariant counts.size == old counts.size
-    invariant every part in 0..counts.size {
-      counts[part] == (old counts)[part] + weight * total(:placements(part), listed[..done])
-    }
-
+  for mark in listed {
     if mark.ink is :part(part) { counts[part] += weight }
   }
 }

@@ -118,11 +118,6 @@ pub inline fn Directory.find(self, packed: Font, code: Code) -> Fields? {
   claim succeeds and font.is_character(result, packed, code)
   claim if succeeds and result is some(marks) { marks.bytes == packed.records.bytes }
 
-  prove @has_place(packed, packed.character_count, code) by {
-    unfold @lists(packed, packed.character_count)
-  }
-
-  proof unfold @place_of(code)
   proof if index_of(packed, code, packed.character_count) is some(index) {
     entries.each_is_readable(packed, packed.character_count, index)
   }

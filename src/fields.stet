@@ -114,7 +114,6 @@ pub inline fn Fields.number(edit self, order: Order) -> Int {
   }
 
   proof peek_has_zeros(@bytes, @at, 0, 32)
-  proof unfold number_at(@bytes, @at, order)
   zeros = @peek().trailing_zeros()
   width = zeros + order
   if width > 32 { fail Damaged.bad_number }

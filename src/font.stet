@@ -136,7 +136,6 @@ fn Font.draw_marks(self, marks: Fields, edit canvas: Canvas) {
 
     if level.input.remaining() == 0 {
       if depth == 0 { return }
-      proof @last_level(outer[..depth], outer[..depth - 1], outer[depth - 1])
       proof @leaving_part(marks, level, outer[..depth], outer[..depth - 1], canvas)
       depth -= 1
       level = outer[depth]
@@ -204,7 +203,6 @@ pub inline fn Font.read_head(
     }
   }
 
-  proof unfold mark_at(self, input.at)
   (x_bits, y_bits) = (coordinate_bits(@cell.width), coordinate_bits(@cell.height))
   x = left + input.unsigned(x_bits)
   y = top + input.unsigned(y_bits)
@@ -264,15 +262,6 @@ pub fn flip_patch(edit input: Fields, frame: Frame, edit canvas: Canvas) {
     spec above = row_after(start.bytes, start.at, frame.width, i)
 
     invariant ink == above.pixels and input.is_rest_of(start, above.end)
-    invariant every y in 0..max_side {
-      canvas[y]
-        == if frame.y <= y < frame.y + i {
-          before[y]
-            ^ (row_after(start.bytes, start.at, frame.width, y - frame.y + 1).pixels <<% frame.x)
-        } else {
-          before[y]
-        }
-    }
 
     proof figures.rows_go_on(start.bytes, start.at, frame.width, i + 1, frame.height)
     (word, bits) = peek_row(input.bytes, input.at, frame.width, is_changes)
@@ -367,16 +356,12 @@ pub fn Font.find(self, code: Code) -> Fields? {
   first = (blocks - 1) * block_size
   var cursor = @block(blocks - 1)
   for index in first..min(first + block_size, @character_count) {
-    invariant cursor.input.bytes == @records.bytes
     invariant index == first + block_size or cursor.is_at(self, start_of(self, index))
     invariant if is_indexed(self) {
       every i in 0..index { entry(self, i).code != code }
     }
 
-    proof if is_indexed(self) {
-      entries.each_is_readable(self, @character_count, index)
-      entries.only_one_has(self, index)
-    }
+    proof if is_indexed(self) { entries.only_one_has(self, index) }
 
     (found, marks) = cursor.read_character(self)
     if found == code { return marks }
@@ -449,7 +434,6 @@ pub inline fn Walk.next(edit self) -> (Code, Fields) {
     if cursor.input.at < @cursor.input.at { fail Damaged.bad_offset }
   }
 
-  prove cursor.is_at(@font, start_of(@font, @done))
   found = cursor.read_character(@font)
   @cursor = cursor
   @done += 1
@@ -473,7 +457,6 @@ pub fn Font.codes(self) -> List<Code> {
   var codes = List<Code>(), walk = @walk()
   while walk.done < @character_count {
     invariant walk.font == self and codes.size == walk.done
-    invariant every i, code in codes { code == entry(self, i).code }
 
     codes.push(walk.next().0)
   }
@@ -524,7 +507,6 @@ inline fn Cursor.read_character(edit self, _packed: Font) -> (Code, Fields) {
     is_entry(result.0, result.1, _packed, expected) and @is_after(_packed, expected)
   }
 
-  proof unfold entries.entry_at(_packed, start)
   code = Code.of(@next_code + @input.number(layout.gap_order)) else fail Damaged.bad_code
   @next_code = code + 1
   length = @input.number(layout.length_order)

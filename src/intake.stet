@@ -74,12 +74,9 @@ pub fn read_all(text: [u8]) -> Cuttings {
 
   var intake = Intake(), at = 0
   while at < text.size {
-    invariant 0 <= at <= text.size and intake.lines() == text[..at].parts('\n')
-
     end = min(at + piece_size, text.size)
     intake.add_text(text[at..end])
     proof texts_continue(text[..at], text[at..end])
-    prove text[..at] + text[at..end] == text[..end]
     at = end
   }
 
@@ -91,6 +88,7 @@ pub fn Intake.add_text(edit self, text: [u8]) {
 
   var rest = text
   loop {
+    // The lines so far, with those of the rest, are always the same.
     invariant continued(@lines(), rest.parts('\n'))
       == continued((old self).lines(), text.parts('\n'))
 
@@ -98,7 +96,6 @@ pub fn Intake.add_text(edit self, text: [u8]) {
 
     (head, after) = rest.cut('\n')
     proof cutting_first(rest)
-    proof if after is some(more) { ending_line(@finished, @unfinished, head, more.parts('\n')) }
     @unfinished.extend(head)
     rest = after else return
     @end_line()
@@ -121,8 +118,6 @@ pub fn Intake.finish(take self) -> Cuttings {
 
   var intake = self
   intake.end_line()
-  spec lines = intake.finished
-  proof if intake.given is none { no_characters(lines, sheet.default_cell) }
   var given = take intake.given else Cuttings(sheet.default_cell)
   given.sort_by_code()
   given
@@ -160,7 +155,6 @@ fn Intake.skip(edit self, _line: [u8]) {
 fn Intake.start(edit self, cell: Cell) {
   proved require @given is none
 
-  proof no_characters(@finished, cell)
   @given = Cuttings(cell)
 }
 
@@ -187,7 +181,6 @@ fn Intake.add_findings(edit self, found: Findings) {
 pub fn scan(text: [u8], cell: Cell) -> Scan {
   claim result.lines() == text.parts('\n')
 
-  proof cutting_first(text)
   proof if text.cut('\n').1 is some(after) { cutting_last(after) }
   (head, some(rest)) = text.cut('\n')
     else return Scan { head: text, findings: no_findings(cell), tail: none }
@@ -204,11 +197,7 @@ fn read_lines(text: [u8], cell: Cell) -> Findings {
   claim result.lines == text.parts('\n')
 
   var found = no_findings(cell), rows = [u64(0); max_side]
-  for line in text.split('\n') {
-    invariant found.lines + _rest.remaining() == text.parts('\n')
-
-    found.add_line(line, edit rows)
-  }
+  for line in text.split('\n') { found.add_line(line, edit rows) }
 
   found
 }

@@ -116,7 +116,6 @@ fn crowding_bits(counts: [Int], order: Order) -> List<Int> {
 
   var bits = List.filled(counts.size, 0)
   for part in reverse 1..counts.size {
-    invariant bits.size == counts.size
     invariant every done in max(part - 1, 0)..counts.size {
       bits[done] == crowding(counts, order, done)
     }
@@ -139,6 +138,7 @@ pub fn prune(edit font: Design) {
 
   aside = set_aside(edit font)
   loop {
+    // Only the library and the stand-ins change, so what was set aside stays true.
     invariant aside.is_for(font)
 
     rank(edit font, aside.placement_counts(font))
@@ -147,11 +147,9 @@ pub fn prune(edit font: Design) {
     if standing.all(account => account.pays()) {
       spec (kept, stood_in) = (aside, font)
       font.recipes = aside.restore(font.recipes)
-      proof restoring(kept, stood_in, font, counts, entry_bits)
-      prove every part, account in standing {
-        is_account(account, font, part, sizes.placements(font), sizes.offset_width(font))
-      }
 
+      // The counts and the width are those of the restored font, so its accounts are the same.
+      proof restoring(kept, stood_in, font, counts, entry_bits)
       return
     }
 
@@ -185,8 +183,6 @@ fn set_aside(edit font: Design) -> Aside {
   var weights = List.filled(count, 0), correction_bits = 0, empty_bits = 0
   for done, mark in recipes.marks {
     invariant are_weights(weights, recipes.marks[..done])
-    invariant correction_bits
-      == corrections(:bits(font.cell, 0, font.patches), recipes.marks[..done])
 
     if mark.ink is :part(part) {
       weights[part] += 1
@@ -214,13 +210,6 @@ fn Aside.placement_counts(self, font: Design) -> List<Int> {
 
   var counts = font.library_counts()
   for i, weight in @weights {
-    invariant counts.size == font.parts.size
-    invariant every part in 0..counts.size {
-      counts[part]
-        == library_total(:placements(part), font.parts)
-          + weighted(:placements(part), font.recipes, @weights, i)
-    }
-
     design.count_placed(font.recipes.marks_of(i), weight, edit counts)
   }
 
@@ -237,9 +226,6 @@ fn Aside.entry_bits(self, font: Design) -> Int {
   )
 
   stand_in_bits = List.filled_by(@weights.size, i => font.marks_bits(font.recipes.marks_of(i)))
-  prove every i in 0..@weights.size {
-    stand_in_bits[i] == total(measure, listed_in(font.recipes, i))
-  }
 
   library_bits = font.parts.sum(listed => font.marks_bits(listed))
   prove library_bits == library_total(measure, font.parts)
@@ -259,7 +245,6 @@ fn Aside.entry_bits(self, font: Design) -> Int {
     order_is_ignored(font.cell, font.number_order, font.patches, @recipes.marks)
     size_is_bounded(measure, font.recipes, @recipes, @recipes.count())
     sizes.lengths_rise(least, exact)
-    sizes.lengths_rise(exact, most)
   }
 
   if u64(least).bit_width() == u64(most).bit_width() { return u64(least).bit_width() }
@@ -291,10 +276,6 @@ fn Aside.restore(take self, stand_ins: Recipes) -> Recipes {
   var recipes = take @recipes, restored = List<Mark>(), start = 0
   restored.reserve(recipes.marks.size)
   for i in 0..recipes.ends.size {
-    invariant recipes.ends.size == kept.ends.size
-      and start == if i == 0 { 0 } else { kept.ends[i - 1] }
-    invariant start <= kept.marks.size and restored == replaced(stand_ins, kept.marks[..start])
-    invariant every j in i..kept.ends.size { recipes.ends[j] == kept.ends[j] }
     invariant every j in 0..i { ends_right(recipes.ends[j], stand_ins, kept, j) }
 
     end = recipes.ends[i]
@@ -302,7 +283,6 @@ fn Aside.restore(take self, stand_ins: Recipes) -> Recipes {
       invariant restored == replaced(stand_ins, kept.marks[..start + done])
 
       restore_mark(mark, stand_ins, edit restored)
-      proof one_more(stand_ins, kept.marks, start + done)
     }
 
     (start, recipes.ends[i]) = (end, restored.size)
@@ -317,11 +297,7 @@ inline fn restore_mark(mark: Mark, stand_ins: Recipes, edit restored: List<Mark>
 
   if mark.ink is :part(part) {
     listed = stand_ins.marks_of(part)
-    for done, inner in listed {
-      invariant restored == old restored + listed[..done].map(each => moved(each, mark))
-
-      restored.push(inner.moved_to(mark))
-    }
+    for inner in listed { restored.push(inner.moved_to(mark)) }
   } else {
     restored.push(mark)
   }

@@ -167,8 +167,6 @@ simd fn each_draws_as_given(painter: Painter, given: Cuttings, start: Int, end: 
 
   var canvas = [u64(0); max_side]
   for i in start..end {
-    invariant every done in start..i { has_bitmap(painter.font, given.given()[done]) }
-
     if not (painter.draw(given.code_of(i), edit canvas) catch _ { false }) { return false }
     spec drawn = canvas
     given.flip(i, edit canvas)

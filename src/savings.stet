@@ -58,6 +58,5 @@ pub proof fn account_is_honest(font: Design, part: Int) {
   (removed, count) = (u32(part), font.recipes.codes.size)
   body = parts_without(font, removed, font.parts.size) + records_without(font, removed, count)
   body_grows(font, removed)
-  sizes.lengths_rise(sizes.body_size(font), body)
   file_grows(font.parts.size, count, sizes.body_size(font), body)
 }

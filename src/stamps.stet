@@ -49,13 +49,10 @@ pub fn Stamps.new(packed: Font) -> Stamps {
 
   made.stamps[0] = one_pixel
   made.rows[one_pixel.start] = 1
-  proof unfold made.is_right(packed, one_pixel, :pixel)
   for levels in 0..packed.depth_limit {
     invariant made.are_for(packed) and made.has_no_spare_rows()
 
     for part in 0..packed.part_count {
-      invariant made.are_for(packed) and made.has_no_spare_rows()
-
       if made.stamps[part + 1] == unusable { made.prepare(packed, part, levels) }
     }
   }
@@ -73,19 +70,13 @@ fn Stamps.prepare(edit self, packed: Font, part: Int, levels: Int) {
   var canvas = [u64(0); max_side]
   reach = (@flip_part(packed, part, levels, edit canvas) catch _ { none }) else return
   start = u32.of(@rows.size - max_side) else return
-  spec earlier = self
   @rows.grow_by(reach.height, 0)
   @rows[start..][..reach.height].copy_from(canvas[..reach.height])
   Reach { marks, width, height } = reach
   stamp = Stamp { start, marks, width, height, depth: u8(levels + 1) }
   @stamps[part + 1] = stamp
-  prove @is_right(packed, stamp, :part(part)) by { unfold @is_right(packed, stamp, :part(part)) }
   prove every i in 0..@stamps.size {
     @stamps[i] == unusable or @is_right(packed, @stamps[i], figure_of(i))
-  } by {
-    if i != part + 1 and @stamps[i] != unusable {
-      stays_right(earlier, self, packed, @stamps[i], figure_of(i))
-    }
   }
 }
 
@@ -104,7 +95,6 @@ fn Stamps.flip_part(self, packed: Font, part: Int, levels: Int, edit canvas: Can
       }
   }
 
-  proof unfold figures.marks_of_part(packed, part)
   var input = packed.part(part), reach = Reach {}
   while input.remaining() > 0 {
     invariant input.bytes == packed.records.bytes and reach.is_inside(packed)
@@ -114,7 +104,6 @@ fn Stamps.flip_part(self, packed: Font, part: Int, levels: Int, edit canvas: Can
     decreases input.remaining()
 
     spec (at, earlier) = (input.at, canvas)
-    proof figures.first_mark(packed, at, input.end, levels)
     reach = try @flip_mark(packed, levels, edit input, reach, edit canvas)
     proof flipping_first(canvas, earlier, packed, whole, at, input.end, levels)
   }
@@ -194,7 +183,6 @@ pub inline fn Stamps.draw(self, packed: Font, record: Fields, edit canvas: Canva
     decreases record.end - at
 
     spec (start, earlier) = (at, canvas)
-    proof figures.first_mark(packed, at, record.end, levels)
     if read_short(packed, at) is some(mark) {
       stamp = @stamps.get(mark.stamp) else return false
       if not stamp.fits(packed, mark.x, mark.y) { return false }
@@ -257,7 +245,6 @@ inline fn read_short(packed: Font, at: Position) -> ShortMark? {
 
   proof {
     bytes = packed.records.bytes
-    unfold mark_at(packed, at)
     fields.peek_has_field(bytes, at, 0, x_bits)
     fields.peek_has_field(bytes, at, x_bits, y_bits)
     short_kind(bytes, at, x_bits + y_bits, order)

@@ -3,7 +3,6 @@
 part proofs/unpack
 
 import parallel
-import cursor/low_bits
 import ./bitmap { Frame, Shape, max_side }
 import ./design { Design, Recipes }
 import ./directory { page_size }
@@ -179,7 +178,6 @@ fn read_characters(packed: Font, edit patches: List<Patch>) -> Recipes {
   while walk.done < packed.character_count {
     invariant walk.font == packed and recipes.count() == walk.done and recipes.is_whole()
     invariant (old patches).is_prefix_of(patches) and characters_are_read(packed, patches, recipes)
-    invariant sizes.places_below(recipes.marks, packed.part_count)
     decreases packed.character_count - walk.done
 
     spec (earlier, before) = (patches, recipes)

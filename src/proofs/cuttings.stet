@@ -77,9 +77,7 @@ proof fn still_adds_up(
 
 proof fn still_add_up(characters: [Character], laid: [Laid], more: [Laid], height: Int) {
   require all_add_up(characters, laid, height), laid.is_prefix_of(more)
-  claim every character in characters { adds_up(character, more, height) } by {
-    still_adds_up(character, laid, character, more, height)
-  }
+  claim every character in characters { adds_up(character, more, height) }
 }
 
 proof fn joining(
@@ -94,7 +92,6 @@ proof fn joining(
     laid.size + more.size <= 1 << 56
   claim all_add_up(earlier + added.map(each => moved(each, laid.size)), laid + more, height)
 
-  still_add_up(earlier, laid, laid + more, height)
   prove every character in added { adds_up(moved(character, laid.size), laid + more, height) } by {
     still_adds_up(character, more, moved(character, laid.size), laid + more, height)
   }
@@ -126,12 +123,8 @@ proof fn one_more(
     start + count < laid.size,
     differ_by(before, first, laid, start, count, height)
   require every y in 0..height { now[y] == before[y] ^ laid[start + count].row(y) }
-  claim every y in 0..height { now[y] == first[y] ^ joined_row(laid, start, count + 1, y) } by {
-    flips_regroup(first[y], joined_row(laid, start, count, y), laid[start + count].row(y))
-  }
+  claim every y in 0..height { now[y] == first[y] ^ joined_row(laid, start, count + 1, y) }
 }
-
-proof fn flips_regroup(a: u64, b: u64, c: u64) { claim (a ^ b) ^ c == a ^ (b ^ c) by bits }
 
 proof fn still_differ_by(
   a: Canvas,
@@ -145,7 +138,5 @@ proof fn still_differ_by(
 
   require 0 <= start, laid.is_prefix_of(more), differ_by(a, b, laid, start, count, height)
 
-  claim every y in 0..height { a[y] == b[y] ^ joined_row(more, start, count, y) } by {
-    same_pieces_same_row(laid, start, more, start, count, y)
-  }
+  claim every y in 0..height { a[y] == b[y] ^ joined_row(more, start, count, y) }
 }

@@ -1,3 +1,5 @@
+// What follows from the records being in order.
+
 part of entries
 
 pub proof fn each_is_readable(packed: Font, count: Int, index: Int) {

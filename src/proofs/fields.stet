@@ -8,7 +8,6 @@ pub proof fn peek_has_field(bytes: [u8], at: Position, skip: Int, width: Int) {
     == field_at(bytes, at + skip, width)
 
   if width > 0 { peek_has_bits(bytes, at, skip, width) }
-  unfold field_at(bytes, at + skip, width)
 }
 
 pub proof fn peek_has_zeros(bytes: [u8], at: Position, skip: Int, most: Int) {
@@ -34,7 +33,6 @@ proof fn peek_has_bits(bytes: [u8], at: Position, skip: Int, width: Int) {
 
   spec shift = at & 7
   spec word = low_bits.word_at(bytes, 8 * (at >> 3))
-  prove 8 * (at >> 3) + shift == at
   low_bits.shift_advances_word(bytes, 8 * (at >> 3), shift + skip)
   shifts_add_up(word, shift, skip)
   mask_keeps_low_bits(low_bits.word_at(bytes, at + skip), 64 - (shift + skip), width)

@@ -1,3 +1,5 @@
+// Facts about figures that both ways of drawing use.
+
 part of figures
 
 // A figure has no ink outside its bounds.
@@ -6,10 +8,6 @@ pub proof fn ink_is_in_bounds(packed: Font, figure: Figure, levels: Int, x: Int,
   claim if is_inked(packed, figure, levels, x, y) { 0 <= x < size.width and 0 <= y < size.height }
 
   decreases (max(levels, 0), length(figure))
-
-  if figure is :patch(at, width, _) {
-    row_is_in_bounds(row_after(packed.records.bytes, at, width, y + 1).pixels, width, x)
-  }
 
   if figure is :part(number) and levels > 0 {
     ink_is_in_bounds(packed, marks_of_part(packed, number), levels - 1, x, y)
@@ -20,11 +18,6 @@ pub proof fn ink_is_in_bounds(packed: Font, figure: Figure, levels: Int, x: Int,
     ink_is_in_bounds(packed, mark.figure, levels, x - mark.x, y - mark.y)
     ink_is_in_bounds(packed, :marks(mark.end, end), levels, x, y)
   }
-}
-
-proof fn row_is_in_bounds(row: u64, width: Side, x: Int) {
-  require row <= bitmap.full_row(width)
-  claim if has_bit(row, x) { x < width }
 }
 
 // Levels that a figure doesn't need make no difference to it.
@@ -71,19 +64,6 @@ pub proof fn first_mark(packed: Font, at: Int, end: Int, levels: Int) {
   claim all.width == max(mark.x + own.width, rest.width)
   claim all.height == max(mark.y + own.height, rest.height)
   claim if rest.is_sound { mark.end <= end }
-}
-
-pub proof fn first_ink(packed: Font, at: Int, end: Int, levels: Int, left: Int, top: Int) {
-  require at < end
-
-  spec mark = mark_at(packed, at)
-  claim every y in 0..64 {
-    every x in 0..64 {
-      is_inked(packed, :marks(at, end), levels, x - left, y - top)
-        == (is_inked(packed, mark.figure, levels, x - (left + mark.x), y - (top + mark.y))
-          != is_inked(packed, :marks(mark.end, end), levels, x - left, y - top))
-    }
-  }
 }
 
 pub proof fn only_one_canvas(a: Canvas, b: Canvas, packed: Font, marks: Figure) {

@@ -83,8 +83,6 @@ proof fn Font.flipping_mark(
   )
 
   claim @owes(marks, level, outer, canvas)
-
-  figures.first_ink(self, before.input.at, before.input.end, levels, level.left, level.top)
 }
 
 proof fn Font.entering_part(
@@ -109,15 +107,6 @@ proof fn Font.entering_part(
   require level.left == before.left + mark.x, level.top == before.top + mark.y
 
   claim @owes(marks, level, outer, canvas)
-
-  figures.first_ink(
-    self,
-    before.input.at,
-    before.input.end,
-    @depth_limit - depth,
-    before.left,
-    before.top,
-  )
 }
 
 proof fn Font.leaving_part(

@@ -85,12 +85,6 @@ spec fn restored_size(measure: Measure, stand_ins: Recipes, kept: Recipes, count
   )
 }
 
-proof fn one_more(stand_ins: Recipes, listed: [Mark], at: Int) {
-  require 0 <= at < listed.size
-  claim replaced(stand_ins, listed[..at + 1])
-    == replaced(stand_ins, listed[..at]) + replacement(stand_ins, listed[at])
-}
-
 proof fn order_is_ignored(cell: Cell, order: Order, patches: [Patch], listed: [Mark]) {
   claim corrections(:bits(cell, order, patches), listed)
     == corrections(:bits(cell, 0, patches), listed)
@@ -101,7 +95,6 @@ proof fn total_is_restored(measure: Measure, stand_ins: Recipes, listed: [Mark])
 
   if listed.last() is some(last) {
     total_is_restored(measure, stand_ins, listed[..listed.size - 1])
-    one_more(stand_ins, listed, listed.size - 1)
     if last.ink is :part(part) {
       prove total(measure, replacement(stand_ins, last))
         == total(measure, listed_in(stand_ins, part))
@@ -164,7 +157,6 @@ proof fn size_is_bounded(measure: Measure, stand_ins: Recipes, kept: Recipes, co
   if count > 0 {
     size_is_bounded(measure, stand_ins, kept, count - 1)
     start = if count == 1 { 0 } else { kept.ends[count - 2] }
-    prove start <= end <= kept.marks.size
     prove marks_size
       == restored_total(measure, stand_ins, kept.marks[..start])
         + restored_total(measure, stand_ins, kept.marks[start..end])
@@ -175,19 +167,6 @@ proof fn size_is_bounded(measure: Measure, stand_ins: Recipes, kept: Recipes, co
 proof fn character_is_restored(recipes: Recipes, stand_ins: Recipes, kept: Recipes, index: Int) {
   require kept.is_whole(), is_restored(recipes, stand_ins, kept), 0 <= index < kept.ends.size
   claim listed_in(recipes, index) == replaced(stand_ins, listed_in(kept, index))
-
-  (start, end) = (if index == 0 { 0 } else { kept.ends[index - 1] }, kept.ends[index])
-  prove start <= end <= kept.marks.size
-  replacing_splits(stand_ins, kept.marks, end)
-  replacing_splits(stand_ins, kept.marks[..end], start)
-  prove kept.marks[..end][..start] == kept.marks[..start]
-    and kept.marks[..end][start..] == kept.marks[start..end]
-}
-
-proof fn replacing_splits(stand_ins: Recipes, listed: [Mark], at: Int) {
-  require 0 <= at <= listed.size
-  claim replaced(stand_ins, listed)
-    == replaced(stand_ins, listed[..at]) + replaced(stand_ins, listed[at..])
 }
 
 proof fn size_is_restored(

@@ -21,8 +21,6 @@ proof fn nothing_is_left(packed: Font, given: Given, drawn: Canvas) {
     and figures.shows(drawn, packed, marks)
   require every y in 0..packed.cell.height { drawn[y] ^ given.rows[y] == 0 }
   claim has_bitmap(packed, given)
-
-  prove every y in 0..packed.cell.height { drawn[y] == given.rows[y] }
 }
 
 proof fn drawing_one(packed: Font, given: Given, code: Code) {

@@ -56,7 +56,6 @@ proof fn parts_change(font: Design, removed: u32, count: Int) {
   if count > 0 {
     parts_change(font, removed, count - 1)
     marks_change(font, removed, font.parts[count - 1])
-    prove parts[..count - 1] == font.parts[..count - 1]
   }
 }
 

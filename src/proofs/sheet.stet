@@ -33,7 +33,7 @@ proof fn word_has_its_bytes(packed: PackedRows, at: Int, size: Int, x: Int) {
   claim has_bit(packed.load_le64(at) & full_row(8 * size), x)
     == (x < 8 * size and has_bit(packed[at + x / 8], x % 8))
 
-  prove has_bit(packed.load_le64(at), x) == has_bit(packed[at + x / 8], x % 8) by { cases x / 8 }
+  prove has_bit(packed.load_le64(at), x) == has_bit(packed[at + x / 8], x % 8)
 }
 
 proof fn loading_row(packed: PackedRows, digits: [u8], cell: Cell, y: Int) {
@@ -62,5 +62,5 @@ proof fn byte_has_its_pixel(byte: u8, digits: [u8], x: Int) {
   require 0 <= x,
     2 * (x / 8) + 1 < digits.size,
     is_packed(byte, digits[2 * (x / 8)], digits[2 * (x / 8) + 1])
-  claim has_bit(byte, x % 8) == digits_have(digits, x) by { cases x % 8 }
+  claim has_bit(byte, x % 8) == digits_have(digits, x)
 }

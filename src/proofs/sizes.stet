@@ -1,3 +1,5 @@
+// Facts about the sizes of numbers.
+
 part of sizes
 
 pub proof fn lengths_rise(smaller: Int, larger: Int) {

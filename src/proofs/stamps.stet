@@ -39,15 +39,6 @@ spec fn Stamps.is_right(self, packed: Font, stamp: Stamp, figure: Figure) -> Boo
     }
 }
 
-proof fn stays_right(earlier: Stamps, later: Stamps, packed: Font, stamp: Stamp, figure: Figure) {
-  require earlier.is_right(packed, stamp, figure), later.rows.size >= earlier.rows.size
-  require every i in 0..earlier.rows.size - max_side { later.rows[i] == earlier.rows[i] }
-  claim later.is_right(packed, stamp, figure)
-
-  unfold earlier.is_right(packed, stamp, figure)
-  unfold later.is_right(packed, stamp, figure)
-}
-
 spec fn Stamps.is_stamped(
   self,
   canvas: Canvas,
@@ -84,7 +75,6 @@ proof fn stamping(
     == figures.Bounds { width: stamp.width, height: stamp.height, marks: stamp.marks }
   claim is_flipped(canvas, earlier, packed, figure, levels, left, top)
 
-  unfold made.is_right(packed, stamp, figure)
   figures.spare_levels(packed, figure, stamp.depth, levels, 0, 0)
   prove every y in 0..max_side {
     every x in 0..max_side {
@@ -94,9 +84,6 @@ proof fn stamping(
   } by {
     figures.spare_levels(packed, figure, stamp.depth, levels, x - left, y - top)
     figures.ink_is_in_bounds(packed, figure, levels, x - left, y - top)
-    if top <= y < top + stamp.height {
-      figures.flip_row(earlier[y], made.rows[stamp.start + y - top], left, x)
-    }
   }
 }
 
@@ -142,8 +129,6 @@ proof fn flipping_first(
   require is_flipped(canvas, earlier, packed, mark.figure, levels, mark.x, mark.y)
 
   claim lacks(canvas, packed, whole, :marks(mark.end, end), levels)
-
-  figures.first_ink(packed, at, end, levels, 0, 0)
 }
 
 // What the bits after a short mark's position say.
@@ -175,6 +160,5 @@ proof fn short_kind(bytes: [u8], at: Position, skip: Int, order: design.Order) {
     fields.peek_has_field(bytes, at, skip + zeros + 1, zeros - 1 + order)
     fields.shifts_add_up(word, skip, zeros + 1)
     prove top_bit == 1 << (zeros - 1 + order)
-    unfold fields.number_at(bytes, at + skip + 1, order)
   }
 }

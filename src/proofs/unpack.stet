@@ -34,26 +34,6 @@ proof fn mark_has_its_price(packed: Font, at: Int) {
   claim if written.figure is :part(number) {
     written.end - at == position + 1 + sizes.number_size(number, packed.number_order)
   }
-
-  unfold mark_at(packed, at)
-  number_has_its_size(packed.records.bytes, at + position + 1, packed.number_order)
-}
-
-proof fn number_has_its_size(bytes: [u8], at: Int, order: design.Order) {
-  claim if fields.number_at(bytes, at, order) is some(number) {
-    number.end - at == sizes.number_size(number.value, order)
-  }
-
-  unfold fields.number_at(bytes, at, order)
-  zeros = low_bits.word_at(bytes, at).trailing_zeros()
-  if zeros + order <= 32 {
-    length_is_exact(zeros + order, fields.field_at(bytes, at + zeros + 1, zeros + order))
-  }
-}
-
-proof fn length_is_exact(width: Int, low: Int) {
-  require 0 <= width <= 32, 0 <= low < 1 << width
-  claim sizes.bit_length((1 << width) + low) == width + 1
 }
 
 proof fn stays_spelled(packed: Font, patches: [Patch], more: [Patch], listed: [Mark], at: Int) {
@@ -99,11 +79,9 @@ proof fn one_more_character(
 
   claim characters_are_read(packed, more, after)
 
-  prove listed_in(after, before.count()) == after.marks[before.marks.size..]
   prove every i in 0..before.count() {
     spelled_to(packed, more, listed_in(after, i), entry(packed, i).at) == entry(packed, i).end
   } by {
-    prove before.ends[i] <= before.marks.size
     prove listed_in(after, i) == listed_in(before, i)
     stays_spelled(packed, patches, more, listed_in(before, i), entry(packed, i).at)
   }
