@@ -11,13 +11,18 @@
 - **May drawing keep tables?** The spec only says that a character draws without unpacking the others.
   A painter keeps every part's pixels and where each character starts, and leaves the characters
   packed. `Font.draw` keeps nothing, and is about ten times slower.
+- **Is a font damaged if the damage is in marks that a command doesn't need?** Every command refuses a
+  wrong checksum or part table. Behind a right checksum, each refuses only the damage that it meets.
+  So `unpack` passes over a bad part that no character places, and `info` and `parts` don't notice a
+  character that has too many marks, or places a part across the cell's edge.
 
 ## Rules that must always hold
 1. Every character is drawn pixel for pixel as it was given, and no other character is drawn.
 2. A part stays in the library only if it saves more bits than it occupies.
 3. No part contains itself, and parts never nest beyond the depth limit.
 4. Any one character draws in microseconds, without unpacking the others.
-5. A damaged font is refused. It never crashes or hangs the code that draws it.
+5. A damaged font is refused. It never crashes or hangs the code that draws it, or any command, and
+   the memory that it takes is in proportion to its size.
 
 ## Other rules
 - A sheet may have blank lines, `#` comments, either case of hex, and its codes in any order. `unpack`
