@@ -24,6 +24,11 @@ pub fn full_row(width: Side) -> u64 { u64.max_value() >> (max_side - width) }
 
 pub fn has_pixel(rows: [u64], x: Coordinate, y: Int) -> Bool { (rows[y] >> x) & 1 == 1 }
 
+pub proof fn same_pixels_same_row(a: u64, b: u64) {
+  require every x in 0..64 { has_bit(a, x) == has_bit(b, x) }
+  claim a == b by bits
+}
+
 pub fn pixel_count(rows: [u64]) -> Int { rows.sum(row => row.count_ones()) }
 
 pub fn each_pixel(rows: [u64], visit: fn(Coordinate, Int)) {

@@ -3,7 +3,6 @@
 
 part proofs/figures
 
-import lemmas
 import ./bitmap { Canvas, Side }
 import ./fields { Fields, Position, field_at, number_at }
 import ./font { Font }

@@ -3,7 +3,6 @@
 
 part proofs/pack
 
-import lemmas
 import parallel
 import ./bitmap { Canvas, max_side }
 import ./cuttings { Cuttings }

@@ -8,7 +8,6 @@
 
 part proofs/sheet
 
-import lemmas
 import ./bitmap { Canvas, Cell, Side, full_row, max_side }
 
 pub const max_code = 0x10FFFF

@@ -72,5 +72,5 @@ pub proof fn only_one_canvas(a: Canvas, b: Canvas, packed: Font, marks: Figure) 
   about shows(a, packed, marks), shows(b, packed, marks)
   claim a == b
 
-  prove every y in 0..64 { a[y] == b[y] } by { lemmas.same_bits_are_equal(a[y], b[y]) }
+  prove every y in 0..64 { a[y] == b[y] } by { bitmap.same_pixels_same_row(a[y], b[y]) }
 }

@@ -29,7 +29,7 @@ proof fn drawing_one(packed: Font, given: Given, code: Code) {
 
   if unpack.rows_of(packed, code) returns some(rows) {
     prove every y in 0..rows.size { rows[y] == given.rows[y] } by {
-      lemmas.same_bits_are_equal(rows[y], given.rows[y])
+      bitmap.same_pixels_same_row(rows[y], given.rows[y])
     }
   }
 }

@@ -55,7 +55,7 @@ proof fn loading_row(packed: PackedRows, digits: [u8], cell: Cell, y: Int) {
     if x < 8 * size { byte_has_its_pixel(packed[at + x / 8], own, x) }
   }
 
-  lemmas.same_bits_are_equal(row, row_from(own, max_side))
+  bitmap.same_pixels_same_row(row, row_from(own, max_side))
 }
 
 proof fn byte_has_its_pixel(byte: u8, digits: [u8], x: Int) {
