@@ -54,6 +54,15 @@ test "mistakes are reported, and nothing is written" with scenarios {
   })
 }
 
+test "a sheet whose lines end in CR isn't taken for one long comment" with scenarios {
+  with_tool(() => {
+    write_file("mac.hex", "# My font\rsize 4x1\r41:F0\r")
+    expect run_command("pack mac.hex -o small.font")
+      == refused("line 1: lines have to end in LF or CR LF, and this one ends in CR")
+    expect run_command("unpack small.font") == CommandResult { stdout: small_sheet }
+  })
+}
+
 test "whatever fails, the output is the old font or the new one" with scenarios {
   with_tool(() => {
     write_file("new.hex", "size 4x1\n41:F0\n")
