@@ -38,3 +38,34 @@ test "a sheet with random mistakes is read as in the plain version" (cell: Cell,
   for _ in 0..rng.below(4) { text[rng.below(text.size)] = "01Ff9g:# \n"[rng.below(10)] }
   expect outcome(text, rng.between(1, text.size)) == plain_outcome(text)
 }
+
+table LineEnd | text: Str {
+  lf          | "\n"
+  cr_lf       | "\r\n"
+  cr          | "\r"
+}
+
+// A line as its author sees it in an editor.
+data Line { content: Content, end: LineEnd }
+type Content = character | comment | commented_out | blank
+
+test "however lines end, a sheet is read whole or refused" (lines: List<Line>, seed: u32) {
+  var text = "", whole = "size 16x16\n"
+  for code, line in lines {
+    character = "{code.hex(4).upper_ascii()}:{"3C".repeat(32)}"
+    if line.content is :character { whole.add("{character}\n") }
+    text.add(match line.content {
+      :character => character
+      :comment => "# A comment"
+      :commented_out => " #{character}"
+      :blank => ""
+    })
+
+    text.add(line.end.text)
+  }
+
+  read = outcome(text, 1 + Int(seed % 200))
+  may_be_refused = lines.any(line => line.end is :cr)
+  if not (may_be_refused and read.starts_with("line ")) { expect read == whole }
+  expect read == plain_outcome(text)
+}
