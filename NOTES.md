@@ -28,6 +28,8 @@
 - A sheet may have blank lines, `#` comments, either case of hex, and its codes in any order. `unpack`
   writes the size line and then the characters by rising code, in upper case, with no comments.
 - A sheet is refused if it repeats a code, has one above 10FFFF, or has ink in a row's padding.
+- A sheet's lines end in LF or CR LF. A comment that runs on past a lone CR is refused, since it may
+  hide characters.
 - A sheet may have no characters, and a character may have no ink.
 - Every mark flips pixels, so two parts that overlap cancel there, and need a correction.
 - A font is refused as damaged if one character expands to more than 2 × pixels × (depth limit + 1)

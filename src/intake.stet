@@ -130,6 +130,7 @@ fn Intake.end_line(edit self) {
   if @given is none {
     match sheet.kind_of(line) {
       :blank => return @skip(line)
+      :run_on_comment => fail BadLine { number: @lines_read + 1, problem: :ends_in_cr }
       :size(cell) => {
         @skip(line)
         return @start(cell else fail BadLine { number: @lines_read, problem: :bad_size })

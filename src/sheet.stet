@@ -24,6 +24,7 @@ pub data Sheet { cell: Cell, characters: List<Character> }
 pub table Problem | message: LogLine {
   bad_size        | "expected a size from 1x1 to 64x64"
   late_size       | "the size has to come first, and only once"
+  ends_in_cr      | "lines have to end in LF or CR LF, and this one ends in CR"
   bad_code        | "expected a code point in hex, up to 10FFFF, and a colon"
   repeated_code   | "this code point already has a bitmap"
   wrong_length    | "the bitmap has the wrong number of digits for the size"
@@ -39,8 +40,9 @@ BadLine is Shown {
 
 pub const default_cell = Cell { width: 16, height: 16 }
 
-// A comment counts as blank. A size is none if it's malformed.
-pub type LineKind = blank | size(Cell?) | character
+// A comment counts as blank, unless it runs on past a CR, where an editor would show more lines. A
+// size is none if it's malformed.
+pub type LineKind = blank | run_on_comment | size(Cell?) | character
 
 pub spec fn has_character(padded: [u8]) -> Bool {
   line = padded.trim()
@@ -51,7 +53,11 @@ pub fn kind_of(padded: [u8]) -> LineKind {
   claim (result is :character) == has_character(padded)
 
   line = padded.trim()
-  if line.is_empty() or line.starts_with("#") { return :blank }
+  if line.is_empty() { return :blank }
+  if line.starts_with("#") {
+    return if line.has('\r') { :run_on_comment } else { :blank }
+  }
+
   if line.strip_prefix("size ") is some(size) { :size(parse_cell(size)) } else { :character }
 }
 
@@ -94,6 +100,7 @@ pub fn read_character(line: [u8], cell: Cell, edit rows: Canvas) -> Code? {
 
   match kind_of(line) {
     :blank => return none
+    :run_on_comment => fail Problem.ends_in_cr
     :size(_) => fail Problem.late_size
     :character => {}
   }

@@ -31,6 +31,7 @@ test "each mistake is reported with its line" {
   }
 
   expect parse("size 8x1\n41:00\n0041:00") fails BadLine { number: 3, problem: :repeated_code }
+  expect parse("size 8x1\n# A\r41:00") fails BadLine { number: 2, problem: :ends_in_cr }
   expect parse("size 8x1\n41:000") fails BadLine { number: 2, problem: :wrong_length }
   expect parse("size 8x1\n41:0G") fails BadLine { number: 2, problem: :not_hex }
   expect parse("size 7x1\n41:01") fails BadLine { number: 2, problem: :ink_in_padding }

@@ -15,6 +15,7 @@ pub fn parse(text: [u8]) -> Sheet {
   for padded in text.split('\n') {
     number += 1
     line = padded.trim()
+    if line.starts_with("#") and line.has('\r') { fail BadLine { number, problem: :ends_in_cr } }
     if line.is_empty() or line.starts_with("#") { continue }
 
     if line.strip_prefix("size ") is some(size) {
