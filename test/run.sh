@@ -32,3 +32,16 @@ check_font 30000 32 4 320000 3816460424
 check_font 30000 16 1 280000 2829572236
 check_font 30000 24 2 305000 1457156209
 check_font 131072 64 16 1700000 911865913
+
+# Output that can't be written is reported like any other file that can't be used.
+"$PROGRAM" invent --count 100 -o sheet.hex
+"$PROGRAM" pack sheet.hex -o packed.font
+for command in "invent --count 1" "unpack packed.font" "draw packed.font F0000" \
+  "explain packed.font F0000" "info packed.font" "parts packed.font" "time packed.font"; do
+  echo "checking $command, on a full disk"
+  status=0
+  "$PROGRAM" $command > /dev/full 2> error.txt || status=$?
+  echo "exit $status: $(cat error.txt)"
+  test "$status" = 1
+  test "$(cat error.txt)" = 'charparts: "standard output": the disk is full'
+done
