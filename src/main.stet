@@ -180,5 +180,6 @@ fn write(out: cli.File?, bytes: [u8]) { io.save_or_print(out?.path(), add => add
 
 fn print_from<E>(file: cli.File, describe: fn(Font) -> List<Text> fails E) {
   bytes = io.read(file.path())
-  for line in describe(font.open(bytes)) { Console.print(line.trim_end()) }
+  lines = describe(font.open(bytes))
+  io.with_stdout(add => for line in lines { add("{line.trim_end()}\n") })
 }
