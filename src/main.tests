@@ -38,6 +38,33 @@ test "a packed font unpacks to its sheet, and draws each character" with scenari
   })
 }
 
+const real_sheet: [u8] = embed "samples/dejavu.hex"
+
+// That sheet as it was once packed. A separate reader, written from layout.stet, drew the same.
+const real_font_hex: List<Text> = [
+  "43485031aaac7f4ecf33b00c0000004800002e9842222000402200636e180f73c37acd8f270eb0e5",
+  "fff767fffdb13fc098e767bdaef4126189aef47a0d80a10222c984102a13c2507b1183da3ff85312",
+  "510431451088530581e8de400581485a0485d0164121a4e0400585106f1514c25b0585b083041914",
+  "c200eeaa8008fc2b200200848f771cf12efc20300192ccc80cc0feaf5aadb52f06810f",
+]
+
+test "a real font's letters come back, from a new file or an old one" with scenarios {
+  with_tool(() => {
+    write_file("real.hex", real_sheet)
+    write_file("old.font", codec.from_hex(real_font_hex.join("")) else panic("it's in hex"))
+    expect run_command("pack real.hex -o new.font") == CommandResult {}
+
+    (_comment, characters) = real_sheet.utf8_lossy().cut('\n')
+    for file in ["old.font", "new.font"] {
+      expect run_command("unpack {file}") == CommandResult { stdout: characters else "" }
+    }
+
+    // Ä is the A that five other characters have, and two dots.
+    expect run_command("explain old.font C4").stdout
+      .ends_with("A part 0 at 0,2\n    9x10 patch at 0,0\n± pixel at 3,0\n± pixel at 5,0\n")
+  })
+}
+
 test "mistakes are reported, and nothing is written" with scenarios {
   with_tool(() => {
     write_file("bad.hex", "size 4x1\n41:0G\n")
