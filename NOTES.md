@@ -14,7 +14,15 @@
 - **Is a font damaged if the damage is in marks that a command doesn't need?** Every command refuses a
   wrong checksum or part table. Behind a right checksum, each refuses only the damage that it meets.
   So `unpack` passes over a bad part that no character places, and `info` and `parts` don't notice a
-  character that has too many marks, or places a part across the cell's edge.
+  character that has too many marks, or places a part across the cell's edge. `draw` reads little of
+  the index, so if that's out of order, it may show the wrong character or miss one. Opening a font
+  could check every character, but then drawing one would mean reading them all.
+- **Should `pack` refuse an empty input?** It takes it for a sheet with no characters. So if the
+  command before it in a pipe fails, it exits with 0 and replaces the old font with an empty one. It
+  could ask for a size line instead. A sheet that's cut short between two lines can't be noticed.
+- **Must a font be no larger than its plain bitmaps?** The spec only asks that each part pays. Pieces
+  that recur are always placed one by one, even where a single patch would be shorter, so a font of
+  specks can grow (README.md has figures). `pack` could try both ways, at some cost in time.
 
 ## Rules that must always hold
 1. Every character is drawn pixel for pixel as it was given, and no other character is drawn.
