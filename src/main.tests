@@ -26,6 +26,7 @@ test "invent prints a sheet, or saves it" with scenarios {
     expect printed.starts_with("size 16x16\nF0000:") and printed.lines().size == 3
     expect run_command("invent --count 2 --size 16 -o saved") == CommandResult {}
     expect read_file("saved") == printed
+    expect run_command("invent --count 0") == CommandResult { stdout: "size 32x32\n" }
     expect run_command("invent --size 65").exit_code == 2
   })
 }
@@ -107,11 +108,34 @@ test "explain, info and parts describe a packed font" with scenarios {
   })
 }
 
-test "time draws every character, even if there are none" with scenarios {
+test "time draws every character" with scenarios {
   with_tool(() => {
     expect run_command("time small.font").stdout.starts_with("drew 2 characters, with 18 pixels\n")
-    write_file("empty.hex", "")
-    expect run_command("pack empty.hex -o empty.font") == CommandResult {}
+  })
+}
+
+// An empty sheet as it was once packed.
+const empty_font_hex = "434850314dc1827dcf330000000000000000"
+
+test "every command answers for an old font with no characters" with scenarios {
+  summary = [
+    "          0 bytes as plain bitmaps: 0 characters of 16x16\n",
+    "         18 bytes packed, of which\n",
+    "          0 bytes   0 parts, nested 0 deep (the limit is 4)\n",
+    "          0 bytes   0 placements\n",
+    "          0 bytes   0 corrected pixels\n",
+    "          0 bytes   0 patches\n",
+    "         18 bytes   header and indexes\n",
+  ]
+
+  with_tool(() => {
+    write_file("empty.font", codec.from_hex(empty_font_hex) else panic("it's in hex"))
+    expect run_command("unpack empty.font") == CommandResult { stdout: "size 16x16\n" }
+    expect run_command("draw empty.font 41") == refused("the font has no character U+0041")
+    expect run_command("explain empty.font 41") == refused("the font has no character U+0041")
+    expect run_command("info empty.font") == CommandResult { stdout: summary.join("") }
+    expect run_command("parts empty.font")
+      == CommandResult { stdout: "     part     depth    placed     saves  occupies\n" }
     expect run_command("time empty.font")
       == CommandResult { stdout: "the font has no characters\n" }
   })
