@@ -91,6 +91,14 @@ test "a sheet whose lines end in CR isn't taken for one long comment" with scena
   })
 }
 
+test "an empty sheet doesn't wipe out a good font" with scenarios {
+  with_tool(() => {
+    write_file("empty.hex", "")
+    expect run_command("pack empty.hex -o small.font") == refused("the sheet has no characters")
+    expect run_command("unpack small.font") == CommandResult { stdout: small_sheet }
+  })
+}
+
 test "whatever fails, the output is the old font or the new one" with scenarios {
   with_tool(() => {
     write_file("new.hex", "size 4x1\n41:F0\n")
