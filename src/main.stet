@@ -115,6 +115,10 @@ fn design_of(packed: Font) -> Design {
 }
 
 fn pack_file(input: cli.File, options: Pack) {
+  // The output isn't touched until the whole sheet has been accepted and packed.
+  claim before write(_, bytes) { last pack.pack returned packed and bytes == packed }
+  claim never uses files except [refuse_to_overwrite, read_sheet, write]
+
   refuse_to_overwrite(input, options.out)
   write(options.out, pack.pack(read_sheet(input.path()), options.depth))
 }

@@ -57,6 +57,11 @@ pub spec fn has_sound_library(
 }
 
 pub fn pack(given: Cuttings, depth_limit: DepthLimit) -> List<u8> {
+  // A font with no characters is of no use, and would replace one that is.
+  proved require given.count() > 0
+  claim font.open(result) returns packed
+    and any code: Code { unpack.rows_of(packed, code) returns some(_) }
+
   claim broken_rule(result, given, depth_limit) is none
   claim font.open(result) returns packed
     and packed.cell == given.cell
@@ -70,6 +75,9 @@ pub fn pack(given: Cuttings, depth_limit: DepthLimit) -> List<u8> {
     panic("the packed font breaks the rule {rule.name}")
   }
 
+  prove font.open(file) returns packed
+    and Code.of(given.given()[0].code) is some(code)
+    and unpack.rows_of(packed, code) returns some(_)
   file
 }
 
