@@ -1,9 +1,7 @@
 # Notes
 
 ## Open questions
-- **Should `pack` refuse an empty input?** It takes it for a sheet with no characters. So if the
-  command before it in a pipe fails, it exits with 0 and replaces the old font with an empty one. It
-  could ask for a size line instead. A sheet that's cut short between two lines can't be noticed.
+None.
 
 ## Rules that must always hold
 1. Every character is drawn pixel for pixel as it was given, and no other character is drawn.
@@ -13,6 +11,8 @@
 5. Every command refuses a font with a wrong checksum or part table. Behind a right checksum, each
    refuses the damage that it meets, and needn't look for more. A damaged font never crashes or hangs
    the code that draws it, or any command, and the memory that it takes is in proportion to its size.
+6. When `pack` succeeds, the font has every character of the sheet, and at least one. When it refuses,
+   the old font is untouched.
 
 ## Other rules
 - A cell is at most 64x64. All characters of a font share one cell, and a pixel is on or off.
@@ -28,7 +28,10 @@
 - A sheet is refused if it repeats a code, has one above 10FFFF, or has ink in a row's padding.
 - A sheet's lines end in LF or CR LF. A comment that runs on past a lone CR is refused, since it may
   hide characters.
-- A sheet may have no characters, and a character may have no ink.
+- A character with no ink counts as a character. A sheet with a malformed line is refused for that
+  line, even if it has no characters.
+- A font with no characters still opens, and `invent --count 0` writes just a size line, though `pack`
+  refuses that sheet.
 - Every mark flips pixels, so two parts that overlap cancel there, and need a correction.
 - A font is refused as damaged if one character expands to more than 2 × pixels × (depth limit + 1)
   marks. The packer never needs that many.

@@ -7,7 +7,7 @@ part proofs/intake
 
 import ./bitmap { Canvas, Cell, max_side }
 import ./cuttings { Batch, Cuttings }
-import ./sheet { BadLine, Code, Problem, characters_on }
+import ./sheet { BadLine, Code, NoCharacters, Problem, characters_on }
 
 // A piece of this size, and what's made of it, stay in one core's cache.
 pub const piece_size = 128 * 1024
@@ -114,11 +114,18 @@ pub fn Intake.add_scan(edit self, found: Scan) {
 
 // Returns the characters in rising order of their codes.
 pub fn Intake.finish(take self) -> Cuttings {
-  claim if succeeds { has_characters_of(result, (old self).lines()) }
+  claim if succeeds {
+    has_characters_of(result, (old self).lines()) and result.count() > 0
+  }
+
+  claim if fails NoCharacters(_) {
+    every line in (old self).lines() { not sheet.has_character(line) }
+  }
 
   var intake = self
   intake.end_line()
-  var given = take intake.given else Cuttings(sheet.default_cell)
+  var given = take intake.given else fail NoCharacters {}
+  if given.count() == 0 { fail NoCharacters {} }
   given.sort_by_code()
   given
 }

@@ -65,7 +65,11 @@ test "however lines end, a sheet is read whole or refused" (lines: List<Line>, s
   }
 
   read = outcome(text, 1 + Int(seed % 200))
+  has_characters = lines.any(line => line.content is :character)
   may_be_refused = lines.any(line => line.end is :cr)
-  if not (may_be_refused and read.starts_with("line ")) { expect read == whole }
+  if not (may_be_refused and read.starts_with("line ")) {
+    expect read == if has_characters { whole } else { "the sheet has no characters" }
+  }
+
   expect read == plain_outcome(text)
 }

@@ -126,6 +126,8 @@ fn pack_file(input: cli.File, options: Pack) {
 // A long file is read on all cores. Anything else is read whole, as is a file that changes
 // meanwhile.
 fn read_sheet(path: Path) -> Cuttings {
+  claim if succeeds { result.count() > 0 }
+
   if io.stat(path) is some(found) and found.kind is :file and found.size > piece_size {
     file = io.open(path)
     {

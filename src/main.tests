@@ -99,6 +99,16 @@ test "an empty sheet doesn't wipe out a good font" with scenarios {
   })
 }
 
+test "a sheet with no characters makes no file, however long it is" with scenarios {
+  comments = "# {"x".repeat(98)}\n\n".repeat(each(1, 3000))
+  text = each(comments, "size 8x8\n{comments}", "{comments}size 8x8")
+  with_tool(() => {
+    write_file("header.hex", text)
+    expect run_command("pack header.hex -o new.font") == refused("the sheet has no characters")
+    expect read_file("new.font") is none
+  })
+}
+
 test "whatever fails, the output is the old font or the new one" with scenarios {
   with_tool(() => {
     write_file("new.hex", "size 4x1\n41:F0\n")

@@ -38,6 +38,12 @@ BadLine is Shown {
   fn text(self) -> LogLine { "line {@number}: {@problem.message}" }
 }
 
+pub data NoCharacters {}
+
+NoCharacters is Shown {
+  fn text(self) -> LogLine { "the sheet has no characters" }
+}
+
 pub const default_cell = Cell { width: 16, height: 16 }
 
 // A comment counts as blank, unless it runs on past a CR, where an editor would show more lines. A

@@ -9,7 +9,15 @@ test "the highest bit is the leftmost pixel, and codes are put in order" {
   expect sheet.to_text() == "size 9x2\n0041:00000000\n4E00:8080C000\n".bytes
 }
 
-expect parse("") == Sheet { cell: Cell { width: 16, height: 16 }, characters: [] }
+test "a sheet needs a character, even if that has no ink" {
+  expect parse(
+    each("", "\n \r\n", "# 41:00", "size 8x1", "#\nsize 8x1\n\n#\n")
+  ) fails NoCharacters {}
+  expect parse("20:{"0".repeat(64)}") == Sheet {
+    cell: Cell { width: 16, height: 16 },
+    characters: [Character { code: 0x20, rows: List.filled(16, 0) }],
+  }
+}
 
 test "a sheet reads back as it was written" (cell: Cell, seed: u32) {
   sheet = noisy_sheet(cell, 3, seed)

@@ -33,6 +33,22 @@ check_font 30000 16 1 280000 2829572236
 check_font 30000 24 2 305000 1457156209
 check_font 131072 64 16 1700000 911865913
 
+# Takes a sheet that has no characters, and checks that it's refused and the old font is kept.
+check_no_characters() {
+  echo "checking that $1 has no characters"
+  cp packed.font kept.font
+  status=0
+  "$PROGRAM" pack "$1" -o kept.font 2> error.txt || status=$?
+  test "$status" = 1
+  test "$(cat error.txt)" = "charparts: the sheet has no characters"
+  cmp packed.font kept.font
+}
+
+sed '2,$s/^/#/' sheet.hex > comments.hex
+check_no_characters comments.hex
+cat comments.hex | check_no_characters /dev/stdin
+true | check_no_characters /dev/stdin
+
 # Output that can't be written is reported like any other file that can't be used.
 "$PROGRAM" invent --count 100 -o sheet.hex
 "$PROGRAM" pack sheet.hex -o packed.font

@@ -1,7 +1,7 @@
 // The plain way to read and write a sheet, a digit at a time.
 
 import /src/bitmap { Cell, Side, full_row, max_side }
-import /src/sheet { BadLine, Code, Problem }
+import /src/sheet { BadLine, Code, NoCharacters, Problem }
 
 pub data Character { code: Code, rows: List<u64> }
 
@@ -33,6 +33,7 @@ pub fn parse(text: [u8]) -> Sheet {
     characters.push(character)
   }
 
+  if characters.is_empty() { fail NoCharacters {} }
   characters.sort_by_int(character => character.code)
   Sheet { cell: cell else default_cell, characters }
 }
