@@ -109,6 +109,21 @@ test "a sheet with no characters makes no file, however long it is" with scenari
   })
 }
 
+test "a sheet from a Windows editor may begin with a byte order mark" with scenarios {
+  with_tool(() => {
+    write_file("windows.hex", "\u{FEFF}size 4x4\r\n0049:E04040E0\r\n0041:6090f090\r\n")
+    expect run_command("pack windows.hex -o windows.font") == CommandResult {}
+    expect run_command("unpack windows.font") == CommandResult { stdout: small_sheet }
+    write_file("space.hex", "\u{FEFF}0020:{"0".repeat(64)}")
+    expect run_command("pack space.hex -o space.font") == CommandResult {}
+    write_file("header.hex", "\u{FEFF}# converted\nsize 8x8\n\n")
+    expect run_command("pack header.hex -o new.font") == refused("the sheet has no characters")
+    write_file("joined.hex", "\u{FEFF}size 4x1\n41:F0\n\u{FEFF}42:90\n")
+    expect run_command("pack joined.hex -o joined.font")
+      == refused("line 3: expected a code point in hex, up to 10FFFF, and a colon")
+  })
+}
+
 test "whatever fails, the output is the old font or the new one" with scenarios {
   with_tool(() => {
     write_file("new.hex", "size 4x1\n41:F0\n")
