@@ -73,3 +73,30 @@ test "however lines end, a sheet is read whole or refused" (lines: List<Line>, s
 
   expect read == plain_outcome(text)
 }
+
+// Lines of every kind, good and bad.
+table Sample | text: Str {
+  blank      | ""
+  indented   | " # A comment"
+  comment    | "# A comment"
+  size       | "size 4x1"
+  bad_size   | "size 4x"
+  small      | "41:F0"
+  large      | "42:3C3C3C3C3C3C3C3C3C3C3C3C3C3C3C3C3C3C3C3C3C3C3C3C3C3C3C3C3C3C3C3C"
+  not_hex    | "43:G0"
+}
+
+test "a byte order mark at the start never changes the answer" (
+  lines: List<(Sample, LineEnd)>,
+  last: Sample,
+  seed: u32,
+) {
+  var text = ""
+  for (sample, end) in lines { text.add("{sample.text}{end.text}") }
+  text.add(last.text)
+
+  // The small pieces split the mark itself.
+  size = each(1, 2, 3, 4 + Int(seed % 200))
+  expect outcome("\u{FEFF}{text}", size) == outcome(text, size)
+  expect plain_outcome("\u{FEFF}{text}") == outcome(text, size)
+}

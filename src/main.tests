@@ -1,6 +1,8 @@
 // These tests run the real main on a simulated machine.
 import codec
-import server/scenarios { CommandResult, check_all_or_nothing, read_file, run_command, write_file }
+import server/scenarios {
+  CommandResult, check_all_or_nothing, read_file, read_file_bytes, run_command, write_file,
+}
 import ./bitmap { Cell }
 import ./designs
 import ./plain/design as plain { Recipe, pixel, place }
@@ -238,5 +240,24 @@ test "a long sheet is read in pieces, and its mistakes are found by line" with s
     write_file("long.hex", "{small_sheet}{comments}41:00000000\n{comments}oops")
     expect run_command("pack long.hex -o long.font")
       == refused("line 1504: this code point already has a bitmap")
+  })
+}
+
+test "a byte order mark doesn't change the font or the refusal of a long sheet" with scenarios {
+  comments = "# {"x".repeat(98)}\n".repeat(1500)
+  text = each(
+    "{small_sheet}{comments}",
+    "{comments}{small_sheet}",
+    "\n{small_sheet}{comments}oops",
+    "41:{"3C".repeat(32)}\n{comments}",
+    comments,
+  )
+
+  with_tool(() => {
+    write_file("bare.hex", text)
+    write_file("marked.hex", "\u{FEFF}{text}")
+    expect run_command("pack marked.hex -o marked.font")
+      == run_command("pack bare.hex -o bare.font")
+    expect read_file_bytes("marked.font") == read_file_bytes("bare.font")
   })
 }

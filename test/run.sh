@@ -33,6 +33,13 @@ check_font 30000 16 1 280000 2829572236
 check_font 30000 24 2 305000 1457156209
 check_font 131072 64 16 1700000 911865913
 
+echo "checking a byte order mark, in a file and in a pipe"
+printf '\357\273\277' | cat - sheet.hex > marked.hex
+"$PROGRAM" pack marked.hex --depth 16 -o marked.font
+cmp packed.font marked.font
+cat marked.hex | "$PROGRAM" pack /dev/stdin --depth 16 -o piped.font
+cmp packed.font piped.font
+
 # Takes a sheet that has no characters, and checks that it's refused and the old font is kept.
 check_no_characters() {
   echo "checking that $1 has no characters"
