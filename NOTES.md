@@ -13,6 +13,8 @@ None.
    the code that draws it, or any command, and the memory that it takes is in proportion to its size.
 6. When `pack` succeeds, the font has every character of the sheet, and at least one. When it refuses,
    the old font is untouched.
+7. A byte order mark at the start of a sheet never changes the answer: the font is the same to the
+   byte, or the refusal is, with the same line number.
 
 ## Other rules
 - A cell is at most 64x64. All characters of a font share one cell, and a pixel is on or off.
@@ -28,6 +30,8 @@ None.
 - A sheet is refused if it repeats a code, has one above 10FFFF, or has ink in a row's padding.
 - A sheet's lines end in LF or CR LF. A comment that runs on past a lone CR is refused, since it may
   hide characters.
+- Just one byte order mark is skipped, and only if it's the sheet's first three bytes. Any other is
+  refused, unless it's inside a comment. `unpack` never writes one.
 - A character with no ink counts as a character. A sheet with a malformed line is refused for that
   line, even if it has no characters.
 - A font with no characters still opens, and `invent --count 0` writes just a size line, though `pack`

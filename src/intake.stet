@@ -7,7 +7,9 @@ part proofs/intake
 
 import ./bitmap { Canvas, Cell, max_side }
 import ./cuttings { Batch, Cuttings }
-import ./sheet { BadLine, Code, NoCharacters, Problem, characters_on }
+import ./sheet {
+  BadLine, Code, NoCharacters, Problem, byte_order_mark, characters_on, without_mark,
+}
 
 // A piece of this size, and what's made of it, stay in one core's cache.
 pub const piece_size = 128 * 1024
@@ -21,14 +23,20 @@ pub type Intake {
   // A bit for each code that has been read.
   codes: List<u64> = List.filled(sheet.max_code / 64 + 1, 0),
 }
+  claim (@lines_read == 0) == @finished.is_empty()
   claim if @given is some(given) {
-    given.given() == characters_on(@finished, given.cell)
+    given.given() == characters_on(unmarked(@finished), given.cell)
   } else {
-    every line in @finished { not sheet.has_character(line) }
+    every line in unmarked(@finished) { not sheet.has_character(line) }
   }
 
 // The lines that it was given. The last one may go on.
 pub spec fn Intake.lines(self) -> [[u8]] { @finished + [@unfinished] }
+
+// A sheet's lines, without any byte order mark at the start of the first.
+pub spec fn unmarked(lines: [[u8]]) -> [[u8]] {
+  if lines.is_empty() { lines } else { [without_mark(lines[0])] + lines[1..] }
+}
 
 // What's in some whole lines, as far as the first mistake. They're numbered from 1.
 type Findings {
@@ -39,6 +47,7 @@ type Findings {
   lines: ProofOnly<List<List<u8>>>,
 }
   claim if @mistake is none { @batch.given() == characters_on(@lines, @batch.cell) }
+  claim if @mistake is none { @line_count == @lines.size }
 
 data Sighting { code: Code, line: Size }
 
@@ -70,7 +79,7 @@ pub fn Intake.new() -> Intake {
 pub fn Intake.cell(self) -> Cell? { @given?.cell }
 
 pub fn read_all(text: [u8]) -> Cuttings {
-  claim if succeeds { has_characters_of(result, text.parts('\n')) }
+  claim if succeeds { has_characters_of(result, without_mark(text).parts('\n')) }
 
   var intake = Intake(), at = 0
   while at < text.size {
@@ -80,6 +89,7 @@ pub fn read_all(text: [u8]) -> Cuttings {
     at = end
   }
 
+  proof mark_is_in_first_line(text)
   intake.finish()
 }
 
@@ -108,18 +118,18 @@ pub fn Intake.add_scan(edit self, found: Scan) {
   @unfinished.extend(found.head)
   tail = found.tail else return
   @end_line()
-  @add_findings(found.findings)
+  @add_findings(found.findings, found.findings.lines)
   @unfinished.extend(tail)
 }
 
 // Returns the characters in rising order of their codes.
 pub fn Intake.finish(take self) -> Cuttings {
   claim if succeeds {
-    has_characters_of(result, (old self).lines()) and result.count() > 0
+    has_characters_of(result, unmarked((old self).lines())) and result.count() > 0
   }
 
   claim if fails NoCharacters(_) {
-    every line in (old self).lines() { not sheet.has_character(line) }
+    every line in unmarked((old self).lines()) { not sheet.has_character(line) }
   }
 
   var intake = self
@@ -133,13 +143,16 @@ pub fn Intake.finish(take self) -> Cuttings {
 fn Intake.end_line(edit self) {
   claim if succeeds { @finished == (old self).lines() and @unfinished == [] }
 
-  line = replace(edit @unfinished, [])
+  written = replace(edit @unfinished, [])
+  is_marked = @lines_read == 0 and written.starts_with(byte_order_mark)
+  line = written[if is_marked { byte_order_mark.size } else { 0 }..]
+  proof more_lines(@finished, [written])
   if @given is none {
     match sheet.kind_of(line) {
-      :blank => return @skip(line)
+      :blank => return @skip(written)
       :run_on_comment => fail BadLine { number: @lines_read + 1, problem: :ends_in_cr }
       :size(cell) => {
-        @skip(line)
+        @skip(written)
         return @start(cell else fail BadLine { number: @lines_read, problem: :bad_size })
       }
       :character => @start(sheet.default_cell)
@@ -149,11 +162,12 @@ fn Intake.end_line(edit self) {
   var found = no_findings(@cell() else panic("the cell is known by now"))
   var rows = [u64(0); max_side]
   found.add_line(line, edit rows)
-  @add_findings(found)
+  @add_findings(found, proof_only([written]))
 }
 
 fn Intake.skip(edit self, _line: [u8]) {
-  proved require @given is none and not sheet.has_character(_line)
+  proved require @given is none
+  proved require every line in unmarked(@finished + [_line]) { not sheet.has_character(line) }
   claim @finished == old @finished + [_line]
 
   @lines_read += 1
@@ -166,8 +180,10 @@ fn Intake.start(edit self, cell: Cell) {
   @given = Cuttings(cell)
 }
 
-fn Intake.add_findings(edit self, found: Findings) {
-  claim if succeeds { @finished == old @finished + found.lines }
+// `_written` is the lines that were found, with any byte order mark that was skipped.
+fn Intake.add_findings(edit self, found: Findings, _written: ProofOnly<List<List<u8>>>) {
+  proved require unmarked(@finished + _written) == unmarked(@finished) + found.lines
+  claim if succeeds { @finished == old @finished + _written }
 
   for seen in found.codes {
     edit word = @codes[seen.code / 64]
@@ -183,7 +199,7 @@ fn Intake.add_findings(edit self, found: Findings) {
   @lines_read += found.line_count
   edit given = @given else panic("nothing is scanned until the cell is known")
   given.add(found.batch)
-  @finished = proof_only(@finished + found.lines)
+  @finished = proof_only(@finished + _written)
 }
 
 pub fn scan(text: [u8], cell: Cell) -> Scan {

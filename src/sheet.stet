@@ -46,6 +46,13 @@ NoCharacters is Shown {
 
 pub const default_cell = Cell { width: 16, height: 16 }
 
+// Some editors begin a file with this. There, it isn't part of the sheet.
+pub const byte_order_mark: [u8] = [0xEF, 0xBB, 0xBF]
+
+pub spec fn without_mark(text: [u8]) -> [u8] {
+  if text.starts_with(byte_order_mark) { text[byte_order_mark.size..] } else { text }
+}
+
 // A comment counts as blank, unless it runs on past a CR, where an editor would show more lines. A
 // size is none if it's malformed.
 pub type LineKind = blank | run_on_comment | size(Cell?) | character

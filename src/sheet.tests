@@ -25,6 +25,26 @@ test "a sheet reads back as it was written" (cell: Cell, seed: u32) {
   expect plain_sheet.parse(sheet.to_text()).to_text() == sheet.to_text()
 }
 
+test "a byte order mark is only skipped if it's the first three bytes" {
+  mark = "\u{FEFF}"
+  expect parse(each("{mark}{mark}size 8x1", " {mark}size 8x1")) fails BadLine {
+    number: 1,
+    problem: :bad_code,
+  }
+
+  expect parse(concat([mark.bytes[..each(1, 2)], "size 8x1"])) fails BadLine {
+    number: 1,
+    problem: :bad_code,
+  }
+
+  expect parse("{each("", mark, "#", "size 8x1")}\n{mark}41:00") fails BadLine {
+    number: 2,
+    problem: :bad_code,
+  }
+
+  expect parse("size 8x1\n# {mark}\n41:00") == parse("size 8x1\n41:00")
+}
+
 test "each mistake is reported with its line" {
   expect parse(each("size 0x8", "size 8x65", "size 8")) fails BadLine {
     number: 1,

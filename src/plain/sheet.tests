@@ -12,7 +12,7 @@ const default_cell = Cell { width: 16, height: 16 }
 
 pub fn parse(text: [u8]) -> Sheet {
   var cell: Cell? = none, characters = List<Character>(), codes = Set<Int>(), number = 0
-  for padded in text.split('\n') {
+  for padded in (text.strip_prefix("\u{FEFF}") else text).split('\n') {
     number += 1
     line = padded.trim()
     if line.starts_with("#") and line.has('\r') { fail BadLine { number, problem: :ends_in_cr } }

@@ -32,3 +32,15 @@ proof fn line_continues(line: [u8], text: [u8]) {
   (head, after) = text.cut('\n')
   if after is some(rest) { prove line + text == (line + head) + ['\n'] + rest }
 }
+
+proof fn more_lines(lines: [[u8]], more: [[u8]]) {
+  claim unmarked(lines + more)
+    == unmarked(lines) + if lines.is_empty() { unmarked(more) } else { more }
+}
+
+proof fn mark_is_in_first_line(text: [u8]) {
+  claim unmarked(text.parts('\n')) == without_mark(text).parts('\n')
+
+  cutting_first(text)
+  if text.starts_with(byte_order_mark) { line_continues(byte_order_mark, without_mark(text)) }
+}
