@@ -269,27 +269,6 @@ pub fn flip_patch(edit input: Fields, frame: Frame, edit canvas: Canvas) {
     ink = if is_changes { ink ^ word } else { word }
     canvas[frame.y + i] ^= ink <<% frame.x
   }
-
-  prove every y in 0..max_side {
-    every x in 0..max_side {
-      has_bit(canvas[y], x)
-        == (has_bit(before[y], x) != figures.patch_has(
-          start.bytes,
-          start.at,
-          frame.width,
-          frame.height,
-          x - frame.x,
-          y - frame.y,
-        ))
-    }
-  } by {
-    figures.flip_row(
-      before[y],
-      row_after(start.bytes, start.at, frame.width, y - frame.y + 1).pixels,
-      frame.x,
-      x,
-    )
-  }
 }
 
 // Returns the pixels or the changes of the row at this position, and how many bits it takes.

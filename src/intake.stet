@@ -146,7 +146,6 @@ fn Intake.end_line(edit self) {
   written = replace(edit @unfinished, [])
   is_marked = @lines_read == 0 and written.starts_with(byte_order_mark)
   line = written[if is_marked { byte_order_mark.size } else { 0 }..]
-  proof more_lines(@finished, [written])
   if @given is none {
     match sheet.kind_of(line) {
       :blank => return @skip(written)

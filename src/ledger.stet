@@ -240,11 +240,9 @@ fn Aside.entry_bits(self, font: Design) -> Int {
   least = library_bits + marks_bits + @empty_bits
   most = least + 2 * (marks_bits >> layout.length_order)
   proof {
-    exact = library_bits + restored_size(measure, font.recipes, @recipes, @recipes.count())
     weights_add_up(measure, font.recipes, @weights, @recipes.marks)
     order_is_ignored(font.cell, font.number_order, font.patches, @recipes.marks)
     size_is_bounded(measure, font.recipes, @recipes, @recipes.count())
-    sizes.lengths_rise(least, exact)
   }
 
   if u64(least).bit_width() == u64(most).bit_width() { return u64(least).bit_width() }

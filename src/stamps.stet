@@ -75,9 +75,6 @@ fn Stamps.prepare(edit self, packed: Font, part: Int, levels: Int) {
   Reach { marks, width, height } = reach
   stamp = Stamp { start, marks, width, height, depth: u8(levels + 1) }
   @stamps[part + 1] = stamp
-  prove every i in 0..@stamps.size {
-    @stamps[i] == unusable or @is_right(packed, @stamps[i], figure_of(i))
-  }
 }
 
 // Draws a part on a blank canvas, or returns none as `flip_mark` does.

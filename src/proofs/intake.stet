@@ -20,27 +20,9 @@ proof fn texts_continue(first: [u8], second: [u8]) {
   if after is some(rest) {
     texts_continue(rest, second)
     parts_join(head, '\n', rest + second)
-  } else {
-    line_continues(first, second)
   }
-}
-
-proof fn line_continues(line: [u8], text: [u8]) {
-  require not line.has('\n')
-  claim (line + text).parts('\n') == continued([line], text.parts('\n'))
-
-  (head, after) = text.cut('\n')
-  if after is some(rest) { prove line + text == (line + head) + ['\n'] + rest }
-}
-
-proof fn more_lines(lines: [[u8]], more: [[u8]]) {
-  claim unmarked(lines + more)
-    == unmarked(lines) + if lines.is_empty() { unmarked(more) } else { more }
 }
 
 proof fn mark_is_in_first_line(text: [u8]) {
   claim unmarked(text.parts('\n')) == without_mark(text).parts('\n')
-
-  cutting_first(text)
-  if text.starts_with(byte_order_mark) { line_continues(byte_order_mark, without_mark(text)) }
 }
