@@ -255,7 +255,7 @@ pub fn flip_patch(edit input: Fields, frame: Frame, edit canvas: Canvas) {
     }
   }
 
-  spec (start, before) = (input, canvas)
+  spec start = input
   is_changes = input.flag()
   var ink = u64(0)
   for i in 0..frame.height {
