@@ -4,7 +4,8 @@
 None.
 
 ## Rules that must always hold
-1. Every character is drawn pixel for pixel as it was given, and no other character is drawn.
+1. Every character comes back with the width and pixels that it was given, and no other character is
+   drawn.
 2. A part stays in the library only if it saves more bits than it occupies.
 3. No part contains itself, and parts never nest beyond the depth limit.
 4. Any one character draws in microseconds, without unpacking the others.
@@ -15,9 +16,16 @@ None.
    the old font is untouched.
 7. A byte order mark at the start of a sheet never changes the answer: the font is the same to the
    byte, or the refusal is, with the same line number.
+8. `text` shows every character once, whole, in order and pixel for pixel, except for the spaces that
+   `--width` drops, and no strip is wider than that. If the text has a fault, it prints nothing.
+9. A sheet whose characters are all as wide as its cell packs to the bytes that it did before there
+   were widths, about as fast, and such a font answers as it did then.
 
 ## Other rules
-- A cell is at most 64x64. All characters of a font share one cell, and a pixel is on or off.
+- A cell is at most 64x64. All characters of a font share one cell, and each has its height. A pixel
+  is on or off.
+- Characters of all widths share parts. In a font of thousands, widths cost at most a byte a character.
+  `info` counts those bytes with the header and indexes.
 - The depth limit is 4, unless `--depth` sets another from 1 to 16. A part that contains no parts has
   depth 1.
 - A part's saving is measured against the same font with the part's contents in place of each
@@ -28,6 +36,10 @@ None.
 - A sheet may have blank lines, `#` comments, either case of hex, and its codes in any order. `unpack`
   writes the size line and then the characters by rising code, in upper case, with no comments.
 - A sheet is refused if it repeats a code, has one above 10FFFF, or has ink in a row's padding.
+- A width is decimal digits alone, and may have leading zeros. `unpack` writes one only where the line
+  would be misread or refused without it.
+- Unifont's 8-wide lines are read whether the cell is 16x16 by a size line or by default. One that
+  ends the sheet with no LF is refused for its number of digits, even if it ends in a CR or a space.
 - A sheet's lines end in LF or CR LF. A comment that runs on past a lone CR is refused, since it may
   hide characters.
 - Just one byte order mark is skipped, and only if it's the sheet's first three bytes. Any other is
@@ -39,12 +51,21 @@ None.
 - Every mark flips pixels, so two parts that overlap cancel there, and need a correction.
 - A font is refused as damaged if one character expands to more than 2 × pixels × (depth limit + 1)
   marks. The packer never needs that many.
+- A character is damaged if it's wider than the cell, or has ink beyond its width. Its marks may reach
+  beyond its width if they cancel there. `explain` lists those too, but maps only its own columns.
 - A font is refused as soon as it's opened if a part is empty, overlaps another or runs past the end.
 - Behind a right checksum, `unpack` passes over a bad part that no character places, and `info` and
-  `parts` don't notice a character that has too many marks, or places a part across the cell's edge.
-  If the index is out of order, `draw` may show the wrong character or miss one.
+  `parts` don't notice a character that has too many marks, has ink beyond its width, or places a part
+  across the cell's edge. If the index is out of order, `draw` may show the wrong character or miss
+  one. `text` refuses a damaged index, and passes over the marks and widths of characters that it
+  doesn't need.
 - `pack` and `unpack` refuse to write over their input. They replace any other file.
 - `unpack` writes nothing of a font that has a damaged character, even to a pipe.
+- In a text, a CR that no LF follows is a character, and so is a byte order mark after the first three
+  bytes. A text that's only a byte order mark is empty.
+- The earliest fault in a text is the first by position, whatever its kind. A damaged character counts
+  as one, and is reported as `draw` reports it.
+- Without `--width`, `text` drops no spaces.
 - `time` measures a painter's draws, and leaves out the time that it takes to make the painter.
 - `invent` makes square cells of 16 to 64 pixels. Its codes run from U+F0000, so it makes at most
   131,072 characters. They're all different, and the same options always give the same sheet.
