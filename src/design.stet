@@ -1,6 +1,6 @@
 // A design says how each character is drawn. The search edits it, and the writer turns it to bits.
 
-import ./bitmap { Cell }
+import ./bitmap { Cell, Side }
 import ./marks { Mark, Patch }
 import ./prices
 import ./sheet { Code }
@@ -44,6 +44,12 @@ pub data Design {
   patches: List<Patch> = [],
   parts: List<List<Mark>> = [],
   recipes: Recipes = Recipes {},
+  // Each character's width. This is empty if they're all as wide as the cell.
+  widths: List<u8> = [],
+}
+
+pub fn Design.width_of(self, index: Int) -> Side {
+  if @widths.is_empty() { @cell.width } else { Int(@widths[index]) }
 }
 
 pub inline fn Design.mark_bits(self, mark: Mark) -> Int {

@@ -28,6 +28,18 @@ pub fn random_design(seed: u32) -> Design {
   }
 }
 
+// Returns such a design in which most characters are narrow. Some end just at their ink.
+pub fn random_design_with_widths(seed: u32) -> Design {
+  var rng = random.new(seed), font = random_design(seed)
+  for i, rows in plain_draw(font) {
+    inked = rows.map(row => row.bit_width()).max() else 0
+    width = max(inked, 1) + rng.below(3)
+    if width < font.cell.width and rng.chance(0.8) { font.recipes[i].width = width }
+  }
+
+  font
+}
+
 fn random_marks(edit rng: Rng, part_count: Int) -> List<Mark> {
   List.filled_by(rng.between(1, 3), _ => {
     (x, y) = (rng.below(3), rng.below(3))
@@ -104,6 +116,10 @@ pub fn from_plain(font: Design) -> compact.Design {
     made.recipes.ends.push(made.recipes.marks.size)
   }
 
+  if font.has_widths() {
+    made.widths = font.recipes.map(recipe => u8(recipe.width else font.cell.width))
+  }
+
   made
 }
 
@@ -127,6 +143,7 @@ pub fn to_plain(font: compact.Design) -> Design {
     recipes: List.filled_by(font.recipes.count(), i => Recipe {
       code: font.recipes.code_of(i),
       marks: pictures.plain_marks(font.recipes.marks_of(i), font.patches),
+      width: if font.width_of(i) < font.cell.width { font.width_of(i) } else { none },
     }),
   }
 }

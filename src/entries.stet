@@ -1,11 +1,12 @@
-// Says which characters a packed font has, and where their marks are. Only proofs use this.
+// Says which characters a packed font has, how wide they are, and where their marks are. Only
+// proofs use this.
 
 part proofs/entries
 
 import ./fields { field_at, number_at }
 import ./figures { Figure }
 import ./font { Font }
-import ./layout { block_size, code_bits }
+import ./layout { block_size, code_bits, coordinate_bits }
 import ./sheet
 
 // Where a character's record starts, and the least code that it can have.
@@ -50,6 +51,12 @@ pub spec fn start_of(packed: Font, index: Int) -> Start {
 }
 
 pub spec fn entry(packed: Font, index: Int) -> Entry { entry_at(packed, start_of(packed, index)) }
+
+pub spec fn width_at(packed: Font, index: Int) -> Int {
+  if not packed.has_widths { return packed.cell.width }
+  (table, bits) = (packed.width_table, coordinate_bits(packed.cell.width))
+  field_at(table.bytes, table.at + index * bits, bits) + 1
+}
 
 // Whether the first so many records can be read, and each comes after the one before.
 pub spec fn are_in_order(packed: Font, count: Int) -> Bool {

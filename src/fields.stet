@@ -11,6 +11,7 @@ pub table Damaged | message: LogLine {
   bad_offset      | "the font is damaged: an offset or a length is out of range"
   bad_number      | "the font is damaged: a number is too long"
   bad_code        | "the font is damaged: its codes are out of range or out of order"
+  bad_width       | "the font is damaged: a character is wider than the cell"
   no_such_part    | "the font is damaged: it places a part that it doesn't have"
   outside_cell    | "the font is damaged: it draws outside the cell"
   too_deep        | "the font is damaged: a part contains itself, or nests beyond the depth limit"

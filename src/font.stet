@@ -3,7 +3,6 @@
 
 part proofs/font
 
-import crc
 import cursor/low_bits
 import ./bitmap { Canvas, Cell, Coordinate, Frame, Side, full_row, max_side }
 import ./design { DepthLimit, Order, max_depth_limit }
@@ -23,12 +22,17 @@ pub type Font {
   pub readonly part_count: Count,
   pub readonly character_count: Count,
   pub readonly offset_width: OffsetWidth,
+  pub readonly has_widths: Bool,
   part_table: Fields,
   pub readonly block_table: Fields,
+  pub readonly width_table: Fields,
   pub readonly records: Fields,
 }
   claim @block_table.remaining()
     == @character_count.ceil_div(block_size) * (code_bits + @offset_width)
+  claim if @has_widths {
+    @width_table.remaining() == @character_count * coordinate_bits(@cell.width)
+  }
 
 // The start of a mark. A patch's rows come next.
 pub data MarkHead { x: Coordinate, y: Coordinate, kind: MarkKind }
@@ -43,9 +47,15 @@ pub fn open(file: [u8]) -> Font {
   // So a table with an entry for each part is in proportion to the file.
   claim if succeeds { result.part_count <= 8 * file.size }
 
-  if file.size < layout.stream_at or not file.starts_with(layout.magic) { fail Damaged.not_a_font }
+  has_widths = file.starts_with(layout.magic_with_widths)
+  if file.size < layout.stream_at or not (has_widths or file.starts_with(layout.magic)) {
+    fail Damaged.not_a_font
+  }
+
   stream = file[layout.stream_at..]
-  if file.load_le32(layout.checksum_at) != crc.crc32(0, stream) { fail Damaged.bad_checksum }
+  if file.load_le32(layout.checksum_at) != layout.checksum(stream, has_widths) {
+    fail Damaged.bad_checksum
+  }
 
   var input = Fields(stream)
   width = input.unsigned(layout.side_bits) + 1
@@ -58,6 +68,8 @@ pub fn open(file: [u8]) -> Font {
   character_count = input.unsigned(code_bits)
   part_table = input.split_off(part_count * offset_width)
   block_table = input.split_off(character_count.ceil_div(block_size) * (code_bits + offset_width))
+  width_table =
+    input.split_off(if has_widths { character_count * coordinate_bits(width) } else { 0 })
   check_part_table(part_table, part_count, offset_width, input.remaining())
   Font {
     cell: Cell { width, height },
@@ -66,8 +78,10 @@ pub fn open(file: [u8]) -> Font {
     part_count,
     character_count,
     offset_width,
+    has_widths,
     part_table,
     block_table,
+    width_table,
     records: input,
   }
 }
@@ -309,6 +323,21 @@ inline fn read_groups(groups: u64, width: Side) -> (u64, Int) {
 
   // The last group may be narrower, and then what was read beyond it belongs to the next field.
   (changes & full_row(width), used - min(extra, width.round_up(group_size) - width))
+}
+
+// Returns the width of the character that has so many before it.
+pub inline fn Font.width_of(self, index: Int) -> Side {
+  proved require 0 <= index < @character_count
+  claim succeeds == (entries.width_at(self, index) <= @cell.width)
+  claim if succeeds { result == entries.width_at(self, index) }
+
+  if not @has_widths { return @cell.width }
+
+  bits = coordinate_bits(@cell.width)
+  var table = @width_table.after(index * bits)
+  width = table.unsigned(bits) + 1
+  if width > @cell.width { fail Damaged.bad_width }
+  width
 }
 
 // Returns a reader of a part's marks.

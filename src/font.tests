@@ -8,8 +8,13 @@ import ./plain/font as plain_font
 import ./plain/writer
 
 // Returns an 8x4 font whose only character is A.
-fn font_of(parts: List<List<Mark>>, marks: List<Mark>, depth_limit: DepthLimit = 4) -> List<u8> {
-  recipes: List<Recipe> = [Recipe { code: 65, marks }]
+fn font_of(
+  parts: List<List<Mark>>,
+  marks: List<Mark>,
+  depth_limit: DepthLimit = 4,
+  width: Side? = none,
+) -> List<u8> {
+  recipes: List<Recipe> = [Recipe { code: 65, marks, width }]
   writer.write(Design { cell: Cell { width: 8, height: 4 }, depth_limit, parts, recipes })
 }
 
@@ -98,6 +103,12 @@ test "any flipped bit or lost byte is noticed" {
     damaged[bit / 8] ^= u8(1) << (bit % 8)
     expect drawn(damaged) fails :not_a_font | :bad_checksum
   }
+}
+
+test "damage to the magic number can't give a font widths, or take them away" {
+  var file = each(sample(), font_of([], [], width: 3))
+  file[3] ^= '1' ^ '2'
+  expect drawn(file) fails :bad_checksum
 }
 
 test "damage behind a right checksum never draws outside the cell" (edits: List<(u8, u8)>) {

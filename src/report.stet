@@ -9,7 +9,9 @@ import ./writer
 
 pub fn summary(font: Design) -> List<Text> {
   count = font.recipes.count()
-  plain_bytes = (count * font.cell.width * font.cell.height).ceil_div(8)
+  widths = List.filled_by(count, i => font.width_of(i))
+  plain_bytes = (widths.sum() * font.cell.height).ceil_div(8)
+  up_to = if widths.any(width => width < font.cell.width) { "up to " } else { "" }
   total_bits = writer.font_bits(font)
   marks = font.recipes.marks
   placements = marks.filter(mark => mark.ink is :part(_))
@@ -20,7 +22,7 @@ pub fn summary(font: Design) -> List<Text> {
   [
     size_line(
       8 * plain_bytes,
-      "as plain bitmaps: {count.with_noun("character", "characters")} of {font.cell.width}x{font.cell.height}",
+      "as plain bitmaps: {count.with_noun("character", "characters")} of {up_to}{font.cell.width}x{font.cell.height}",
     ),
     size_line(total_bits, "packed, of which"),
     size_line(

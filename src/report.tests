@@ -46,3 +46,13 @@ test "the accounts and the summary, worked by hand" {
     "25 bytes   header and indexes",
   ]
 }
+
+test "the summary counts each plain bitmap at its own width" {
+  lines = summary(designs.from_plain(plain.Design {
+    cell: Cell { width: 10, height: 3 },
+    depth_limit: 1,
+    recipes: [Recipe { code: 65, marks: [], width: 1 }, Recipe { code: 66, marks: [] }],
+  }))
+
+  expect lines[0].trim() == "5 bytes as plain bitmaps: 2 characters of up to 10x3"
+}

@@ -45,7 +45,8 @@ pub spec fn is_worth_keeping(font: Design, part: Int) -> Bool {
   removed = u32.of(part) else return false
   count = font.recipes.codes.size
   body = parts_without(font, removed, font.parts.size) + records_without(font, removed, count)
-  sizes.file_size(font.parts.size - 1, count, body) > sizes.font_size(font)
+  sizes.file_size(font.parts.size - 1, count, body) + sizes.width_table_size(font)
+    > sizes.font_size(font)
 }
 
 // A part whose account pays is worth keeping.

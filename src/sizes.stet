@@ -102,7 +102,12 @@ pub spec fn body_size(font: Design) -> Int {
 // How wide a field has to be to hold any offset.
 pub spec fn offset_width(font: Design) -> Int { bit_length(body_size(font)) }
 
-// The size of a file that has this much in its records, before it's padded to a whole byte.
+pub spec fn width_table_size(font: Design) -> Int {
+  font.widths.size * coordinate_bits(font.cell.width)
+}
+
+// The size of a file that has this much in its records, without any width table, and before it's
+// padded to a whole byte.
 pub spec fn file_size(part_count: Int, character_count: Int, body: Int) -> Int {
   8 * layout.stream_at
     + layout.header_bits
@@ -112,5 +117,5 @@ pub spec fn file_size(part_count: Int, character_count: Int, body: Int) -> Int {
 }
 
 pub spec fn font_size(font: Design) -> Int {
-  file_size(font.parts.size, font.recipes.codes.size, body_size(font))
+  file_size(font.parts.size, font.recipes.codes.size, body_size(font)) + width_table_size(font)
 }

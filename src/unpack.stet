@@ -74,8 +74,8 @@ pub fn rows_of(packed: Font, code: Code) -> List<u64>? {
   if packed.draw(code, edit canvas) { copy canvas[..packed.cell.height] } else { none }
 }
 
-// Whether a design has just the font's marks, in order, each priced at the bits that it takes
-// there.
+// Whether a design has just the font's widths, and its marks, in order, each priced at the bits
+// that it takes there.
 pub spec fn is_read_from(written: Design, packed: Font) -> Bool {
   written.cell == packed.cell
     and written.number_order == packed.number_order
@@ -85,6 +85,12 @@ pub spec fn is_read_from(written: Design, packed: Font) -> Bool {
     and sizes.places_below(written.recipes.marks, packed.part_count)
     and parts_are_read(packed, written.patches, written.parts)
     and characters_are_read(packed, written.patches, written.recipes)
+    and widths_are_read(packed, written.widths)
+}
+
+spec fn widths_are_read(packed: Font, widths: [u8]) -> Bool {
+  widths.size == (if packed.has_widths { packed.character_count } else { 0 })
+    and every i, width in widths { width == entries.width_at(packed, i) }
 }
 
 spec fn parts_are_read(packed: Font, patches: [Patch], parts: [List<Mark>]) -> Bool {
@@ -142,7 +148,19 @@ pub fn to_design(packed: Font) -> Design {
     patches,
     parts,
     recipes,
+    widths: read_widths(packed),
   }
+}
+
+fn read_widths(packed: Font) -> List<u8> {
+  claim if succeeds { widths_are_read(packed, result) }
+
+  var widths = List<u8>()
+  if packed.has_widths {
+    for index in 0..packed.character_count { widths.push(u8(packed.width_of(index))) }
+  }
+
+  widths
 }
 
 fn read_parts(packed: Font, edit patches: List<Patch>) -> List<List<Mark>> {

@@ -1,12 +1,12 @@
 import ./bitmap { Cell }
-import ./designs { from_plain, plain_draw, random_design }
+import ./designs { from_plain, plain_draw, random_design, random_design_with_widths }
 import ./pictures
 import ./plain/design as plain { Recipe, pixel }
 import ./plain/sheet as plain_sheet
 import ./writer
 
 test "a design reads back as it was written, and draws as the plain version does" (seed: u32) {
-  written = random_design(seed)
+  written = each(random_design(seed), random_design_with_widths(seed))
   file = writer.write(from_plain(written))
   expect to_design(font.open(file)) == from_plain(written)
   expect pictures.drawn_sheet(file).characters.map(character => character.rows)

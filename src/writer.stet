@@ -1,6 +1,5 @@
 // Writes a design as layout.stet describes.
 
-import crc
 import cursor/low_bits
 import ./bitmap { Shape, Side }
 import ./design { Design, Order, Recipes }
@@ -26,6 +25,10 @@ pub fn write(font: Design) -> List<u8> {
     put(start, offsets.width, edit stream)
   }
 
+  for width in font.widths {
+    put(width - 1, coordinate_bits(font.cell.width), edit stream)
+  }
+
   for listed in font.parts { put_marks(font, listed, edit stream) }
   for i in 0..font.recipes.count() {
     listed = font.recipes.marks_of(i)
@@ -34,12 +37,13 @@ pub fn write(font: Design) -> List<u8> {
     put_marks(font, listed, edit stream)
   }
 
-  seal(stream.finish())
+  seal(stream.finish(), has_widths: not font.widths.is_empty())
 }
 
 // Puts the magic number and the checksum in front of a stream.
-pub fn seal(stream: [u8]) -> List<u8> {
-  concat([layout.magic, crc.crc32(0, stream).le_bytes(), stream])
+pub fn seal(stream: [u8], has_widths: Bool = false) -> List<u8> {
+  magic = if has_widths { layout.magic_with_widths } else { layout.magic }
+  concat([magic, layout.checksum(stream, has_widths).le_bytes(), stream])
 }
 
 pub fn font_bits(font: Design) -> Int {
@@ -50,6 +54,7 @@ pub fn font_bits(font: Design) -> Int {
     + layout.header_bits
     + offsets.part_ends.size * offsets.width
     + offsets.block_starts.size * (code_bits + offsets.width)
+    + font.widths.size * coordinate_bits(font.cell.width)
     + offsets.end
 }
 

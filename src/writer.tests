@@ -1,5 +1,5 @@
 import ./bitmap { Cell }
-import ./designs { from_plain, random_design }
+import ./designs { from_plain, random_design, random_design_with_widths }
 import ./pictures { noisy_sheet, patch_of }
 import ./plain/bitmap as plain_bitmap
 import ./plain/design as plain { Recipe, pixel, place }
@@ -41,7 +41,7 @@ fn expect_plain_bytes(font: plain.Design) {
 }
 
 test "a design is written as in the plain version" (seed: u32) {
-  expect_plain_bytes(random_design(seed))
+  expect_plain_bytes(each(random_design(seed), random_design_with_widths(seed)))
 }
 
 test "patches, gaps and long numbers are written as in the plain version" (cell: Cell, seed: u32) {
@@ -74,4 +74,20 @@ test "a whole font, worked by hand" {
   for (value, width) in header { expected.put(value, width) }
   for (value, width) in rest { expected.put(value, width) }
   expect write(font).starts_with("CHP1") and write(font)[8..] == expected.finish()
+}
+
+test "a font with widths, worked by hand" {
+  font = from_plain(plain.Design {
+    cell: Cell { width: 5, height: 2 },
+    depth_limit: 1,
+    recipes: [Recipe { code: 65, marks: [], width: 2 }, Recipe { code: 66, marks: [] }],
+  })
+
+  // Each character takes 8 bits, so an offset takes 5. A width takes 3.
+  header = [(4, 6), (1, 6), (0, 4), (0, 4), (5, 6), (0, 32), (2, 21)]
+  rest = [(65, 21), (0, 5), (1, 3), (4, 3), (0b11, 8), (0b11, 8)]
+  var expected = low_bits.Writer.new()
+  for (value, width) in header { expected.put(value, width) }
+  for (value, width) in rest { expected.put(value, width) }
+  expect write(font).starts_with("CHP2") and write(font)[8..] == expected.finish()
 }

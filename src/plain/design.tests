@@ -1,6 +1,6 @@
 // The plain form of a design, in which each character has a list of marks.
 
-import /src/bitmap as types { Cell, Coordinate, Shape }
+import /src/bitmap as types { Cell, Coordinate, Shape, Side }
 import /src/design { DepthLimit, Order }
 import /src/sheet { Code }
 import ./bitmap
@@ -10,7 +10,8 @@ pub type Ink = part(Int) | pixel | patch(Shape)
 // The position is from the top left corner of the character or part that has the mark.
 pub data Mark { x: Coordinate, y: Coordinate, ink: Ink }
 
-pub data Recipe { code: Code, marks: List<Mark> }
+// A character has a width only if it's narrower than the cell.
+pub data Recipe { code: Code, marks: List<Mark>, width: Side? = none }
 
 pub data Design {
   cell: Cell,
@@ -27,6 +28,8 @@ pub fn pixel(x: Coordinate, y: Coordinate) -> Mark { Mark { x, y, ink: :pixel } 
 pub fn patch(piece: bitmap.Piece) -> Mark {
   Mark { x: piece.x, y: piece.y, ink: :patch(piece.shape) }
 }
+
+pub fn Design.has_widths(self) -> Bool { @recipes.any(recipe => recipe.width is not none) }
 
 // Returns how many placements each part has, in characters and in other parts.
 pub fn Design.placement_counts(self) -> List<Int> {

@@ -15,11 +15,15 @@ pub fn write(font: Design) -> List<u8> {
     if width > 32 { stream.put(Int(value >> 32), width - 32) }
   })
 
-  seal(stream.finish())
+  seal(stream.finish(), font.has_widths())
 }
 
 // Puts the magic number and the checksum in front of a stream.
-pub fn seal(stream: [u8]) -> List<u8> {
+pub fn seal(stream: [u8], has_widths: Bool = false) -> List<u8> {
+  if has_widths {
+    return concat(["CHP2", crc.crc32(0, concat(["CHP2", stream])).le_bytes(), stream])
+  }
+
   concat([layout.magic, crc.crc32(0, stream).le_bytes(), stream])
 }
 
@@ -77,6 +81,12 @@ fn put_font(font: Design, put: fn(u64, Int)) {
   for block, start in offsets.block_starts {
     put(u64(font.recipes[block * block_size].code), layout.code_bits)
     put(u64(start), offsets.width)
+  }
+
+  if font.has_widths() {
+    for recipe in font.recipes {
+      put(u64((recipe.width else font.cell.width) - 1), coordinate_bits(font.cell.width))
+    }
   }
 
   for marks in font.parts {
