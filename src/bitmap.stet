@@ -80,6 +80,13 @@ pub inline fn is_blank(canvas: Canvas, height: Side) -> Bool {
   or_rows(height, y => canvas[y]) == 0
 }
 
+// Whether there's no ink beyond this width.
+pub inline fn is_within(canvas: Canvas, width: Side, height: Side) -> Bool {
+  var columns = u64(0)
+  for y in 0..height { columns |= canvas[y] }
+  columns <= full_row(width)
+}
+
 // The rectangle that a piece of ink just fits in.
 pub data Frame { x: Coordinate, y: Coordinate, width: Side, height: Side }
 

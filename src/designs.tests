@@ -88,14 +88,15 @@ pub fn plain_depth(parts: [List<Mark>], marks: [Mark]) -> Int {
 }
 
 // Returns the font of a random design, with up to three bits flipped behind a right checksum.
-pub fn damaged_font(seed: u32) -> List<u8> {
-  var rng = random.new(seed), stream = copy writer.write(random_design(seed))[layout.stream_at..]
+pub fn damaged_font(seed: u32, is_narrow: Bool) -> List<u8> {
+  font = if is_narrow { random_design_with_widths(seed) } else { random_design(seed) }
+  var rng = random.new(seed), stream = copy writer.write(font)[layout.stream_at..]
   for _ in 0..rng.below(4) {
     bit = rng.below(8 * stream.size)
     stream[bit / 8] ^= u8(1) << (bit % 8)
   }
 
-  writer.seal(stream)
+  writer.seal(stream, font.has_widths())
 }
 
 // Returns the form that the program uses.

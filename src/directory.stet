@@ -4,7 +4,7 @@ part proofs/directory
 
 import ./entries { entry, index_of }
 import ./fields { Fields, Position }
-import ./font { Font }
+import ./font { Font, Record }
 import ./sheet { Code }
 
 // Characters are looked up by pages of so many consecutive codes.
@@ -66,7 +66,7 @@ fn Directory.note(edit self, code: Code, marks: Fields) {
   claim never panics
   claim terminates
   claim @extents.size == old @extents.size + 1 and @ends_at(code, marks.end)
-  claim @place_of(code) == :far or @place_of(code) == :near(marks.at, marks.end)
+  claim @place_of(code) == :far or @place_of(code) == :near(old @extents.size, marks.at, marks.end)
   claim every other in 0..sheet.max_code + 1 {
     other == code or @place_of(other) == (old self).place_of(other)
   }
@@ -112,11 +112,11 @@ pub inline fn Directory.each_code<E>(self, page: Int, visit: fn(Code) fails E) {
 }
 
 // Returns what `Font.find` would.
-pub inline fn Directory.find(self, packed: Font, code: Code) -> Fields? {
+pub inline fn Directory.find(self, packed: Font, code: Code) -> Record? {
   proved require @is_for(packed)
   claim never panics
   claim succeeds and font.is_character(result, packed, code)
-  claim if succeeds and result is some(marks) { marks.bytes == packed.records.bytes }
+  claim if succeeds and result is some(record) { record.marks.bytes == packed.records.bytes }
 
   proof if index_of(packed, code, packed.character_count) is some(index) {
     entries.each_is_readable(packed, packed.character_count, index)
@@ -128,11 +128,12 @@ pub inline fn Directory.find(self, packed: Font, code: Code) -> Fields? {
   // A guess at where the marks are lets them load while their extent does.
   rank = rank_in(page.present, code % page_size)
   packed.records.bytes.prefetch((page.start + rank * @mean_bits) / 8)
-  extent = @extents[page.earlier + rank]
+  index = page.earlier + rank
+  extent = @extents[index]
   if extent.size == far.size { return packed.find(code) }
 
   start = page.start + extent.offset
-  packed.records.between(start, start + extent.size)
+  Record { index, marks: packed.records.between(start, start + extent.size) }
 }
 
 // Returns how many of a page's codes come before this one.

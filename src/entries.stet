@@ -81,6 +81,12 @@ pub spec fn index_of(packed: Font, code: Int, count: Int) -> Int? {
   if entry(packed, count - 1).code == code { count - 1 } else { index_of(packed, code, count - 1) }
 }
 
+// The width of the character that has this code.
+pub spec fn width(packed: Font, code: Int) -> Int {
+  index = index_of(packed, code, packed.character_count) else return 0
+  width_at(packed, index)
+}
+
 // The marks of the character that has this code.
 pub spec fn character(packed: Font, code: Int) -> Figure? {
   found = entry(packed, try index_of(packed, code, packed.character_count))

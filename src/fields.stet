@@ -14,6 +14,7 @@ pub table Damaged | message: LogLine {
   bad_width       | "the font is damaged: a character is wider than the cell"
   no_such_part    | "the font is damaged: it places a part that it doesn't have"
   outside_cell    | "the font is damaged: it draws outside the cell"
+  outside_width   | "the font is damaged: a character has ink beyond its width"
   too_deep        | "the font is damaged: a part contains itself, or nests beyond the depth limit"
   too_many_marks  | "the font is damaged: a character has far more marks than pixels"
 }

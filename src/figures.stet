@@ -149,10 +149,17 @@ pub spec fn fits(packed: Font, figure: Figure, levels: Int, left: Int, top: Int)
     and top + size.height <= packed.cell.height
 }
 
-// Whether a character that has these marks isn't damaged.
+// Whether a character's marks aren't damaged.
 pub spec fn is_drawable(packed: Font, marks: Figure) -> Bool {
   fits(packed, marks, packed.depth_limit, 0, 0)
     and bounds(packed, marks, packed.depth_limit).marks <= packed.max_marks()
+}
+
+// Whether a character that has these marks may have this width.
+pub spec fn is_within(packed: Font, marks: Figure, width: Int) -> Bool {
+  width <= packed.cell.width and every y in 0..64 {
+    every x in width..64 { not is_inked(packed, marks, packed.depth_limit, x, y) }
+  }
 }
 
 // Whether a canvas differs from an earlier one by just a figure that's placed there.

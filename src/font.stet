@@ -103,23 +103,43 @@ fn check_part_table(part_table: Fields, count: Count, width: OffsetWidth, record
   if start > record_bits { fail Damaged.bad_offset }
 }
 
-// Clears the canvas and draws one character on it. Returns false if the font has no such character.
-pub fn Font.draw(self, code: Code, edit canvas: Canvas) -> Bool {
+// Clears the canvas and draws one character on it. Returns its width, or none if the font has no
+// such character.
+pub fn Font.draw(self, code: Code, edit canvas: Canvas) -> Side? {
+  spec width = entries.width(self, code)
   claim never panics
   claim never allocates
   claim terminates
   claim if is_indexed(self) {
     match character(self, code) {
-      some(marks) => succeeds == is_drawable(self, marks)
-        and if succeeds { result and figures.shows(canvas, self, marks) }
-      none => succeeds and not result and every row in canvas { row == 0 }
+      some(marks) => succeeds
+          == (is_drawable(self, marks) and figures.is_within(self, marks, width))
+        and if succeeds { result == width and figures.shows(canvas, self, marks) }
+      none => succeeds and result is none and every row in canvas { row == 0 }
     }
   }
 
   canvas.fill(0)
-  marks = @find(code) else return false
-  @draw_marks(marks, edit canvas)
-  true
+  record = @find(code) else return none
+  @draw_marks(record.marks, edit canvas)
+  @checked_width(record, canvas)
+}
+
+// Returns the width of a character that was just drawn, and refuses any ink beyond it. Marks may
+// cancel there, so only the finished pixels can tell.
+pub inline fn Font.checked_width(self, record: Record, canvas: Canvas) -> Side {
+  spec marks = marks_in(record.marks)
+  proved require record.index < @character_count
+  proved require is_drawable(self, marks) and figures.shows(canvas, self, marks)
+  claim succeeds == figures.is_within(self, marks, entries.width_at(self, record.index))
+  claim if succeeds { result == entries.width_at(self, record.index) }
+
+  width = @width_of(record.index)
+  if width < @cell.width and not bitmap.is_within(canvas, width, @cell.height) {
+    fail Damaged.outside_width
+  }
+
+  width
 }
 
 // Without a limit, a few parts that each place the next many times would take years to draw. The
@@ -349,9 +369,15 @@ pub fn Font.part(self, number: Count) -> Fields {
   rest.split_off(end - start)
 }
 
-// Returns a reader of a character's marks. It steps over the others in its block by their lengths.
-pub fn Font.find(self, code: Code) -> Fields? {
-  claim if succeeds and result is some(marks) { marks.bytes == @records.bytes }
+// How many characters come before one, and a reader of its marks.
+pub data Record { index: Size, marks: Fields }
+
+// Finds a character. It steps over the others in its block by their lengths.
+pub fn Font.find(self, code: Code) -> Record? {
+  claim if succeeds and result is some(record) {
+    record.index < @character_count and record.marks.bytes == @records.bytes
+  }
+
   claim if is_indexed(self) { succeeds and is_character(result, self, code) }
 
   blocks = @blocks_up_to(code)
@@ -372,16 +398,17 @@ pub fn Font.find(self, code: Code) -> Fields? {
     proof if is_indexed(self) { entries.only_one_has(self, index) }
 
     (found, marks) = cursor.read_character(self)
-    if found == code { return marks }
+    if found == code { return Record { index, marks } }
   }
 
   none
 }
 
-// Whether these are the marks of the character that has this code, or none if there isn't one.
-pub spec fn is_character(found: Fields?, packed: Font, code: Code) -> Bool {
-  if found is some(marks) {
-    character(packed, code) == marks_in(marks)
+// Whether this is the record of the character that has this code, or none if there isn't one.
+pub spec fn is_character(found: Record?, packed: Font, code: Code) -> Bool {
+  if found is some(record) {
+    entries.index_of(packed, code, packed.character_count) == record.index
+      and character(packed, code) == marks_in(record.marks)
   } else {
     character(packed, code) is none
   }

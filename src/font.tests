@@ -18,10 +18,13 @@ fn font_of(
   writer.write(Design { cell: Cell { width: 8, height: 4 }, depth_limit, parts, recipes })
 }
 
-fn drawn(file: [u8], code: Code = 65) -> List<u64>? {
+fn drawn(file: [u8], code: Code = 65) -> List<u64>? { drawn_with_width(file, code)?.1 }
+
+fn drawn_with_width(file: [u8], code: Code = 65) -> (Side, List<u64>)? {
   font = open(file)
   var canvas = [u64.max_value(); max_side]
-  if font.draw(code, edit canvas) { copy canvas[..font.cell.height] } else { none }
+  width = try font.draw(code, edit canvas)
+  (width, copy canvas[..font.cell.height])
 }
 
 fn sample() -> List<u8> {
@@ -95,6 +98,29 @@ test "a crafted font is refused, though its checksum is right" {
   ) fails :outside_cell
 }
 
+test "ink beyond a character's width is damage, but marks may cancel there" {
+  bar: List<List<Mark>> = [[patch_of("####")]]
+  expect drawn_with_width(font_of(bar, [place(0, 0, 3)])) == (8, picture(". . . ####"))
+  expect drawn_with_width(font_of(bar, [place(0, 0, 3)], width: 4)) == (4, picture(". . . ####"))
+  expect drawn(font_of(bar, [place(0, 0, each(0..4))], width: 3)) fails :outside_width
+  expect drawn_with_width(font_of(bar, [place(0, 0, 0), pixel(3, 0)], width: 3))
+    == (3, picture("### . . ."))
+}
+
+test "a character that's wider than the cell is damaged, and the others still draw" {
+  file = writer.write(Design {
+    cell: Cell { width: 5, height: 1 },
+    depth_limit: 1,
+    recipes: [
+      Recipe { code: 65, marks: [], width: each(6, 8) },
+      Recipe { code: 66, marks: [], width: 1 },
+    ],
+  })
+
+  expect drawn(file) fails :bad_width
+  expect drawn_with_width(file, 66) == (1, picture("."))
+}
+
 test "any flipped bit or lost byte is noticed" {
   file = sample()
   for size in 0..file.size { expect drawn(file[..size]) fails :not_a_font | :bad_checksum }
@@ -117,7 +143,7 @@ test "damage behind a right checksum never draws outside the cell" (edits: List<
   file = writer.seal(stream)
   font = open(file) catch _ { return }
   var canvas = [u64(0); max_side]
-  _ = font.draw(65, edit canvas) catch _ { false }
+  _ = font.draw(65, edit canvas) catch _ { none }
   bitmap.each_pixel(canvas, (x, y) => { expect x < font.cell.width and y < font.cell.height })
 }
 
@@ -165,21 +191,25 @@ test "parts that are empty, overlap or run past the end are refused" {
 }
 
 fn answer(file: [u8], code: Code) -> Text {
-  "{drawn(file, code) else []}" catch e { e.name }
+  "{drawn_with_width(file, code) else (0, [])}" catch e { e.name }
 }
 
 fn plain_answer(file: [u8], code: Code) -> Text {
   var canvas = [u64(0); max_side]
   {
     font = plain_font.open(file)
-    if font.draw(code, edit canvas) { "{canvas[..font.cell.height]}" } else { "[]" }
+    if font.draw(code, edit canvas) is some(width) {
+      "({width}, {canvas[..font.cell.height]})"
+    } else {
+      "(0, [])"
+    }
   } catch e {
     e.name
   }
 }
 
 test "a font is drawn or refused as in the plain version, whichever bits are flipped" (seed: u32) {
-  file = designs.damaged_font(seed)
+  file = designs.damaged_font(seed, is_narrow: each(false, true))
   for code in 0..42 { expect answer(file, code) == plain_answer(file, code) }
 }
 

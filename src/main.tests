@@ -216,8 +216,9 @@ test "every command refuses a tiny font that says it has 2^31 parts" with scenar
 
 test "no command crashes on a font with flipped bits and a right checksum" (seed: u32)
     with scenarios {
+  is_narrow = each(false, true)
   with_tool(() => {
-    write_file("bad.font", designs.damaged_font(seed))
+    write_file("bad.font", designs.damaged_font(seed, is_narrow))
     for command in readers {
       ran = run_command(command)
       if ran.exit_code != 0 {

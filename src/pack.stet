@@ -174,7 +174,7 @@ simd fn each_draws_as_given(painter: Painter, given: Cuttings, start: Int, end: 
 
   var canvas = [u64(0); max_side]
   for i in start..end {
-    if not (painter.draw(given.code_of(i), edit canvas) catch _ { false }) { return false }
+    if (painter.draw(given.code_of(i), edit canvas) catch _ { none }) is none { return false }
     spec drawn = canvas
     given.flip(i, edit canvas)
     if not bitmap.is_blank(canvas, given.cell.height) { return false }

@@ -4,7 +4,7 @@
 // are. The characters stay packed. A damaged one is left to `Font.draw`, so the two always give the
 // same answer.
 
-import ./bitmap { Canvas, max_side }
+import ./bitmap { Canvas, Side, max_side }
 import ./directory { Directory }
 import ./entries
 import ./figures
@@ -24,24 +24,28 @@ pub fn Painter.new(packed: Font) -> Painter {
   Painter { font: packed, directory: Directory(packed), stamps: Stamps(packed) }
 }
 
-// Clears the canvas and draws one character on it. Returns false if the font has no such character.
-pub simd fn Painter.draw(self, code: Code, edit canvas: Canvas) -> Bool {
+// Clears the canvas and draws one character on it. Returns its width, or none if the font has no
+// such character.
+pub simd fn Painter.draw(self, code: Code, edit canvas: Canvas) -> Side? {
   claim never panics
   claim never allocates
   claim terminates
   claim same as Painter.draw_slowly
-  claim if succeeds and result {
+  claim if succeeds and result is some(width) {
     entries.character(@font, code) is some(marks)
       and figures.is_drawable(@font, marks)
+      and width == entries.width(@font, code)
+      and figures.is_within(@font, marks, width)
       and figures.shows(canvas, @font, marks)
   }
 
   for y in 0..max_side { canvas[y] = 0 }
-  marks = @directory.find(@font, code) else return false
-  @stamps.draw(@font, marks, edit canvas) or @font.draw(code, edit canvas)
+  record = @directory.find(@font, code) else return none
+  if not @stamps.draw(@font, record.marks, edit canvas) { return @font.draw(code, edit canvas) }
+  @font.checked_width(record, canvas)
 }
 
 // This is only here for the claim on `draw`.
-fn Painter.draw_slowly(self, code: Code, edit canvas: Canvas) -> Bool {
+fn Painter.draw_slowly(self, code: Code, edit canvas: Canvas) -> Side? {
   @font.draw(code, edit canvas)
 }

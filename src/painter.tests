@@ -21,19 +21,23 @@ fn expect_plain_answers(file: [u8], codes: [Code]) {
 
   for code in codes {
     var canvas = [u64.max_value(); max_side], plain_canvas = [u64.max_value(); max_side]
-    drawn = "{painter.draw(code, edit canvas)} {canvas}" catch e { e.name }
-    expect drawn == ("{plain.draw(code, edit plain_canvas)} {plain_canvas}" catch e { e.name })
+    drawn = "{painter.draw(code, edit canvas) else 0} {canvas}" catch e { e.name }
+    expect drawn
+      == ("{plain.draw(code, edit plain_canvas) else 0} {plain_canvas}" catch e { e.name })
 
     // `Font.draw` goes through every mark, so a font that sent many characters there would be slow.
-    if drawn.starts_with("true") {
-      marks = painter.font.find(code) else panic("it was just drawn")
-      expect painter.stamps.draw(painter.font, marks, edit canvas)
+    if drawn[0] is '1'..='9' {
+      record = painter.font.find(code) else panic("it was just drawn")
+      expect painter.stamps.draw(painter.font, record.marks, edit canvas)
     }
   }
 }
 
 test "a painter agrees with the plain version, whichever bits are flipped" (seed: u32) {
-  expect_plain_answers(designs.damaged_font(seed), List.filled_by(42, code => code))
+  expect_plain_answers(
+    designs.damaged_font(seed, is_narrow: each(false, true)),
+    List.filled_by(42, code => code),
+  )
 }
 
 test "a painter finds each code, however large the characters are" (cell: Cell, seed: u32) {
@@ -87,6 +91,21 @@ test "a painter refuses a circle, and a part that's placed outside the cell" {
   check_font(
     [[pixel(0, 0)], [place(0, 4, 2)], [patch_of("## ##")]],
     [place(each(0..4), each(3, 4, 7), each(1, 2, 3))],
+  )
+}
+
+test "a painter gives each character's width, and refuses ink beyond it" {
+  // The first character is so long that the directory can't note the others on its page.
+  padding = List.filled(each(0, 5000), pixel(0, 0))
+  recipes = List.filled_by(100, i => Recipe {
+    code: 3 * i,
+    marks: if i == 0 { padding } else { [pixel(i % 7, i % 64)] },
+    width: 1 + i % 64,
+  })
+
+  expect_plain_answers(
+    writer.write(Design { cell: Cell { width: 60, height: 64 }, depth_limit: 1, recipes }),
+    recipes.map(recipe => recipe.code),
   )
 }
 

@@ -71,7 +71,7 @@ pub fn rows_of(packed: Font, code: Code) -> List<u64>? {
   claim terminates
 
   var canvas = [u64(0); max_side]
-  if packed.draw(code, edit canvas) { copy canvas[..packed.cell.height] } else { none }
+  if packed.draw(code, edit canvas) is not none { copy canvas[..packed.cell.height] } else { none }
 }
 
 // Whether a design has just the font's widths, and its marks, in order, each priced at the bits

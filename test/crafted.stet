@@ -66,8 +66,10 @@ fn check(name: Str, made: Design, problem: Str) {
   Console.print("checking {name}")
   file = writer.write(made)
   var canvas = [u64(0); max_side]
-  is_drawn = font.open(file).draw(0x40, edit canvas) catch _ { false }
-  if is_drawn != problem.is_empty() { panic("{name}: the font isn't what it's meant to be") }
+  width = font.open(file).draw(0x40, edit canvas) catch _ { none }
+  if (width is not none) != problem.is_empty() {
+    panic("{name}: the font isn't what it's meant to be")
+  }
 
   io.save("crafted.font", file)
   program = Env.get("PROGRAM") else panic("PROGRAM isn't set")

@@ -22,7 +22,7 @@ fn main() {
   for _ in 0..5 {
     start = Clock.monotonic()
     for code in codes {
-      if not packed.draw(code, edit canvas) { panic("a character is missing") }
+      if packed.draw(code, edit canvas) is none { panic("a character is missing") }
     }
 
     best = min(best, Clock.monotonic() - start)

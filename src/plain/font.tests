@@ -20,6 +20,7 @@ pub type Font {
   pub readonly part_count: Count,
   pub readonly character_count: Count,
   offset_width: OffsetWidth,
+  width_table: Fields?,
   part_table: Fields,
   block_table: Fields,
   records: Fields,
@@ -31,9 +32,14 @@ pub type MarkKind = part(Count) | pixel | patch(width: Side, height: Side)
 
 // Verifies the checksum and the part table, and reads the header.
 pub fn open(file: [u8]) -> Font {
-  if file.size < layout.stream_at or not file.starts_with(layout.magic) { fail Damaged.not_a_font }
+  has_widths = file.starts_with("CHP2")
+  if file.size < layout.stream_at or not (has_widths or file.starts_with("CHP1")) {
+    fail Damaged.not_a_font
+  }
+
   stream = file[layout.stream_at..]
-  if file.load_le32(layout.checksum_at) != crc.crc32(0, stream) { fail Damaged.bad_checksum }
+  covered = concat([if has_widths { "CHP2" } else { "" }, stream])
+  if file.load_le32(layout.checksum_at) != crc.crc32(0, covered) { fail Damaged.bad_checksum }
 
   var input = Fields(stream)
   width = input.unsigned(layout.side_bits) + 1
@@ -46,6 +52,12 @@ pub fn open(file: [u8]) -> Font {
   character_count = input.unsigned(code_bits)
   part_table = input.split_off(part_count * offset_width)
   block_table = input.split_off(character_count.ceil_div(block_size) * (code_bits + offset_width))
+  width_table = if has_widths {
+    some(input.split_off(character_count * coordinate_bits(width)))
+  } else {
+    none
+  }
+
   font = Font {
     cell: Cell { width, height },
     depth_limit,
@@ -53,6 +65,7 @@ pub fn open(file: [u8]) -> Font {
     part_count,
     character_count,
     offset_width,
+    width_table,
     part_table,
     block_table,
     records: input,
@@ -65,12 +78,23 @@ pub fn open(file: [u8]) -> Font {
   font
 }
 
-// Clears the canvas and draws one character on it. Returns false if the font has no such character.
-pub fn Font.draw(self, code: Code, edit canvas: Canvas) -> Bool {
+// Clears the canvas and draws one character on it. Returns its width, or none if the font has no
+// such character.
+pub fn Font.draw(self, code: Code, edit canvas: Canvas) -> Side? {
   canvas.fill(0)
-  marks = @find(code) else return false
+  (index, marks) = @find(code) else return none
   @draw_marks(marks, edit canvas)
-  true
+  width = @width_of(index)
+  if canvas.any(row => row.bit_width() > width) { fail Damaged.outside_width }
+  width
+}
+
+fn Font.width_of(self, index: Int) -> Side {
+  var table = @width_table else return @cell.width
+  for _ in 0..index { _ = table.unsigned(coordinate_bits(@cell.width)) }
+  width = table.unsigned(coordinate_bits(@cell.width)) + 1
+  if width > @cell.width { fail Damaged.bad_width }
+  width
 }
 
 // Without a limit, a few parts that each place the next many times would take years to draw. The
@@ -162,8 +186,9 @@ pub fn Font.part(self, number: Count) -> Fields {
   rest.split_off(end - start)
 }
 
-// Returns a reader of a character's marks. It steps over the others in its block by their lengths.
-pub fn Font.find(self, code: Code) -> Fields? {
+// Returns a character's index, and a reader of its marks. It steps over the others in its block by
+// their lengths.
+pub fn Font.find(self, code: Code) -> (Int, Fields)? {
   var low: Count = 0, high: Count = @block_count()
   while low < high {
     middle = (low + high) / 2
@@ -174,9 +199,9 @@ pub fn Font.find(self, code: Code) -> Fields? {
   if low == 0 { return none }
 
   var block = @block(low - 1)
-  for _ in 0..block.count {
+  for i in 0..block.count {
     (found, marks) = block.read_character()
-    if found == code { return marks }
+    if found == code { return ((low - 1) * block_size + i, marks) }
   }
 
   none

@@ -7,16 +7,17 @@ pub spec fn Directory.is_for(self, packed: Font) -> Bool {
 }
 
 // What a directory says about a code. It's `lost` if the code is present but has no extent.
-spec type Place = absent | far | near(at: Int, end: Int) | lost
+spec type Place = absent | far | near(index: Int, at: Int, end: Int) | lost
 
 spec fn Directory.place_of(self, code: Int) -> Place {
   if code < 0 { return :absent }
   page = @pages.get(code / page_size - @first_page) else return :absent
   if not has_bit(page.present, code % page_size) { return :absent }
 
-  extent = @extents.get(page.earlier + rank_in(page.present, code % page_size)) else return :lost
+  index = page.earlier + rank_in(page.present, code % page_size)
+  extent = @extents.get(index) else return :lost
   start = page.start + extent.offset
-  if extent.size == far.size { :far } else { :near(start, start + extent.size) }
+  if extent.size == far.size { :far } else { :near(index, start, start + extent.size) }
 }
 
 // Whether it has just the first so many characters of the font.
@@ -27,7 +28,7 @@ spec fn Directory.lists(self, packed: Font, count: Int) -> Bool {
 spec fn Directory.has_place(self, packed: Font, count: Int, code: Int) -> Bool {
   index = index_of(packed, code, count) else return @place_of(code) == :absent
   @place_of(code) == :far
-    or @place_of(code) == :near(entry(packed, index).at, entry(packed, index).end)
+    or @place_of(code) == :near(index, entry(packed, index).at, entry(packed, index).end)
 }
 
 spec fn Directory.last_page(self) -> Int { @first_page + @pages.size - 1 }
@@ -84,7 +85,7 @@ proof fn noting(earlier: Directory, later: Directory, packed: Font, index: Int) 
 
   require index >= 0, earlier.lists(packed, index)
   require later.place_of(noted.code) == :far
-    or later.place_of(noted.code) == :near(noted.at, noted.end)
+    or later.place_of(noted.code) == :near(index, noted.at, noted.end)
   require every other in 0..sheet.max_code + 1 {
     other == noted.code or later.place_of(other) == earlier.place_of(other)
   }
