@@ -44,7 +44,7 @@ pub fn invent(count: Count, side: CellSide, seed: Int) -> Sheet {
     if seen.has(rows) { continue }
 
     seen.add(rows)
-    characters.push(Character { code: first_code + characters.size, rows })
+    characters.push(Character { code: first_code + characters.size, width: side, rows })
   }
 
   Sheet { cell, characters }

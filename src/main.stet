@@ -97,15 +97,15 @@ fn run(command: Command) {
 }
 
 fn draw(packed: Font, code: Code) -> List<Text> {
-  rows = unpack.rows_of(packed, code) else fail Refusal.no_such_character(code)
-  view.blocks(rows, packed.cell.width)
+  drawn = unpack.character_of(packed, code) else fail Refusal.no_such_character(code)
+  view.blocks(drawn.rows, drawn.width)
 }
 
 fn explain(packed: Font, code: Code) -> List<Text> {
   _ = draw(packed, code)  // This refuses a character that's missing or damaged.
   written = design_of(packed)
   index = written.recipes.codes.find(u32(code)) else panic("it was just drawn")
-  report.explain(written, written.recipes.marks_of(index))
+  report.explain(written, written.recipes.marks_of(index), written.width_of(index))
 }
 
 fn design_of(packed: Font) -> Design {

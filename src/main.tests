@@ -3,8 +3,9 @@ import codec
 import server/scenarios {
   CommandResult, check_all_or_nothing, read_file, read_file_bytes, run_command, write_file,
 }
-import ./bitmap { Cell }
+import ./bitmap { Cell, Side }
 import ./designs
+import ./pictures { patch_of }
 import ./plain/design as plain { Recipe, pixel, place }
 import ./plain/writer
 
@@ -191,6 +192,36 @@ test "nothing is printed of a font whose last character is damaged" with scenari
 
     expect run_command("unpack bad.font")
       == refused("the font is damaged: it places a part that it doesn't have")
+  })
+}
+
+// Returns a 10x2 font whose one character has a bar of 4 pixels, and these marks too.
+fn narrow_font(marks: List<plain.Mark>, width: Side) -> List<u8> {
+  writer.write(plain.Design {
+    cell: Cell { width: 10, height: 2 },
+    depth_limit: 1,
+    parts: [[patch_of("####")]],
+    recipes: [Recipe { code: 0x41, marks: [place(0, 0, 0)] + marks, width }],
+  })
+}
+
+test "only a character's own columns are shown, though its marks reach beyond them" with scenarios {
+  with_tool(() => {
+    write_file("narrow.font", narrow_font([pixel(3, 0)], 3))
+    expect run_command("unpack narrow.font") == CommandResult { stdout: "size 10x2\n0041/3:E000\n" }
+    expect run_command("draw narrow.font 41") == CommandResult { stdout: "▀▀▀\n" }
+    expect run_command("explain narrow.font 41").stdout
+      .starts_with("A A A\n. . .\nA part 0 at 0,0\n")
+  })
+}
+
+test "every command that draws refuses ink beyond a character's width" with scenarios {
+  with_tool(() => {
+    write_file("bad.font", narrow_font([], 3))
+    for command in ["unpack bad.font", "draw bad.font 41", "explain bad.font 41", "time bad.font"] {
+      expect run_command(command)
+        == refused("the font is damaged: a character has ink beyond its width")
+    }
   })
 }
 

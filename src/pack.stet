@@ -32,11 +32,12 @@ pub type Rule =
 pub spec fn draws_just(packed: Font, given: [Given]) -> Bool {
   (every character in given {
     Code.of(character.code) is some(code)
-      and unpack.rows_of(packed, code) returns some(rows)
-      and rows == character.rows
+      and unpack.character_of(packed, code) returns some(drawn)
+      and drawn.rows == character.rows
   })
     and every code: Code {
-      given.any(character => character.code == code) or unpack.rows_of(packed, code) returns none
+      given.any(character => character.code == code)
+        or unpack.character_of(packed, code) returns none
     }
 }
 
@@ -60,7 +61,7 @@ pub fn pack(given: Cuttings, depth_limit: DepthLimit) -> List<u8> {
   // A font with no characters is of no use, and would replace one that is.
   proved require given.count() > 0
   claim font.open(result) returns packed
-    and any code: Code { unpack.rows_of(packed, code) returns some(_) }
+    and any code: Code { unpack.character_of(packed, code) returns some(_) }
 
   claim broken_rule(result, given, depth_limit) is none
   claim font.open(result) returns packed
@@ -77,7 +78,7 @@ pub fn pack(given: Cuttings, depth_limit: DepthLimit) -> List<u8> {
 
   prove font.open(file) returns packed
     and Code.of(given.given()[0].code) is some(code)
-    and unpack.rows_of(packed, code) returns some(_)
+    and unpack.character_of(packed, code) returns some(_)
   file
 }
 

@@ -97,6 +97,7 @@ fn self_similar_sheet(cell: Cell, seed: u32) -> Sheet {
     cell,
     characters: List.filled_by(3 * bitmaps.size, code => sheet.Character {
       code,
+      width: cell.width,
       rows: bitmaps[code / 3],
     }),
   }

@@ -32,7 +32,7 @@ pub fn noisy_sheet(cell: Cell, count: Size, seed: u32) -> Sheet {
       for edit row in rows { row &= rng.next() }
     }
 
-    characters.push(Character { code, rows })
+    characters.push(Character { code, width: cell.width, rows })
     code += if rng.chance(0.2) { rng.between(2, 9) } else { 1 }
   }
 
@@ -88,7 +88,7 @@ pub fn joined(given: Cuttings) -> Sheet {
       for y, row in given.shapes.rows_of(piece.shape) { rows[piece.y + y] |= row << piece.x }
     }
 
-    Character { code: given.code_of(i), rows }
+    Character { code: given.code_of(i), width: given.cell.width, rows }
   })
 
   Sheet { cell: given.cell, characters }
@@ -101,8 +101,8 @@ pub fn drawn_sheet(file: [u8]) -> Sheet {
   packed = font.open(file)
   characters = packed.codes().map(code => {
     var canvas = [u64(0); max_side]
-    _ = packed.draw(code, edit canvas)
-    Character { code, rows: canvas[..packed.cell.height] }
+    width = packed.draw(code, edit canvas) else panic("the font lists it")
+    Character { code, width, rows: canvas[..packed.cell.height] }
   })
 
   Sheet { cell: packed.cell, characters }

@@ -37,7 +37,7 @@ fn stamped(code: Int, stamps: [(Str, Int, Int)]) -> Character {
     for i, row in picture(text) { rows[y + i] ^= row << x }
   }
 
-  Character { code, rows }
+  Character { code, width: 32, rows }
 }
 
 test "a component is recognized in a new position" {
@@ -79,7 +79,7 @@ fn crowded_sheet(seed: u32) -> Sheet {
       rows[rng.below(cell.height)] ^= u64(1) << rng.below(cell.width)
     }
 
-    Character { code, rows }
+    Character { code, width: cell.width, rows }
   })
 
   Sheet { cell, characters }

@@ -1,6 +1,6 @@
 // Says what's in a packed font, and how a character is built.
 
-import ./bitmap { has_pixel }
+import ./bitmap { Side, has_pixel }
 import ./design { Design, max_depth_limit }
 import ./ledger
 import ./marks as mark_kinds { Mark }
@@ -61,16 +61,16 @@ fn columns<T: Shown>(values: [T]) -> Text { values.map(value => "{value}".pad_st
 
 // Maps which placement draws each pixel, and lists the marks. They have to be those of a character
 // that draws without an error.
-pub fn explain(font: Design, marks: [Mark]) -> List<Text> {
+pub fn explain(font: Design, marks: [Mark], width: Side) -> List<Text> {
   placements = marks.filter(mark => mark.ink is :part(_))
   corrections = marks.filter(mark => mark.ink is not :part(_))
-  var lines = pixel_map(font, placements, corrections)
+  var lines = pixel_map(font, placements, corrections, width)
   for i, mark in placements { list_mark(font, mark, "{letter(i)} ", edit lines) }
   for mark in corrections { list_mark(font, mark, "± ", edit lines) }
   lines
 }
 
-fn pixel_map(font: Design, placements: [Mark], corrections: [Mark]) -> List<Text> {
+fn pixel_map(font: Design, placements: [Mark], corrections: [Mark], width: Side) -> List<Text> {
   drawn = ink_of(font, placements + corrections)
   var grid = List.filled(font.cell.height, List.filled(font.cell.width, Char('.')))
   for i, mark in placements {
@@ -83,7 +83,7 @@ fn pixel_map(font: Design, placements: [Mark], corrections: [Mark]) -> List<Text
     grid[y][x] = if has_pixel(drawn, x, y) { '+' } else { '-' }
   })
 
-  grid.map(row => row.map(symbol => "{symbol}").join(" "))
+  grid.map(row => row[..width].map(symbol => "{symbol}").join(" "))
 }
 
 // The letters start again after Z.

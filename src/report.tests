@@ -15,7 +15,7 @@ fn sample() -> Design {
 }
 
 test "explain shows where each pixel comes from" {
-  expect explain(sample(), sample().recipes.marks).join("\n") == """
+  expect explain(sample(), sample().recipes.marks, 8).join("\n") == """
     + . . - A . . .
     . . . A . . A A
     B B . . . . A .

@@ -13,12 +13,12 @@ import ./bitmap { Canvas, Cell, Side, full_row, max_side }
 pub const max_code = 0x10FFFF
 
 pub type Code = Int where 0 <= it <= max_code
-pub data Character { code: Code, rows: List<u64> }
+pub data Character { code: Code, width: Side, rows: List<u64> }
 
 // A character as the sheet gives it, for proofs.
 pub spec data Given { code: Int, rows: List<u64> }
 
-// The characters are in rising order of their codes, and each has the cell's size.
+// The characters are in rising order of their codes, and each has the cell's height.
 pub data Sheet { cell: Cell, characters: List<Character> }
 
 pub table Problem | message: LogLine {
@@ -187,13 +187,13 @@ inline fn digit_value(byte: u8) -> Int {
 
 pub fn Sheet.to_text(self) -> List<u8> {
   var lines = Lines(@cell, @characters.size)
-  for character in @characters { lines.add(character.code, character.rows) }
+  for character in @characters { lines.add(character.code, character.width, character.rows) }
   concat([size_line(@cell), lines.text()])
 }
 
 pub fn size_line(cell: Cell) -> Text { "size {cell.width}x{cell.height}\n" }
 
-pub fn longest_line(cell: Cell) -> Int { "10FFFF:\n".size + cell.height * digits_per_row(cell) }
+pub fn longest_line(cell: Cell) -> Int { "10FFFF/63:\n".size + cell.height * digits_per_row(cell) }
 
 // A buffer that characters' lines are written to.
 pub type Lines { cell: Cell, buffer: List<u8>, size: Size, packed: PackedRows = [0; packed_size] }
@@ -221,11 +221,12 @@ pub fn Lines.text(self) -> [u8] { @buffer[..@size] }
 
 pub fn Lines.clear(edit self) { @size = 0 }
 
-pub fn Lines.add(edit self, code: Code, rows: [u64]) {
+pub fn Lines.add(edit self, code: Code, width: Side, rows: [u64]) {
   @size += put_line(
     code,
+    if width == @cell.width { none } else { width },
     rows[..@cell.height],
-    @cell.width.ceil_div(8),
+    width.ceil_div(8),
     edit @packed,
     edit @buffer[@size..],
   )
@@ -234,6 +235,7 @@ pub fn Lines.add(edit self, code: Code, rows: [u64]) {
 // Returns the size of the line.
 simd fn put_line(
   code: Code,
+  stated_width: Side?,
   rows: [u64],
   row_size: Int,
   edit packed: PackedRows,
@@ -248,9 +250,16 @@ simd fn put_line(
     line[code_size - 1 - i] = "0123456789ABCDEF"[(code >> (4 * i)) & 15]
   }
 
-  line[code_size] = ':'
+  var colon_at = code_size
+  if stated_width is some(width) {
+    stated = "/{width}"
+    line[colon_at..][..stated.size].copy_from(stated.bytes)
+    colon_at += stated.size
+  }
 
-  edit digits = line[code_size + 1..]
+  line[colon_at] = ':'
+
+  edit digits = line[colon_at + 1..]
   size = rows.size * row_size
   for at in 0..size by vector_size {
     edit out = digits[2 * at..2 * (at + vector_size)]
@@ -261,7 +270,7 @@ simd fn put_line(
   }
 
   digits[2 * size] = '\n'
-  code_size + 2 * size + 2
+  colon_at + 2 * size + 2
 }
 
 fn digits_per_row(cell: Cell) -> Int { 2 * cell.width.ceil_div(8) }

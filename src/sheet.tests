@@ -15,7 +15,7 @@ test "a sheet needs a character, even if that has no ink" {
   ) fails NoCharacters {}
   expect parse("20:{"0".repeat(64)}") == Sheet {
     cell: Cell { width: 16, height: 16 },
-    characters: [Character { code: 0x20, rows: List.filled(16, 0) }],
+    characters: [Character { code: 0x20, width: 16, rows: List.filled(16, 0) }],
   }
 }
 

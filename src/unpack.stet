@@ -13,7 +13,7 @@ import ./font { Font, MarkHead }
 import ./layout
 import ./marks { Mark, Patch }
 import ./painter { Painter }
-import ./sheet { Code, Lines }
+import ./sheet { Character, Code, Lines }
 import ./sizes { listed_in }
 
 // Text is made a few pieces at a time, on all cores. Each is small enough to stay in the cache.
@@ -38,8 +38,8 @@ pub fn print<E>(painter: Painter, add: fn([u8]) fails E | Damaged) {
       var canvas = [u64(0); max_side]
       for page in start..min(start + piece_pages, painter.directory.page_count()) {
         painter.directory.each_code(page, code => {
-          _ = painter.draw(code, edit canvas)
-          lines.add(code, canvas)
+          width = painter.draw(code, edit canvas) else panic("the directory lists it")
+          lines.add(code, width, canvas)
         })
       }
     })
@@ -66,12 +66,13 @@ pub fn verify(painter: Painter) {
   })
 }
 
-pub fn rows_of(packed: Font, code: Code) -> List<u64>? {
+pub fn character_of(packed: Font, code: Code) -> Character? {
   claim never panics
   claim terminates
 
   var canvas = [u64(0); max_side]
-  if packed.draw(code, edit canvas) is not none { copy canvas[..packed.cell.height] } else { none }
+  width = try packed.draw(code, edit canvas)
+  Character { code, width, rows: canvas[..packed.cell.height] }
 }
 
 // Whether a design has just the font's widths, and its marks, in order, each priced at the bits

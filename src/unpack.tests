@@ -16,17 +16,26 @@ test "a design reads back as it was written, and draws as the plain version does
 test "a sheet is printed in order, across many pieces and gaps in its codes" {
   cell = Cell { width: 64, height: 64 }
   codes = [0, 63, 64] + List.filled_by(300, i => 0xFF00 + 5 * i) + [0x20000]
+  is_narrow = each(false, true)
   written = plain.Design {
     cell,
     depth_limit: 1,
-    recipes: codes.map(code => Recipe { code, marks: [pixel(code % 64, code % 61)] }),
+    recipes: codes.map(code => Recipe {
+      code,
+      marks: [pixel(code % 64, code % 61)],
+      width: if is_narrow { 1 + code % 64 } else { none },
+    }),
   }
 
   file = writer.write(from_plain(written))
   var text = List<u8>()
   print(Painter(font.open(file)), piece => text.extend(piece))
   bitmaps = plain_draw(written)
-  characters =
-    List.filled_by(codes.size, i => plain_sheet.Character { code: codes[i], rows: bitmaps[i] })
+  characters = List.filled_by(codes.size, i => plain_sheet.Character {
+    code: codes[i],
+    width: written.recipes[i].width else 64,
+    rows: bitmaps[i],
+  })
+
   expect text == plain_sheet.Sheet { cell, characters }.to_text()
 }

@@ -3,9 +3,9 @@
 import /src/bitmap { Cell, Side, full_row, max_side }
 import /src/sheet { BadLine, Code, NoCharacters, Problem }
 
-pub data Character { code: Code, rows: List<u64> }
+pub data Character { code: Code, width: Side, rows: List<u64> }
 
-// The characters are in rising order of their codes, and each has the cell's size.
+// The characters are in rising order of their codes, and each has the cell's height.
 pub data Sheet { cell: Cell, characters: List<Character> }
 
 const default_cell = Cell { width: 16, height: 16 }
@@ -52,10 +52,10 @@ fn parse_side(digits: [u8]) -> Side? { Side.of(try digits.parse_digits(10)) }
 fn parse_character(line: [u8], cell: Cell) -> Character {
   (code_digits, some(digits)) = line.cut(':') else fail Problem.bad_code
   code = parse_code(code_digits) else fail Problem.bad_code
-  if digits.size != cell.height * digits_per_row(cell) { fail Problem.wrong_length }
+  if digits.size != cell.height * digits_per_row(cell.width) { fail Problem.wrong_length }
 
   var rows = List<u64>()
-  for row_digits in digits.chunks(digits_per_row(cell)) {
+  for row_digits in digits.chunks(digits_per_row(cell.width)) {
     var mirrored = u64(0)
     for i, digit in row_digits {
       value = digit.to_digit(16) else fail Problem.not_hex
@@ -67,16 +67,18 @@ fn parse_character(line: [u8], cell: Cell) -> Character {
     rows.push(row)
   }
 
-  Character { code, rows }
+  Character { code, width: cell.width, rows }
 }
 
 pub fn Sheet.to_text(self) -> List<u8> {
   var text = "size {@cell.width}x{@cell.height}\n".into_bytes()
   for character in @characters {
-    text.extend("{code_text(character.code)}:")
+    text.extend(code_text(character.code))
+    if character.width != @cell.width { text.extend("/{character.width}") }
+    text.push(':')
     for row in character.rows {
       mirrored = row.reverse_bits()
-      for i in 0..digits_per_row(@cell) {
+      for i in 0..digits_per_row(character.width) {
         text.push("0123456789ABCDEF"[Int((mirrored >> digit_shift(i)) & 15)])
       }
     }
@@ -87,7 +89,7 @@ pub fn Sheet.to_text(self) -> List<u8> {
   text
 }
 
-fn digits_per_row(cell: Cell) -> Int { 2 * cell.width.ceil_div(8) }
+fn digits_per_row(width: Side) -> Int { 2 * width.ceil_div(8) }
 
 // Where a row's nth digit goes in a word whose highest bit is the leftmost pixel.
 fn digit_shift(n: Int) -> Int { max_side - 4 - 4 * n }

@@ -25,11 +25,11 @@ proof fn nothing_is_left(packed: Font, given: Given, drawn: Canvas) {
 
 proof fn drawing_one(packed: Font, given: Given, code: Code) {
   require entries.is_indexed(packed), has_bitmap(packed, given), code == given.code
-  claim unpack.rows_of(packed, code) returns some(rows) and rows == given.rows
+  claim unpack.character_of(packed, code) returns some(drawn) and drawn.rows == given.rows
 
-  if unpack.rows_of(packed, code) returns some(rows) {
-    prove every y in 0..rows.size { rows[y] == given.rows[y] } by {
-      bitmap.same_pixels_same_row(rows[y], given.rows[y])
+  if unpack.character_of(packed, code) returns some(drawn) {
+    prove every y in 0..drawn.rows.size { drawn.rows[y] == given.rows[y] } by {
+      bitmap.same_pixels_same_row(drawn.rows[y], given.rows[y])
     }
   }
 }
@@ -44,8 +44,8 @@ proof fn drawing_just(packed: Font, given: [Given]) {
 
   prove every character in given {
     Code.of(character.code) is some(code)
-      and unpack.rows_of(packed, code) returns some(rows)
-      and rows == character.rows
+      and unpack.character_of(packed, code) returns some(drawn)
+      and drawn.rows == character.rows
   } by {
     drawing_one(packed, character, character.code)
   }
