@@ -9,7 +9,7 @@ import ./sheet { Code, Given }
 
 // A character's pieces are those from `start` on, in the reading order of their first pixels.
 // Only proofs can see the bitmap that they were cut from, and it takes no memory.
-data Character { code: u32, count: u32, start: Size, bitmap: ProofOnly<List<u64>> }
+data Character { code: u32, width: u8, count: u16, start: Size, bitmap: ProofOnly<List<u64>> }
 
 pub type Cuttings {
   pub readonly cell: Cell,
@@ -33,6 +33,8 @@ pub fn Cuttings.new(cell: Cell) -> Cuttings {
 pub fn Cuttings.count(self) -> Size { @characters.size }
 
 pub fn Cuttings.code_of(self, index: Int) -> Code { Int(@characters[index].code) }
+
+pub fn Cuttings.width_of(self, index: Int) -> Side { Int(@characters[index].width) }
 
 pub fn Cuttings.pieces_of(self, index: Int) -> [Placed] {
   character = @characters[index]
@@ -122,9 +124,9 @@ pub fn Batch.new(cell: Cell) -> Batch {
 }
 
 // The bitmap itself isn't kept, so this checks that the pieces which are kept add up to it.
-pub simd fn Batch.add(edit self, code: Code, rows: Canvas) {
+pub simd fn Batch.add(edit self, code: Code, width: Side, rows: Canvas) {
   claim @cell == old @cell
-  claim @given() == (old self).given() + [Given { code, rows: rows[..@cell.height] }]
+  claim @given() == (old self).given() + [Given { code, width, rows: rows[..@cell.height] }]
 
   (start, height) = (@pile.pieces.size, @cell.height)
   spec earlier = @pile.laid()
@@ -132,8 +134,14 @@ pub simd fn Batch.add(edit self, code: Code, rows: Canvas) {
   if not bitmap.is_blank(missing, height) { panic("a character's pieces don't add up to it") }
 
   proof still_add_up(@characters, earlier, @pile.laid(), height)
-  count = u32(@pile.pieces.size - start)
-  @characters.push(Character { code: u32(code), count, start, bitmap: proof_only(rows[..height]) })
+  count = u16(@pile.pieces.size - start)
+  @characters.push(Character {
+    code: u32(code),
+    width: u8(width),
+    count,
+    start,
+    bitmap: proof_only(rows[..height]),
+  })
 }
 
 // Adds a bitmap's pieces, and returns the pixels that they get wrong.

@@ -236,9 +236,9 @@ inline fn Findings.add_line(edit self, line: [u8], edit rows: Canvas) {
       none
     }
 
-    if read is some(code) {
+    if read is some((code, width)) {
       @codes.push(Sighting { code, line: @line_count })
-      @batch.add(code, rows)
+      @batch.add(code, width, rows)
     }
   }
 

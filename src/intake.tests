@@ -1,5 +1,5 @@
 import random
-import ./pictures { joined, noisy_sheet }
+import ./pictures { joined, narrowed, noisy_sheet }
 import ./plain/sheet as plain_sheet
 
 // Reads the text in pieces of this size. Returns the sheet as it would be unpacked, or the mistake.
@@ -22,6 +22,7 @@ test "it doesn't matter where the text is split" {
     "\n# A comment\r\n size 9x2\r\n\r\n4e00:8080c000\n\n41:00000000\n",
     "1:{"0f".repeat(32)}\n# No size\n0:{"80".repeat(32)}",
     "size 4x1\n41:F0\n42:F0\n\n41:00\nsize 4x1\n",
+    "size 12x1\n41/10:8040\n42/2:C0\n43:FFF0\n44/12:0010",
     "# Only a comment\nsize 4x",
   )
   expect outcome(text, each(1..20)) == plain_outcome(text)
@@ -36,6 +37,15 @@ test "every byte is a digit or a mistake, as in the plain version" {
 test "a sheet with random mistakes is read as in the plain version" (cell: Cell, seed: u32) {
   var rng = random.new(seed), text = noisy_sheet(cell, 4, seed).to_text()
   for _ in 0..rng.below(4) { text[rng.below(text.size)] = "01Ff9g:# \n"[rng.below(10)] }
+  expect outcome(text, rng.between(1, text.size)) == plain_outcome(text)
+}
+
+test "a sheet with widths and random mistakes is read as in the plain version" (
+  cell: Cell,
+  seed: u32,
+) {
+  var rng = random.new(seed), text = narrowed(noisy_sheet(cell, 4, seed), seed).to_text()
+  for _ in 0..rng.below(4) { text[rng.below(text.size)] = "018F/g:# \n"[rng.below(10)] }
   expect outcome(text, rng.between(1, text.size)) == plain_outcome(text)
 }
 

@@ -42,6 +42,38 @@ test "a packed font unpacks to its sheet, and draws each character" with scenari
   })
 }
 
+const mixed_sheet = """
+  size 10x4
+  4E8C/10:7F0000000000FF80
+  6f/4:00e0a0e0
+  0069/2:80008080
+  0020/2:00000000
+  4E00:0000FF8000000000
+  """
+
+test "characters keep their widths, which are only written where they're needed" with scenarios {
+  with_tool(() => {
+    write_file("mixed.hex", mixed_sheet)
+    expect run_command("pack mixed.hex -o mixed.font") == CommandResult {}
+    expect run_command("unpack mixed.font").stdout
+      == "size 10x4\n0020/2:00000000\n0069/2:80008080\n006F/4:00E0A0E0\n4E00:0000FF8000000000\n4E8C:7F0000000000FF80\n"
+    expect run_command("info mixed.font").stdout
+      .contains(" 14 bytes as plain bitmaps: 5 characters of up to 10x4\n")
+
+    write_file("spill.hex", "size 10x4\n006F/4:00E0A0E0\n0069/2:8000A080\n")
+    expect run_command("pack spill.hex -o spill.font")
+      == refused("line 3: the bitmap has a pixel beyond its width")
+  })
+}
+
+test "stating the cell's own width doesn't change the font" with scenarios {
+  with_tool(() => {
+    write_file("stated.hex", small_sheet.replace(":", "/4:"))
+    expect run_command("pack stated.hex -o stated.font") == CommandResult {}
+    expect read_file_bytes("stated.font") == read_file_bytes("small.font")
+  })
+}
+
 const real_sheet: [u8] = embed "samples/dejavu.hex"
 
 // That sheet as it was once packed. A separate reader, written from layout.stet, drew the same.

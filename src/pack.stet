@@ -28,11 +28,13 @@ pub type Rule =
   | every_part_pays
   | nests_within_limit
 
-// Whether `Font.draw` draws each given character pixel for pixel, and finds no other.
+// Whether `Font.draw` draws each given character at its width and pixel for pixel, and finds no
+// other.
 pub spec fn draws_just(packed: Font, given: [Given]) -> Bool {
   (every character in given {
     Code.of(character.code) is some(code)
       and unpack.character_of(packed, code) returns some(drawn)
+      and drawn.width == character.width
       and drawn.rows == character.rows
   })
     and every code: Code {
@@ -175,7 +177,8 @@ simd fn each_draws_as_given(painter: Painter, given: Cuttings, start: Int, end: 
 
   var canvas = [u64(0); max_side]
   for i in start..end {
-    if (painter.draw(given.code_of(i), edit canvas) catch _ { none }) is none { return false }
+    width = painter.draw(given.code_of(i), edit canvas) catch _ { none }
+    if width != given.width_of(i) { return false }
     spec drawn = canvas
     given.flip(i, edit canvas)
     if not bitmap.is_blank(canvas, given.cell.height) { return false }

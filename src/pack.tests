@@ -4,7 +4,7 @@ import ./designs
 import ./intake
 import ./invent { invent }
 import ./layout
-import ./pictures { cut_up, drawn_sheet, noisy_sheet }
+import ./pictures { cut_up, drawn_sheet, narrowed, noisy_sheet }
 import ./plain/design as plain { Mark, Recipe, pixel, place }
 import ./plain/pack as plain_pack
 import ./plain/sheet as plain_sheet
@@ -13,7 +13,8 @@ import ./sheet { Sheet }
 fn read_back(packed: font.Font) -> plain.Design { designs.to_plain(unpack.to_design(packed)) }
 
 test "noise of any size is drawn as given" (cell: Cell, depth_limit: DepthLimit, seed: u32) {
-  given = noisy_sheet(cell, 3, seed)
+  noise = noisy_sheet(cell, 3, seed)
+  given = each(noise, narrowed(noise, seed))
   expect drawn_sheet(pack(cut_up(given), depth_limit)) == given
 }
 
@@ -43,9 +44,9 @@ fn check_dot(parts: List<List<Mark>>, mark: Mark) -> Rule? {
   )
 }
 
-test "the check notices a wrong code or cell" {
+test "the check notices a wrong code, width or cell" {
   file = pack(intake.read_all("size 8x1\n41:80"), 4)
-  other = each("size 8x1\n42:80", "size 7x1\n41:80", "size 8x2\n41:8000")
+  other = each("size 8x1\n42:80", "size 8x1\n41/7:80", "size 7x1\n41:80", "size 8x2\n41:8000")
   expect broken_rule(file, intake.read_all(other), 4) == :draws_as_given
 }
 
@@ -137,4 +138,23 @@ test "noise packs to the plain version's bytes" (cell: Cell, limit: DepthLimit, 
 
 test "groups at many levels pack to the plain version's bytes" (cell: Cell, seed: u32) {
   expect_plain_font(self_similar_sheet(cell, seed), 1 + Int(seed % 3))
+}
+
+test "a script with widths packs to the plain version's bytes, and every part is worth keeping" {
+  given = narrowed(invent(150, each(16, 23), 5), 1)
+  expect_plain_font(given, 4)
+  written = read_back(font.open(pack(cut_up(given), 4)))
+  expect written.parts.size > 5
+  for part in 0..written.parts.size { expect designs.growth_without(written, part) > 0 }
+}
+
+test "widths change no part or mark, and cost under a byte a character" {
+  given = narrowed(invent(2000, each(16, 64), 5), 1)
+  var padded = copy given
+  for edit character in padded.characters { character.width = given.cell.width }
+
+  (file, padded_file) = (pack(cut_up(given), 4), pack(cut_up(padded), 4))
+  expect file.size - padded_file.size < 2000
+  expect Design { ..unpack.to_design(font.open(file)), widths: [] }
+    == unpack.to_design(font.open(padded_file))
 }

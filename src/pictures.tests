@@ -39,6 +39,18 @@ pub fn noisy_sheet(cell: Cell, count: Size, seed: u32) -> Sheet {
   Sheet { cell, characters }
 }
 
+// Cuts most characters down to a random width. Many are 8 wide, as in Unifont.
+pub fn narrowed(take sheet: Sheet, seed: u32) -> Sheet {
+  var rng = random.new(seed), cut = sheet
+  for edit character in cut.characters {
+    character.width =
+      min(character.width, [max_side, 8, rng.between(1, character.width)][min(rng.below(4), 2)])
+    for edit row in character.rows { row &= full_row(character.width) }
+  }
+
+  cut
+}
+
 pub fn piece_of(text: Str) -> Piece { plain_bitmap.crop(picture(text)) else panic("no ink") }
 
 pub fn patch_of(text: Str) -> plain.Mark { plain.patch(piece_of(text)) }
@@ -88,7 +100,7 @@ pub fn joined(given: Cuttings) -> Sheet {
       for y, row in given.shapes.rows_of(piece.shape) { rows[piece.y + y] |= row << piece.x }
     }
 
-    Character { code: given.code_of(i), width: given.cell.width, rows }
+    Character { code: given.code_of(i), width: given.width_of(i), rows }
   })
 
   Sheet { cell: given.cell, characters }

@@ -2,9 +2,11 @@
 //
 //   size 8x3
 //   0041:18247E
+//   0069/2:800080
 //
 // Each line has a code point and its rows from the top, in hex. A row is padded with zeros to whole
-// bytes, and its highest bit is the leftmost pixel. Without a size line, the cell is 16x16.
+// bytes, and its highest bit is the leftmost pixel. Without a size line, the cell is 16x16. A
+// character is as wide as the cell, unless its code is followed by a width.
 
 part proofs/sheet
 
@@ -16,20 +18,23 @@ pub type Code = Int where 0 <= it <= max_code
 pub data Character { code: Code, width: Side, rows: List<u64> }
 
 // A character as the sheet gives it, for proofs.
-pub spec data Given { code: Int, rows: List<u64> }
+pub spec data Given { code: Int, width: Int, rows: List<u64> }
 
 // The characters are in rising order of their codes, and each has the cell's height.
 pub data Sheet { cell: Cell, characters: List<Character> }
 
-pub table Problem | message: LogLine {
-  bad_size        | "expected a size from 1x1 to 64x64"
-  late_size       | "the size has to come first, and only once"
-  ends_in_cr      | "lines have to end in LF or CR LF, and this one ends in CR"
-  bad_code        | "expected a code point in hex, up to 10FFFF, and a colon"
-  repeated_code   | "this code point already has a bitmap"
-  wrong_length    | "the bitmap has the wrong number of digits for the size"
-  not_hex         | "the bitmap isn't in hex"
-  ink_in_padding  | "the bitmap has a pixel beyond the cell's width"
+pub table Problem        | message: LogLine {
+  bad_size               | "expected a size from 1x1 to 64x64"
+  late_size              | "the size has to come first, and only once"
+  ends_in_cr             | "lines have to end in LF or CR LF, and this one ends in CR"
+  bad_code               | "expected a code point in hex, up to 10FFFF, and a colon"
+  repeated_code          | "this code point already has a bitmap"
+  bad_width              | "expected a width in decimal, from 1 to the cell's width"
+  wrong_length           | "the bitmap has the wrong number of digits for the size"
+  wrong_length_for_width | "the bitmap has the wrong number of digits for its width"
+  not_hex                | "the bitmap isn't in hex"
+  ink_in_padding         | "the bitmap has a pixel beyond the cell's width"
+  ink_beyond_width       | "the bitmap has a pixel beyond its width"
 }
 
 pub data BadLine { number: Int, problem: Problem }
@@ -86,9 +91,9 @@ pub spec fn row_from(digits: [u8], count: Int) -> u64 {
     | if digits_have(digits, count - 1) { u64(1) <<% (count - 1) } else { 0 }
 }
 
-pub spec fn rows_from(digits: [u8], cell: Cell) -> [u64] {
-  size = 2 * cell.width.ceil_div(8)
-  range_list(0, cell.height)
+pub spec fn rows_from(digits: [u8], width: Int, height: Int) -> [u64] {
+  size = 2 * width.ceil_div(8)
+  range_list(0, height)
     .map(y => row_from(digits.slice(y * size, y * size + size) else [], max_side))
 }
 
@@ -96,19 +101,32 @@ pub spec fn rows_from(digits: [u8], cell: Cell) -> [u64] {
 // refused.
 pub spec fn character_on(line: [u8], cell: Cell) -> [Given] {
   if not has_character(line) { return [] }
-  (code, digits) = line.trim().cut(':')
-  [Given { code: code.parse_digits(16) else -1, rows: rows_from(digits else [], cell) }]
+  (label, digits) = line.trim().cut(':')
+  (code, stated) = label.cut('/')
+  width = if stated is some(decimal) { decimal.parse_digits(10) else 0 } else { cell.width }
+  [
+    Given {
+      code: code.parse_digits(16) else -1,
+      width,
+      rows: rows_from(digits else [], width, cell.height),
+    },
+  ]
 }
 
 pub spec fn characters_on(lines: [[u8]], cell: Cell) -> [Given] {
   lines.flat_map(line => character_on(line, cell))
 }
 
-// Reads a line that comes after the cell is known. Returns its code, or none if it's blank.
-pub fn read_character(line: [u8], cell: Cell, edit rows: Canvas) -> Code? {
+// Reads a line that comes after the cell is known. Returns its code and width, or none if it's
+// blank.
+pub fn read_character(line: [u8], cell: Cell, edit rows: Canvas) -> (Code, Side)? {
   claim if succeeds {
     character_on(line, cell)
-      == if result is some(code) { [Given { code, rows: rows[..cell.height] }] } else { [] }
+      == if result is some((code, width)) {
+        [Given { code, width, rows: rows[..cell.height] }]
+      } else {
+        []
+      }
   }
 
   match kind_of(line) {
@@ -118,18 +136,28 @@ pub fn read_character(line: [u8], cell: Cell, edit rows: Canvas) -> Code? {
     :character => {}
   }
 
-  (code_digits, some(digits)) = line.trim().cut(':') else fail Problem.bad_code
+  (label, some(digits)) = line.trim().cut(':') else fail Problem.bad_code
+  (code_digits, stated) = label.cut('/')
   code = parse_code(code_digits) else fail Problem.bad_code
-  if digits.size != cell.height * digits_per_row(cell) { fail Problem.wrong_length }
-  if read_rows(digits, cell, edit rows) { return code }
-
-  // Of two mistakes, the one in the earlier row is reported.
-  for y, row_digits in digits.chunks(digits_per_row(cell)).list() {
-    if not row_digits.all(is_hex_digit) { fail Problem.not_hex }
-    if rows[y] > full_row(cell.width) { break }
+  width = if stated is some(decimal) {
+    parse_width(decimal, cell) else fail Problem.bad_width
+  } else {
+    cell.width
   }
 
-  fail Problem.ink_in_padding
+  if digits.size != cell.height * digits_per_row(width) {
+    fail if stated is none { Problem.wrong_length } else { Problem.wrong_length_for_width }
+  }
+
+  if read_rows(digits, width, cell.height, edit rows) { return (code, width) }
+
+  // Of two mistakes, the one in the earlier row is reported.
+  for y, row_digits in digits.chunks(digits_per_row(width)).list() {
+    if not row_digits.all(is_hex_digit) { fail Problem.not_hex }
+    if rows[y] > full_row(width) { break }
+  }
+
+  fail if stated is none { Problem.ink_in_padding } else { Problem.ink_beyond_width }
 }
 
 pub fn parse_code(digits: [u8]) -> Code? { Code.of(try digits.parse_digits(16)) }
@@ -141,12 +169,17 @@ fn parse_cell(text: [u8]) -> Cell? {
   Cell { width: try parse_side(width), height: try parse_side(try height) }
 }
 
+fn parse_width(digits: [u8], cell: Cell) -> Side? {
+  width = try parse_side(digits)
+  if width <= cell.width { width } else { none }
+}
+
 fn parse_side(digits: [u8]) -> Side? { Side.of(try digits.parse_digits(10)) }
 
 // Returns false if a digit isn't hex, or a row has ink in its padding.
-simd fn read_rows(digits: [u8], cell: Cell, edit rows: Canvas) -> Bool {
-  require digits.size <= 2 * 8 * max_side, digits.size == cell.height * digits_per_row(cell)
-  claim if result { rows[..cell.height] == rows_from(digits, cell) }
+simd fn read_rows(digits: [u8], width: Side, height: Side, edit rows: Canvas) -> Bool {
+  require digits.size <= 2 * 8 * max_side, digits.size == height * digits_per_row(width)
+  claim if result { rows[..height] == rows_from(digits, width, height) }
 
   var packed: PackedRows = [0; packed_size], bad_digits = u8(0)
   for i in 0..digits.size / 2 {
@@ -157,19 +190,19 @@ simd fn read_rows(digits: [u8], cell: Cell, edit rows: Canvas) -> Bool {
     packed[i] = pack_digits(left, right)
   }
 
-  row_size = cell.width.ceil_div(8)
+  row_size = width.ceil_div(8)
   var columns = u64(0)
-  for y in 0..cell.height {
+  for y in 0..height {
     invariant if bad_digits == 0 {
-      every done in 0..y { rows[done] == rows_from(digits, cell)[done] }
+      every done in 0..y { rows[done] == rows_from(digits, width, height)[done] }
     }
 
-    proof if bad_digits == 0 { loading_row(packed, digits, cell, y) }
+    proof if bad_digits == 0 { loading_row(packed, digits, width, height, y) }
     rows[y] = packed.load_le64(y * row_size) & full_row(8 * row_size)
     columns |= rows[y]
   }
 
-  bad_digits == 0 and columns <= full_row(cell.width)
+  bad_digits == 0 and columns <= full_row(width)
 }
 
 inline fn pack_digits(left: u8, right: u8) -> u8 {
@@ -193,7 +226,9 @@ pub fn Sheet.to_text(self) -> List<u8> {
 
 pub fn size_line(cell: Cell) -> Text { "size {cell.width}x{cell.height}\n" }
 
-pub fn longest_line(cell: Cell) -> Int { "10FFFF/63:\n".size + cell.height * digits_per_row(cell) }
+pub fn longest_line(cell: Cell) -> Int {
+  "10FFFF/63:\n".size + cell.height * digits_per_row(cell.width)
+}
 
 // A buffer that characters' lines are written to.
 pub type Lines { cell: Cell, buffer: List<u8>, size: Size, packed: PackedRows = [0; packed_size] }
@@ -273,4 +308,4 @@ simd fn put_line(
   colon_at + 2 * size + 2
 }
 
-fn digits_per_row(cell: Cell) -> Int { 2 * cell.width.ceil_div(8) }
+fn digits_per_row(width: Side) -> Int { 2 * width.ceil_div(8) }

@@ -1,4 +1,4 @@
-import ./pictures { noisy_sheet, parse, picture }
+import ./pictures { narrowed, noisy_sheet, parse, picture }
 import ./plain/sheet as plain_sheet
 
 test "the highest bit is the leftmost pixel, and codes are put in order" {
@@ -20,7 +20,8 @@ test "a sheet needs a character, even if that has no ink" {
 }
 
 test "a sheet reads back as it was written" (cell: Cell, seed: u32) {
-  sheet = noisy_sheet(cell, 3, seed)
+  noise = noisy_sheet(cell, 3, seed)
+  sheet = each(noise, narrowed(noise, seed))
   expect parse(sheet.to_text()) == sheet
   expect plain_sheet.parse(sheet.to_text()).to_text() == sheet.to_text()
 }
@@ -63,4 +64,32 @@ test "each mistake is reported with its line" {
   expect parse("size 8x1\n41:000") fails BadLine { number: 2, problem: :wrong_length }
   expect parse("size 8x1\n41:0G") fails BadLine { number: 2, problem: :not_hex }
   expect parse("size 7x1\n41:01") fails BadLine { number: 2, problem: :ink_in_padding }
+}
+
+test "a line may give a width, and its rows are padded to whole bytes of that" {
+  sheet = parse("size 10x2\n41/08:8101\n42/9:80800000\n43/10:00408000\n44/1:0080")
+  expect sheet.characters.map(character => character.width) == [8, 9, 10, 1]
+  expect sheet.characters[0].rows == picture("#......# .......#")
+  expect sheet.to_text()
+    == "size 10x2\n0041/8:8101\n0042/9:80800000\n0043:00408000\n0044/1:0080\n".bytes
+}
+
+test "a bad width is reported with its line" {
+  width = each("", "0", "11", "65", "-1", "+2", " 2", "2 ", "A", "2/2", "99999999999999999999")
+  expect parse("size 10x1\n41/{width}:00") fails BadLine { number: 2, problem: :bad_width }
+}
+
+test "a bitmap has to suit its own width" {
+  expect parse("size 10x1\n{each("41/8:0000", "41/9:00", "41/2:")}") fails BadLine {
+    number: 2,
+    problem: :wrong_length_for_width,
+  }
+
+  expect parse("size 10x1\n{each("41/2:20", "41/9:0040")}") fails BadLine {
+    number: 2,
+    problem: :ink_beyond_width,
+  }
+
+  expect parse("size 10x1\n41/2:00\n41:0000") fails BadLine { number: 3, problem: :repeated_code }
+  expect parse("size 10x1\n/2:00") fails BadLine { number: 2, problem: :bad_code }
 }

@@ -30,6 +30,7 @@ pub fn first_design(given: Sheet, depth_limit: DepthLimit) -> Design {
     recipes = parallel.map(given.characters, character => Recipe {
       code: character.code,
       marks: cover(known, character.rows),
+      width: if character.width < given.cell.width { character.width } else { none },
     })
   }
 

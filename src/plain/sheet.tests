@@ -50,12 +50,20 @@ fn parse_cell(text: [u8]) -> Cell? {
 fn parse_side(digits: [u8]) -> Side? { Side.of(try digits.parse_digits(10)) }
 
 fn parse_character(line: [u8], cell: Cell) -> Character {
-  (code_digits, some(digits)) = line.cut(':') else fail Problem.bad_code
+  (label, some(digits)) = line.cut(':') else fail Problem.bad_code
+  (code_digits, stated) = label.cut('/')
   code = parse_code(code_digits) else fail Problem.bad_code
-  if digits.size != cell.height * digits_per_row(cell.width) { fail Problem.wrong_length }
+  var width = cell.width
+  if stated is some(decimal) {
+    width = parse_side(decimal) else fail Problem.bad_width
+    if width > cell.width { fail Problem.bad_width }
+    if digits.size != cell.height * digits_per_row(width) { fail Problem.wrong_length_for_width }
+  } else if digits.size != cell.height * digits_per_row(width) {
+    fail Problem.wrong_length
+  }
 
   var rows = List<u64>()
-  for row_digits in digits.chunks(digits_per_row(cell.width)) {
+  for row_digits in digits.chunks(digits_per_row(width)) {
     var mirrored = u64(0)
     for i, digit in row_digits {
       value = digit.to_digit(16) else fail Problem.not_hex
@@ -63,11 +71,14 @@ fn parse_character(line: [u8], cell: Cell) -> Character {
     }
 
     row = mirrored.reverse_bits()
-    if row > full_row(cell.width) { fail Problem.ink_in_padding }
+    if row > full_row(width) {
+      fail if stated is none { Problem.ink_in_padding } else { Problem.ink_beyond_width }
+    }
+
     rows.push(row)
   }
 
-  Character { code, width: cell.width, rows }
+  Character { code, width, rows }
 }
 
 pub fn Sheet.to_text(self) -> List<u8> {

@@ -3,7 +3,11 @@
 part of cuttings
 
 spec fn given_of(characters: [Character]) -> [Given] {
-  characters.map(character => Given { code: character.code, rows: character.bitmap })
+  characters.map(character => Given {
+    code: character.code,
+    width: character.width,
+    rows: character.bitmap,
+  })
 }
 
 spec fn laid_out(pieces: [Placed], table: Shapes) -> [Laid] {

@@ -36,14 +36,14 @@ proof fn word_has_its_bytes(packed: PackedRows, at: Int, size: Int, x: Int) {
   prove has_bit(packed.load_le64(at), x) == has_bit(packed[at + x / 8], x % 8)
 }
 
-proof fn loading_row(packed: PackedRows, digits: [u8], cell: Cell, y: Int) {
-  spec size = cell.width.ceil_div(8)
+proof fn loading_row(packed: PackedRows, digits: [u8], width: Side, height: Side, y: Int) {
+  spec size = width.ceil_div(8)
 
-  require digits.size == cell.height * (2 * size),
+  require digits.size == height * (2 * size),
     are_packed(packed, digits, digits.size / 2),
-    0 <= y < cell.height
+    0 <= y < height
 
-  claim packed.load_le64(y * size) & full_row(8 * size) == rows_from(digits, cell)[y]
+  claim packed.load_le64(y * size) & full_row(8 * size) == rows_from(digits, width, height)[y]
 
   at = y * size
   prove 0 <= at and 2 * (at + size) <= digits.size and y * (2 * size) == 2 * at
