@@ -70,6 +70,10 @@ pub spec fn has_characters_of(given: Cuttings, lines: [[u8]]) -> Bool {
   is_permutation(given.given(), characters_on(lines, given.cell))
 }
 
+pub spec fn ends_in_half(lines: [[u8]], cell: Cell) -> Bool {
+  lines.last() is some(line) and sheet.may_be_half(line, cell)
+}
+
 pub fn Intake.new() -> Intake {
   claim result.lines() == [[]]
 
@@ -80,6 +84,9 @@ pub fn Intake.cell(self) -> Cell? { @given?.cell }
 
 pub fn read_all(text: [u8]) -> Cuttings {
   claim if succeeds { has_characters_of(result, without_mark(text).parts('\n')) }
+  claim if succeeds {
+    not ends_in_half(without_mark(text).parts('\n'), result.cell)
+  }
 
   var intake = Intake(), at = 0
   while at < text.size {
@@ -108,7 +115,7 @@ pub fn Intake.add_text(edit self, text: [u8]) {
     proof cutting_first(rest)
     @unfinished.extend(head)
     rest = after else return
-    @end_line()
+    @end_line(had_lf: true)
   }
 }
 
@@ -117,7 +124,7 @@ pub fn Intake.add_scan(edit self, found: Scan) {
 
   @unfinished.extend(found.head)
   tail = found.tail else return
-  @end_line()
+  @end_line(had_lf: true)
   @add_findings(found.findings, found.findings.lines)
   @unfinished.extend(tail)
 }
@@ -128,20 +135,24 @@ pub fn Intake.finish(take self) -> Cuttings {
     has_characters_of(result, unmarked((old self).lines())) and result.count() > 0
   }
 
+  claim if succeeds { not ends_in_half(unmarked((old self).lines()), result.cell) }
   claim if fails NoCharacters(_) {
     every line in unmarked((old self).lines()) { not sheet.has_character(line) }
   }
 
   var intake = self
-  intake.end_line()
+  intake.end_line(had_lf: false)
   var given = take intake.given else fail NoCharacters {}
   if given.count() == 0 { fail NoCharacters {} }
   given.sort_by_code()
   given
 }
 
-fn Intake.end_line(edit self) {
+fn Intake.end_line(edit self, had_lf: Bool) {
   claim if succeeds { @finished == (old self).lines() and @unfinished == [] }
+  claim if succeeds and not had_lf and @given is some(given) {
+    not ends_in_half(unmarked(@finished), given.cell)
+  }
 
   written = replace(edit @unfinished, [])
   is_marked = @lines_read == 0 and written.starts_with(byte_order_mark)
@@ -160,7 +171,7 @@ fn Intake.end_line(edit self) {
 
   var found = no_findings(@cell() else panic("the cell is known by now"))
   var rows = [u64(0); max_side]
-  found.add_line(line, edit rows)
+  found.add_line(line, had_lf, edit rows)
   @add_findings(found, proof_only([written]))
 }
 
@@ -220,18 +231,19 @@ fn read_lines(text: [u8], cell: Cell) -> Findings {
   claim result.lines == text.parts('\n')
 
   var found = no_findings(cell), rows = [u64(0); max_side]
-  for line in text.split('\n') { found.add_line(line, edit rows) }
+  for line in text.split('\n') { found.add_line(line, had_lf: true, edit rows) }
 
   found
 }
 
 // Lines after the first mistake aren't read. `rows` is scratch space.
-inline fn Findings.add_line(edit self, line: [u8], edit rows: Canvas) {
+inline fn Findings.add_line(edit self, line: [u8], had_lf: Bool, edit rows: Canvas) {
   claim @lines == old @lines + [line]
+  claim if @mistake is none and not had_lf { not sheet.may_be_half(line, @batch.cell) }
 
   if @mistake is none {
     @line_count += 1
-    read = sheet.read_character(line, @batch.cell, edit rows) catch problem {
+    read = sheet.read_character(line, had_lf, @batch.cell, edit rows) catch problem {
       @mistake = BadLine { number: @line_count, problem }
       none
     }

@@ -49,6 +49,18 @@ test "a sheet with widths and random mistakes is read as in the plain version" (
   expect outcome(text, rng.between(1, text.size)) == plain_outcome(text)
 }
 
+test "a sheet that's cut short anywhere is refused, or has only whole characters" {
+  half = "3C".repeat(16)
+  text = "size 16x16\n0041:{half}\n0042:{half}{half}\n0043/7:{half}\n0044/15:{half}{half}\n"
+  size = each(1, 32, 37, 1000)
+  expect outcome(text, size) == text
+  for end in "size 16x16\n0".size..text.size {
+    read = outcome(text[..end], size)
+    expect read.starts_with("line ") or text.starts_with(read)
+    expect read == plain_outcome(text[..end])
+  }
+}
+
 table LineEnd | text: Str {
   lf          | "\n"
   cr_lf       | "\r\n"
@@ -93,6 +105,8 @@ table Sample | text: Str {
   bad_size   | "size 4x"
   small      | "41:F0"
   large      | "42:3C3C3C3C3C3C3C3C3C3C3C3C3C3C3C3C3C3C3C3C3C3C3C3C3C3C3C3C3C3C3C3C"
+  half       | "44:3C3C3C3C3C3C3C3C3C3C3C3C3C3C3C3C"
+  narrow     | "45/2:C0"
   not_hex    | "43:G0"
 }
 

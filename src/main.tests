@@ -66,6 +66,24 @@ test "characters keep their widths, which are only written where they're needed"
   })
 }
 
+test "a Unifont file is read, and written as it was" with scenarios {
+  a = "0041:0000000018242442427E424242420000\n"
+  one = "4E00:0000000000000000000000000000FFFE00000000000000000000000000000000\n"
+  i = "000000003E08080808080808083E0000\n"
+  stop = "002E/3:00000000000000000000000040400000\n"
+  with_tool(() => {
+    write_file("unifont.hex", "{a}{one}0049/8:{i}{stop}")
+    expect run_command("pack unifont.hex -o unifont.font") == CommandResult {}
+    expect run_command("unpack unifont.font")
+      == CommandResult { stdout: "size 16x16\n{stop}{a}0049:{i}{one}" }
+
+    // A long file is read in pieces.
+    write_file("cut.hex", "{a}{"# {"x".repeat(98)}\n".repeat(1500)}{one[..37]}")
+    expect run_command("pack cut.hex -o unifont.font")
+      == refused("line 1502: the bitmap has the wrong number of digits for the size")
+  })
+}
+
 test "stating the cell's own width doesn't change the font" with scenarios {
   with_tool(() => {
     write_file("stated.hex", small_sheet.replace(":", "/4:"))

@@ -6,7 +6,8 @@
 //
 // Each line has a code point and its rows from the top, in hex. A row is padded with zeros to whole
 // bytes, and its highest bit is the leftmost pixel. Without a size line, the cell is 16x16. A
-// character is as wide as the cell, unless its code is followed by a width.
+// character is as wide as the cell, unless its code is followed by a width. But in a 16x16
+// sheet, a line with no width and 32 digits is 8 wide, as in Unifont.
 
 part proofs/sheet
 
@@ -50,6 +51,9 @@ NoCharacters is Shown {
 }
 
 pub const default_cell = Cell { width: 16, height: 16 }
+
+// In the default cell, a line with half the usual digits needs no width.
+const half_width = 8
 
 // Some editors begin a file with this. There, it isn't part of the sheet.
 pub const byte_order_mark: [u8] = [0xEF, 0xBB, 0xBF]
@@ -97,13 +101,30 @@ pub spec fn rows_from(digits: [u8], width: Int, height: Int) -> [u64] {
     .map(y => row_from(digits.slice(y * size, y * size + size) else [], max_side))
 }
 
+// Whether a line is 8 wide just because of its length, as the first half of a wide one would be.
+pub spec fn may_be_half(line: [u8], cell: Cell) -> Bool {
+  (label, digits) = line.trim().cut(':')
+  has_character(line)
+    and cell.width == 16
+    and cell.height == 16
+    and label.cut('/').1 is none
+    and (digits else []).size == 32
+}
+
 // The character on a line, unless it's blank, a comment or the size. One that's malformed is
 // refused.
 pub spec fn character_on(line: [u8], cell: Cell) -> [Given] {
   if not has_character(line) { return [] }
   (label, digits) = line.trim().cut(':')
   (code, stated) = label.cut('/')
-  width = if stated is some(decimal) { decimal.parse_digits(10) else 0 } else { cell.width }
+  width = if stated is some(decimal) {
+    decimal.parse_digits(10) else 0
+  } else if may_be_half(line, cell) {
+    8
+  } else {
+    cell.width
+  }
+
   [
     Given {
       code: code.parse_digits(16) else -1,
@@ -118,8 +139,9 @@ pub spec fn characters_on(lines: [[u8]], cell: Cell) -> [Given] {
 }
 
 // Reads a line that comes after the cell is known. Returns its code and width, or none if it's
-// blank.
-pub fn read_character(line: [u8], cell: Cell, edit rows: Canvas) -> (Code, Side)? {
+// blank. A line that had no LF may have been cut short.
+pub fn read_character(line: [u8], had_lf: Bool, cell: Cell, edit rows: Canvas) -> (Code, Side)? {
+  claim if succeeds and not had_lf { not may_be_half(line, cell) }
   claim if succeeds {
     character_on(line, cell)
       == if result is some((code, width)) {
@@ -141,6 +163,10 @@ pub fn read_character(line: [u8], cell: Cell, edit rows: Canvas) -> (Code, Side)
   code = parse_code(code_digits) else fail Problem.bad_code
   width = if stated is some(decimal) {
     parse_width(decimal, cell) else fail Problem.bad_width
+  } else if had_lf
+      and cell == default_cell
+      and digits.size == cell.height * digits_per_row(half_width) {
+    half_width
   } else {
     cell.width
   }
@@ -257,9 +283,10 @@ pub fn Lines.text(self) -> [u8] { @buffer[..@size] }
 pub fn Lines.clear(edit self) { @size = 0 }
 
 pub fn Lines.add(edit self, code: Code, width: Side, rows: [u64]) {
+  is_implied = width == @cell.width or (width == half_width and @cell == default_cell)
   @size += put_line(
     code,
-    if width == @cell.width { none } else { width },
+    if is_implied { none } else { width },
     rows[..@cell.height],
     width.ceil_div(8),
     edit @packed,

@@ -93,3 +93,31 @@ test "a bitmap has to suit its own width" {
   expect parse("size 10x1\n41/2:00\n41:0000") fails BadLine { number: 3, problem: :repeated_code }
   expect parse("size 10x1\n/2:00") fails BadLine { number: 2, problem: :bad_code }
 }
+
+test "in a 16x16 sheet, 32 digits with no width are 8 wide" {
+  half = "3C".repeat(16)
+  sheet = parse("{each("", "size 16x16\n")}41:{half}{each("\n", "\r\n", "\n# The end")}")
+  expect sheet.characters == [Character { code: 0x41, width: 8, rows: List.filled(16, 0x3C) }]
+  expect sheet.to_text() == "size 16x16\n0041:{half}\n".bytes
+  expect parse("41/8:{half}") == sheet
+}
+
+test "no other cell or width has that rule" {
+  half = "3C".repeat(16)
+  expect parse("size {each("15x16", "17x16", "16x15", "16x32")}\n41:{half}\n") fails BadLine {
+    number: 2,
+    problem: :wrong_length,
+  }
+
+  expect parse("41/16:{half}\n") fails BadLine { number: 1, problem: :wrong_length_for_width }
+  expect parse("size 16x8\n41:{half}\n").characters[0].width == 16
+  for text in ["size 15x16\n0041/8:{half}\n", "size 16x16\n0041/7:{half}\n"] {
+    expect parse(text).to_text() == text.bytes
+  }
+}
+
+test "such a line is refused if it's the last and has no LF" {
+  expect parse(
+    "{each("#", "size 16x16")}\n41:{"3C".repeat(16)}{each("", "\r", " ")}"
+  ) fails BadLine { number: 2, problem: :wrong_length }
+}

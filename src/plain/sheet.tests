@@ -12,7 +12,8 @@ const default_cell = Cell { width: 16, height: 16 }
 
 pub fn parse(text: [u8]) -> Sheet {
   var cell: Cell? = none, characters = List<Character>(), codes = Set<Int>(), number = 0
-  for padded in (text.strip_prefix("\u{FEFF}") else text).split('\n') {
+  lines = (text.strip_prefix("\u{FEFF}") else text).split('\n').list()
+  for padded in lines {
     number += 1
     line = padded.trim()
     if line.starts_with("#") and line.has('\r') { fail BadLine { number, problem: :ends_in_cr } }
@@ -24,7 +25,7 @@ pub fn parse(text: [u8]) -> Sheet {
       continue
     }
 
-    character = parse_character(line, cell else default_cell) catch problem {
+    character = parse_character(line, cell else default_cell, number == lines.size) catch problem {
       fail BadLine { number, problem }
     }
 
@@ -49,7 +50,7 @@ fn parse_cell(text: [u8]) -> Cell? {
 
 fn parse_side(digits: [u8]) -> Side? { Side.of(try digits.parse_digits(10)) }
 
-fn parse_character(line: [u8], cell: Cell) -> Character {
+fn parse_character(line: [u8], cell: Cell, is_last: Bool) -> Character {
   (label, some(digits)) = line.cut(':') else fail Problem.bad_code
   (code_digits, stated) = label.cut('/')
   code = parse_code(code_digits) else fail Problem.bad_code
@@ -58,6 +59,8 @@ fn parse_character(line: [u8], cell: Cell) -> Character {
     width = parse_side(decimal) else fail Problem.bad_width
     if width > cell.width { fail Problem.bad_width }
     if digits.size != cell.height * digits_per_row(width) { fail Problem.wrong_length_for_width }
+  } else if cell == default_cell and digits.size == 32 and not is_last {
+    width = 8
   } else if digits.size != cell.height * digits_per_row(width) {
     fail Problem.wrong_length
   }
@@ -85,7 +88,8 @@ pub fn Sheet.to_text(self) -> List<u8> {
   var text = "size {@cell.width}x{@cell.height}\n".into_bytes()
   for character in @characters {
     text.extend(code_text(character.code))
-    if character.width != @cell.width { text.extend("/{character.width}") }
+    is_unifont = @cell == default_cell and character.width == 8
+    if character.width != @cell.width and not is_unifont { text.extend("/{character.width}") }
     text.push(':')
     for row in character.rows {
       mirrored = row.reverse_bits()
