@@ -15,6 +15,7 @@ import ./painter { Painter }
 import ./report
 import ./sheet { Code }
 import ./stopwatch
+import ./typeset { Page }
 import ./unpack
 import ./view
 
@@ -24,6 +25,7 @@ type Command =
   | pack(sheet: cli.File, Pack)               // compress a sheet into a font
   | unpack(font: cli.File, Unpack)            // turn a font back into a sheet
   | draw(font: cli.File, code: CodePoint)     // show one character
+  | text(font: cli.File, file: cli.File)      // show a UTF-8 text in the font
   | explain(font: cli.File, code: CodePoint)  // show how one character is built
   | info(font: cli.File)                      // say where the font's bytes go
   | parts(font: cli.File)                     // list the bits that each part saves and occupies
@@ -89,6 +91,7 @@ fn run(command: Command) {
     :pack(file, options) => pack_file(file, options)
     :unpack(file, options) => unpack_file(file, options.out)
     :draw(file, point) => print_from(file, packed => draw(packed, point.code))
+    :text(file, text) => print_text(file, text)
     :explain(file, point) => print_from(file, packed => explain(packed, point.code))
     :info(file) => print_from(file, packed => report.summary(design_of(packed)))
     :parts(file) => print_from(file, packed => report.parts(design_of(packed)))
@@ -174,6 +177,16 @@ fn unpack_file(input: cli.File, out: cli.File?) {
   // The output may be a pipe, where half a sheet would look like a whole one.
   unpack.verify(painter)
   io.save_or_print(out?.path(), add => unpack.print(painter, add))
+}
+
+fn print_text(font_file: cli.File, text_file: cli.File) {
+  bytes = io.read(font_file.path())
+  painter = Painter(font.open(bytes))
+  text = io.read(text_file.path())
+
+  // Every fault is found before anything is printed.
+  page = Page(painter, text)
+  io.with_stdout(add => page.print(add))
 }
 
 fn refuse_to_overwrite(input: cli.File, out: cli.File?) {

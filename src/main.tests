@@ -13,10 +13,15 @@ const small_sheet = "size 4x4\n0041:6090F090\n0049:E04040E0\n"
 
 // Runs commands on a machine that has a small sheet and its font.
 fn with_tool(scene: fn()) {
-  scenarios.run(main, autostart: false, files: [("small.hex", small_sheet)], () => {
-    expect run_command("pack small.hex -o small.font") == CommandResult {}
-    scene()
-  })
+  scenarios.run(
+    main,
+    autostart: false,
+    files: [("small.hex", small_sheet), ("zero.txt", "\u{0}")],
+    () => {
+      expect run_command("pack small.hex -o small.font") == CommandResult {}
+      scene()
+    },
+  )
 }
 
 fn refused(message: Str) -> CommandResult {
@@ -52,9 +57,7 @@ const mixed_sheet = """
   """
 
 test "characters keep their widths, which are only written where they're needed" with scenarios {
-  with_tool(() => {
-    write_file("mixed.hex", mixed_sheet)
-    expect run_command("pack mixed.hex -o mixed.font") == CommandResult {}
+  with_mixed_font(() => {
     expect run_command("unpack mixed.font").stdout
       == "size 10x4\n0020/2:00000000\n0069/2:80008080\n006F/4:00E0A0E0\n4E00:0000FF8000000000\n4E8C:7F0000000000FF80\n"
     expect run_command("info mixed.font").stdout
@@ -63,6 +66,34 @@ test "characters keep their widths, which are only written where they're needed"
     write_file("spill.hex", "size 10x4\n006F/4:00E0A0E0\n0069/2:8000A080\n")
     expect run_command("pack spill.hex -o spill.font")
       == refused("line 3: the bitmap has a pixel beyond its width")
+  })
+}
+
+// Runs commands on a machine that also has mixed.font.
+fn with_mixed_font(scene: fn()) {
+  with_tool(() => {
+    write_file("mixed.hex", mixed_sheet)
+    expect run_command("pack mixed.hex -o mixed.font") == CommandResult {}
+    scene()
+  })
+}
+
+test "text sets each line as a strip" with scenarios {
+  strips = [
+    "  ▀ ▄▄▄   ▄▄▄▄▄▄▄▄▄  ▀▀▀▀▀▀▀\n  █ █▄█             ▄▄▄▄▄▄▄▄▄\n",
+    "\n\n",
+    "▄▄▄ ▀\n█▄█ █\n",
+  ]
+
+  with_mixed_font(() => {
+    write_file("plain.txt", "\u{FEFF} io 一二\r\n\r\noi")
+    expect run_command("text mixed.font plain.txt") == CommandResult { stdout: strips.join("") }
+    write_file("one.txt", "二")
+    expect run_command("text mixed.font one.txt") == run_command("draw mixed.font 4E8C")
+    write_file("bad.txt", "io\noi B一\n")
+    expect run_command("text mixed.font bad.txt")
+      == refused("line 2: the font has no character U+0042")
+    expect run_command("text mixed.font missing") == refused("\"missing\": no such file or folder")
   })
 }
 
@@ -219,6 +250,8 @@ test "every command answers for an old font with no characters" with scenarios {
     expect run_command("unpack empty.font") == CommandResult { stdout: "size 16x16\n" }
     expect run_command("draw empty.font 41") == refused("the font has no character U+0041")
     expect run_command("explain empty.font 41") == refused("the font has no character U+0041")
+    expect run_command("text empty.font zero.txt")
+      == refused("line 1: the font has no character U+0000")
     expect run_command("info empty.font") == CommandResult { stdout: summary.join("") }
     expect run_command("parts empty.font")
       == CommandResult { stdout: "     part     depth    placed     saves  occupies\n" }
@@ -242,6 +275,11 @@ test "nothing is printed of a font whose last character is damaged" with scenari
 
     expect run_command("unpack bad.font")
       == refused("the font is damaged: it places a part that it doesn't have")
+
+    // `text` only unpacks the characters that it needs.
+    expect run_command("text bad.font zero.txt") == CommandResult { stdout: "▀{"\n".repeat(32)}" }
+    write_file("last.txt", "A\n\u{12B}")
+    expect run_command("text bad.font last.txt") == run_command("unpack bad.font")
   })
 }
 
@@ -268,7 +306,14 @@ test "only a character's own columns are shown, though its marks reach beyond th
 test "every command that draws refuses ink beyond a character's width" with scenarios {
   with_tool(() => {
     write_file("bad.font", narrow_font([], 3))
-    for command in ["unpack bad.font", "draw bad.font 41", "explain bad.font 41", "time bad.font"] {
+    write_file("a.txt", "A")
+    for command in [
+      "unpack bad.font",
+      "draw bad.font 41",
+      "text bad.font a.txt",
+      "explain bad.font 41",
+      "time bad.font",
+    ] {
       expect run_command(command)
         == refused("the font is damaged: a character has ink beyond its width")
     }
@@ -279,6 +324,7 @@ test "every command that draws refuses ink beyond a character's width" with scen
 const readers: List<Text> = [
   "unpack bad.font",
   "draw bad.font 0",
+  "text bad.font zero.txt",
   "explain bad.font 0",
   "info bad.font",
   "parts bad.font",
@@ -305,6 +351,8 @@ test "no command crashes on a font with flipped bits and a right checksum" (seed
       if ran.exit_code != 0 {
         expect ran.exit_code == 1 and ran.stdout == ""
         expect ran.stderr.starts_with("charparts: the font ")
+          or (command.starts_with("text")
+            and ran == refused("line 1: the font has no character U+0000"))
       }
     }
   })

@@ -6,12 +6,16 @@ import ./bitmap { Side, has_pixel }
 pub fn blocks(rows: [u64], width: Side) -> List<Text> {
   rows.chunks(2).map(pair => {
     var line = ""
-    for x in 0..width {
-      line.add(block(has_pixel(pair, x, 0), pair.size > 1 and has_pixel(pair, x, 1)))
-    }
-
+    add_blocks(pair, width, edit line)
     line
   })
+}
+
+// Adds the blocks that show two rows, or a bitmap's odd last one.
+pub fn add_blocks(pair: [u64], width: Side, edit line: Text) {
+  for x in 0..width {
+    line.add(block(has_pixel(pair, x, 0), pair.size > 1 and has_pixel(pair, x, 1)))
+  }
 }
 
 table block(upper: Bool, lower: Bool) -> Str {
