@@ -18,18 +18,19 @@ import ./stopwatch
 import ./typeset { Page }
 import ./unpack
 import ./view
+import ./wrap { Limit }
 
 // Compresses a bitmap font without loss, by finding the parts that its characters share.
 type Command =
-  | invent(Invent)                            // make up a sheet of characters
-  | pack(sheet: cli.File, Pack)               // compress a sheet into a font
-  | unpack(font: cli.File, Unpack)            // turn a font back into a sheet
-  | draw(font: cli.File, code: CodePoint)     // show one character
-  | text(font: cli.File, file: cli.File)      // show a UTF-8 text in the font
+  | invent(Invent)  // make up a sheet of characters
+  | pack(sheet: cli.File, Pack)  // compress a sheet into a font
+  | unpack(font: cli.File, Unpack)  // turn a font back into a sheet
+  | draw(font: cli.File, code: CodePoint)  // show one character
+  | text(font: cli.File, file: cli.File, Typeset)  // show a UTF-8 text in the font
   | explain(font: cli.File, code: CodePoint)  // show how one character is built
-  | info(font: cli.File)                      // say where the font's bytes go
-  | parts(font: cli.File)                     // list the bits that each part saves and occupies
-  | time(font: cli.File)                      // measure how long a character takes to draw
+  | info(font: cli.File)  // say where the font's bytes go
+  | parts(font: cli.File)  // list the bits that each part saves and occupies
+  | time(font: cli.File)  // measure how long a character takes to draw
 
 data Invent {
   count: invent.Count = 30_000,  // how many characters
@@ -47,10 +48,15 @@ data Unpack {
   out: cli.File?,  // where to write the sheet, if not to standard output
 }
 
+data Typeset {
+  width: Limit?,  // wrap each line into strips of at most N pixels
+}
+
 Command is cli.Cli
 Invent is cli.Cli { out as "-o --out" }
 Pack is cli.Cli { out as "-o --out" }
 Unpack is cli.Cli { out as "-o --out" }
+Typeset is cli.Cli { width as "--width N" }
 
 // A code in hex, with or without "U+".
 type CodePoint { code: Code }
@@ -91,7 +97,7 @@ fn run(command: Command) {
     :pack(file, options) => pack_file(file, options)
     :unpack(file, options) => unpack_file(file, options.out)
     :draw(file, point) => print_from(file, packed => draw(packed, point.code))
-    :text(file, text) => print_text(file, text)
+    :text(file, text, options) => print_text(file, text, options.width)
     :explain(file, point) => print_from(file, packed => explain(packed, point.code))
     :info(file) => print_from(file, packed => report.summary(design_of(packed)))
     :parts(file) => print_from(file, packed => report.parts(design_of(packed)))
@@ -179,13 +185,13 @@ fn unpack_file(input: cli.File, out: cli.File?) {
   io.save_or_print(out?.path(), add => unpack.print(painter, add))
 }
 
-fn print_text(font_file: cli.File, text_file: cli.File) {
+fn print_text(font_file: cli.File, text_file: cli.File, limit: Limit?) {
   bytes = io.read(font_file.path())
   painter = Painter(font.open(bytes))
   text = io.read(text_file.path())
 
   // Every fault is found before anything is printed.
-  page = Page(painter, text)
+  page = Page(painter, text, limit)
   io.with_stdout(add => page.print(add))
 }
 

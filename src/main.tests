@@ -97,6 +97,34 @@ test "text sets each line as a strip" with scenarios {
   })
 }
 
+test "text wraps its lines to a width" with scenarios {
+  strips = [
+    "▀     ▄▄▄ ▀\n█     █▄█ █\n",
+    "▄▄▄ ▄▄▄ ▄▄▄ ▀\n█▄█ █▄█ █▄█ █\n",
+    "▄▄▄▄▄▄▄▄▄ ▄▄▄\n          █▄█\n",
+    " ▀▀▀▀▀▀▀\n▄▄▄▄▄▄▄▄▄\n",
+    "▄▄▄ ▄▄▄ ▄▄▄\n█▄█ █▄█ █▄█\n",
+    "▄▄▄ ▄▄▄\n█▄█ █▄█\n",
+    "\n\n",
+    "▀   ▄▄▄\n█   █▄█\n",
+    "▄▄▄▄▄▄▄▄▄\n\n",
+  ]
+
+  with_mixed_font(() => {
+    write_file("long.txt", " i  oi oooi一o二 ooooo \n  \ni o一\n")
+    expect run_command("text mixed.font long.txt --width 14")
+      == CommandResult { stdout: strips.join("") }
+    expect run_command("text mixed.font long.txt --width 9")
+      == refused("line 1: U+4E00 is wider than 9 pixels")
+    write_file("bad.txt", "io\noi B一\n")
+    expect run_command("text mixed.font bad.txt --width 9")
+      == refused("line 2: the font has no character U+0042")
+    for width in ["0", "-1", "wide"] {
+      expect run_command("text mixed.font long.txt --width {width}").exit_code == 2
+    }
+  })
+}
+
 test "a Unifont file is read, and written as it was" with scenarios {
   a = "0041:0000000018242442427E424242420000\n"
   one = "4E00:0000000000000000000000000000FFFE00000000000000000000000000000000\n"

@@ -4,8 +4,9 @@ import ./bitmap { max_side }
 import ./painter { Painter }
 import ./sheet { Code, code_text }
 import ./view
+import ./wrap { Letter, Limit }
 
-pub type Fault = not_utf8 | no_such_character(Code)
+pub type Fault = not_utf8 | no_such_character(Code) | too_wide(Code, Limit)
 pub data BadText { line: Int, fault: Fault }
 
 BadText is Shown {
@@ -13,19 +14,25 @@ BadText is Shown {
     match @fault {
       :not_utf8 => "line {@line}: the text isn't UTF-8"
       :no_such_character(code) => "line {@line}: the font has no character U+{code_text(code)}"
+      :too_wide(code, limit) => "line {@line}: U+{code_text(code)} is wider than {limit} pixels"
     }
   }
 }
 
-// A character that has been drawn. `start` is the index of its first row in the page's rows.
-data Letter { code: u32, width: u8, start: u32 }
-
-// A text that has no fault, with each of its characters drawn once.
-pub type Page { text: [u8], height: Int, letters: Map<Code, Letter>, rows: List<u64> }
+// A text that has no fault, with each of its characters drawn once. Its lines are only wrapped
+// if it has a limit.
+pub type Page {
+  text: [u8],
+  limit: Limit?,
+  height: Int,
+  letters: Map<Code, Letter>,
+  rows: List<u64>,
+}
 
 // Fails at the text's earliest fault, or at a damaged character if that comes first.
-pub fn Page.new(painter: Painter, text: [u8]) -> Page {
-  var page = Page { text, height: painter.font.cell.height, letters: Map(), rows: [] }, number = 0
+pub fn Page.new(painter: Painter, text: [u8], limit: Limit?) -> Page {
+  var page = Page { text, limit, height: painter.font.cell.height, letters: Map(), rows: [] }
+  var number = 0
   each_line(text, line => {
     number += 1
     page.draw_letters(painter, line) catch Fault(fault) { fail BadText { line: number, fault } }
@@ -52,14 +59,19 @@ fn Page.draw_letters(edit self, painter: Painter, line: [u8]) {
     if @letters.has(code) { continue }
 
     width = painter.draw(code, edit canvas) else fail Fault.no_such_character(code)
-    @letters[code] = Letter { code: u32(code), width: u8(width), start: u32(@rows.size) }
+    if @limit is some(limit) and width > limit { fail Fault.too_wide(code, limit) }
+    @letters[code] = Letter { code: u32(code), width: u8(width), first_row: u32(@rows.size) }
     @rows.extend(canvas[..@height])
   }
 }
 
 // Passes the strips' text to `add`, a piece at a time.
 pub fn Page.print<E>(self, add: fn([u8]) fails E) {
-  each_line(@text, line => @print_strip(@letters_of(line), add))
+  each_line(@text, line => {
+    letters = @letters_of(line)
+    limit = @limit else return @print_strip(letters, add)
+    for strip in wrap.wrap(letters, limit) { @print_strip(letters[strip.start..strip.end], add) }
+  })
 }
 
 fn Page.letters_of(self, line: [u8]) -> List<Letter> {
@@ -86,5 +98,5 @@ fn Page.print_strip<E>(self, strip: [Letter], add: fn([u8]) fails E) {
 
 // Returns the rows that one line of text shows. The last line may have just one.
 fn Page.pair(self, letter: Letter, y: Int) -> [u64] {
-  @rows[letter.start + y..letter.start + min(y + 2, @height)]
+  @rows[letter.first_row + y..letter.first_row + min(y + 2, @height)]
 }

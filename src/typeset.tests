@@ -7,9 +7,9 @@ import ./plain/typeset as plain
 import ./sheet { Sheet }
 
 // Returns what `text` prints, or its message if the text has a fault.
-fn set(given: Sheet, text: [u8]) -> Text {
+fn set(given: Sheet, text: [u8], limit: Limit? = none) -> Text {
   file = pack.pack(cut_up(given), 4)
-  page = Page(Painter(font.open(file)), text) catch BadText(bad) { return "{bad}" }
+  page = Page(Painter(font.open(file)), text, limit) catch BadText(bad) { return "{bad}" }
   var printed = List<u8>()
   page.print(piece => printed.extend(piece))
   printed.utf8_lossy()
@@ -54,6 +54,14 @@ test "the earliest fault is named, whatever its kind" {
   expect set(small(), concat(["a\nc", bad])) == "line 2: the font has no character U+0063"
 }
 
+test "a character that's too wide is a fault, even if it's a space that would be dropped" {
+  expect set(small(), "a\n一c", 2) == "line 2: U+4E00 is wider than 2 pixels"
+  expect set(small(), "bc", 1) == "line 1: U+0062 is wider than 1 pixels"
+  expect set(small(), "c一", 2) == "line 1: the font has no character U+0063"
+  expect set(small(), "一", 3) == "███\n"
+  expect set(parse("size 3x1\n20:00\n61/1:80"), "a ", 2) == "line 1: U+0020 is wider than 2 pixels"
+}
+
 const codes = [0x20, 0x61, 0x62, 0xA0, 0x2E7F, 0x2E80, 0x4E00, 0x10FFFF]
 
 // Returns a font of noise, in which even the space has ink.
@@ -78,5 +86,6 @@ fn random_text(seed: u32) -> List<u8> {
 
 test "a text is set as in the plain version" (cell: Cell, seed: u32) {
   (given, text) = (noisy_font(cell, seed), random_text(seed))
-  expect set(given, text) == plain.set(given, text)
+  limit: Limit? = each(none, 1 + Int(seed) % (6 * cell.width), cell.width, Int.max_value())
+  expect set(given, text, limit) == plain.set(given, text, limit)
 }
