@@ -72,6 +72,13 @@ fn check(name: Str, made: Design, problem: Str) {
   }
 
   io.save("crafted.font", file)
+  var text = ""
+  for code in made.recipes.codes {
+    if Char.of(code) is some(character) and character != '\n' { text.push_char(character) }
+  }
+
+  // The text has all of the font's characters but LF, and ends in a fault, so that none is printed.
+  io.save("crafted.txt", concat([text, [0xFF]]))
   program = Env.get("PROGRAM") else panic("PROGRAM isn't set")
   commands: List<Command> = [
     "{program} unpack crafted.font -o crafted.hex",
@@ -86,6 +93,10 @@ fn check(name: Str, made: Design, problem: Str) {
       panic("{name}: {ran.error.utf8_lossy()}")
     }
   }
+
+  fault = if problem.is_empty() { "charparts: line 1: the text isn't UTF-8\n" } else { problem }
+  set = exec.run("{program} text crafted.font crafted.txt", timeout: 10s)
+  if set.error != fault { panic("{name}: {set.error.utf8_lossy()}") }
 
   // These two draw nothing, so they don't count a character's marks.
   _ = exec.output("{program} info crafted.font", timeout: 10s)

@@ -56,11 +56,36 @@ check_no_characters comments.hex
 cat comments.hex | check_no_characters /dev/stdin
 true | check_no_characters /dev/stdin
 
+echo "checking widths, in the largest font"
+# Each character keeps from 1 to 8 bytes of two of its rows, and is blank below those.
+awk -F : '
+  NR == 1 { print; zeros = sprintf("%01024d", 0); next }
+  {
+    n = 1 + NR % 8
+    print $1 (n < 8 ? "/" 8 * n : "") ":" substr($2, 129, 2 * n) substr($2, 513, 2 * n) \
+      substr(zeros, 1, 124 * n)
+  }
+' sheet.hex > widths.hex
+"$PROGRAM" pack widths.hex -o widths.font
+"$PROGRAM" unpack widths.font | cmp - widths.hex
+
+echo "checking a line of a million characters, from a pipe"
+printf 'size 2x2\n20/1:0000\n61:8040\n' > tiny.hex
+"$PROGRAM" pack tiny.hex -o tiny.font
+yes a | head -n 500000 | tr '\n' ' ' > line.txt
+cat line.txt | "$PROGRAM" text tiny.font /dev/stdin > strips.txt
+yes '▀▄' | head -n 500000 | paste -s -d ' ' | cmp - strips.txt
+cat line.txt | "$PROGRAM" text tiny.font /dev/stdin --width 7 > strips.txt
+yes '▀▄ ▀▄' | head -n 250000 | cmp - strips.txt
+tr -d ' ' < line.txt | "$PROGRAM" text tiny.font /dev/stdin --width 5 > strips.txt
+yes '▀▄▀▄' | head -n 250000 | cmp - strips.txt
+
 # Output that can't be written is reported like any other file that can't be used.
 "$PROGRAM" invent --count 100 -o sheet.hex
 "$PROGRAM" pack sheet.hex -o packed.font
 for command in "invent --count 1" "unpack packed.font" "draw packed.font F0000" \
-  "explain packed.font F0000" "info packed.font" "parts packed.font" "time packed.font"; do
+  "explain packed.font F0000" "info packed.font" "parts packed.font" "time packed.font" \
+  "text tiny.font line.txt"; do
   echo "checking $command, on a full disk"
   status=0
   "$PROGRAM" $command > /dev/full 2> error.txt || status=$?
