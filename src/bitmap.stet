@@ -82,9 +82,20 @@ pub inline fn is_blank(canvas: Canvas, height: Side) -> Bool {
 
 // Whether there's no ink beyond this width.
 pub inline fn is_within(canvas: Canvas, width: Side, height: Side) -> Bool {
+  claim result == every y in 0..height { canvas[y] <= full_row(width) }
+
   var columns = u64(0)
-  for y in 0..height { columns |= canvas[y] }
+  for y in 0..height {
+    invariant (columns <= full_row(width)) == every done in 0..y { canvas[done] <= full_row(width) }
+
+    columns |= canvas[y]
+  }
+
   columns <= full_row(width)
+}
+
+pub proof fn row_is_within(row: u64, width: Side) {
+  claim (row <= full_row(width)) == every x in 0..64 { x < width or not has_bit(row, x) } by bits
 }
 
 // The rectangle that a piece of ink just fits in.

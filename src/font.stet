@@ -135,6 +135,7 @@ pub inline fn Font.checked_width(self, record: Record, canvas: Canvas) -> Side {
   claim if succeeds { result == entries.width_at(self, record.index) }
 
   width = @width_of(record.index)
+  proof figures.rows_are_within(canvas, self, marks, width)
   if width < @cell.width and not bitmap.is_within(canvas, width, @cell.height) {
     fail Damaged.outside_width
   }

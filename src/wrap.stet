@@ -54,15 +54,36 @@ fn end_of_strip(line: [Letter], start: Size, limit: Limit) -> Size {
 
   var fitting = start, room: Int = limit
   while fitting < line.size and line[fitting].width <= room {
+    invariant start <= fitting <= line.size
+      and 0 <= room
+      and room == limit - width_between(line, start, fitting)
+
     room -= line[fitting].width
     fitting += 1
   }
 
+  prove every later in fitting + 1..line.size + 1 { width_between(line, start, later) > limit } by {
+    widths_grow(line, start, fitting + 1, later)
+  }
+
   var end = fitting
-  while end > start and not may_end(line, end) { end -= 1 }
+  while end > start and not may_end(line, end) {
+    invariant start <= end <= fitting
+      and every at in end + 1..fitting + 1 { not is_break(line, at) }
+
+    end -= 1
+  }
+
   if end == start { return fitting }
 
-  while line[end - 1].code == space { end -= 1 }
+  while line[end - 1].code == space {
+    invariant start < end <= fitting and is_break(line, end)
+    invariant every at in end + 1..fitting + 1 { not is_break(line, at) or is_space(line, at - 1) }
+
+    end -= 1
+  }
+
+  proof widths_grow(line, start, end, fitting)
   end
 }
 

@@ -74,3 +74,28 @@ pub proof fn only_one_canvas(a: Canvas, b: Canvas, packed: Font, marks: Figure) 
 
   prove every y in 0..64 { a[y] == b[y] } by { bitmap.same_pixels_same_row(a[y], b[y]) }
 }
+
+// Only a narrow character's own rows can have ink beyond its width.
+pub proof fn rows_are_within(canvas: Canvas, packed: Font, marks: Figure, width: Side) {
+  require is_drawable(packed, marks), shows(canvas, packed, marks), width <= packed.cell.width
+
+  spec levels = packed.depth_limit
+  claim is_within(packed, marks, width)
+    == (width == packed.cell.width
+      or every y in 0..packed.cell.height { canvas[y] <= bitmap.full_row(width) })
+
+  prove every y in 0..64 {
+    every x in 0..64 {
+      if is_inked(packed, marks, levels, x, y) { x < packed.cell.width and y < packed.cell.height }
+    }
+  } by {
+    ink_is_in_bounds(packed, marks, levels, x, y)
+  }
+
+  prove every y in 0..64 {
+    (canvas[y] <= bitmap.full_row(width))
+      == every x in width..64 { not is_inked(packed, marks, levels, x, y) }
+  } by {
+    bitmap.row_is_within(canvas[y], width)
+  }
+}

@@ -43,3 +43,14 @@ spec fn is_filled(line: [Letter], start: Int, end: Int, limit: Int) -> Bool {
         and every at in start + 1..end { not is_break(line, at) }
     }
 }
+
+proof fn widths_grow(line: [Letter], start: Int, end: Int, later: Int) {
+  require 0 <= start <= end <= later <= line.size
+  claim width_between(line, start, end) <= width_between(line, start, later)
+  decreases later
+
+  if end < later {
+    widths_grow(line, start, end, later - 1)
+    prove line[start..later] == line[start..later - 1] + [line[later - 1]]
+  }
+}
