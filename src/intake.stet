@@ -143,7 +143,11 @@ pub fn Intake.finish(take self) -> Cuttings {
   var intake = self
   intake.end_line(had_lf: false)
   var given = take intake.given else fail NoCharacters {}
-  if given.count() == 0 { fail NoCharacters {} }
+  if given.count() == 0 {
+    proof sheet.none_is_missed(unmarked((old self).lines()), given.cell)
+    fail NoCharacters {}
+  }
+
   given.sort_by_code()
   given
 }

@@ -64,3 +64,10 @@ proof fn byte_has_its_pixel(byte: u8, digits: [u8], x: Int) {
     is_packed(byte, digits[2 * (x / 8)], digits[2 * (x / 8) + 1])
   claim has_bit(byte, x % 8) == digits_have(digits, x)
 }
+
+pub proof fn none_is_missed(lines: [[u8]], cell: Cell) {
+  require characters_on(lines, cell).is_empty()
+  claim every line in lines { not has_character(line) }
+
+  if lines.size > 0 { none_is_missed(lines[..lines.size - 1], cell) }
+}
