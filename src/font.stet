@@ -171,7 +171,6 @@ fn Font.draw_marks(self, marks: Fields, edit canvas: Canvas) {
 
     if level.input.remaining() == 0 {
       if depth == 0 { return }
-      proof @leaving_part(marks, level, outer[..depth], outer[..depth - 1], canvas)
       depth -= 1
       level = outer[depth]
       continue
@@ -190,7 +189,6 @@ fn Font.draw_marks(self, marks: Fields, edit canvas: Canvas) {
         outer[depth] = level
         depth += 1
         level = Level { input: @part(number), left: x, top: y }
-        proof @last_level(outer[..depth], below, outer[depth - 1])
         proof @entering_part(marks, before, level, outer[..depth], canvas, number)
       }
       :pixel => {
@@ -491,11 +489,7 @@ pub fn Font.codes(self) -> List<Code> {
   }
 
   var codes = List<Code>(), walk = @walk()
-  while walk.done < @character_count {
-    invariant walk.font == self and codes.size == walk.done
-
-    codes.push(walk.next().0)
-  }
+  while walk.done < @character_count { codes.push(walk.next().0) }
 
   codes
 }

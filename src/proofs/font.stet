@@ -40,12 +40,6 @@ spec fn Font.all_ink(self, levels: [Level], x: Int, y: Int) -> Bool {
   last >= 0 and (@level_inks(levels[last], last, x, y) != @all_ink(levels[..last], x, y))
 }
 
-proof fn Font.last_level(self, levels: [Level], below: [Level], last: Level) {
-  require levels.size == below.size + 1, levels[..below.size] == below, levels[below.size] == last
-  claim @all_fit(levels) == (@level_fits(last, below.size) and @all_fit(below))
-  claim @all_marks(levels) == @level_marks(last, below.size) + @all_marks(below)
-}
-
 // Whether the canvas lacks just the ink of the marks that are left.
 spec fn Font.owes(self, marks: Fields, level: Level, outer: [Level], canvas: Canvas) -> Bool {
   every y in 0..max_side {
@@ -107,17 +101,4 @@ proof fn Font.entering_part(
   require level.left == before.left + mark.x, level.top == before.top + mark.y
 
   claim @owes(marks, level, outer, canvas)
-}
-
-proof fn Font.leaving_part(
-  self,
-  marks: Fields,
-  level: Level,
-  outer: [Level],
-  below: [Level],
-  canvas: Canvas,
-) {
-  require outer.size == below.size + 1, outer[..below.size] == below
-  require @owes(marks, level, outer, canvas), level.input.at == level.input.end
-  claim @owes(marks, outer[below.size], below, canvas)
 }

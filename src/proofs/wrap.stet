@@ -49,8 +49,5 @@ proof fn widths_grow(line: [Letter], start: Int, end: Int, later: Int) {
   claim width_between(line, start, end) <= width_between(line, start, later)
   decreases later
 
-  if end < later {
-    widths_grow(line, start, end, later - 1)
-    prove line[start..later] == line[start..later - 1] + [line[later - 1]]
-  }
+  if end < later { widths_grow(line, start, end, later - 1) }
 }
