@@ -20,6 +20,10 @@ None.
    `--width` drops, and no strip is wider than that. If the text has a fault, it prints nothing.
 9. A sheet whose characters are all as wide as its cell packs to the bytes that it did before there
    were widths, about as fast, and such a font answers as it did then.
+10. The font that `subset` writes has every character of the text, with the width and pixels that it
+    has in the whole font, and no other. It has at least one, keeps the cell and the depth limit, and
+    obeys rules 2 to 4. When `subset` refuses, the old output is untouched.
+11. `text` gives the same answer for a text with its subset as with the whole font, at any `--width`.
 
 ## Other rules
 - A cell is at most 64x64. All characters of a font share one cell, and each has its height. A pixel
@@ -57,15 +61,20 @@ None.
 - Behind a right checksum, `unpack` passes over a bad part that no character places, and `info` and
   `parts` don't notice a character that has too many marks, has ink beyond its width, or places a part
   across the cell's edge. If the index is out of order, `draw` may show the wrong character or miss
-  one. `text` refuses a damaged index, and passes over the marks and widths of characters that it
-  doesn't need.
-- `pack` and `unpack` refuse to write over their input. They replace any other file.
+  one. `text` and `subset` refuse a damaged index, and pass over the characters and parts that they
+  don't need. None of that damage gets into a subset.
+- `pack`, `unpack` and `subset` refuse to write over an input, by any name, before they read it. They
+  replace any other file.
 - `unpack` writes nothing of a font that has a damaged character, even to a pipe.
 - In a text, a CR that no LF follows is a character, and so is a byte order mark after the first three
   bytes. A text that's only a byte order mark is empty.
 - The earliest fault in a text is the first by position, whatever its kind. A damaged character counts
   as one, and is reported as `draw` reports it.
 - Without `--width`, `text` drops no spaces.
+- `subset` reads a text as `text` does without `--width`, and refuses the same faults in the same
+  words. A text of only line ends has no characters, but one of only spaces has one. A font that
+  can't be opened is refused before the text is looked at.
+- A subset's bytes depend only on the font and on which characters the text has.
 - `time` measures a painter's draws, and leaves out the time that it takes to make the painter.
 - `invent` makes square cells of 16 to 64 pixels. Its codes run from U+F0000, so it makes at most
   131,072 characters. They're all different, and the same options always give the same sheet.
