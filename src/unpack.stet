@@ -210,7 +210,8 @@ fn read_characters(packed: Font, edit patches: List<Patch>) -> Recipes {
   recipes
 }
 
-inline fn read_marks(
+// Adds the marks of a character or a part to a list.
+pub inline fn read_marks(
   packed: Font,
   record: Fields,
   edit listed: List<Mark>,

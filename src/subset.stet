@@ -1,0 +1,67 @@
+// Makes a smaller font that has just some of another's characters.
+//
+// They keep their marks, and aren't packed again from their pixels. A few bytes of a font can stand
+// for a thousand specks, so that search could take time and memory out of all proportion to it.
+
+import ./bitmap { max_side }
+import ./design { Design }
+import ./font { Font }
+import ./ledger
+import ./marks { Mark, Patch }
+import ./painter { Painter }
+import ./sheet { Code }
+import ./unpack
+import ./writer
+
+// The codes have to be in rising order, and be those of characters that the painter can draw.
+fn keep(painter: Painter, codes: [Code]) -> List<u8> {
+  var kept = read_needed(painter.font, codes)
+
+  // A part that paid its way in the whole font may not with fewer placements.
+  ledger.prune(edit kept)
+  writer.write(kept)
+}
+
+// Reads just these characters and the parts that they need, since any of the rest may be damaged.
+fn read_needed(whole: Font, codes: [Code]) -> Design {
+  var kept = Design { cell: whole.cell, depth_limit: whole.depth_limit }
+  for code in codes {
+    record = whole.find(code) else panic("it has been drawn")
+    unpack.read_marks(whole, record.marks, edit kept.recipes.marks, edit kept.patches)
+    kept.recipes.codes.push(u32(code))
+    kept.recipes.ends.push(kept.recipes.marks.size)
+    kept.widths.push(u8(whole.width_of(record.index)))
+  }
+
+  if kept.widths.all(width => width == whole.cell.width) { kept.widths.clear() }
+  read_placed_parts(whole, edit kept)
+  price_patches(edit kept)
+  kept
+}
+
+// Reads the parts that the characters place, directly or through others. They keep their order.
+fn read_placed_parts(whole: Font, edit kept: Design) {
+  // A font has no empty parts, so an empty one here hasn't been read.
+  kept.parts = List.filled(whole.part_count, List<Mark>())
+  var waiting = List<Int>()
+  design.each_placed(kept.recipes.marks, part => waiting.push(part))
+  while waiting.pop() is some(part) {
+    if not kept.parts[part].is_empty() { continue }
+
+    unpack.read_marks(whole, whole.part(part), edit kept.parts[part], edit kept.patches)
+    design.each_placed(kept.parts[part], inner => waiting.push(inner))
+  }
+
+  kept.keep_only(
+    List.filled_by(whole.part_count, part => part).filter(part => not kept.parts[part].is_empty())
+  )
+}
+
+// A font may spell a patch at any length, but the writer only knows the shortest way.
+fn price_patches(edit kept: Design) {
+  for edit patch in kept.patches {
+    var shape = [u64(0); max_side]
+    patch.shape.flip(edit shape, 0, 0)
+    patch = Patch(shape, patch.shape.width, patch.shape.rows.size, kept.cell)
+  }
+}
