@@ -124,7 +124,7 @@ pub fn broken_rule(file: [u8], given: Cuttings, depth_limit: DepthLimit) -> Rule
   }
 }
 
-fn broken_library_rule(
+pub fn broken_library_rule(
   written: Design,
   _packed: Font,
   size: Int,

@@ -8,6 +8,7 @@ import ./design { Design }
 import ./font { Font }
 import ./ledger
 import ./marks { Mark, Patch }
+import ./pack { Rule }
 import ./painter { Painter }
 import ./sheet { Code }
 import ./unpack
@@ -19,7 +20,12 @@ fn keep(painter: Painter, codes: [Code]) -> List<u8> {
 
   // A part that paid its way in the whole font may not with fewer placements.
   ledger.prune(edit kept)
-  writer.write(kept)
+  file = writer.write(kept)
+  if broken_rule(file, painter, codes) is some(rule) {
+    panic("the subset breaks the rule {rule.name}")
+  }
+
+  file
 }
 
 // Reads just these characters and the parts that they need, since any of the rest may be damaged.
@@ -64,4 +70,28 @@ fn price_patches(edit kept: Design) {
     patch.shape.flip(edit shape, 0, 0)
     patch = Patch(shape, patch.shape.width, patch.shape.rows.size, kept.cell)
   }
+}
+
+// Checks the finished bytes, as `pack` checks its own.
+fn broken_rule(file: [u8], whole: Painter, codes: [Code]) -> Rule? {
+  {
+    small = font.open(file)
+    if not draws_the_same(Painter(small), whole, codes) { return :draws_as_given }
+    if small.depth_limit != whole.font.depth_limit { return :nests_within_limit }
+    pack.broken_library_rule(unpack.to_design(small), small, file.size, small.depth_limit)
+  } catch _ {
+    some(Rule.is_readable)
+  }
+}
+
+fn draws_the_same(small: Painter, whole: Painter, codes: [Code]) -> Bool {
+  if small.font.cell != whole.font.cell or small.font.codes() != codes { return false }
+
+  var copied = [u64(0); max_side], original = [u64(0); max_side]
+  for code in codes {
+    width = whole.draw(code, edit original) else return false
+    if small.draw(code, edit copied) != width or copied != original { return false }
+  }
+
+  true
 }

@@ -131,3 +131,29 @@ test "a patch that's longer than it need be is copied at its shortest" {
   expect drawn_sheet(file) == parse("size 8x1\n41:{row}")
   expect_subset(file, [0x41])
 }
+
+// Checks a file that's meant to be the A of a font that has an A and a B.
+fn check_a(file: [u8]) -> Rule? {
+  whole = pack.pack(cut_up(parse("size 8x1\n41/4:80\n42:80")), 4)
+  broken_rule(file, Painter(font.open(whole)), [0x41])
+}
+
+test "the check notices a wrong pixel, width, code or cell, and an extra character" {
+  wrong = each("8x1\n41/4:40", "8x1\n41:80", "8x1\n42:80", "7x1\n41/4:80", "8x1\n41/4:80\n42:80")
+  expect check_a(pack.pack(cut_up(parse("size {wrong}")), 4)) == :draws_as_given
+}
+
+test "the check notices another depth limit, a part that doesn't pay and a broken file" {
+  right = plain.Design {
+    cell: Cell { width: 8, height: 1 },
+    depth_limit: 4,
+    recipes: [Recipe { code: 0x41, marks: [pixel(0, 0)], width: 4 }],
+  }
+
+  expect check_a(plain_writer.write(right)) is none
+  expect check_a(plain_writer.write(plain.Design { ..right, depth_limit: each(3, 5) }))
+    == :nests_within_limit
+  expect check_a(plain_writer.write(plain.Design { ..right, parts: [[pixel(0, 0)]] }))
+    == :every_part_pays
+  expect check_a(plain_writer.write(right)[1..]) == :is_readable
+}
