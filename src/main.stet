@@ -15,6 +15,7 @@ import ./painter { Painter }
 import ./report
 import ./sheet { Code }
 import ./stopwatch
+import ./subset
 import ./typeset { Page }
 import ./unpack
 import ./view
@@ -27,6 +28,7 @@ type Command =
   | unpack(font: cli.File, Unpack)  // turn a font back into a sheet
   | draw(font: cli.File, code: CodePoint)  // show one character
   | text(font: cli.File, file: cli.File, Typeset)  // show a UTF-8 text in the font
+  | subset(font: cli.File, file: cli.File, Subset)  // make a font of just a text's characters
   | explain(font: cli.File, code: CodePoint)  // show how one character is built
   | info(font: cli.File)  // say where the font's bytes go
   | parts(font: cli.File)  // list the bits that each part saves and occupies
@@ -52,11 +54,16 @@ data Typeset {
   width: Limit?,  // wrap each line into strips of at most N pixels
 }
 
+data Subset {
+  out: cli.File,  // where to write the smaller font
+}
+
 Command is cli.Cli
 Invent is cli.Cli { out as "-o --out" }
 Pack is cli.Cli { out as "-o --out" }
 Unpack is cli.Cli { out as "-o --out" }
 Typeset is cli.Cli { width as "--width N" }
+Subset is cli.Cli { out as "-o --out" }
 
 // A code in hex, with or without "U+".
 type CodePoint { code: Code }
@@ -98,6 +105,7 @@ fn run(command: Command) {
     :unpack(file, options) => unpack_file(file, options.out)
     :draw(file, point) => print_from(file, packed => draw(packed, point.code))
     :text(file, text, options) => print_text(file, text, options.width)
+    :subset(file, text, options) => subset_file(file, text, options.out)
     :explain(file, point) => print_from(file, packed => explain(packed, point.code))
     :info(file) => print_from(file, packed => report.summary(design_of(packed)))
     :parts(file) => print_from(file, packed => report.parts(design_of(packed)))
@@ -193,6 +201,14 @@ fn print_text(font_file: cli.File, text_file: cli.File, limit: Limit?) {
   // Every fault is found before anything is printed.
   page = Page(painter, text, limit)
   io.with_stdout(add => page.print(add))
+}
+
+fn subset_file(font_file: cli.File, text_file: cli.File, out: cli.File) {
+  refuse_to_overwrite(font_file, out)
+  refuse_to_overwrite(text_file, out)
+  bytes = io.read(font_file.path())
+  painter = Painter(font.open(bytes))
+  write(out, subset.subset(painter, io.read(text_file.path())))
 }
 
 fn refuse_to_overwrite(input: cli.File, out: cli.File?) {

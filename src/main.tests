@@ -125,6 +125,68 @@ test "text wraps its lines to a width" with scenarios {
   })
 }
 
+test "subset makes a font of just a text's characters" with scenarios {
+  with_mixed_font(() => {
+    write_file("menu.txt", "\u{FEFF}二 i\r\n\r\noi o")
+    expect run_command("subset mixed.font menu.txt -o menu.font") == CommandResult {}
+    expect run_command("unpack menu.font").stdout
+      == "size 10x4\n0020/2:00000000\n0069/2:80008080\n006F/4:00E0A0E0\n4E8C:7F0000000000FF80\n"
+    expect run_command("text menu.font menu.txt --width 12")
+      == CommandResult { stdout: " ▀▀▀▀▀▀▀\n▄▄▄▄▄▄▄▄▄\n▀\n█\n\n\n▄▄▄ ▀   ▄▄▄\n█▄█ █   █▄█\n" }
+
+    // It's an ordinary font, and replaces any other file.
+    for command in [
+      "draw menu.font 69",
+      "explain menu.font 69",
+      "info menu.font",
+      "parts menu.font",
+      "time menu.font",
+    ] {
+      expect run_command(command).exit_code == 0
+    }
+
+    write_file("space.txt", " ")
+    expect run_command("subset menu.font space.txt -o small.hex") == CommandResult {}
+    expect run_command("unpack small.hex").stdout == "size 10x4\n0020/2:00000000\n"
+  })
+}
+
+test "when subset refuses, every file is as it was" with scenarios {
+  overwrite = refused("the output would overwrite the input")
+  with_mixed_font(() => {
+    write_file("menu.txt", "oi")
+    write_file("typo.txt", "oio\niB\tA\n")
+    write_file("latin.txt", concat(["o\n\n", [0xE9], "B"]))
+    write_file("blank.txt", "\u{FEFF}\n\r\n")
+    write_file("empty.txt", "")
+    files: List<Text> = ["mixed.font", "menu.txt", "small.font", "new.font"]
+    before = files.map(file => read_file_bytes(file))
+    for out in ["small.font", "new.font"] {
+      expect run_command("subset mixed.font typo.txt -o {out}")
+        == refused("line 2: the font has no character U+0042")
+      expect run_command("subset mixed.font latin.txt -o {out}")
+        == refused("line 3: the text isn't UTF-8")
+      for text in ["blank.txt", "empty.txt"] {
+        expect run_command("subset mixed.font {text} -o {out}")
+          == refused("the text has no characters")
+      }
+
+      expect run_command("subset mixed.hex blank.txt -o {out}")
+        == refused("this isn't a packed font")
+      expect run_command("subset mixed.font missing -o {out}")
+        == refused("\"missing\": no such file or folder")
+    }
+
+    for out in ["mixed.font", "./mixed.font", "menu.txt", "./menu.txt"] {
+      expect run_command("subset mixed.font menu.txt -o {out}") == overwrite
+    }
+
+    without_out = run_command("subset mixed.font menu.txt")
+    expect without_out.exit_code == 2 and without_out.stdout == ""
+    expect files.map(file => read_file_bytes(file)) == before
+  })
+}
+
 test "a Unifont file is read, and written as it was" with scenarios {
   a = "0041:0000000018242442427E424242420000\n"
   one = "4E00:0000000000000000000000000000FFFE00000000000000000000000000000000\n"
@@ -243,6 +305,13 @@ test "whatever fails, the output is the old font or the new one" with scenarios 
   })
 }
 
+test "whatever fails, the output is the old font or the subset" with scenarios {
+  with_mixed_font(() => {
+    write_file("menu.txt", "oi")
+    check_all_or_nothing("subset mixed.font menu.txt -o small.font", reads: ["unpack small.font"])
+  })
+}
+
 test "explain, info and parts describe a packed font" with scenarios {
   with_tool(() => {
     expect run_command("explain small.font 49").stdout
@@ -308,6 +377,14 @@ test "nothing is printed of a font whose last character is damaged" with scenari
     expect run_command("text bad.font zero.txt") == CommandResult { stdout: "▀{"\n".repeat(32)}" }
     write_file("last.txt", "A\n\u{12B}")
     expect run_command("text bad.font last.txt") == run_command("unpack bad.font")
+
+    // So does `subset`, which names the earliest fault too.
+    expect run_command("subset bad.font last.txt -o out.font") == run_command("unpack bad.font")
+    write_file("both.txt", "A\n\u{12C}\u{12B}")
+    expect run_command("subset bad.font both.txt -o out.font")
+      == refused("line 2: the font has no character U+012C")
+    expect run_command("subset bad.font zero.txt -o out.font") == CommandResult {}
+    expect run_command("unpack out.font").stdout == "size 64x64\n0000:8{"0".repeat(1023)}\n"
   })
 }
 
@@ -339,6 +416,7 @@ test "every command that draws refuses ink beyond a character's width" with scen
       "unpack bad.font",
       "draw bad.font 41",
       "text bad.font a.txt",
+      "subset bad.font a.txt -o out.font",
       "explain bad.font 41",
       "time bad.font",
     ] {
@@ -353,6 +431,7 @@ const readers: List<Text> = [
   "unpack bad.font",
   "draw bad.font 0",
   "text bad.font zero.txt",
+  "subset bad.font zero.txt -o out.font",
   "explain bad.font 0",
   "info bad.font",
   "parts bad.font",
@@ -379,7 +458,7 @@ test "no command crashes on a font with flipped bits and a right checksum" (seed
       if ran.exit_code != 0 {
         expect ran.exit_code == 1 and ran.stdout == ""
         expect ran.stderr.starts_with("charparts: the font ")
-          or (command.starts_with("text")
+          or (command.contains("zero.txt")
             and ran == refused("line 1: the font has no character U+0000"))
       }
     }

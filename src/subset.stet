@@ -1,4 +1,4 @@
-// Makes a smaller font that has just some of another's characters.
+// Makes a smaller font that has just the characters of a text.
 //
 // They keep their marks, and aren't packed again from their pixels. A few bytes of a font can stand
 // for a thousand specks, so that search could take time and memory out of all proportion to it.
@@ -11,8 +11,22 @@ import ./marks { Mark, Patch }
 import ./pack { Rule }
 import ./painter { Painter }
 import ./sheet { Code }
+import ./typeset { Page }
 import ./unpack
 import ./writer
+
+pub data EmptyText {}
+
+EmptyText is Shown {
+  fn text(self) -> LogLine { "the text has no characters" }
+}
+
+// Fails as setting the text would, or if it has no characters.
+pub fn subset(painter: Painter, text: [u8]) -> List<u8> {
+  codes = Page(painter, text, none).codes()
+  if codes.is_empty() { fail EmptyText {} }
+  keep(painter, codes)
+}
 
 // The codes have to be in rising order, and be those of characters that the painter can draw.
 fn keep(painter: Painter, codes: [Code]) -> List<u8> {

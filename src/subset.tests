@@ -157,3 +157,11 @@ test "the check notices another depth limit, a part that doesn't pay and a broke
     == :every_part_pays
   expect check_a(plain_writer.write(right)[1..]) == :is_readable
 }
+
+test "a tab, a lone CR and a later byte order mark are characters, in any order and number" {
+  file = pack.pack(cut_up(parse("size 1x1\n9:80\nA:80\nD:80\n20:00\n41:80\nFEFF:80")), 4)
+  painter = Painter(font.open(file))
+  expect subset(painter, "\u{FEFF}A\r\n\nA\n") == keep(painter, [0x41])
+  expect subset(painter, each("\t \u{FEFF}\r", "\u{FEFF}\u{FEFF}\r\r\n  \t\n\t"))
+    == keep(painter, [0x9, 0xD, 0x20, 0xFEFF])
+}

@@ -41,6 +41,9 @@ pub fn Page.new(painter: Painter, text: [u8], limit: Limit?) -> Page {
   page
 }
 
+// Returns the code of each different character in the text, in rising order.
+pub fn Page.codes(self) -> List<Code> { @letters.keys().sorted() }
+
 fn each_line<E>(text: [u8], visit: fn([u8]) fails E) {
   var rest = text.strip_prefix(sheet.byte_order_mark) else text
   while not rest.is_empty() {

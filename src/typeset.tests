@@ -2,13 +2,17 @@ import random
 import ./bitmap { Cell }
 import ./font
 import ./pack
-import ./pictures { cut_up, narrowed, noisy_sheet, parse }
+import ./pictures { cut_up, drawn_sheet, narrowed, noisy_sheet, parse }
 import ./plain/typeset as plain
 import ./sheet { Sheet }
+import ./subset { EmptyText }
 
 // Returns what `text` prints, or its message if the text has a fault.
 fn set(given: Sheet, text: [u8], limit: Limit? = none) -> Text {
-  file = pack.pack(cut_up(given), 4)
+  set_in(pack.pack(cut_up(given), 4), text, limit)
+}
+
+fn set_in(file: [u8], text: [u8], limit: Limit?) -> Text {
   page = Page(Painter(font.open(file)), text, limit) catch BadText(bad) { return "{bad}" }
   var printed = List<u8>()
   page.print(piece => printed.extend(piece))
@@ -88,4 +92,26 @@ test "a text is set as in the plain version" (cell: Cell, seed: u32) {
   (given, text) = (noisy_font(cell, seed), random_text(seed))
   limit: Limit? = each(none, 1 + Int(seed) % (6 * cell.width), cell.width, Int.max_value())
   expect set(given, text, limit) == plain.set(given, text, limit)
+}
+
+test "a text's subset has just its characters, and sets it the same" (cell: Cell, seed: u32) {
+  (given, text) = (noisy_font(cell, seed), random_text(seed))
+  used = (text.strip_prefix("\u{FEFF}") else text).replace("\r\n", "").replace("\n", "")
+  file = subset.subset(Painter(font.open(pack.pack(cut_up(given), 4))), text) catch e {
+    match e {
+      BadText(bad) => expect "{bad}" == plain.set(given, text, none)
+      EmptyText(_) => expect used.is_empty()
+      else => panic("the font isn't damaged")
+    }
+
+    return
+  }
+
+  wanted = used.utf8_lossy().char_list().map(character => Int(character))
+  expect not wanted.is_empty()
+  expect drawn_sheet(file).characters
+    == given.characters.filter(character => wanted.has(character.code))
+
+  limit: Limit? = each(none, 1 + Int(seed) % (6 * cell.width), cell.width)
+  expect set_in(file, text, limit) == plain.set(given, text, limit)
 }
