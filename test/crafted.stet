@@ -1,8 +1,10 @@
-// Runs the built program, $PROGRAM, on small fonts that are crafted to keep it busy. In each, every
-// character expands to about as many marks as one may, which takes `Font.draw` some milliseconds.
+// Runs the built program, $PROGRAM, on small fonts that are crafted to keep it busy. In most,
+// every character expands to about as many marks as one may, which takes `Font.draw` some
+// milliseconds.
 
 import exec
 import io
+import random
 import /src/bitmap { Cell, max_side }
 import /src/design { Design }
 import /src/font
@@ -62,6 +64,22 @@ fn all_damaged() -> Design {
   made
 }
 
+// Each character takes a few bytes, and is different noise. Packing those pixels again would take
+// gigabytes.
+fn shifted_noise() -> Design {
+  var made = Design { cell, depth_limit: 1 }, rng = random.new(1), rows = [u64(0); max_side]
+  for y in 0..48 {
+    rows[y] = rng.next() & rng.next() & rng.next() & bitmap.full_row(48)
+  }
+
+  made.parts.push([marks.patch(Patch(rows, 48, 48, cell), 0, 0, edit made.patches)])
+  for code in 0..50_000 {
+    add_character(edit made, code, List.filled_by(3, _ => place(0, rng.below(17), rng.below(17))))
+  }
+
+  made
+}
+
 fn check(name: Str, made: Design, problem: Str) {
   Console.print("checking {name}")
   file = writer.write(made)
@@ -79,12 +97,14 @@ fn check(name: Str, made: Design, problem: Str) {
 
   // The text has all of the font's characters but LF, and ends in a fault, so that none is printed.
   io.save("crafted.txt", concat([text, [0xFF]]))
+  io.save("whole.txt", text)
   program = Env.get("PROGRAM") else panic("PROGRAM isn't set")
   commands: List<Command> = [
     "{program} unpack crafted.font -o crafted.hex",
     "{program} time crafted.font",
     "{program} draw crafted.font 40",
     "{program} explain crafted.font 40",
+    "{program} subset crafted.font whole.txt -o subset.font",
   ]
 
   for command in commands {
@@ -106,6 +126,7 @@ fn check(name: Str, made: Design, problem: Str) {
 fn main() {
   check("far apart", far_apart(), "")
   check("long numbers", long_numbers(), "")
+  check("shifted noise", shifted_noise(), "")
   check(
     "all damaged",
     all_damaged(),

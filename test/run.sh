@@ -69,6 +69,41 @@ awk -F : '
 "$PROGRAM" pack widths.hex -o widths.font
 "$PROGRAM" unpack widths.font | cmp - widths.hex
 
+# Prints the characters on a sheet's lines, as UTF-8. All of their codes are above FFFF.
+characters_of() {
+  LC_ALL=C awk 'NR > 1 {
+    code = 0
+    for (i = 1; substr($0, i, 1) ~ /[0-9A-F]/; i++) {
+      code = 16 * code + index("123456789ABCDEF", substr($0, i, 1))
+    }
+    printf "%c%c%c%c\n", 240 + int(code / 262144), 128 + int(code / 4096) % 64, \
+      128 + int(code / 64) % 64, 128 + code % 64
+  }' "$1"
+}
+
+echo "checking a subset of the largest font, from a pipe"
+awk 'NR == 1 || NR % 331 == 0' widths.hex > picked.hex
+characters_of picked.hex > picked.txt
+sort -r picked.txt picked.txt | "$PROGRAM" subset widths.font /dev/stdin -o picked.font
+"$PROGRAM" unpack picked.font | cmp - picked.hex
+"$PROGRAM" text widths.font picked.txt --width 100 > strips.txt
+"$PROGRAM" text picked.font picked.txt --width 100 | cmp - strips.txt
+
+echo "checking that a subset of all its characters is the font itself"
+characters_of sheet.hex > all.txt
+"$PROGRAM" subset packed.font all.txt -o all.font
+cmp packed.font all.font
+
+echo "checking that subset doesn't write over an input by another name"
+ln -s packed.font symbolic.font
+ln all.txt hard.txt
+for out in symbolic.font hard.txt; do
+  status=0
+  "$PROGRAM" subset packed.font all.txt -o "$out" 2> error.txt || status=$?
+  test "$status" = 1
+  test "$(cat error.txt)" = "charparts: the output would overwrite the input"
+done
+
 echo "checking a line of a million characters, from a pipe"
 printf 'size 2x2\n20/1:0000\n61:8040\n' > tiny.hex
 "$PROGRAM" pack tiny.hex -o tiny.font
