@@ -132,11 +132,15 @@ fn crowding_bits(counts: [Int], order: Order) -> List<Int> {
 // The characters are set aside meanwhile, so that a round only costs as much as the library. In
 // their place is a stand-in for each part, which begins as one placement of it, and ends as
 // whatever the characters' placements of it have to become.
-pub fn prune(edit font: Design) {
+//
+// Dissolving a part renumbers others, so a crafted library can make just one more stop paying in
+// each round. After `patience` rounds, parts that only just pay go too, by a slack that grows.
+pub fn prune(edit font: Design, patience: Size? = none) {
   require font.recipes.is_whole()
   claim every account in accounts(font) { account.saves > account.occupies }
 
   aside = set_aside(edit font)
+  var rounds = 0
   loop {
     // Only the library and the stand-ins change, so what was set aside stays true.
     invariant aside.is_for(font)
@@ -153,7 +157,9 @@ pub fn prune(edit font: Design) {
       return
     }
 
-    is_doomed = choose_losers(font.parts, standing)
+    rounds += 1
+    slack = if patience is some(most) and rounds > most { rounds - most } else { 0 }
+    is_doomed = choose_losers(font.parts, standing, slack)
     font.keep_only(
       List.filled_by(font.parts.size, part => part).filter(part => not is_doomed[part])
     )
@@ -318,9 +324,13 @@ fn rank(edit font: Design, counts: [Int]) {
 
 // Chooses parts that don't pay, worst first. Dissolving a part makes those that it places more
 // used, and those that place it larger, so they wait for the next round, when they may pay after
-// all.
-fn choose_losers(parts: [List<Mark>], standing: [Account]) -> List<Bool> {
-  var losers = List.filled_by(parts.size, part => part).filter(part => not standing[part].pays())
+// all. Each placement is charged `slack` bits more than it takes.
+fn choose_losers(parts: [List<Mark>], standing: [Account], slack: Int) -> List<Bool> {
+  var losers = List.filled_by(parts.size, part => part).filter(part => {
+    account = standing[part]
+    account.saves - slack * account.placements <= account.occupies
+  })
+
   losers.sort_by_int(part => standing[part].saves - standing[part].occupies)
 
   var is_doomed = List.filled(parts.size, false), is_spared = List.filled(parts.size, false)

@@ -32,6 +32,12 @@ test "pruning changes no pixel" (seed: u32) {
   expect plain_draw(font) == plain_draw(random_design(seed))
 }
 
+test "pruning with no patience changes no pixel, and leaves only parts that pay" (seed: u32) {
+  font = designs.after(random_design(seed), (edit made) => prune(edit made, patience: 0))
+  expect plain_draw(font) == plain_draw(random_design(seed))
+  for part in 0..font.parts.size { expect designs.growth_without(font, part) > 0 }
+}
+
 test "pruning keeps the parts that the plain version does" (seed: u32) {
   var expected = random_design(seed)
   plain_ledger.prune(edit expected)

@@ -15,6 +15,9 @@ import ./typeset { Page }
 import ./unpack
 import ./writer
 
+// Pruning only needs more rounds than this if the font was crafted to keep it busy.
+const usual_rounds = 64
+
 pub data EmptyText {}
 
 EmptyText is Shown {
@@ -33,7 +36,7 @@ fn keep(painter: Painter, codes: [Code]) -> List<u8> {
   var kept = read_needed(painter.font, codes)
 
   // A part that paid its way in the whole font may not with fewer placements.
-  ledger.prune(edit kept)
+  ledger.prune(edit kept, patience: usual_rounds)
   file = writer.write(kept)
   if broken_rule(file, painter, codes) is some(rule) {
     panic("the subset breaks the rule {rule.name}")

@@ -80,6 +80,26 @@ fn shifted_noise() -> Design {
   made
 }
 
+// The first third of the parts each place one of the second, and only pay while that has a long
+// number. Dissolving one of them gives the next one's a short number.
+fn dominoes() -> Design {
+  count = 16_384
+  var made = Design { cell, depth_limit: 2 }
+  for i in 0..count { made.parts.push([place(count + i, 0, 0), pixel(0, 0)]) }
+  made.parts.grow_to(3 * count, List.filled_by(6, x => pixel(x, 0)))
+  for i in 0..count {
+    add_character(
+      edit made,
+      0x20 + i,
+      List.filled(6, place(i, 0, 0))
+        + List.filled(5, place(count + i, 0, 0))
+        + List.filled(6, place(2 * count + i, 0, 0)),
+    )
+  }
+
+  made
+}
+
 fn check(name: Str, made: Design, problem: Str) {
   Console.print("checking {name}")
   file = writer.write(made)
@@ -126,6 +146,7 @@ fn check(name: Str, made: Design, problem: Str) {
 fn main() {
   check("far apart", far_apart(), "")
   check("long numbers", long_numbers(), "")
+  check("dominoes", dominoes(), "")
   check("shifted noise", shifted_noise(), "")
   check(
     "all damaged",
