@@ -204,6 +204,15 @@ fn print_text(font_file: cli.File, text_file: cli.File, limit: Limit?) {
 }
 
 fn subset_file(font_file: cli.File, text_file: cli.File, out: cli.File) {
+  // The output isn't touched until it's known to be neither input, and the subset has been made.
+  claim before write(_, bytes) { last subset.subset returned made and bytes == made }
+  claim before write(_, _) {
+    refuse_to_overwrite(input: font_file) returned _
+      and refuse_to_overwrite(input: text_file) returned _
+  }
+
+  claim never uses files except [refuse_to_overwrite, io.read, write]
+
   refuse_to_overwrite(font_file, out)
   refuse_to_overwrite(text_file, out)
   bytes = io.read(font_file.path())

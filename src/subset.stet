@@ -24,8 +24,41 @@ EmptyText is Shown {
   fn text(self) -> LogLine { "the text has no characters" }
 }
 
+// Whether `Font.draw` draws this character from both fonts, with the same width and pixels.
+pub spec fn is_copied(small: Font, whole: Font, code: Code) -> Bool {
+  unpack.character_of(whole, code) returns some(original)
+    and unpack.character_of(small, code) returns some(copied)
+    and copied.width == original.width
+    and copied.rows == original.rows
+}
+
+pub spec fn has_just(small: Font, whole: Font, codes: [Code]) -> Bool {
+  small.cell == whole.cell and every code: Code {
+    if codes.has(code) {
+      is_copied(small, whole, code)
+    } else {
+      unpack.character_of(small, code) returns none
+    }
+  }
+}
+
+// Whether this file has just these characters of a font, and a library that keeps the rules.
+pub spec fn is_subset(file: [u8], whole: Font, codes: [Code]) -> Bool {
+  font.open(file) returns small
+    and has_just(small, whole, codes)
+    and small.depth_limit == whole.depth_limit
+    and unpack.to_design(small) returns written
+    and pack.has_sound_library(written, small, file.size, whole.depth_limit)
+}
+
 // Fails as setting the text would, or if it has no characters.
 pub fn subset(painter: Painter, text: [u8]) -> List<u8> {
+  claim if succeeds {
+    Page(painter, text, none) returns page
+      and not page.codes().is_empty()
+      and is_subset(result, painter.font, page.codes())
+  }
+
   codes = Page(painter, text, none).codes()
   if codes.is_empty() { fail EmptyText {} }
   keep(painter, codes)
@@ -33,6 +66,8 @@ pub fn subset(painter: Painter, text: [u8]) -> List<u8> {
 
 // The codes have to be in rising order, and be those of characters that the painter can draw.
 fn keep(painter: Painter, codes: [Code]) -> List<u8> {
+  claim if succeeds { is_subset(result, painter.font, codes) }
+
   var kept = read_needed(painter.font, codes)
 
   // A part that paid its way in the whole font may not with fewer placements.
@@ -91,6 +126,8 @@ fn price_patches(edit kept: Design) {
 
 // Checks the finished bytes, as `pack` checks its own.
 fn broken_rule(file: [u8], whole: Painter, codes: [Code]) -> Rule? {
+  claim if result is none { is_subset(file, whole.font, codes) }
+
   {
     small = font.open(file)
     if not draws_the_same(Painter(small), whole, codes) { return :draws_as_given }
@@ -102,10 +139,14 @@ fn broken_rule(file: [u8], whole: Painter, codes: [Code]) -> Rule? {
 }
 
 fn draws_the_same(small: Painter, whole: Painter, codes: [Code]) -> Bool {
+  claim if succeeds and result { has_just(small.font, whole.font, codes) }
+
   if small.font.cell != whole.font.cell or small.font.codes() != codes { return false }
 
   var copied = [u64(0); max_side], original = [u64(0); max_side]
-  for code in codes {
+  for done, code in codes {
+    invariant every earlier in codes[..done] { is_copied(small.font, whole.font, earlier) }
+
     width = whole.draw(code, edit original) else return false
     if small.draw(code, edit copied) != width or copied != original { return false }
   }
