@@ -37,3 +37,58 @@ These are gaps that README.md or NOTES.md admits, or that follow from their rule
   while it was being packed; and two packs to one file at once.
 - Texts with lone CRs, two byte order marks, surrogates, overlong or cut UTF-8, and two faults; a line
   of 27 MB; the edges of `--width`; and `invent` 1,500 times, at every size and with extreme seeds.
+
+## 2027-01-09, at 1b513a1 (a second look)
+**One small bug found.** No pixel was lost or wrong in anything that was tried.
+
+### Bug: `subset` can leave out parts that still pay
+This makes a sheet of 60,000 characters of five random dots each, and a text of the first 6,300:
+
+    import random
+    r = random.Random(1)
+    with open("dots.hex", "w") as sheet:
+        print("size 32x32", file=sheet)
+        for code in range(0xF0000, 0xF0000 + 60000):
+            rows = [0] * 32
+            for _ in range(5): rows[r.randrange(32)] |= 1 << r.randrange(32)
+            print("%X:" % code + "".join("%08X" % row for row in rows), file=sheet)
+    with open("dots.txt", "wb") as text:
+        text.write("".join(map(chr, range(0xF0000, 0xF0000 + 6300))).encode())
+
+Run `pack dots.hex -o dots.font`, `subset dots.font dots.txt -o small.font` and `info small.font`.
+
+- **Right answer:** 96 parts, in 50,022 bytes. README.md says that `subset` "keeps those of FONT's
+  parts that still save more bits than they occupy", and neither it nor NOTES.md makes an exception.
+  A scratch build with no limit on its rounds of pruning wrote that font. It has the same 76 parts as
+  below and 20 more of FONT's, and `parts` shows each saving at least 32 bits more than it occupies.
+- **What it did:** 76 parts, in 50,738 bytes, which is 1.4% larger. The pixels are right.
+- **How often:** in 4 of 360 subsets of three such fonts, which `pack` wrote and which weren't crafted.
+  None of 1,650 subsets of invented scripts came near that limit.
+
+### For the owner to decide
+The four above still stand.
+
+5. **A crafted sheet keeps `pack` busy for over a minute.** In a 16x16 sheet, put 16,383 shapes three
+   times each, and then 30,000 more twice each. Each is a character by itself: connected noise that
+   fills 6x10, and that's no shorter when written as changes between rows. Those 7.7 MB took 67 s, and
+   came back exactly. With 16,384 shapes in the first group, they took 0.5 s. README.md only warns of
+   specks, and `subset` is guarded against the like. It isn't counted as a bug, since the counts have to
+   be just so, and no ordinary sheet came near it. It matters if `pack` is given strangers' sheets.
+6. **`unpack f >> f` ruins the font, and exits with 0.** NOTES.md says that `unpack` refuses to write
+   over an input by any name, but that only holds for `-o`. The sheet is added to the font's end,
+   which breaks its checksum. With `1<> f`, it overwrites the font.
+
+### What was tried
+- `info`, `parts`, `explain` and `draw` on 1,046 packed fonts, against a separate decoder. All agreed.
+- 1,750 sheets of up to about 1 MB, against a separate reader, each as a file and through a pipe. They
+  had line ends, cuts, repeated codes and stray bytes where a long file is split, and very long
+  comments. The characters, or the line that was refused, were the same every time.
+- About 400 large sheets, for time and for rounds of pruning: repeated characters, scattered dots,
+  bar codes, tiles, every mix of a few components, and characters that each differ from the last by a
+  dot or a row. The slowest took 20 s, for 16,000 characters of specks at 64x64.
+- The same bytes are packed on one core, and under valgrind, which has no AVX-512. On 40 sheets with no
+  widths, a build of afc00c9 packed the same bytes and gave the same answers (rule 9).
+- `pack` killed 200 times as it saved, which always left the old font or the new one. A sheet cut or
+  rewritten in place 200 times as it was read, which was either refused or packed as the new sheet.
+- Pipes and named pipes that stall for over two minutes, closed standard streams, a limit on file size,
+  odd file names, hard links, `-o` as a descriptor, and odd ways to write a code.
