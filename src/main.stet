@@ -98,6 +98,23 @@ fn main() -> u8 {
 }
 
 fn run(command: Command) {
+  // Nothing is printed or saved until each file that was read has been compared with that output.
+  claim before io.save_or_print(out, _) {
+    (every io.read(path, _) returned _ {
+      any refuse_to_overwrite(input, compared) returned _ {
+        input.path() == path and compared?.path() == out
+      }
+    })
+      and every read_sheet(path) returned _ {
+        any refuse_to_overwrite(input, compared) returned _ {
+          input.path() == path and compared?.path() == out
+        }
+      }
+  }
+
+  claim never uses files except [refuse_to_overwrite, io.read, read_sheet, io.save_or_print]
+  claim never uses Stdout except [io.save_or_print]
+
   match command {
     :invent(options) =>
       write(options.out, invent.invent(options.count, options.size, options.seed).to_text())
@@ -200,7 +217,7 @@ fn print_text(font_file: cli.File, text_file: cli.File, limit: Limit?) {
 
   // Every fault is found before anything is printed.
   page = Page(painter, text, limit)
-  io.with_stdout(add => page.print(add))
+  io.save_or_print(none, add => page.print(add))
 }
 
 fn subset_file(font_file: cli.File, text_file: cli.File, out: cli.File) {
@@ -231,5 +248,5 @@ fn write(out: cli.File?, bytes: [u8]) { io.save_or_print(out?.path(), add => add
 fn print_from<E>(file: cli.File, describe: fn(Font) -> List<Text> fails E) {
   bytes = io.read(file.path())
   lines = describe(font.open(bytes))
-  io.with_stdout(add => for line in lines { add("{line.trim_end()}\n") })
+  io.save_or_print(none, add => for line in lines { add("{line.trim_end()}\n") })
 }
