@@ -24,6 +24,7 @@ None.
     has in the whole font, and no other. It has at least one, keeps the cell and the depth limit, and
     obeys rules 2 to 4. When `subset` refuses, the old output is untouched.
 11. `text` gives the same answer for a text with its subset as with the whole font, at any `--width`.
+12. No command writes its answer into a file that it was given to read.
 
 ## Other rules
 - A cell is at most 64x64. All characters of a font share one cell, and each has its height. A pixel
@@ -65,6 +66,8 @@ None.
   don't need. None of that damage gets into a subset.
 - `pack`, `unpack` and `subset` refuse to write over an input, by any name, before they read it. They
   replace any other file.
+- Standard output only counts as an input if it's an ordinary file. That refusal comes before any other
+  fault in the inputs, but after a wrong command line or `--help`.
 - `unpack` writes nothing of a font that has a damaged character, even to a pipe.
 - In a text, a CR that no LF follows is a character, and so is a byte order mark after the first three
   bytes. A text that's only a byte order mark is empty.

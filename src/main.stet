@@ -211,6 +211,8 @@ fn unpack_file(input: cli.File, out: cli.File?) {
 }
 
 fn print_text(font_file: cli.File, text_file: cli.File, limit: Limit?) {
+  refuse_to_overwrite(font_file, none)
+  refuse_to_overwrite(text_file, none)
   bytes = io.read(font_file.path())
   painter = Painter(font.open(bytes))
   text = io.read(text_file.path())
@@ -237,15 +239,33 @@ fn subset_file(font_file: cli.File, text_file: cli.File, out: cli.File) {
   write(out, subset.subset(painter, io.read(text_file.path())))
 }
 
+// With no `out`, the answer goes to standard output.
 fn refuse_to_overwrite(input: cli.File, out: cli.File?) {
-  if out is some(file) and io.is_same_file(input.path(), file.path()) {
-    fail Refusal.output_is_input
+  is_output = if out is some(file) {
+    io.is_same_file(input.path(), file.path())
+  } else {
+    is_printed_to(input)
+  }
+
+  if is_output { fail Refusal.output_is_input }
+}
+
+// Whether this is an ordinary file, and standard output leads to it. A terminal may be both read
+// and printed to. A name that can't be looked up is reported when it's read, after the other input
+// has been checked.
+fn is_printed_to(input: cli.File) -> Bool {
+  {
+    output = io.stat("/dev/stdout") else return false
+    output.kind is :file and io.stat(input.path()) is some(found) and found.is_same_file(output)
+  } catch io.Error(_) {
+    false
   }
 }
 
 fn write(out: cli.File?, bytes: [u8]) { io.save_or_print(out?.path(), add => add(bytes)) }
 
 fn print_from<E>(file: cli.File, describe: fn(Font) -> List<Text> fails E) {
+  refuse_to_overwrite(file, none)
   bytes = io.read(file.path())
   lines = describe(font.open(bytes))
   io.save_or_print(none, add => for line in lines { add("{line.trim_end()}\n") })
