@@ -1,0 +1,97 @@
+// Runs the built program, $PROGRAM, on sheets in which dropping one part makes the next stop
+// paying, hundreds or thousands of times over.
+
+import exec
+import io
+import random { Rng }
+import /src/bitmap { Cell, Side, max_side }
+import /src/prices
+import /src/sheet { Character, Sheet }
+
+const first_code = 0xF0000
+
+// Returns characters of five random dots each.
+fn dots() -> Sheet {
+  var rng = random.new(6)
+  sheet_of(Cell { width: 32, height: 32 }, List.filled_by(60_000, _ => {
+    var rows = List.filled(32, u64(0))
+    for _ in 0..5 { rows[rng.below(32)] |= u64(1) << rng.below(32) }
+    rows
+  }))
+}
+
+// Returns a sheet that has so many scribbles three times each, and then so many more twice each.
+fn scribbles(cell: Cell, width: Side, height: Side, thrice: Int, twice: Int) -> Sheet {
+  var rng = random.new(1), seen = Set<List<u64>>(), bitmaps = List<List<u64>>()
+  while seen.size < thrice + twice {
+    rows = scribble(cell, width, height, edit rng) else continue
+    if seen.has(rows) { continue }
+
+    bitmaps.grow_by(if seen.size < thrice { 3 } else { 2 }, rows)
+    seen.add(rows)
+  }
+
+  sheet_of(cell, bitmaps)
+}
+
+// Returns noise of this size, unless it's in pieces, or shorter as changes between rows.
+fn scribble(cell: Cell, width: Side, height: Side, edit rng: Rng) -> List<u64>? {
+  var rows = [u64(0); max_side], is_one_piece = true
+  for y in 0..height { rows[y] = rng.next() & bitmap.full_row(width) }
+  bitmap.each_piece(rows, height, (frame, _) => {
+    if frame.width != width or frame.height != height { is_one_piece = false }
+  })
+
+  plain_bits = prices.whole_patch_bits(bitmap.Shape { width, rows: rows[..height] }, cell)
+  if not is_one_piece or prices.patch_bits(rows, width, height, cell) < plain_bits { return none }
+  copy rows[..cell.height]
+}
+
+fn sheet_of(cell: Cell, bitmaps: [List<u64>]) -> Sheet {
+  Sheet {
+    cell,
+    characters: List.filled_by(bitmaps.size, i => Character {
+      code: first_code + i,
+      width: cell.width,
+      rows: bitmaps[i],
+    }),
+  }
+}
+
+// Packs a sheet's characters from `start` on as whole.font, and returns its size. This and `subset`
+// take well under a second, so their limit leaves room for a slow machine.
+fn pack(given: Sheet, start: Int = 0) -> Int {
+  io.save("sheet.hex", Sheet { cell: given.cell, characters: given.characters[start..] }.to_text())
+  _ = exec.output("{program()} pack sheet.hex -o whole.font", timeout: 10s)
+  io.read("whole.font").size
+}
+
+// Returns the size of the subset of whole.font that has these characters.
+fn subset(characters: [Character]) -> Int {
+  var text = ""
+  for character in characters {
+    text.push_char(Char.of(u32(character.code)) else panic("it's a character"))
+  }
+
+  io.save("text.txt", text)
+  _ = exec.output("{program()} subset whole.font text.txt -o subset.font", timeout: 10s)
+  io.read("subset.font").size
+}
+
+fn program() -> Setting { Env.get("PROGRAM") else panic("PROGRAM isn't set") }
+
+fn expect_at_most(name: Str, size: Int, most: Int) {
+  Console.print("{name} takes {size} bytes")
+  if size > most { panic("{name} should take at most {most}") }
+}
+
+// The sizes are what pruning a round at a time comes to, however many rounds that takes.
+fn main() {
+  dotted = dots()
+  _ = pack(dotted)
+  expect_at_most("a subset of dots", subset(dotted.characters[..6300]), 50_010)
+
+  scribbled = scribbles(Cell { width: 16, height: 16 }, 6, 10, 16_384, 30_000)
+  _ = pack(scribbled)
+  expect_at_most("a subset of scribbles", subset(scribbled.characters[3..]), 1_081_518)
+}
