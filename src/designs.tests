@@ -8,6 +8,7 @@ import ./marks as compact_marks { Patch }
 import ./pictures
 import ./plain/bitmap as plain_bitmap
 import ./plain/design { Design, Mark, Recipe }
+import ./plain/ledger
 import ./plain/writer
 
 // Returns up to 12 parts, which may place earlier ones, and characters that place those.
@@ -49,6 +50,61 @@ fn random_marks(edit rng: Rng, part_count: Int) -> List<Mark> {
       else return design.pixel(x, y)
     Mark { x, y, ink: :patch(piece.shape) }
   })
+}
+
+// Returns a design whose rarest parts only just pay, so that dissolving one often makes another
+// stop paying. They come after about 2^order commoner ones, and some of them place earlier parts.
+pub fn marginal_design(seed: u32, order: Int) -> Design {
+  var rng = random.new(seed)
+  (common, rare) = ((1 << order) - rng.between(1, 2), rng.between(3 << order, 4 << order) / 2)
+  (nesting_chance, inner_count) = ([0.0, 0.05, 0.5][rng.below(3)], rng.between(1, common + rare))
+  inner = List.filled_by(common + rare, part => {
+    is_nesting = part >= max(common, inner_count) and rng.chance(nesting_chance)
+    if is_nesting { some(rng.below(min(inner_count, part))) } else { none }
+  })
+
+  var placed = List<Mark>()
+  for part in 0..common + rare {
+    placed.grow_by(if part < common { 3 } else { 2 }, design.place(part, 0, 0))
+  }
+
+  rng.shuffle(edit placed)
+  var recipes = List<Recipe>()
+  for marks in placed.chunks(rng.between(1, 8)) {
+    recipes.push(Recipe { code: recipes.size, marks })
+  }
+
+  var font = Design {
+    cell: Cell { width: 64, height: 1 },
+    depth_limit: 2,
+    number_order: order,
+    recipes,
+  }
+
+  // This finds the least size at which the last part pays.
+  var bits = 2 * order + 32
+  loop {
+    font.parts = inner.map(part => marks_taking(bits, part, font))
+    if ledger.accounts(font)[font.parts.size - 1].pays() { break }
+    bits += 1
+  }
+
+  // Most get the same few bits to spare, and the rest any number.
+  (usual, odd_chance) = (rng.between(1, 3), [0.0, 0.02, 0.3][rng.below(3)])
+  font.parts = inner.map(part => {
+    marks_taking(bits + if rng.chance(odd_chance) { rng.below(8) } else { usual }, part, font)
+  })
+
+  font
+}
+
+// Returns a placement of the part, if there is one, and a bar that brings them to so many bits.
+fn marks_taking(bits: Int, part: Int?, font: Design) -> List<Mark> {
+  var marks: List<Mark> = [pictures.patch_of("#")]
+  if part is some(inner) { marks.push(design.place(inner, 0, 0)) }
+  missing = bits - writer.marks_bits(marks, font.cell, font.number_order)
+  marks[0] = pictures.patch_of("#".repeat(1 + missing))
+  marks
 }
 
 // Draws each character a pixel at a time, with none of the program's code.

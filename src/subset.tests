@@ -8,6 +8,7 @@ import ./layout
 import ./pack
 import ./pictures { cut_up, drawn_sheet, narrowed, noisy_sheet, parse, patch_of }
 import ./plain/design as plain { Recipe, pixel, place }
+import ./plain/ledger as plain_ledger
 import ./plain/writer as plain_writer
 import ./sheet { Sheet }
 
@@ -81,6 +82,15 @@ test "a part is kept if it pays, even if only another part places it" {
     == [[wanted], List.filled_by(4, i => place(0, 8 * i, 0))]
   expect read_back(kept_of(file, [4])).parts == [[wanted]]
   expect read_back(kept_of(file, [0])).parts == []
+}
+
+test "a subset keeps the parts that plain pruning does, however many rounds that takes" (
+  seed: u32,
+) {
+  var expected = designs.marginal_design(seed, 7)
+  file = plain_writer.write(expected)
+  plain_ledger.prune(edit expected)
+  expect kept_of(file, font.open(file).codes()) == plain_writer.write(expected)
 }
 
 test "a damaged part that isn't needed is left behind" {
