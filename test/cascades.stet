@@ -94,4 +94,5 @@ fn main() {
   scribbled = scribbles(Cell { width: 16, height: 16 }, 6, 10, 16_384, 30_000)
   _ = pack(scribbled)
   expect_at_most("a subset of scribbles", subset(scribbled.characters[3..]), 1_081_518)
+  expect_at_most("a sheet of scribbles", pack(scribbled, start: 3), 1_081_518)
 }
