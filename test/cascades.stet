@@ -8,7 +8,10 @@ import /src/bitmap { Cell, Side, max_side }
 import /src/prices
 import /src/sheet { Character, Sheet }
 
-const first_code = 0xF0000
+const first_code = 0x10000
+
+// Each command takes about a second at most, so this leaves room for a slow machine.
+const limit = 15s
 
 // Returns characters of five random dots each.
 fn dots() -> Sheet {
@@ -58,11 +61,10 @@ fn sheet_of(cell: Cell, bitmaps: [List<u64>]) -> Sheet {
   }
 }
 
-// Packs a sheet's characters from `start` on as whole.font, and returns its size. This and `subset`
-// take well under a second, so their limit leaves room for a slow machine.
+// Packs a sheet's characters from `start` on as whole.font, and returns its size.
 fn pack(given: Sheet, start: Int = 0) -> Int {
   io.save("sheet.hex", Sheet { cell: given.cell, characters: given.characters[start..] }.to_text())
-  _ = exec.output("{program()} pack sheet.hex -o whole.font", timeout: 10s)
+  _ = exec.output("{program()} pack sheet.hex -o whole.font", timeout: limit)
   io.read("whole.font").size
 }
 
@@ -74,7 +76,7 @@ fn subset(characters: [Character]) -> Int {
   }
 
   io.save("text.txt", text)
-  _ = exec.output("{program()} subset whole.font text.txt -o subset.font", timeout: 10s)
+  _ = exec.output("{program()} subset whole.font text.txt -o subset.font", timeout: limit)
   io.read("subset.font").size
 }
 
@@ -83,6 +85,16 @@ fn program() -> Setting { Env.get("PROGRAM") else panic("PROGRAM isn't set") }
 fn expect_at_most(name: Str, size: Int, most: Int) {
   Console.print("{name} takes {size} bytes")
   if size > most { panic("{name} should take at most {most}") }
+}
+
+// Removes some characters from a sheet, and from a text that has all of them. Both have to stay
+// quick, and the subset mustn't be larger than the font that's packed from those characters.
+fn check_removing(name: Str, given: Sheet, counts: [Int]) {
+  _ = pack(given)
+  sizes = counts.map(count => subset(given.characters[count..]))
+  for i, count in counts {
+    expect_at_most("{name}, less {count}", sizes[i], pack(given, start: count))
+  }
 }
 
 // The sizes are what pruning a round at a time comes to, however many rounds that takes.
@@ -95,4 +107,19 @@ fn main() {
   _ = pack(scribbled)
   expect_at_most("a subset of scribbles", subset(scribbled.characters[3..]), 1_081_518)
   expect_at_most("a sheet of scribbles", pack(scribbled, start: 3), 1_081_518)
+
+  // A scribble that's placed twice only just pays, at these sizes.
+  check_removing(
+    "16,384 at 24x24",
+    scribbles(Cell { width: 24, height: 24 }, 12, 5, 16_384, 32_000),
+    [1, 30],
+  )
+  check_removing("32,768 at 8x9", scribbles(Cell { width: 8, height: 9 }, 7, 9, 32_768, 60_000), [
+    2, 3000,
+  ])
+  check_removing(
+    "32,770 at 12x12",
+    scribbles(Cell { width: 12, height: 12 }, 6, 10, 32_770, 50_000),
+    [6, 7],
+  )
 }
