@@ -115,27 +115,19 @@ pub fn each_placed(listed: [Mark], visit: fn(Int)) {
 // Replaces each placement of a chosen part by that part's own marks, which draw the same pixels.
 pub fn expand(listed: [Mark], parts: [List<Mark>], is_chosen: fn(Int) -> Bool) -> List<Mark> {
   var expanded = List<Mark>()
-  each_expanded(listed, parts, is_chosen, mark => expanded.push(mark))
+  for mark in listed {
+    if mark.ink is :part(part) and is_chosen(part) {
+      for inner in parts[part] { expanded.push(inner.moved_to(mark)) }
+    } else {
+      expanded.push(mark)
+    }
+  }
+
   expanded
 }
 
-inline fn each_expanded(
-  listed: [Mark],
-  parts: [List<Mark>],
-  is_chosen: fn(Int) -> Bool,
-  visit: fn(Mark),
-) {
-  for mark in listed {
-    if mark.ink is :part(part) and is_chosen(part) {
-      for inner in parts[part] { visit(inner.moved_to(mark)) }
-    } else {
-      visit(mark)
-    }
-  }
-}
-
 // Keeps just these parts, in this order. The others are dissolved: their marks are written wherever
-// they were placed. Those may only place parts that are kept.
+// they were placed.
 pub fn Design.keep_only(edit self, kept: [Int]) {
   var numbers: List<u32?> = List.filled(@parts.size, none)
   for number, part in kept { numbers[part] = u32(number) }
@@ -143,31 +135,38 @@ pub fn Design.keep_only(edit self, kept: [Int]) {
   var rewritten = List<Mark>(), start = 0
   rewritten.reserve(@recipes.marks.size + @recipes.marks.size / 8)
   for edit end in @recipes.ends {
-    rewrite(@recipes.marks[start..end], @parts, numbers, edit rewritten)
+    rewrite(@recipes.marks[start..end], 0, 0, @parts, numbers, edit rewritten)
     (start, end) = (end, rewritten.size)
   }
 
   @recipes.marks = rewritten
   @parts = kept.map(part => {
     var listed = List<Mark>()
-    rewrite(@parts[part], @parts, numbers, edit listed)
+    rewrite(@parts[part], 0, 0, @parts, numbers, edit listed)
     listed
   })
 }
 
-inline fn rewrite(listed: [Mark], parts: [List<Mark>], numbers: [u32?], edit out: List<Mark>) {
-  each_expanded(
-    listed,
-    parts,
-    part => numbers[part] is none,
-    mark => {
-      out.push(
-        if mark.ink is :part(part) {
-          Mark { ..mark, ink: :part(numbers[part] else panic("a dissolved part places another")) }
-        } else {
-          mark
-        }
-      )
-    },
-  )
+// Writes the marks of a character, or of a part that's placed at x and y.
+fn rewrite(
+  listed: [Mark],
+  x: u8,
+  y: u8,
+  parts: [List<Mark>],
+  numbers: [u32?],
+  edit out: List<Mark>,
+) {
+  for mark in listed {
+    moved = Mark { ..mark, x: x + mark.x, y: y + mark.y }
+    :part(part) = mark.ink else {
+      out.push(moved)
+      continue
+    }
+
+    if numbers[part] is some(number) {
+      out.push(Mark { ..moved, ink: :part(number) })
+    } else {
+      rewrite(parts[part], moved.x, moved.y, parts, numbers, edit out)
+    }
+  }
 }
