@@ -56,7 +56,8 @@ fn random_marks(edit rng: Rng, part_count: Int) -> List<Mark> {
 // stop paying. They come after about 2^order commoner ones, and some of them place earlier parts.
 pub fn marginal_design(seed: u32, order: Int) -> Design {
   var rng = random.new(seed)
-  (common, rare) = ((1 << order) - rng.between(1, 2), rng.between(3 << order, 4 << order) / 2)
+  (common, rare) =
+    (max((1 << order) - rng.between(1, 2), 0), rng.between(3 << order, 4 << order) / 2)
   (nesting_chance, inner_count) = ([0.0, 0.05, 0.5][rng.below(3)], rng.between(1, common + rare))
   inner = List.filled_by(common + rare, part => {
     is_nesting = part >= max(common, inner_count) and rng.chance(nesting_chance)
