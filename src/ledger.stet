@@ -3,6 +3,7 @@
 part proofs/ledger
 
 import ./bitmap { Cell }
+import ./cascade
 import ./design { Design, Order, Recipes }
 import ./layout
 import ./marks { Mark, Patch, place }
@@ -133,9 +134,10 @@ fn crowding_bits(counts: [Int], order: Order) -> List<Int> {
 // their place is a stand-in for each part, which begins as one placement of it, and ends as
 // whatever the characters' placements of it have to become.
 //
-// Dissolving a part renumbers others, so a crafted library can make just one more stop paying in
-// each round. After `patience` rounds, parts that only just pay go too, by a slack that grows.
-pub fn prune(edit font: Design, patience: Size? = none) {
+// Dissolving a part renumbers others, so just one more may stop paying in each round. After
+// `whole_rounds`, `cascade.follow` takes over, and finishes unless it runs out of `patience`. Only
+// then are there more rounds here, in which parts that only just pay go too, by a slack that grows.
+pub fn prune(edit font: Design, patience: Size? = none, whole_rounds: Size = 64) {
   require font.recipes.is_whole()
   claim every account in accounts(font) { account.saves > account.occupies }
 
@@ -157,12 +159,16 @@ pub fn prune(edit font: Design, patience: Size? = none) {
       return
     }
 
-    rounds += 1
-    slack = if patience is some(most) and rounds > most { rounds - most } else { 0 }
-    is_doomed = choose_losers(font.parts, standing, slack)
     font.keep_only(
-      List.filled_by(font.parts.size, part => part).filter(part => not is_doomed[part])
+      if rounds == whole_rounds {
+        cascade.follow(font, aside.restored(font.recipes), patience)
+      } else {
+        is_doomed = choose_losers(font.parts, standing, slack: max(rounds - whole_rounds, 0))
+        List.filled_by(font.parts.size, part => part).filter(part => not is_doomed[part])
+      }
     )
+
+    rounds += 1
   }
 }
 
@@ -294,6 +300,12 @@ fn Aside.restore(take self, stand_ins: Recipes) -> Recipes {
 
   recipes.marks = restored
   recipes
+}
+
+fn Aside.restored(self, stand_ins: Recipes) -> Recipes {
+  proved require @recipes.is_whole()
+
+  (copy self).restore(stand_ins)
 }
 
 inline fn restore_mark(mark: Mark, stand_ins: Recipes, edit restored: List<Mark>) {

@@ -33,7 +33,10 @@ test "pruning changes no pixel" (seed: u32) {
 }
 
 test "pruning with no patience changes no pixel, and leaves only parts that pay" (seed: u32) {
-  font = designs.after(random_design(seed), (edit made) => prune(edit made, patience: 0))
+  font = designs.after(
+    random_design(seed),
+    (edit made) => prune(edit made, patience: 0, whole_rounds: 0),
+  )
   expect plain_draw(font) == plain_draw(random_design(seed))
   for part in 0..font.parts.size { expect designs.growth_without(font, part) > 0 }
 }
@@ -42,6 +45,16 @@ test "pruning keeps the parts that the plain version does" (seed: u32) {
   var expected = random_design(seed)
   plain_ledger.prune(edit expected)
   expect designs.after(random_design(seed), prune) == expected
+}
+
+test "it makes no difference in which round a cascade is followed" (seed: u32) {
+  given = each(random_design(seed), designs.marginal_design(seed, 4))
+  var expected = copy given
+  plain_ledger.prune(edit expected)
+  for whole_rounds in 0..4 {
+    expect designs.after(given, (edit font) => prune(edit font, whole_rounds: whole_rounds))
+      == expected
+  }
 }
 
 test "without a part that pays, the whole font grows by at least what its account says" (

@@ -15,8 +15,9 @@ import ./typeset { Page }
 import ./unpack
 import ./writer
 
-// Pruning only needs more rounds than this if the font was crafted to keep it busy.
-const usual_rounds = 64
+// How many times pruning may price each mark again, on average, before it gives up parts that pay.
+// README.md has this number too.
+const patience = 256
 
 pub data EmptyText {}
 
@@ -71,7 +72,7 @@ fn keep(painter: Painter, codes: [Code]) -> List<u8> {
   var kept = read_needed(painter.font, codes)
 
   // A part that paid its way in the whole font may not with fewer placements.
-  ledger.prune(edit kept, patience: usual_rounds)
+  ledger.prune(edit kept, patience)
   file = writer.write(kept)
   if broken_rule(file, painter, codes) is some(rule) {
     panic("the subset breaks the rule {rule.name}")
