@@ -33,11 +33,9 @@ test "pruning changes no pixel" (seed: u32) {
 }
 
 test "pruning with no patience changes no pixel, and leaves only parts that pay" (seed: u32) {
-  font = designs.after(
-    random_design(seed),
-    (edit made) => prune(edit made, patience: 0, whole_rounds: 0),
-  )
-  expect plain_draw(font) == plain_draw(random_design(seed))
+  given = each(random_design(seed), designs.marginal_design(seed, 3))
+  font = designs.after(given, (edit made) => prune(edit made, patience: 0, whole_rounds: 0))
+  expect plain_draw(font) == plain_draw(given)
   for part in 0..font.parts.size { expect designs.growth_without(font, part) > 0 }
 }
 

@@ -100,6 +100,38 @@ fn dominoes() -> Design {
   made
 }
 
+// Parts 2 and 3 are placed very often, and equally, and just one of them can have a short number.
+// Each of the last parts stops paying when it gets the number of the one before, and dissolving
+// them puts those two ahead by turns. That's enough for `subset` to run out of patience.
+fn seesaw() -> Design {
+  (count, often) = (16_383, 15_000)
+  var made = Design { cell, depth_limit: 2 }, placed = List<Mark>()
+  for part in 0..2 * count {
+    if part < count - 1 {
+      made.parts.push(List.filled_by(9, x => pixel(x, 0)))
+    } else {
+      bar = Patch([bitmap.full_row(53); max_side], 53, 1, cell)
+      made.parts.push([
+        place(2 + (part + 1) / 2 % 2, 0, 0),
+        pixel(0, 0),
+        marks.patch(bar, 0, 0, edit made.patches),
+      ])
+    }
+
+    times = match part {
+      0 => 12 * often
+      1 => 2 * often
+      2 | 3 => often
+      else => if part < count - 1 { 3 } else { 2 }
+    }
+
+    placed.grow_by(times, place(part, 0, 0))
+  }
+
+  for i, listed in placed.chunks(100).list() { add_character(edit made, 0x20 + i, listed) }
+  made
+}
+
 fn check(name: Str, made: Design, problem: Str) {
   Console.print("checking {name}")
   file = writer.write(made)
@@ -147,6 +179,7 @@ fn main() {
   check("far apart", far_apart(), "")
   check("long numbers", long_numbers(), "")
   check("dominoes", dominoes(), "")
+  check("seesaw", seesaw(), "")
   check("shifted noise", shifted_noise(), "")
   check(
     "all damaged",
