@@ -128,6 +128,10 @@ fn crowding_bits(counts: [Int], order: Order) -> List<Int> {
   bits
 }
 
+// Invented scripts need up to about 10 rounds. This only decides how fast pruning is, and not which
+// parts it keeps.
+const usual_rounds = 24
+
 // Dissolves parts until all that remain pay their way, and numbers those from the most placed down.
 //
 // The characters are set aside meanwhile, so that a round only costs as much as the library. In
@@ -137,7 +141,7 @@ fn crowding_bits(counts: [Int], order: Order) -> List<Int> {
 // Dissolving a part renumbers others, so just one more may stop paying in each round. After
 // `whole_rounds`, `cascade.follow` takes over, and finishes unless it runs out of `patience`. Only
 // then are there more rounds here, in which parts that only just pay go too, by a slack that grows.
-pub fn prune(edit font: Design, patience: Size? = none, whole_rounds: Size = 64) {
+pub fn prune(edit font: Design, patience: Size? = none, whole_rounds: Size = usual_rounds) {
   require font.recipes.is_whole()
   claim every account in accounts(font) { account.saves > account.occupies }
 
