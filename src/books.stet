@@ -148,18 +148,14 @@ fn Books.reseat(edit self, library: Library, part: Int, number: Int) -> Bool {
 
   library.each_holder(part, holder => @add_placements(holder, part, -1))
   @entries[part] = Entry { seat }
-  library.each_inner(part, inner => {
-    @entries[part].discount += @discount(part, inner)
-    @steps += 1
-  })
-
+  library.each_inner(part, inner => @entries[part].discount += @discount(part, inner))
   @watch(library, part)
   library.each_holder(part, holder => {
     @add_placements(holder, part, 1)
     @watch(library, holder)
-    @steps += 1
   })
 
+  @steps += library.listed_count(part)
   true
 }
 

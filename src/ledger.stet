@@ -306,6 +306,7 @@ fn Aside.restore(take self, stand_ins: Recipes) -> Recipes {
   recipes
 }
 
+// Returns the same, and leaves the characters set aside.
 fn Aside.restored(self, stand_ins: Recipes) -> Recipes {
   proved require @recipes.is_whole()
 

@@ -83,6 +83,9 @@ pub inline fn Library.each_inner(self, holder: Int, visit: fn(Int)) {
   }
 }
 
+// Returns how many placements those two have to look at for this part, including dissolved ones.
+pub fn Library.listed_count(self, part: Int) -> Int { @holders[part].size + @inner[part].size }
+
 // Gives a part's marks to its holders. The counts of the parts that it places wait for `rank`.
 pub fn Library.dissolve(edit self, part: Int) {
   (holders, inner) =
