@@ -1,7 +1,11 @@
 # Notes
 
 ## Open questions
-None.
+- Should `pack` give up parts that pay in order to stay quick, as `subset` may? Rules 9 and 14 clash for
+  a sheet that's crafted so that its commonest parts trade places in every round of pruning. For now
+  rule 9 wins: the bytes stay the same, and the time can grow with the square of the sheet's size. Such
+  a font has been crafted, but no such sheet has. To change that, give `ledger.prune` a patience in
+  src/pack.stet.
 
 ## Rules that must always hold
 1. Every character comes back with the width and pixels that it was given, and no other character is
@@ -25,6 +29,9 @@ None.
     obeys rules 2 to 4. When `subset` refuses, the old output is untouched.
 11. `text` gives the same answer for a text with its subset as with the whole font, at any `--width`.
 12. No command writes its answer into a file that it was given to read.
+13. `subset` only drops a part that doesn't pay, unless the font can't be handled quickly otherwise.
+    README.md says when that is.
+14. Removing a few characters from a sheet or a text never turns a moment's work into a long wait.
 
 ## Other rules
 - A cell is at most 64x64. All characters of a font share one cell, and each has its height. A pixel
