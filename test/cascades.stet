@@ -5,6 +5,7 @@ import exec
 import io
 import random { Rng }
 import /src/bitmap { Cell, Side, max_side }
+import /src/font
 import /src/prices
 import /src/sheet { Character, Sheet }
 
@@ -65,7 +66,7 @@ fn sheet_of(cell: Cell, bitmaps: [List<u64>]) -> Sheet {
 fn pack(given: Sheet, start: Int = 0) -> Int {
   io.save("sheet.hex", Sheet { cell: given.cell, characters: given.characters[start..] }.to_text())
   _ = exec.output("{program()} pack sheet.hex -o whole.font", timeout: limit)
-  io.read("whole.font").size
+  checked_size("whole.font", given.characters[start..])
 }
 
 // Returns the size of the subset of whole.font that has these characters.
@@ -77,7 +78,22 @@ fn subset(characters: [Character]) -> Int {
 
   io.save("text.txt", text)
   _ = exec.output("{program()} subset whole.font text.txt -o subset.font", timeout: limit)
-  io.read("subset.font").size
+  checked_size("subset.font", characters)
+}
+
+// Returns a font's size, once it's seen to draw these characters as they were given.
+fn checked_size(path: Path, characters: [Character]) -> Int {
+  bytes = io.read(path)
+  packed = font.open(bytes)
+  var canvas = [u64(0); max_side]
+  for character in characters {
+    width = packed.draw(character.code, edit canvas)
+    if width != character.width or canvas[..character.rows.size] != character.rows {
+      panic("a character isn't drawn as given")
+    }
+  }
+
+  bytes.size
 }
 
 fn program() -> Setting { Env.get("PROGRAM") else panic("PROGRAM isn't set") }
