@@ -151,6 +151,26 @@ test "subset makes a font of just a text's characters" with scenarios {
   })
 }
 
+test "a subset keeps a part that three of its characters place, but not one that one does"
+    with scenarios {
+  rings = "size 8x6\n0061:F8888888F800\n0062:1F1111111F00\n0063:00F8888888F8\n0064:001F1111111F\n0065:007C4444447C\n0066:000000000001\n"
+  heading = "     part     depth    placed     saves  occupies\n"
+  with_tool(() => {
+    write_file("rings.hex", rings)
+    write_file("three.txt", "cab\n")
+    write_file("two.txt", "fd\n")
+    expect run_command("pack rings.hex -o rings.font") == CommandResult {}
+    expect run_command("unpack rings.font -o ./rings.font")
+      == refused("the output would overwrite the input")
+    expect run_command("unpack rings.font") == CommandResult { stdout: rings }
+    expect run_command("subset rings.font three.txt -o three.font") == CommandResult {}
+    expect run_command("parts three.font").stdout
+      == "{heading}        0         1         3        93        46\n"
+    expect run_command("subset rings.font two.txt -o two.font") == CommandResult {}
+    expect run_command("parts two.font").stdout == heading
+  })
+}
+
 test "when subset refuses, every file is as it was" with scenarios {
   overwrite = refused("the output would overwrite the input")
   with_mixed_font(() => {
