@@ -1,50 +1,37 @@
 # Notes
 
-## Open questions
-- Should `pack` give up parts that pay in order to stay quick, as `subset` may? Rules 9 and 14 clash for
-  a sheet that's crafted so that its commonest parts trade places in every round of pruning. For now
-  rule 9 wins: the bytes stay the same, and the time can grow with the square of the sheet's size. Such
-  a font has been crafted, but no such sheet has. To change that, give `ledger.prune` a patience in
-  src/pack.stet.
-
 ## Rules that must always hold
-1. Every character comes back with the width and pixels that it was given, and no other character is
-   drawn.
-2. A part stays in the library only if it saves more bits than it occupies.
-3. No part contains itself, and parts never nest beyond the depth limit.
-4. Any one character draws in microseconds, without unpacking the others.
+1. A font that `pack` or `subset` writes has every character of its sheet or text, at least one, and no
+   other. Each comes back with the width and pixels that it was given. So `text` gives the same answer
+   for a text with its subset as with the whole font, at any `--width`.
+2. A part stays in a font's library only if it saves more bits than it occupies. `subset` only drops a
+   part that doesn't pay, unless the font can't be handled quickly otherwise. README.md says when that is.
+3. No part contains itself, and parts never nest beyond the depth limit. A subset has the depth limit
+   and the cell of its whole font.
+4. Any one character draws in microseconds, without unpacking the others. A painter may keep tables, so
+   long as there's also a way to draw that needs no memory but the font's bytes.
 5. Every command refuses a font with a wrong checksum or part table. Behind a right checksum, each
    refuses the damage that it meets, and needn't look for more. A damaged font never crashes or hangs
    the code that draws it, or any command, and the memory that it takes is in proportion to its size.
-6. When `pack` succeeds, the font has every character of the sheet, and at least one. When it refuses,
-   the old font is untouched.
-7. A byte order mark at the start of a sheet never changes the answer: the font is the same to the
+6. When `pack` or `subset` refuses, the old output is untouched.
+7. No command writes its answer into a file that it was given to read, by any name. It refuses before
+   it reads that file, and an `-o` replaces any other file. Standard output only counts as an input if
+   it's an ordinary file. That refusal comes before any other fault in the inputs, but after a wrong
+   command line or `--help`.
+8. A byte order mark at the start of a sheet never changes the answer: the font is the same to the
    byte, or the refusal is, with the same line number.
-8. `text` shows every character once, whole, in order and pixel for pixel, except for the spaces that
+9. `text` shows every character once, whole, in order and pixel for pixel, except for the spaces that
    `--width` drops, and no strip is wider than that. If the text has a fault, it prints nothing.
-9. A sheet whose characters are all as wide as its cell packs to the bytes that it did before there
-   were widths, about as fast, and such a font answers as it did then.
-10. The font that `subset` writes has every character of the text, with the width and pixels that it
-    has in the whole font, and no other. It has at least one, keeps the cell and the depth limit, and
-    obeys rules 2 to 4. When `subset` refuses, the old output is untouched.
-11. `text` gives the same answer for a text with its subset as with the whole font, at any `--width`.
-12. No command writes its answer into a file that it was given to read.
-13. `subset` only drops a part that doesn't pay, unless the font can't be handled quickly otherwise.
-    README.md says when that is.
-14. Removing a few characters from a sheet or a text never turns a moment's work into a long wait.
+10. Removing a few characters from a sheet or a text never turns a moment's work into a long wait. The
+    one exception is a sheet that's crafted to make its commonest parts trade places in every round of
+    pruning, since `pack` never gives up a part to save time. README.md gives that limit.
 
 ## Other rules
-- A cell is at most 64x64. All characters of a font share one cell, and each has its height. A pixel
-  is on or off.
-- Characters of all widths share parts. In a font of thousands, widths cost at most a byte a character.
-  `info` counts those bytes with the header and indexes.
+- `info` counts the table of widths with the header and indexes.
 - The depth limit is 4, unless `--depth` sets another from 1 to 16. A part that contains no parts has
   depth 1.
 - A part's saving is measured against the same font with the part's contents in place of each
   placement. The other parts keep their order, and their numbers keep their code.
-- A painter may keep tables, so long as there's also a way to draw that needs no memory but the font's
-  bytes.
-- A font of specks may be larger than its plain bitmaps, so long as README.md gives that limit.
 - A sheet may have blank lines, `#` comments, either case of hex, and its codes in any order. `unpack`
   writes the size line and then the characters by rising code, in upper case, with no comments.
 - A sheet is refused if it repeats a code, has one above 10FFFF, or has ink in a row's padding.
@@ -71,19 +58,13 @@
   across the cell's edge. If the index is out of order, `draw` may show the wrong character or miss
   one. `text` and `subset` refuse a damaged index, and pass over the characters and parts that they
   don't need. None of that damage gets into a subset.
-- `pack`, `unpack` and `subset` refuse to write over an input, by any name, before they read it. They
-  replace any other file.
-- Standard output only counts as an input if it's an ordinary file. That refusal comes before any other
-  fault in the inputs, but after a wrong command line or `--help`.
 - `unpack` writes nothing of a font that has a damaged character, even to a pipe.
 - In a text, a CR that no LF follows is a character, and so is a byte order mark after the first three
   bytes. A text that's only a byte order mark is empty.
 - The earliest fault in a text is the first by position, whatever its kind. A damaged character counts
   as one, and is reported as `draw` reports it.
-- Without `--width`, `text` drops no spaces.
-- `subset` reads a text as `text` does without `--width`, and refuses the same faults in the same
-  words. A text of only line ends has no characters, but one of only spaces has one. A font that
-  can't be opened is refused before the text is looked at.
+- `subset` refuses the faults that `text` does without `--width`, in the same words. A font that can't
+  be opened is refused before the text is looked at.
 - A subset's bytes depend only on the font and on which characters the text has.
 - `time` measures a painter's draws, and leaves out the time that it takes to make the painter.
 - `invent` makes square cells of 16 to 64 pixels. Its codes run from U+F0000, so it makes at most
