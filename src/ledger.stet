@@ -3,11 +3,11 @@
 part proofs/ledger
 
 import ./bitmap { Cell }
-import ./cascade
 import ./design { Design, Order, Recipes }
 import ./layout
 import ./marks { Mark, Patch, place }
 import ./prices { number_bits }
+import ./quick_pruning/cascade
 import ./sizes { Measure, bits_in, library_total, listed_in, number_size, total, weigh }
 import ./writer
 

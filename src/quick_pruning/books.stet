@@ -5,10 +5,10 @@
 // dissolving a part renumbers all the later ones, it only matters to the few at the ends of their
 // tiers.
 
-import ./design { Order }
-import ./layout
+import /src/design { Order }
+import /src/layout
+import /src/prices { number_bits }
 import ./library { Library }
-import ./prices { number_bits }
 
 pub type Books {
   order: Order,

@@ -4,11 +4,11 @@
 // A holder is a part or a character. A part is always known by the number that it had at first, and
 // the characters come after the parts.
 
-import ./bitmap { Cell }
-import ./design { Design, Recipes }
-import ./marks { Mark }
+import /src/bitmap { Cell }
+import /src/design { Design, Recipes }
+import /src/marks { Mark }
+import /src/writer
 import ./ranking { Ranking }
-import ./writer
 
 pub type Library {
   pub readonly cell: Cell,

@@ -1,5 +1,5 @@
 import random
-import ./designs { from_plain, random_design }
+import /src/designs { from_plain, random_design }
 
 // Returns what a library says of each holder that's left, with the parts under their new numbers.
 fn Library.described(self) -> List<(List<Int>, List<Int>, Int)> {

@@ -3,11 +3,14 @@
 //
 // These are the same rounds as ledger.stet's, and have the same result, but each costs only as much
 // as it changes. They take longer to set up, and are slower if they change most of the library.
+//
+// Three modules keep up to date what a whole round works out afresh: ranking.stet the parts'
+// numbers, library.stet where each part is placed, and books.stet their accounts.
 
+import /src/design { Design, Order, Recipes }
+import /src/prices { number_bits }
 import ./books { Books, Loser, first_number, tier_count }
-import ./design { Design, Order, Recipes }
 import ./library { Library }
-import ./prices { number_bits }
 import ./ranking { Ranking }
 
 // Returns the parts that are left, from the most placed down.

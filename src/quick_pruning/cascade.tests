@@ -1,5 +1,5 @@
-import ./designs { marginal_design, random_design }
-import ./plain/ledger as plain_ledger
+import /src/designs { marginal_design, random_design }
+import /src/plain/ledger as plain_ledger
 
 test "a cascade leaves the parts that plain pruning does, in the same order" (seed: u32) {
   given = each(random_design(seed), marginal_design(seed, Int(seed % 7)))

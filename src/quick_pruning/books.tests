@@ -1,8 +1,8 @@
 import random
-import ./design { Design }
-import ./designs { from_plain, marginal_design, random_design }
-import ./ledger
-import ./writer
+import /src/design { Design }
+import /src/designs { from_plain, marginal_design, random_design }
+import /src/ledger
+import /src/writer
 
 // Expects the books to agree with the ledger, on a design that has the parts that are left.
 fn expect_agreement(edit books: Books, library: Library, take whole: Design) {
