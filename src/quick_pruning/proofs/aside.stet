@@ -1,12 +1,30 @@
-// Shows that the accounts which pruning works out from stand-ins are those of the restored font.
+// Shows that the counts and sizes that are worked out from stand-ins are the restored font's.
 
-part of ledger
+part of aside
 
-spec fn Aside.is_for(self, font: Design) -> Bool {
+pub spec fn Aside.is_for(self, font: Design) -> Bool {
   @recipes.is_whole()
     and are_weights(@weights, @recipes.marks)
     and @correction_bits == corrections(:bits(font.cell, 0, font.patches), @recipes.marks)
     and @empty_bits == empty_size(@recipes.codes, @recipes.codes.size)
+}
+
+// What `sizes.placements` will be, once the characters are back in the font.
+pub spec fn Aside.placements(self, font: Design) -> [Int] {
+  claim result.size == font.parts.size
+
+  range_list(0, font.parts.size).map(part => {
+    library_total(:placements(part), font.parts)
+      + weighted(:placements(part), font.recipes, @weights, @weights.size)
+  })
+}
+
+// What `sizes.offset_width` will be.
+pub spec fn Aside.offset_width(self, font: Design) -> Int {
+  sizes.bit_length(
+    library_total(bits_in(font), font.parts)
+      + restored_size(bits_in(font), font.recipes, @recipes, @recipes.count())
+  )
 }
 
 // Whether the marks place each part as often as its weight says, and no other.
@@ -187,25 +205,14 @@ proof fn size_is_restored(
   }
 }
 
-proof fn restoring(aside: Aside, stood_in: Design, font: Design, counts: [Int], entry_bits: Int) {
-  spec (stand_ins, kept) = (stood_in.recipes, aside.recipes)
+proof fn restoring(aside: Aside, stood_in: Design, font: Design) {
+  spec (stand_ins, kept, counts) = (stood_in.recipes, aside.recipes, aside.placements(stood_in))
 
   require aside.is_for(stood_in), is_restored(font.recipes, stand_ins, kept)
-  require font.parts == stood_in.parts,
-    bits_in(font) == bits_in(stood_in),
-    counts.size == font.parts.size
-  require every part in 0..counts.size {
-    counts[part]
-      == library_total(:placements(part), font.parts)
-        + weighted(:placements(part), stand_ins, aside.weights, aside.weights.size)
-  }
+  require font.parts == stood_in.parts, bits_in(font) == bits_in(stood_in)
 
-  require entry_bits == sizes.bit_length(
-    library_total(bits_in(font), font.parts)
-      + restored_size(bits_in(font), stand_ins, kept, kept.count())
-  )
-
-  claim counts == sizes.placements(font) and entry_bits == sizes.offset_width(font)
+  claim sizes.placements(font) == counts
+    and sizes.offset_width(font) == aside.offset_width(stood_in)
 
   size_is_restored(bits_in(font), font.recipes, stand_ins, kept, kept.count())
   prove every part in 0..counts.size { counts[part] == sizes.placements(font)[part] } by {
