@@ -2,7 +2,7 @@
 //
 // This is Re-Pair in two dimensions. The commonest pair of marks becomes a part, whose placements
 // then pair up with their own neighbors, until no pair occurs twice. Many of those parts are only
-// steps toward a larger one, and are left for the ledger to dissolve.
+// steps toward a larger one, and are left for pruning to dissolve.
 
 import parallel
 import ./design { Design }

@@ -1,13 +1,10 @@
-// Keeps a part in the library only if it saves more bits than it occupies.
+// Says whether a part pays: whether it saves more bits than it occupies. pruning.stet drops those
+// that don't.
 
-import ./bitmap { Cell }
-import ./design { Design, Order, Recipes }
-import ./layout
-import ./marks { Mark, Patch, place }
+import ./design { Design, Order }
+import ./marks { Mark, place }
 import ./prices { number_bits }
-import ./quick_pruning/aside { set_aside }
-import ./quick_pruning/cascade
-import ./sizes { Measure, bits_in, library_total, listed_in, number_size, total, weigh }
+import ./sizes { Measure, bits_in, number_size, total, weigh }
 import ./writer
 
 pub data Account {
@@ -79,7 +76,7 @@ pub fn accounts(font: Design) -> List<Account> {
 }
 
 // `entry_bits` is the size of an entry in the part table.
-fn accounts_with(font: Design, counts: [Int], entry_bits: Int) -> List<Account> {
+pub fn accounts_with(font: Design, counts: [Int], entry_bits: Int) -> List<Account> {
   claim result.size == font.parts.size
   claim every part, account in result { is_account(account, font, part, counts, entry_bits) }
 
@@ -125,83 +122,4 @@ fn crowding_bits(counts: [Int], order: Order) -> List<Int> {
   }
 
   bits
-}
-
-// Invented scripts need up to about 10 rounds. This only decides how fast pruning is, and not which
-// parts it keeps.
-const usual_rounds = 24
-
-// Dissolves parts until all that remain pay their way, and numbers those from the most placed down.
-//
-// The characters are set aside meanwhile, so that a round only costs as much as the library.
-//
-// Dissolving a part renumbers others, so just one more may stop paying in each round. After
-// `whole_rounds`, `cascade.follow` takes over, and finishes unless it runs out of `patience`. Only
-// then are there more rounds here, in which parts that only just pay go too, by a slack that grows.
-pub fn prune(edit font: Design, patience: Size? = none, whole_rounds: Size = usual_rounds) {
-  require font.recipes.is_whole()
-  claim every account in accounts(font) { account.saves > account.occupies }
-
-  aside = set_aside(edit font)
-  var rounds = 0
-  loop {
-    // Only the library and the stand-ins change, so what was set aside stays true.
-    invariant aside.is_for(font)
-
-    rank(edit font, aside.placement_counts(font))
-    standing = accounts_with(font, aside.placement_counts(font), aside.entry_bits(font))
-    if standing.all(account => account.pays()) {
-      aside.put_back(edit font)
-      return
-    }
-
-    font.keep_only(
-      if rounds == whole_rounds {
-        cascade.follow(font, aside.restored(font), patience)
-      } else {
-        is_doomed = choose_losers(font.parts, standing, slack: max(rounds - whole_rounds, 0))
-        List.filled_by(font.parts.size, part => part).filter(part => not is_doomed[part])
-      }
-    )
-
-    rounds += 1
-  }
-}
-
-// Gives the shortest numbers to the parts that are placed most, and picks the code that suits them.
-fn rank(edit font: Design, counts: [Int]) {
-  var ranking = List.filled_by(counts.size, part => part)
-  ranking.sort_by_int(part => -counts[part])
-  font.keep_only(ranking)
-
-  totals = List.filled_by(design.max_order + 1, order => {
-    var bits = 0
-    for number, part in ranking { bits += counts[part] * number_bits(number, order) }
-    bits
-  })
-
-  font.number_order = totals.find_min_by(bits => bits) else panic("there's always an order")
-}
-
-// Chooses parts that don't pay, worst first. Dissolving a part makes those that it places more
-// used, and those that place it larger, so they wait for the next round, when they may pay after
-// all. Each placement is charged `slack` bits more than it takes.
-fn choose_losers(parts: [List<Mark>], standing: [Account], slack: Int) -> List<Bool> {
-  var losers = List.filled_by(parts.size, part => part).filter(part => {
-    account = standing[part]
-    account.saves - slack * account.placements <= account.occupies
-  })
-
-  losers.sort_by_int(part => standing[part].saves - standing[part].occupies)
-
-  var is_doomed = List.filled(parts.size, false), is_spared = List.filled(parts.size, false)
-  for part in losers {
-    places_doomed = parts[part].any(mark => mark.ink is :part(inner) and is_doomed[inner])
-    if is_spared[part] or places_doomed { continue }
-
-    is_doomed[part] = true
-    design.each_placed(parts[part], inner => is_spared[inner] = true)
-  }
-
-  is_doomed
 }

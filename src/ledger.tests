@@ -1,7 +1,7 @@
 import ./bitmap { Cell }
-import ./designs { from_plain, plain_draw, random_design }
+import ./designs { from_plain, random_design }
 import ./plain/design as plain { Recipe, pixel }
-import ./plain/ledger as plain_ledger
+import ./pruning { prune }
 
 // Returns a font whose one part is two pixels, and is placed so many times.
 fn two_dots(placements: Size) -> Design {
@@ -25,34 +25,6 @@ test "a part stays from the placement at which it starts to pay" {
   var font = two_dots(placements)
   prune(edit font)
   expect font.parts.size == Int(placements >= 3)
-}
-
-test "pruning changes no pixel" (seed: u32) {
-  font = designs.after(random_design(seed), prune)
-  expect plain_draw(font) == plain_draw(random_design(seed))
-}
-
-test "pruning with no patience changes no pixel, and leaves only parts that pay" (seed: u32) {
-  given = each(random_design(seed), designs.marginal_design(seed, 3))
-  font = designs.after(given, (edit made) => prune(edit made, patience: 0, whole_rounds: 0))
-  expect plain_draw(font) == plain_draw(given)
-  for part in 0..font.parts.size { expect designs.growth_without(font, part) > 0 }
-}
-
-test "pruning keeps the parts that the plain version does" (seed: u32) {
-  var expected = random_design(seed)
-  plain_ledger.prune(edit expected)
-  expect designs.after(random_design(seed), prune) == expected
-}
-
-test "it makes no difference in which round a cascade is followed" (seed: u32) {
-  given = each(random_design(seed), designs.marginal_design(seed, 4))
-  var expected = copy given
-  plain_ledger.prune(edit expected)
-  for whole_rounds in 0..4 {
-    expect designs.after(given, (edit font) => prune(edit font, whole_rounds: whole_rounds))
-      == expected
-  }
 }
 
 test "without a part that pays, the whole font grows by at least what its account says" (

@@ -15,6 +15,7 @@ import ./ledger
 import ./nesting
 import ./painter { Painter }
 import ./pieces
+import ./pruning
 import ./savings
 import ./sheet { Code, Given }
 import ./sizes
@@ -89,10 +90,10 @@ fn search(given: Cuttings, depth_limit: DepthLimit) -> Design {
   groups.find_groups(edit proposed)
 
   // Pruning comes first too, so that no level is spent on a part that won't stay.
-  ledger.prune(edit proposed)
+  pruning.prune(edit proposed)
   if not nesting.is_within_limit(proposed.parts, depth_limit) {
     nesting.flatten(edit proposed)
-    ledger.prune(edit proposed)
+    pruning.prune(edit proposed)
   }
 
   proposed

@@ -6,10 +6,10 @@
 import ./bitmap { max_side }
 import ./design { Design }
 import ./font { Font }
-import ./ledger
 import ./marks { Mark, Patch }
 import ./pack { Rule }
 import ./painter { Painter }
+import ./pruning
 import ./sheet { Code }
 import ./typeset { Page }
 import ./unpack
@@ -72,7 +72,7 @@ fn keep(painter: Painter, codes: [Code]) -> List<u8> {
   var kept = read_needed(painter.font, codes)
 
   // A part that paid its way in the whole font may not with fewer placements.
-  ledger.prune(edit kept, patience)
+  pruning.prune(edit kept, patience)
   file = writer.write(kept)
   if broken_rule(file, painter, codes) is some(rule) {
     panic("the subset breaks the rule {rule.name}")

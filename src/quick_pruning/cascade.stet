@@ -1,8 +1,9 @@
 // Follows a cascade, in which dissolving one part renumbers the rest, and so makes another stop
 // paying. That can go on for about as many rounds as there are parts.
 //
-// These are the same rounds as ledger.stet's, and have the same result, but each costs only as much
-// as it changes. They take longer to set up, and are slower if they change most of the library.
+// These are the same rounds as pruning.stet's, and have the same result, but each costs only as
+// much as it changes. They take longer to set up, and are slower if they change most of the
+// library.
 //
 // Three modules keep up to date what a whole round works out afresh: ranking.stet the parts'
 // numbers, library.stet where each part is placed, and books.stet their accounts.
@@ -62,7 +63,7 @@ fn best_order(ranking: Ranking) -> Order {
   totals.find_min_by(bits => bits) else panic("there's always an order")
 }
 
-// Chooses as `ledger.choose_losers` does: worst first, and never a part and one that it places.
+// Chooses as `pruning.dissolve_worst` does: worst first, and never a part and one that it places.
 fn choose(library: Library, losers: [Loser]) -> List<Int> {
   worst_first =
     losers.map(loser => (-loser.loss, library.ranking.number_of(loser.part), loser.part)).sorted()
