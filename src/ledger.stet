@@ -29,7 +29,8 @@ pub spec fn saving(measure: Measure, listed: [Mark], part: u32, counts: [Int]) -
   (counts.get(part) else 0) * (replacement - weigh(measure, :part(part)))
 }
 
-// The most that a part adds to the rest of the font, as `crowding_bits` explains.
+// The most that a part adds to the rest of the font, as `crowding_bits` and `crowding_charge`
+// explain.
 pub spec fn crowding(counts: [Int], order: Order, part: Int) -> Int {
   decreases counts.size - part
 
@@ -105,8 +106,11 @@ fn renumbered_without(removed: Int, mark: Mark) -> Mark {
   if mark.ink is :part(part) and part > removed { place(part - 1, mark.x, mark.y) } else { mark }
 }
 
-// For each part, returns the most that would be saved if all later parts moved down by one. A bit
-// counts twice, since a shorter character may also get a shorter length field.
+// What a part is charged for making so many placements of another longer by so many bits. A bit
+// counts twice, since a longer character may also get a longer length field.
+pub fn crowding_charge(placements: Int, added_bits: Int) -> Int { 2 * placements * added_bits }
+
+// For each part, returns the most that would be saved if all later parts moved down by one.
 fn crowding_bits(counts: [Int], order: Order) -> List<Int> {
   claim result.size == counts.size
   claim every part in 0..counts.size { result[part] == crowding(counts, order, part) }
@@ -117,8 +121,8 @@ fn crowding_bits(counts: [Int], order: Order) -> List<Int> {
       bits[done] == crowding(counts, order, done)
     }
 
-    bits[part - 1] =
-      bits[part] + 2 * counts[part] * (number_bits(part, order) - number_bits(part - 1, order))
+    added_bits = number_bits(part, order) - number_bits(part - 1, order)
+    bits[part - 1] = bits[part] + crowding_charge(counts[part], added_bits)
   }
 
   bits

@@ -9,8 +9,11 @@ pub fn position_bits(cell: Cell) -> Int {
 
 pub fn pixel_bits(cell: Cell) -> Int { position_bits(cell) + 2 }
 
+// Numbers get longer by this many bits at a time.
+pub const number_step_bits = 2
+
 pub fn number_bits(number: Int, order: Int) -> Int {
-  2 * u64(number + (1 << order)).bit_width() - order - 1
+  number_step_bits * u64(number + (1 << order)).bit_width() - order - 1
 }
 
 pub fn placement_bits(number: Int, cell: Cell, order: Int) -> Int {

@@ -7,7 +7,8 @@
 
 import /src/design { Order }
 import /src/layout
-import /src/prices { number_bits }
+import /src/ledger
+import /src/prices { number_bits, number_step_bits }
 import ./library { Library }
 
 pub type Books {
@@ -101,9 +102,9 @@ pub fn Books.losers(edit self, library: Library) -> List<Loser> {
       @watch(library, part)
     }
 
-    // Every earlier part crowds this tier's first into a number that's 2 bits longer, which the
-    // ledger counts twice.
-    overhead += 4 * library.ranking.count_of(library.ranking.part_at(first_number(tier, @order)))
+    // Every earlier part crowds this tier's first into a longer number.
+    first = library.ranking.part_at(first_number(tier, @order))
+    overhead += ledger.crowding_charge(library.ranking.count_of(first), number_step_bits)
   }
 
   found
@@ -184,7 +185,7 @@ fn Books.is_part(self, holder: Int) -> Bool { holder < @entries.size }
 // Returns how many bits shorter a placement of `inner` would be if `part` had no number.
 fn Books.discount(self, part: Int, inner: Int) -> Int {
   seat = @entries[inner].seat
-  if seat.is_first and seat.tier > @entries[part].seat.tier { 2 } else { 0 }
+  if seat.is_first and seat.tier > @entries[part].seat.tier { number_step_bits } else { 0 }
 }
 
 fn Books.margin(self, library: Library, part: Int) -> Int {

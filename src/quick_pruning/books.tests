@@ -1,7 +1,6 @@
 import random
 import /src/design { Design }
 import /src/designs { from_plain, marginal_design, random_design }
-import /src/ledger
 import /src/writer
 
 // Expects the books to agree with the ledger, on a design that has the parts that are left.

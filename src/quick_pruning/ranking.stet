@@ -20,8 +20,13 @@ data Node {
   placements: Int = 0,
 }
 
-// Picks a child. The one on side 0 comes before its parent.
-type Side = Int where 0 <= it <= 1
+// Picks one of a node's children: the one whose parts come before it, or after.
+type Branch = Int where 0 <= it <= 1
+
+const before: Branch = 0
+const after: Branch = 1
+
+fn opposite(branch: Branch) -> Branch { 1 - branch }
 
 // Takes how many placements each part has. Parts with the same count keep their order.
 pub fn Ranking.new(counts: [Int]) -> Ranking {
@@ -50,12 +55,12 @@ pub fn Ranking.count_of(self, part: Int) -> Int { @nodes[part].count }
 pub fn Ranking.number_of(self, part: Int) -> Int {
   var at = @root, number = 0
   while at != part {
-    side = @side_for(part, at)
-    if side == 1 { number += @child(at, 0).size + 1 }
-    at = @nodes[at].children[side]
+    branch = @branch_for(part, at)
+    if branch == after { number += @child(at, before).size + 1 }
+    at = @nodes[at].children[branch]
   }
 
-  number + @child(at, 0).size
+  number + @child(at, before).size
 }
 
 pub fn Ranking.part_at(self, number: Int) -> Int { @find(number).0 }
@@ -68,14 +73,14 @@ fn Ranking.find(self, number: Int) -> (Int, Int) {
 
   var at = @root, left = number, placements = @nodes[@root].placements
   loop {
-    earlier = @child(at, 0)
+    earlier = @child(at, before)
     if left == earlier.size { return (at, placements - earlier.placements) }
     if left < earlier.size {
-      at = @nodes[at].children[0]
+      at = @nodes[at].children[before]
     } else {
       left -= earlier.size + 1
       placements -= earlier.placements + @nodes[at].count
-      at = @nodes[at].children[1]
+      at = @nodes[at].children[after]
     }
   }
 }
@@ -99,11 +104,11 @@ pub fn Ranking.add_counts(edit self, gains: Map<Int, Int>) {
 
 fn Ranking.nothing(self) -> Int { @nodes.size - 1 }
 
-fn Ranking.child(self, at: Int, side: Side) -> read Node { @nodes[@nodes[at].children[side]] }
+fn Ranking.child(self, at: Int, branch: Branch) -> read Node { @nodes[@nodes[at].children[branch]] }
 
-fn Ranking.side_for(self, part: Int, at: Int) -> Side {
+fn Ranking.branch_for(self, part: Int, at: Int) -> Branch {
   (own, other) = (@nodes[part], @nodes[at])
-  if (-own.count, own.tie) < (-other.count, other.tie) { 0 } else { 1 }
+  if (-own.count, own.tie) < (-other.count, other.tie) { before } else { after }
 }
 
 // Each of the functions below changes the subtree at `at`, and returns its new root.
@@ -111,8 +116,8 @@ fn Ranking.side_for(self, part: Int, at: Int) -> Side {
 fn Ranking.inserted(edit self, at: Int, part: Int) -> Int {
   if at == @nothing() { return @summed(part) }
 
-  side = @side_for(part, at)
-  @nodes[at].children[side] = @inserted(@nodes[at].children[side], part)
+  branch = @branch_for(part, at)
+  @nodes[at].children[branch] = @inserted(@nodes[at].children[branch], part)
   @balanced(at)
 }
 
@@ -120,43 +125,44 @@ fn Ranking.without(edit self, at: Int, part: Int) -> Int {
   require at != @nothing()
 
   if at != part {
-    side = @side_for(part, at)
-    @nodes[at].children[side] = @without(@nodes[at].children[side], part)
+    branch = @branch_for(part, at)
+    @nodes[at].children[branch] = @without(@nodes[at].children[branch], part)
     return @balanced(at)
   }
 
-  (earlier, later) = (@nodes[at].children[0], @nodes[at].children[1])
+  (earlier, later) = (@nodes[at].children[before], @nodes[at].children[after])
   if later == @nothing() { return earlier }
 
   var next = later
-  while @nodes[next].children[0] != @nothing() { next = @nodes[next].children[0] }
+  while @nodes[next].children[before] != @nothing() { next = @nodes[next].children[before] }
   @nodes[next].children = [earlier, @without(later, next)]
   @balanced(next)
 }
 
-// Neither side of a node may weigh over 3 times the other, where a weight is a size plus 1.
+// Neither branch of a node may weigh over 3 times the other, where a weight is a size plus 1.
 fn Ranking.balanced(edit self, at: Int) -> Int {
-  heavy: Side = if @child(at, 0).size > @child(at, 1).size { 0 } else { 1 }
-  if @child(at, heavy).size + 1 <= 3 * (@child(at, 1 - heavy).size + 1) { return @summed(at) }
+  heavy = if @child(at, before).size > @child(at, after).size { before } else { after }
+  if @child(at, heavy).size + 1 <= 3 * (@child(at, opposite(heavy)).size + 1) { return @summed(at) }
 
   child = @nodes[at].children[heavy]
-  if @child(child, 1 - heavy).size + 1 >= 2 * (@child(child, heavy).size + 1) {
-    @nodes[at].children[heavy] = @rotated(child, 1 - heavy)
+  if @child(child, opposite(heavy)).size + 1 >= 2 * (@child(child, heavy).size + 1) {
+    @nodes[at].children[heavy] = @rotated(child, opposite(heavy))
   }
 
   @rotated(at, heavy)
 }
 
-// The child on this side takes its parent's place.
-fn Ranking.rotated(edit self, at: Int, side: Side) -> Int {
-  child = @nodes[at].children[side]
-  @nodes[at].children[side] = @nodes[child].children[1 - side]
-  @nodes[child].children[1 - side] = @summed(at)
+// The child on this branch takes its parent's place.
+fn Ranking.rotated(edit self, at: Int, branch: Branch) -> Int {
+  child = @nodes[at].children[branch]
+  @nodes[at].children[branch] = @nodes[child].children[opposite(branch)]
+  @nodes[child].children[opposite(branch)] = @summed(at)
   @summed(child)
 }
 
 fn Ranking.summed(edit self, at: Int) -> Int {
-  @nodes[at].size = @child(at, 0).size + 1 + @child(at, 1).size
-  @nodes[at].placements = @child(at, 0).placements + @count_of(at) + @child(at, 1).placements
+  @nodes[at].size = @child(at, before).size + 1 + @child(at, after).size
+  @nodes[at].placements =
+    @child(at, before).placements + @count_of(at) + @child(at, after).placements
   at
 }

@@ -2,7 +2,7 @@ import random
 
 fn Ranking.height_from(self, at: Int) -> Int {
   if at == @nothing() { return 0 }
-  1 + max(@height_from(@nodes[at].children[0]), @height_from(@nodes[at].children[1]))
+  1 + max(@height_from(@nodes[at].children[before]), @height_from(@nodes[at].children[after]))
 }
 
 test "a ranking is what sorting again after each change would give" (seed: u32) {
