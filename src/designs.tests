@@ -1,8 +1,11 @@
-// Helpers for tests that need designs. Tests write them in the plain form.
+// Helpers for tests that need designs, or fonts that are made by hand. Tests write designs in the
+// plain form.
 
 import random { Rng }
-import ./bitmap { Cell }
-import ./design as compact
+import cursor/low_bits
+import ./bitmap { Cell, Side }
+import ./design as compact { DepthLimit }
+import ./font as packed
 import ./layout
 import ./marks as compact_marks { Patch }
 import ./pictures
@@ -10,6 +13,37 @@ import ./plain/bitmap as plain_bitmap
 import ./plain/design { Design, Mark, Recipe }
 import ./plain/ledger
 import ./plain/writer
+import ./unpack
+
+// Returns a font whose only character is A.
+pub fn font_of_a(
+  parts: List<List<Mark>>,
+  marks: List<Mark>,
+  depth_limit: DepthLimit = 4,
+  width: Side? = none,
+  cell: Cell = Cell { width: 8, height: 4 },
+) -> List<u8> {
+  writer.write(Design { cell, depth_limit, parts, recipes: [Recipe { code: 0x41, marks, width }] })
+}
+
+// Returns the stream that has these fields, each of which is a value and its width in bits.
+pub fn stream_of(fields: [(Int, Int)]) -> List<u8> {
+  var stream = low_bits.Writer.new()
+  for (value, width) in fields { stream.put(value, width) }
+  stream.finish()
+}
+
+// Returns the characters of a noisy sheet, each as one patch, or as no marks if it's blank.
+pub fn noisy_recipes(cell: Cell, count: Size, seed: u32) -> List<Recipe> {
+  pictures.noisy_sheet(cell, count, seed).characters.map(character => Recipe {
+    code: character.code,
+    marks: if plain_bitmap.crop(character.rows) is some(piece) {
+      [design.patch(piece)]
+    } else {
+      []
+    },
+  })
+}
 
 // Returns up to 12 parts, which may place earlier ones, and characters that place those.
 pub fn random_design(seed: u32) -> Design {
@@ -205,6 +239,9 @@ pub fn to_plain(font: compact.Design) -> Design {
     }),
   }
 }
+
+// Returns the design that the program reads from a font.
+pub fn read_back(file: [u8]) -> Design { to_plain(unpack.to_design(packed.open(file))) }
 
 // Returns what one of the program's steps makes of a design.
 pub fn after(font: Design, step: fn(edit compact.Design)) -> Design {

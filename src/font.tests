@@ -1,22 +1,9 @@
 import random
-import cursor/low_bits
-import ./designs
+import ./designs { font_of_a, noisy_recipes, stream_of }
 import ./pictures { noisy_sheet, patch_of, picture }
-import ./plain/bitmap as plain_bitmap
-import ./plain/design as plain { Design, Mark, Recipe, pixel, place }
+import ./plain/design as plain_design { Design, Mark, Recipe, pixel, place }
 import ./plain/font as plain_font
 import ./plain/writer
-
-// Returns an 8x4 font whose only character is A.
-fn font_of(
-  parts: List<List<Mark>>,
-  marks: List<Mark>,
-  depth_limit: DepthLimit = 4,
-  width: Side? = none,
-) -> List<u8> {
-  recipes: List<Recipe> = [Recipe { code: 65, marks, width }]
-  writer.write(Design { cell: Cell { width: 8, height: 4 }, depth_limit, parts, recipes })
-}
 
 fn drawn(file: [u8], code: Code = 65) -> List<u64>? { drawn_with_width(file, code)?.1 }
 
@@ -28,7 +15,7 @@ fn drawn_with_width(file: [u8], code: Code = 65) -> (Side, List<u64>)? {
 }
 
 fn sample() -> List<u8> {
-  font_of(
+  font_of_a(
     [[patch_of("## #.")], [place(0, 0, 0), place(0, 3, 1)]],
     [place(1, 2, 1), pixel(2, 1), pixel(0, 0)],
   )
@@ -41,17 +28,7 @@ test "nested parts add up their positions, and corrections add or remove ink" {
 test "each code draws its own patch, and a missing code draws nothing" (cell: Cell, seed: u32) {
   count = [0, 1, 32, 33, 70][seed % 5]
   given = noisy_sheet(cell, count, seed).characters
-  recipes = given.map(character => {
-    marks: List<Mark> = if plain_bitmap.crop(character.rows) is some(piece) {
-      [plain.patch(piece)]
-    } else {
-      []
-    }
-
-    Recipe { code: character.code, marks }
-  })
-
-  file = writer.write(Design { cell, depth_limit: 1, recipes })
+  file = writer.write(Design { cell, depth_limit: 1, recipes: noisy_recipes(cell, count, seed) })
   expect open(file).codes() == given.map(character => character.code)
   for code in 0..=(given.last()?.code else 0) + 2 {
     expect drawn(file, code) == given.first_where(character => character.code == code)?.rows
@@ -85,25 +62,25 @@ fn chain(depth: Size, copies: Size) -> List<List<Mark>> {
 
 test "parts nest as far as the limit, and no further" {
   limit = each(1..=16)
-  expect drawn(font_of(chain(limit, 1), [place(limit - 1, 0, 0)], limit)) == picture("# . . .")
-  expect drawn(font_of(chain(limit + 1, 1), [place(limit, 0, 0)], limit)) fails :too_deep
+  expect drawn(font_of_a(chain(limit, 1), [place(limit - 1, 0, 0)], limit)) == picture("# . . .")
+  expect drawn(font_of_a(chain(limit + 1, 1), [place(limit, 0, 0)], limit)) fails :too_deep
 }
 
 test "a crafted font is refused, though its checksum is right" {
-  expect drawn(font_of([[place(0, 0, 0)]], [place(0, 0, 0)])) fails :too_deep
-  expect drawn(font_of(chain(16, 50), [place(15, 0, 0)], 16)) fails :too_many_marks
-  expect drawn(font_of([[pixel(4, 0)]], [place(0, 4, 0)])) fails :outside_cell
+  expect drawn(font_of_a([[place(0, 0, 0)]], [place(0, 0, 0)])) fails :too_deep
+  expect drawn(font_of_a(chain(16, 50), [place(15, 0, 0)], 16)) fails :too_many_marks
+  expect drawn(font_of_a([[pixel(4, 0)]], [place(0, 4, 0)])) fails :outside_cell
   expect drawn(
-    font_of([[patch_of("## ##")]], [each(place(0, 7, 0), place(0, 0, 3))])
+    font_of_a([[patch_of("## ##")]], [each(place(0, 7, 0), place(0, 0, 3))])
   ) fails :outside_cell
 }
 
 test "ink beyond a character's width is damage, but marks may cancel there" {
   bar: List<List<Mark>> = [[patch_of("####")]]
-  expect drawn_with_width(font_of(bar, [place(0, 0, 3)])) == (8, picture(". . . ####"))
-  expect drawn_with_width(font_of(bar, [place(0, 0, 3)], width: 4)) == (4, picture(". . . ####"))
-  expect drawn(font_of(bar, [place(0, 0, each(0..4))], width: 3)) fails :outside_width
-  expect drawn_with_width(font_of(bar, [place(0, 0, 0), pixel(3, 0)], width: 3))
+  expect drawn_with_width(font_of_a(bar, [place(0, 0, 3)])) == (8, picture(". . . ####"))
+  expect drawn_with_width(font_of_a(bar, [place(0, 0, 3)], width: 4)) == (4, picture(". . . ####"))
+  expect drawn(font_of_a(bar, [place(0, 0, each(0..4))], width: 3)) fails :outside_width
+  expect drawn_with_width(font_of_a(bar, [place(0, 0, 0), pixel(3, 0)], width: 3))
     == (3, picture("### . . ."))
 }
 
@@ -132,7 +109,7 @@ test "any flipped bit or lost byte is noticed" {
 }
 
 test "damage to the magic number can't give a font widths, or take them away" {
-  var file = each(sample(), font_of([], [], width: 3))
+  var file = each(sample(), font_of_a([], [], width: 3))
   file[3] ^= '1' ^ '2'
   expect drawn(file) fails :bad_checksum
 }
@@ -149,21 +126,9 @@ test "damage behind a right checksum never draws outside the cell" (edits: List<
 
 // Returns the codes of a font of 33 blank characters, given its second block's entry.
 fn codes_with_second_block(first_code: Int, offset: Int) -> List<Code> {
-  var stream = low_bits.Writer.new()
-  for (value, width) in [
-    (0, 20),
-    (9, 6),
-    (0, 32),
-    (33, 21),
-    (0, 30),
-    (first_code, 21),
-    (offset, 9),
-  ] {
-    stream.put(value, width)
-  }
-
-  for _ in 0..33 { stream.put(0b11, 8) }
-  file = writer.seal(stream.finish())
+  header = [(0, 20), (9, 6), (0, 32), (33, 21)]
+  blocks = [(0, 30), (first_code, 21), (offset, 9)]
+  file = writer.seal(stream_of(header[..] + blocks[..] + List.filled(33, (0b11, 8))))
   open(file).codes()
 }
 
@@ -175,11 +140,8 @@ test "blocks that overlap, or whose codes are wrong, are refused" {
 
 // Returns how many parts a font has, given its part table. There are 16 bits of records.
 fn count_parts(ends: [Int]) -> Int {
-  var stream = low_bits.Writer.new()
-  for (value, width) in [(0, 20), (8, 6), (ends.size, 32), (0, 21)] { stream.put(value, width) }
-  for end in ends { stream.put(end, 8) }
-  stream.put(0, 16)
-  file = writer.seal(stream.finish())
+  header = [(0, 20), (8, 6), (ends.size, 32), (0, 21)]
+  file = writer.seal(stream_of(header[..] + ends.map(end => (end, 8)) + [(0, 16)]))
   open(file).part_count
 }
 
@@ -227,7 +189,7 @@ test "rows that repeat are drawn from their changes, and damage is met as in the
   })
 
   marks: List<Mark> = [Mark { x: 0, y: 0, ink: :patch(bitmap.Shape { width: cell.width, rows }) }]
-  file = writer.write(Design { cell, depth_limit: 1, recipes: [Recipe { code: 65, marks }] })
+  file = font_of_a([], marks, depth_limit: 1, cell: cell)
   expect drawn(file) == rows
 
   var stream = copy file[layout.stream_at..]

@@ -3,8 +3,8 @@ import codec
 import server/scenarios {
   CommandResult, check_all_or_nothing, read_file, read_file_bytes, run_command, write_file,
 }
-import ./bitmap { Cell, Side }
-import ./designs
+import ./bitmap { Cell }
+import ./designs { font_of_a }
 import ./pictures { patch_of }
 import ./plain/design as plain { Recipe, pixel, place }
 import ./plain/writer
@@ -408,19 +408,12 @@ test "nothing is printed of a font whose last character is damaged" with scenari
   })
 }
 
-// Returns a 10x2 font whose one character has a bar of 4 pixels, and these marks too.
-fn narrow_font(marks: List<plain.Mark>, width: Side) -> List<u8> {
-  writer.write(plain.Design {
-    cell: Cell { width: 10, height: 2 },
-    depth_limit: 1,
-    parts: [[patch_of("####")]],
-    recipes: [Recipe { code: 0x41, marks: [place(0, 0, 0)] + marks, width }],
-  })
-}
+const ten_by_two = Cell { width: 10, height: 2 }
 
 test "only a character's own columns are shown, though its marks reach beyond them" with scenarios {
   with_tool(() => {
-    write_file("narrow.font", narrow_font([pixel(3, 0)], 3))
+    marks: List<plain.Mark> = [place(0, 0, 0), pixel(3, 0)]
+    write_file("narrow.font", font_of_a([[patch_of("####")]], marks, 1, width: 3, cell: ten_by_two))
     expect run_command("unpack narrow.font") == CommandResult { stdout: "size 10x2\n0041/3:E000\n" }
     expect run_command("draw narrow.font 41") == CommandResult { stdout: "▀▀▀\n" }
     expect run_command("explain narrow.font 41").stdout
@@ -430,7 +423,8 @@ test "only a character's own columns are shown, though its marks reach beyond th
 
 test "every command that draws refuses ink beyond a character's width" with scenarios {
   with_tool(() => {
-    write_file("bad.font", narrow_font([], 3))
+    marks: List<plain.Mark> = [place(0, 0, 0)]
+    write_file("bad.font", font_of_a([[patch_of("####")]], marks, 1, width: 3, cell: ten_by_two))
     write_file("a.txt", "A")
     for command in [
       "unpack bad.font",

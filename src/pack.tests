@@ -1,16 +1,14 @@
 import random
 import ./bitmap { Cell }
-import ./designs
+import ./designs { font_of_a, read_back }
 import ./intake
 import ./invent { invent }
 import ./layout
 import ./pictures { cut_up, drawn_sheet, narrowed, noisy_sheet }
-import ./plain/design as plain { Mark, Recipe, pixel, place }
+import ./plain/design as plain { Mark, pixel, place }
 import ./plain/pack as plain_pack
 import ./plain/sheet as plain_sheet
 import ./sheet { Sheet }
-
-fn read_back(packed: font.Font) -> plain.Design { designs.to_plain(unpack.to_design(packed)) }
 
 test "noise of any size is drawn as given" (cell: Cell, depth_limit: DepthLimit, seed: u32) {
   noise = noisy_sheet(cell, 3, seed)
@@ -31,17 +29,7 @@ test "the check notices a wrong pixel, a missing or extra character, and a broke
 // Checks a font whose one character is a single pixel.
 fn check_dot(parts: List<List<Mark>>, mark: Mark) -> Rule? {
   given = intake.read_all("size 8x1\n41:80")
-  recipes: List<Recipe> = [Recipe { code: 0x41, marks: [mark] }]
-  broken_rule(
-    writer.write(designs.from_plain(plain.Design {
-      cell: given.cell,
-      depth_limit: 1,
-      parts,
-      recipes,
-    })),
-    given,
-    4,
-  )
+  broken_rule(font_of_a(parts, [mark], depth_limit: 1, cell: given.cell), given, 4)
 }
 
 test "the check notices a wrong code, width or cell" {
@@ -68,7 +56,7 @@ test "the check notices a part that contains itself, even if no character uses i
 
 test "an invented font draws as given, and would be longer without any one of its parts" {
   given = invent(150, each(16, 24), 3)
-  written = read_back(font.open(pack(cut_up(given), 4)))
+  written = read_back(pack(cut_up(given), 4))
   expect designs.plain_draw(written) == given.characters.map(character => character.rows)
   expect written.parts.size > 20
   for part in 0..written.parts.size { expect designs.growth_without(written, part) > 0 }
@@ -107,7 +95,7 @@ fn self_similar_sheet(cell: Cell, seed: u32) -> Sheet {
 test "the spec's rules hold where groups recur at many levels" (cell: Cell, seed: u32) {
   limit = 1 + Int(seed % 3)
   given = self_similar_sheet(cell, seed)
-  written = read_back(font.open(pack(cut_up(given), limit)))
+  written = read_back(pack(cut_up(given), limit))
   expect designs.plain_draw(written) == given.characters.map(character => character.rows)
   for part, marks in written.parts {
     expect designs.growth_without(written, part) > 0
@@ -117,9 +105,8 @@ test "the spec's rules hold where groups recur at many levels" (cell: Cell, seed
 
 test "parts nest as deep as the limit lets them" {
   limit = each(1..=3)
-  parts = read_back(
-    font.open(pack(cut_up(self_similar_sheet(Cell { width: 64, height: 64 }, 1)), limit))
-  ).parts
+  parts =
+    read_back(pack(cut_up(self_similar_sheet(Cell { width: 64, height: 64 }, 1)), limit)).parts
   expect parts.map(marks => designs.plain_depth(parts, marks)).max() == limit
 }
 
@@ -143,7 +130,7 @@ test "groups at many levels pack to the plain version's bytes" (cell: Cell, seed
 test "a script with widths packs to the plain version's bytes, and every part is worth keeping" {
   given = narrowed(invent(150, each(16, 23), 5), 1)
   expect_plain_font(given, 4)
-  written = read_back(font.open(pack(cut_up(given), 4)))
+  written = read_back(pack(cut_up(given), 4))
   expect written.parts.size > 5
   for part in 0..written.parts.size { expect designs.growth_without(written, part) > 0 }
 }

@@ -1,14 +1,12 @@
 import ./bitmap { Cell }
-import ./design { DepthLimit }
-import ./designs
-import ./pictures { noisy_sheet, patch_of }
-import ./plain/bitmap as plain_bitmap
+import ./designs { font_of_a, noisy_recipes }
+import ./pictures { patch_of }
 import ./plain/design as plain_design { Design, Mark, Recipe, pixel, place }
 import ./plain/font as plain_font
 import ./plain/writer
 
 // Checks that a painter draws or refuses each code as the plain version does.
-fn expect_plain_answers(file: [u8], codes: [Code]) {
+fn expect_plain_answers(file: [u8], codes: [Code] = [0x41]) {
   plain = plain_font.open(file) catch e {
     expect ("{font.open(file).part_count}" catch error { error.name }) == e.name
     return
@@ -41,14 +39,8 @@ test "a painter agrees with the plain version, whichever bits are flipped" (seed
 }
 
 test "a painter finds each code, however large the characters are" (cell: Cell, seed: u32) {
-  recipes = noisy_sheet(cell, [0, 1, 70][seed % 3], seed).characters.map(character => Recipe {
-    code: 1000 + character.code,
-    marks: if plain_bitmap.crop(character.rows) is some(piece) {
-      [plain_design.patch(piece)]
-    } else {
-      []
-    },
-  })
+  recipes = noisy_recipes(cell, [0, 1, 70][seed % 3], seed)
+    .map(recipe => Recipe { ..recipe, code: 1000 + recipe.code })
 
   expect_plain_answers(
     writer.write(Design { cell, depth_limit: 1, recipes }),
@@ -56,41 +48,42 @@ test "a painter finds each code, however large the characters are" (cell: Cell, 
   )
 }
 
-// Checks an 8x4 font whose only character is A.
-fn check_font(parts: List<List<Mark>>, marks: List<Mark>, depth_limit: DepthLimit = 4) {
-  recipes: List<Recipe> = [Recipe { code: 65, marks }]
-  cell = Cell { width: 8, height: 4 }
-  expect_plain_answers(writer.write(Design { cell, depth_limit, parts, recipes }), [65])
-}
-
 test "a painter keeps the depth limit, in whichever order the parts come" {
   (limit, depth) = (each(1, 4, 16), each(1, 2, 4, 5, 16, 17))
   dot: List<Mark> = [pixel(0, 0)]
-  check_font(
-    [dot] + List.filled_by(depth - 1, i => [place(i, 0, 0)]),
-    [place(depth - 1, 0, 0)],
-    limit,
+  expect_plain_answers(
+    font_of_a(
+      [dot] + List.filled_by(depth - 1, i => [place(i, 0, 0)]),
+      [place(depth - 1, 0, 0)],
+      limit,
+    )
   )
-  check_font(
-    List.filled_by(depth - 1, i => [place(i + 1, 0, 0)]) + [dot],
-    [place(each(0..depth), 0, 0)],
-    limit,
+  expect_plain_answers(
+    font_of_a(
+      List.filled_by(depth - 1, i => [place(i + 1, 0, 0)]) + [dot],
+      [place(each(0..depth), 0, 0)],
+      limit,
+    )
   )
 }
 
 test "a painter keeps the limit on marks, and to the cell" {
   // This cell and limit allow 320 marks.
-  check_font(
-    [List.filled(each(158, 159, 160, 319, 320, 321), pixel(0, 0))],
-    List.filled(each(1, 2), place(0, 0, 0)),
+  expect_plain_answers(
+    font_of_a(
+      [List.filled(each(158, 159, 160, 319, 320, 321), pixel(0, 0))],
+      List.filled(each(1, 2), place(0, 0, 0)),
+    )
   )
 }
 
 test "a painter refuses a circle, and a part that's placed outside the cell" {
-  check_font([[place(0, 0, 0)]], [each(place(0, 0, 0), pixel(0, 0))])
-  check_font(
-    [[pixel(0, 0)], [place(0, 4, 2)], [patch_of("## ##")]],
-    [place(each(0..4), each(3, 4, 7), each(1, 2, 3))],
+  expect_plain_answers(font_of_a([[place(0, 0, 0)]], [each(place(0, 0, 0), pixel(0, 0))]))
+  expect_plain_answers(
+    font_of_a(
+      [[pixel(0, 0)], [place(0, 4, 2)], [patch_of("## ##")]],
+      [place(each(0..4), each(3, 4, 7), each(1, 2, 3))],
+    )
   )
 }
 
@@ -110,8 +103,8 @@ test "a painter gives each character's width, and refuses ink beyond it" {
 }
 
 test "a painter reads the longest numbers" {
-  check_font(List.filled(40_000, [pixel(0, 0)]) + [[pixel(1, 1)]], [
+  expect_plain_answers(font_of_a(List.filled(40_000, [pixel(0, 0)]) + [[pixel(1, 1)]], [
     place(40_000, 2, 2),
     pixel(0, 0),
-  ])
+  ]))
 }

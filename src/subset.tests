@@ -1,8 +1,7 @@
 import random
-import cursor/low_bits
 import ./bitmap { Cell }
 import ./design { DepthLimit }
-import ./designs
+import ./designs { read_back, stream_of }
 import ./invent { invent }
 import ./layout
 import ./pack
@@ -13,8 +12,6 @@ import ./plain/writer as plain_writer
 import ./sheet { Sheet }
 
 fn kept_of(file: [u8], codes: [Code]) -> List<u8> { keep(Painter(font.open(file)), codes) }
-
-fn read_back(file: [u8]) -> plain.Design { designs.to_plain(unpack.to_design(font.open(file))) }
 
 // Picks one of the codes, and any share of the others.
 fn some_of(codes: [Code], seed: u32) -> List<Code> {
@@ -116,8 +113,7 @@ test "the cell stays, and there's a table of widths only if it's needed" {
 // bits, which say how it differs from a blank one.
 fn font_with_changes(changes: Int, bits: Int) -> List<u8> {
   patch_bits = 9 + bits
-  var stream = low_bits.Writer.new()
-  for field in [
+  writer.seal(stream_of([
     (7, layout.side_bits),
     (0, layout.side_bits + layout.depth_bits + layout.order_bits + layout.offset_width_bits),
     (0, layout.part_count_bits),
@@ -126,11 +122,7 @@ fn font_with_changes(changes: Int, bits: Int) -> List<u8> {
     (0b11 + 4 * patch_bits, 8),  // No code is skipped, and the marks have this length.
     (0b1_111_11_000, 9),
     (changes, bits),
-  ] {
-    stream.put(field.0, field.1)
-  }
-
-  writer.seal(stream.finish())
+  ]))
 }
 
 test "a patch that's longer than it need be is copied at its shortest" {

@@ -1,7 +1,6 @@
 import ./bitmap { Cell }
-import ./designs { from_plain, random_design, random_design_with_widths }
-import ./pictures { noisy_sheet, patch_of }
-import ./plain/bitmap as plain_bitmap
+import ./designs { from_plain, noisy_recipes, random_design, random_design_with_widths, stream_of }
+import ./pictures { patch_of }
 import ./plain/design as plain { Recipe, pixel, place }
 import ./plain/writer as plain_writer
 
@@ -45,13 +44,9 @@ test "a design is written as in the plain version" (seed: u32) {
 }
 
 test "patches, gaps and long numbers are written as in the plain version" (cell: Cell, seed: u32) {
-  recipes = noisy_sheet(cell, 5, seed).characters.map(character => Recipe {
-    code: character.code * 30_000,
-    marks: if plain_bitmap.crop(character.rows) is some(piece) {
-      [plain.patch(piece), place(seed, 0, 0)]
-    } else {
-      []
-    },
+  recipes = noisy_recipes(cell, 5, seed).map(recipe => Recipe {
+    code: recipe.code * 30_000,
+    marks: if recipe.marks.is_empty() { [] } else { recipe.marks + [place(seed, 0, 0)] },
   })
 
   expect_plain_bytes(plain.Design { cell, depth_limit: 1, number_order: seed % 16, recipes })
@@ -70,10 +65,7 @@ test "a whole font, worked by hand" {
   // The part takes 4 bits and the character 12, so an offset takes 5.
   header = [(1, 6), (1, 6), (2, 4), (0, 4), (5, 6), (1, 32), (1, 21)]
   rest = [(4, 5), (65, 21), (4, 5), (0b0101, 4), (1, 1), (0b000100_1, 7), (0b1010, 4)]
-  var expected = low_bits.Writer.new()
-  for (value, width) in header { expected.put(value, width) }
-  for (value, width) in rest { expected.put(value, width) }
-  expect write(font).starts_with("CHP1") and write(font)[8..] == expected.finish()
+  expect write(font).starts_with("CHP1") and write(font)[8..] == stream_of(header[..] + rest[..])
 }
 
 test "a font with widths, worked by hand" {
@@ -86,8 +78,5 @@ test "a font with widths, worked by hand" {
   // Each character takes 8 bits, so an offset takes 5. A width takes 3.
   header = [(4, 6), (1, 6), (0, 4), (0, 4), (5, 6), (0, 32), (2, 21)]
   rest = [(65, 21), (0, 5), (1, 3), (4, 3), (0b11, 8), (0b11, 8)]
-  var expected = low_bits.Writer.new()
-  for (value, width) in header { expected.put(value, width) }
-  for (value, width) in rest { expected.put(value, width) }
-  expect write(font).starts_with("CHP2") and write(font)[8..] == expected.finish()
+  expect write(font).starts_with("CHP2") and write(font)[8..] == stream_of(header[..] + rest[..])
 }
