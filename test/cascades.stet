@@ -8,6 +8,7 @@ import /src/bitmap { Cell, Side, max_side }
 import /src/font
 import /src/prices
 import /src/sheet { Character, Sheet }
+import ./program { program }
 
 const first_code = 0x10000
 
@@ -95,8 +96,6 @@ fn checked_size(path: Path, characters: [Character]) -> Int {
 
   bytes.size
 }
-
-fn program() -> Setting { Env.get("PROGRAM") else panic("PROGRAM isn't set") }
 
 fn expect_at_most(name: Str, size: Int, most: Int) {
   Console.print("{name} takes {size} bytes")

@@ -10,6 +10,7 @@ import /src/design { Design }
 import /src/font
 import /src/marks { Mark, Patch, pixel, place }
 import /src/writer
+import ./program { program }
 
 const cell = Cell { width: max_side, height: max_side }
 
@@ -150,13 +151,12 @@ fn check(name: Str, made: Design, problem: Str) {
   // The text has all of the font's characters but LF, and ends in a fault, so that none is printed.
   io.save("crafted.txt", concat([text, [0xFF]]))
   io.save("whole.txt", text)
-  program = Env.get("PROGRAM") else panic("PROGRAM isn't set")
   commands: List<Command> = [
-    "{program} unpack crafted.font -o crafted.hex",
-    "{program} time crafted.font",
-    "{program} draw crafted.font 40",
-    "{program} explain crafted.font 40",
-    "{program} subset crafted.font whole.txt -o subset.font",
+    "{program()} unpack crafted.font -o crafted.hex",
+    "{program()} time crafted.font",
+    "{program()} draw crafted.font 40",
+    "{program()} explain crafted.font 40",
+    "{program()} subset crafted.font whole.txt -o subset.font",
   ]
 
   for command in commands {
@@ -167,12 +167,12 @@ fn check(name: Str, made: Design, problem: Str) {
   }
 
   fault = if problem.is_empty() { "charparts: line 1: the text isn't UTF-8\n" } else { problem }
-  set = exec.run("{program} text crafted.font crafted.txt", timeout: 10s)
+  set = exec.run("{program()} text crafted.font crafted.txt", timeout: 10s)
   if set.error != fault { panic("{name}: {set.error.utf8_lossy()}") }
 
   // These two draw nothing, so they don't count a character's marks.
-  _ = exec.output("{program} info crafted.font", timeout: 10s)
-  _ = exec.output("{program} parts crafted.font", timeout: 10s)
+  _ = exec.output("{program()} info crafted.font", timeout: 10s)
+  _ = exec.output("{program()} parts crafted.font", timeout: 10s)
 }
 
 fn main() {

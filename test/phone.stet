@@ -4,15 +4,15 @@ import exec
 import io
 import /src/bitmap { max_side }
 import /src/font
+import ./program { program }
 
 // This leaves room for a slow machine. Stepping over all the characters before one would take
 // several times as long.
 const limit = 20us
 
 fn main() {
-  program = Env.get("PROGRAM") else panic("PROGRAM isn't set")
-  _ = exec.output("{program} invent --count 60000 --size 32 -o sheet.hex", timeout: 60s)
-  _ = exec.output("{program} pack sheet.hex -o packed.font", timeout: 60s)
+  _ = exec.output("{program()} invent --count 60000 --size 32 -o sheet.hex", timeout: 60s)
+  _ = exec.output("{program()} pack sheet.hex -o packed.font", timeout: 60s)
   bytes = io.read("packed.font")
   packed = font.open(bytes)
   codes = packed.codes()
