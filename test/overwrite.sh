@@ -1,7 +1,8 @@
 #!/bin/sh
-# Runs the built program, $PROGRAM, with its standard output sent to one of its own inputs. The
-# simulated machine in src/main.tests can't do that.
+# Runs the built program, $PROGRAM, with its output sent to one of its own inputs, by a link or by
+# standard output. The simulated machine in src/main.tests can't redirect that.
 set -eu
+. "$(dirname "$0")/refusal.sh"
 
 printf 'size 2x2\n61:8040\n' > good.hex
 printf 'a\n' > good.txt
@@ -23,10 +24,7 @@ restore() {
 check_refused() {
   echo "checking that $1 is refused"
   restore
-  status=0
-  eval "\"\$PROGRAM\" $1" 2> error.txt || status=$?
-  test "$status" = 1
-  test "$(cat error.txt)" = "charparts: the output would overwrite the input"
+  expect_refusal "the output would overwrite the input" eval "\"\$PROGRAM\" $1"
 }
 
 check_unharmed() {
@@ -75,6 +73,10 @@ check_unharmed "text f /dev/stdout >> m"
 check_unharmed "unpack f -o /dev/stdout >> f"
 check_unharmed "pack m -o /dev/stdout >> m"
 check_unharmed "subset f m -o /dev/stdout >> m"
+
+for out in symbolic.f hard.f symbolic.m hard.m; do
+  check_unharmed "subset f m -o $out"
+done
 
 # This comes before any other fault, in either input.
 for bad in missing loop . good.hex f/below; do
