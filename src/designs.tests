@@ -5,7 +5,6 @@ import random { Rng }
 import cursor/low_bits
 import ./bitmap { Cell, Side }
 import ./design as compact { DepthLimit }
-import ./font as packed
 import ./layout
 import ./marks as compact_marks { Patch }
 import ./pictures
@@ -13,7 +12,6 @@ import ./plain/bitmap as plain_bitmap
 import ./plain/design { Design, Mark, Recipe }
 import ./plain/ledger
 import ./plain/writer
-import ./unpack
 
 // Returns a font whose only character is A.
 pub fn font_of_a(
@@ -239,9 +237,6 @@ pub fn to_plain(font: compact.Design) -> Design {
     }),
   }
 }
-
-// Returns the design that the program reads from a font.
-pub fn read_back(file: [u8]) -> Design { to_plain(unpack.to_design(packed.open(file))) }
 
 // Returns what one of the program's steps makes of a design.
 pub fn after(font: Design, step: fn(edit compact.Design)) -> Design {

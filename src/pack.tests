@@ -1,6 +1,6 @@
 import random
 import ./bitmap { Cell }
-import ./designs { font_of_a, read_back }
+import ./designs { font_of_a }
 import ./intake
 import ./invent { invent }
 import ./layout
@@ -56,7 +56,7 @@ test "the check notices a part that contains itself, even if no character uses i
 
 test "an invented font draws as given, and would be longer without any one of its parts" {
   given = invent(150, each(16, 24), 3)
-  written = read_back(pack(cut_up(given), 4))
+  written = unpack.read_back(pack(cut_up(given), 4))
   expect designs.plain_draw(written) == given.characters.map(character => character.rows)
   expect written.parts.size > 20
   for part in 0..written.parts.size { expect designs.growth_without(written, part) > 0 }
@@ -95,7 +95,7 @@ fn self_similar_sheet(cell: Cell, seed: u32) -> Sheet {
 test "the spec's rules hold where groups recur at many levels" (cell: Cell, seed: u32) {
   limit = 1 + Int(seed % 3)
   given = self_similar_sheet(cell, seed)
-  written = read_back(pack(cut_up(given), limit))
+  written = unpack.read_back(pack(cut_up(given), limit))
   expect designs.plain_draw(written) == given.characters.map(character => character.rows)
   for part, marks in written.parts {
     expect designs.growth_without(written, part) > 0
@@ -105,8 +105,9 @@ test "the spec's rules hold where groups recur at many levels" (cell: Cell, seed
 
 test "parts nest as deep as the limit lets them" {
   limit = each(1..=3)
-  parts =
-    read_back(pack(cut_up(self_similar_sheet(Cell { width: 64, height: 64 }, 1)), limit)).parts
+  parts = unpack.read_back(
+    pack(cut_up(self_similar_sheet(Cell { width: 64, height: 64 }, 1)), limit)
+  ).parts
   expect parts.map(marks => designs.plain_depth(parts, marks)).max() == limit
 }
 
@@ -130,7 +131,7 @@ test "groups at many levels pack to the plain version's bytes" (cell: Cell, seed
 test "a script with widths packs to the plain version's bytes, and every part is worth keeping" {
   given = narrowed(invent(150, each(16, 23), 5), 1)
   expect_plain_font(given, 4)
-  written = read_back(pack(cut_up(given), 4))
+  written = unpack.read_back(pack(cut_up(given), 4))
   expect written.parts.size > 5
   for part in 0..written.parts.size { expect designs.growth_without(written, part) > 0 }
 }

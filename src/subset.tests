@@ -1,7 +1,7 @@
 import random
 import ./bitmap { Cell }
 import ./design { DepthLimit }
-import ./designs { read_back, stream_of }
+import ./designs { stream_of }
 import ./invent { invent }
 import ./layout
 import ./pack
@@ -31,7 +31,7 @@ fn expect_subset(file: [u8], codes: [Code]) {
   characters = codes.map(code => unpack.character_of(whole, code) else panic("the font has it"))
   expect drawn_sheet(small) == Sheet { cell: whole.cell, characters }
 
-  written = read_back(small)
+  written = unpack.read_back(small)
   expect written.depth_limit == whole.depth_limit
   expect plain_writer.write(written) == small
   for part, listed in written.parts {
@@ -75,10 +75,10 @@ test "a part is kept if it pays, even if only another part places it" {
     recipes: List.filled_by(8, code => Recipe { code, marks: [place(code / 4 * 2, 0, code)] }),
   })
 
-  expect read_back(kept_of(file, [4, 5, 6, 7])).parts
+  expect unpack.read_back(kept_of(file, [4, 5, 6, 7])).parts
     == [[wanted], List.filled_by(4, i => place(0, 8 * i, 0))]
-  expect read_back(kept_of(file, [4])).parts == [[wanted]]
-  expect read_back(kept_of(file, [0])).parts == []
+  expect unpack.read_back(kept_of(file, [4])).parts == [[wanted]]
+  expect unpack.read_back(kept_of(file, [0])).parts == []
 }
 
 test "a subset keeps the parts that plain pruning does, however many rounds that takes" (

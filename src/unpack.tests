@@ -5,6 +5,9 @@ import ./plain/design as plain { Recipe, pixel }
 import ./plain/sheet as plain_sheet
 import ./writer
 
+// Returns the design that a font has, in the plain form. The tests of packing use it too.
+pub fn read_back(file: [u8]) -> plain.Design { designs.to_plain(to_design(font.open(file))) }
+
 test "a design reads back as it was written, and draws as the plain version does" (seed: u32) {
   written = each(random_design(seed), random_design_with_widths(seed))
   file = writer.write(from_plain(written))
