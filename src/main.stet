@@ -80,6 +80,22 @@ CodePoint is FromText {
   }
 }
 
+// Where a command's answer goes.
+type Output = standard | file(cli.File)
+
+// Takes an `--out` that may be left out.
+fn Output.new(out: cli.File?) -> Output {
+  if out is some(file) { :file(file) } else { :standard }
+}
+
+// Names the output as `io.save_or_print` does.
+fn Output.path(self) -> Path? {
+  match self {
+    :standard => none
+    :file(file) => file.path()
+  }
+}
+
 type Refusal = no_such_character(Code) | output_is_input
 
 Refusal is Shown {
@@ -97,19 +113,21 @@ fn main() -> u8 {
   0
 }
 
+// Whether a file has been compared with this output, or with standard output if it's none.
+spec fn was_compared(path: Path, out: Path?) -> Bool {
+  any refuse_to_overwrite(input, compared) returned _ {
+    input.path() == path and match compared {
+      :standard => out is none
+      :file(file) => out == file.path()
+    }
+  }
+}
+
 fn run(command: Command) {
   // Nothing is printed or saved until each file that was read has been compared with that output.
   claim before io.save_or_print(out, _) {
-    (every io.read(path, _) returned _ {
-      any refuse_to_overwrite(input, compared) returned _ {
-        input.path() == path and compared?.path() == out
-      }
-    })
-      and every read_sheet(path) returned _ {
-        any refuse_to_overwrite(input, compared) returned _ {
-          input.path() == path and compared?.path() == out
-        }
-      }
+    (every io.read(path, _) returned _ { was_compared(path, out) })
+      and every read_sheet(path) returned _ { was_compared(path, out) }
   }
 
   claim never uses files except [refuse_to_overwrite, io.read, read_sheet, io.save_or_print]
@@ -117,12 +135,12 @@ fn run(command: Command) {
 
   match command {
     :invent(options) =>
-      write(options.out, invent.invent(options.count, options.size, options.seed).to_text())
-    :pack(file, options) => pack_file(file, options)
-    :unpack(file, options) => unpack_file(file, options.out)
+      write(Output(options.out), invent.invent(options.count, options.size, options.seed).to_text())
+    :pack(file, options) => pack_file(file, :file(options.out), options.depth)
+    :unpack(file, options) => unpack_file(file, Output(options.out))
     :draw(file, point) => print_from(file, packed => draw(packed, point.code))
     :text(file, text, options) => print_text(file, text, options.width)
-    :subset(file, text, options) => subset_file(file, text, options.out)
+    :subset(file, text, options) => subset_file(file, text, :file(options.out))
     :explain(file, point) => print_from(file, packed => explain(packed, point.code))
     :info(file) => print_from(file, packed => report.summary(design_of(packed)))
     :parts(file) => print_from(file, packed => report.parts(design_of(packed)))
@@ -148,13 +166,13 @@ fn design_of(packed: Font) -> Design {
   written
 }
 
-fn pack_file(input: cli.File, options: Pack) {
+fn pack_file(input: cli.File, out: Output, depth_limit: DepthLimit) {
   // The output isn't touched until the whole sheet has been accepted and packed.
   claim before write(_, bytes) { last pack.pack returned packed and bytes == packed }
   claim never uses files except [refuse_to_overwrite, read_sheet, write]
 
-  refuse_to_overwrite(input, options.out)
-  write(options.out, pack.pack(read_sheet(input.path()), options.depth))
+  refuse_to_overwrite(input, out)
+  write(out, pack.pack(read_sheet(input.path()), depth_limit))
 }
 
 // A long file is read on all cores. Anything else is read whole, as is a file that changes
@@ -200,51 +218,65 @@ fn read_piece(file: io.File, start: Int, end: Int) -> List<u8> {
   file.read_exact(start, end - start) else fail file.error(:changed)
 }
 
-fn unpack_file(input: cli.File, out: cli.File?) {
-  refuse_to_overwrite(input, out)
-  bytes = io.read(input.path())
-  painter = Painter(font.open(bytes))
+fn unpack_file(font_file: cli.File, out: Output) {
+  with_font(font_file, out, packed => {
+    painter = Painter(packed)
 
-  // The output may be a pipe, where half a sheet would look like a whole one.
-  unpack.verify(painter)
-  io.save_or_print(out?.path(), add => unpack.print(painter, add))
+    // The output may be a pipe, where half a sheet would look like a whole one.
+    unpack.verify(painter)
+    io.save_or_print(out.path(), add => unpack.print(painter, add))
+  })
 }
 
 fn print_text(font_file: cli.File, text_file: cli.File, limit: Limit?) {
-  refuse_to_overwrite(font_file, none)
-  refuse_to_overwrite(text_file, none)
-  bytes = io.read(font_file.path())
-  painter = Painter(font.open(bytes))
-  text = io.read(text_file.path())
+  out = Output.standard
+  with_font(font_file, out, text_file: text_file, packed => {
+    painter = Painter(packed)
+    text = io.read(text_file.path())
 
-  // Every fault is found before anything is printed.
-  page = Page(painter, text, limit)
-  io.save_or_print(none, add => page.print(add))
+    // Every fault is found before anything is printed.
+    page = Page(painter, text, limit)
+    io.save_or_print(out.path(), add => page.print(add))
+  })
 }
 
-fn subset_file(font_file: cli.File, text_file: cli.File, out: cli.File) {
-  // The output isn't touched until it's known to be neither input, and the subset has been made.
+fn subset_file(font_file: cli.File, text_file: cli.File, out: Output) {
+  // The output isn't touched until the subset has been made.
   claim before write(_, bytes) { last subset.subset returned made and bytes == made }
-  claim before write(_, _) {
-    refuse_to_overwrite(input: font_file) returned _
-      and refuse_to_overwrite(input: text_file) returned _
-  }
-
   claim never uses files except [refuse_to_overwrite, io.read, write]
 
-  refuse_to_overwrite(font_file, out)
-  refuse_to_overwrite(text_file, out)
-  bytes = io.read(font_file.path())
-  painter = Painter(font.open(bytes))
-  write(out, subset.subset(painter, io.read(text_file.path())))
+  with_font(font_file, out, text_file: text_file, packed => {
+    painter = Painter(packed)
+    write(out, subset.subset(painter, io.read(text_file.path())))
+  })
 }
 
-// With no `out`, the answer goes to standard output.
-fn refuse_to_overwrite(input: cli.File, out: cli.File?) {
-  is_output = if out is some(file) {
-    io.is_same_file(input.path(), file.path())
-  } else {
-    is_printed_to(input)
+fn print_from<E>(font_file: cli.File, describe: fn(Font) -> List<Text> fails E) {
+  out = Output.standard
+  with_font(font_file, out, packed => {
+    lines = describe(packed)
+    io.save_or_print(out.path(), add => for line in lines { add("{line.trim_end()}\n") })
+  })
+}
+
+// Reads a command's font and opens it. Before that, it makes sure that the output is neither the
+// font nor any text that the command will read.
+fn with_font<E>(
+  font_file: cli.File,
+  out: Output,
+  text_file: cli.File? = none,
+  answer: fn(Font) fails E,
+) {
+  refuse_to_overwrite(font_file, out)
+  if text_file is some(file) { refuse_to_overwrite(file, out) }
+  bytes = io.read(font_file.path())
+  answer(font.open(bytes))
+}
+
+fn refuse_to_overwrite(input: cli.File, out: Output) {
+  is_output = match out {
+    :standard => is_printed_to(input)
+    :file(file) => io.is_same_file(input.path(), file.path())
   }
 
   if is_output { fail Refusal.output_is_input }
@@ -262,11 +294,4 @@ fn is_printed_to(input: cli.File) -> Bool {
   }
 }
 
-fn write(out: cli.File?, bytes: [u8]) { io.save_or_print(out?.path(), add => add(bytes)) }
-
-fn print_from<E>(file: cli.File, describe: fn(Font) -> List<Text> fails E) {
-  refuse_to_overwrite(file, none)
-  bytes = io.read(file.path())
-  lines = describe(font.open(bytes))
-  io.save_or_print(none, add => for line in lines { add("{line.trim_end()}\n") })
-}
+fn write(out: Output, bytes: [u8]) { io.save_or_print(out.path(), add => add(bytes)) }
