@@ -57,6 +57,15 @@ pub inline fn each_row(height: Int, visit: fn(Coordinate, Lane)) {
 
 pub type Lane = Int where 0 <= it < band
 
+// Whether row `y` is one of so many that start at `top`. For a row above `top`, the difference
+// wraps to a huge number, so one comparison tests both ends, and a loop over a band needs no
+// branch.
+pub inline fn is_row_among(y: Coordinate, top: Int, count: u8) -> Bool {
+  claim result == (top <= y < top + count)
+
+  u64.wrap(y - top) < u64(count)
+}
+
 // The sum wraps, as a hash needs it to.
 pub inline fn sum_rows(height: Int, value: fn(Coordinate) -> u64) -> u64 {
   var lanes = [u64(0); band], sum = u64(0)

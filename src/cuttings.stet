@@ -3,7 +3,7 @@
 
 part proofs/cuttings
 
-import ./bitmap { Canvas, Cell, Frame, Side, each_row, max_side }
+import ./bitmap { Canvas, Cell, Frame, Side, each_row, is_row_among, max_side }
 import ./shapes { Laid, Placed, Shapes, Summary }
 import ./sheet { Code, Given }
 
@@ -191,6 +191,6 @@ inline fn Pile.flip_last(self, height: Side, edit canvas: Canvas) {
   (x, top) = (bitmap.Coordinate(piece.x), Int(piece.y))
   source = @rows[piece.start - top..][..max_side]
   each_row(height, (y, _) => {
-    canvas[y] ^= if u64.wrap(y - top) < u64(piece.summary.height) { source[y] <<% x } else { 0 }
+    canvas[y] ^= if is_row_among(y, top, piece.summary.height) { source[y] <<% x } else { 0 }
   })
 }

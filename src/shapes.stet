@@ -1,6 +1,6 @@
 // A table of different shapes, which are numbered in the order that they were added.
 
-import ./bitmap { Canvas, Coordinate, Frame, Side, each_row, max_side, sum_rows }
+import ./bitmap { Canvas, Coordinate, Frame, Side, each_row, is_row_among, max_side, sum_rows }
 
 // What's known of a shape without looking at its rows.
 pub data Summary { width: u8, height: u8, pixels: u16, hash: u32 }
@@ -105,7 +105,7 @@ pub inline fn Shapes.flip(self, placed: Placed, height: Side, edit canvas: [u64]
   (x, top) = (Coordinate(placed.x), Int(placed.y))
   source = @rows[entry.start - top..][..max_side]
   each_row(height, (y, _) => {
-    canvas[y] ^= if u64.wrap(y - top) < u64(entry.summary.height) { source[y] <<% x } else { 0 }
+    canvas[y] ^= if is_row_among(y, top, entry.summary.height) { source[y] <<% x } else { 0 }
   })
 }
 

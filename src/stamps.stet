@@ -4,7 +4,7 @@
 part proofs/stamps
 
 import cursor/low_bits
-import ./bitmap { Canvas, Coordinate, Frame, each_row, max_side }
+import ./bitmap { Canvas, Coordinate, Frame, each_row, is_row_among, max_side }
 import ./design
 import ./fields { Fields, Position }
 import ./figures { Figure, bounds, is_flipped, is_inked, mark_at, marks_in }
@@ -273,6 +273,6 @@ inline fn Stamps.flip_stamp(
 
   source = @rows[stamp.start - y..][..max_side]
   each_row(packed.cell.height, (row, _) => {
-    canvas[row] ^= if u64.wrap(row - y) < u64(stamp.height) { source[row] <<% x } else { 0 }
+    canvas[row] ^= if is_row_among(row, y, stamp.height) { source[row] <<% x } else { 0 }
   })
 }
