@@ -16,20 +16,36 @@ const max_filed = 64
 // A match may lack one pixel in this many of its shape's.
 pub const pixels_per_miss = 6
 
-// A shape at a position, in one word: its count of pixels, 32 bits of number, then y and x.
+// A shape at a position, in one word. Its low bits are its place: 32 bits of the shape's number,
+// and then a byte each for y and x. The shape's count of pixels is above those.
 pub type Placement = Int
 
-pub fn pixels_of(placement: Placement) -> Int { placement >> 48 }
-pub fn shape_of(placement: Placement) -> Int { (placement >> 16) & 0xFFFF_FFFF }
+const y_shift = 8
+const shape_shift = 16
+pub const place_bits = 48
 
-// Leaves out the count of pixels.
-pub fn placement_of(placed: Placed) -> Placement {
-  (Int(placed.shape) << 16) | (Int(placed.y) << 8) | placed.x
+pub fn pixels_of(placement: Placement) -> Int { placement >> place_bits }
+pub fn place_of(placement: Placement) -> Int { placement & ((1 << place_bits) - 1) }
+fn shape_of(placement: Placement) -> Int { (placement >> shape_shift) & 0xFFFF_FFFF }
+
+// These masks change nothing in the cell, but they save a guard on each row that's compared.
+fn y_of(placement: Placement) -> Coordinate { (placement >> y_shift) & (max_side - 1) }
+fn x_of(placement: Placement) -> Coordinate { placement & (max_side - 1) }
+
+// Returns what to add to a placement in order to move it this far.
+fn offset_of(x: u8, y: u8) -> u32 { (u32(y) << y_shift) | u32(x) }
+
+// A placement that only has to be told from others can leave out its count of pixels.
+pub fn placement_of(placed: Placed, pixels: Int = 0) -> Placement {
+  (pixels << place_bits) | (Int(placed.shape) << shape_shift) | offset_of(placed.x, placed.y)
 }
 
 pub fn placed_of(placement: Placement) -> Placed {
-  Placed { shape: u32(shape_of(placement)), x: u8.wrap(placement), y: u8.wrap(placement >> 8) }
+  Placed { shape: u32(shape_of(placement)), x: u8(x_of(placement)), y: u8(y_of(placement)) }
 }
+
+// It has -1 pixels, so even with none missing it's not a match.
+pub const unmatchable = placement_of(Placed { shape: 0, x: 0, y: 0 }, pixels: -1)
 
 // The shapes that are filed under one landmark. A tip whose smaller window is in a drawer is only
 // counted in those of its larger windows, since any ink that leads there has found it already.
@@ -48,7 +64,7 @@ const column_count = 5
 pub data Visit { start: u32, stored: u8, old: u8, x: u8, y: u8 }
 
 // A visit that's ready to be searched. `fitting` has a bit for each shape that stays in the cell,
-// and `tip` is the position, as in a placement.
+// and `tip` is the offset that moves them to the tip.
 pub data Lead { fitting: u64, weights_at: Size, start: u32, tip: u32 }
 
 // Most suggestions are ruled out by a sample of the shape's first rows. In a narrow cell each word
@@ -68,7 +84,8 @@ pub type Catalog {
   drawers: List<Drawer> = List.filled(64, Drawer {}),
   drawer_count: Size = 0,
   columns: List<u8> = List.filled(max_filed, 0),
-  // For each stored tip, where its shape would be if the tip were at 0,0.
+  // For each stored tip, where its shape would be if the tip were at 0,0. That's outside the cell,
+  // so its fields can only be read once a lead's `tip` has been added.
   pub readonly placements: List<Placement> = [],
   survey: Survey,
   // The first shapes' own visits, if they were noted after the last shape was added.
@@ -144,8 +161,8 @@ fn Catalog.store(edit self, slot: Int, number: Int, summary: Summary, tip: Tip) 
     @columns[column_at(drawer.start, capacity, column) + index] = value
   }
 
-  @placements[Int(drawer.start) + index] =
-    (Int(summary.pixels) << 48) + (number << 16) - (Int(y) << 8) - x
+  at_corner = placement_of(Placed { shape: u32(number), x: 0, y: 0 }, summary.pixels)
+  @placements[Int(drawer.start) + index] = at_corner - offset_of(x, y)
   drawer.stored += 1
 }
 
@@ -292,7 +309,7 @@ pub inline fn Catalog.find_leads(
         & (u64.max_value() <<% (Int(only_new) * visit.old)),
       weights_at: column_at(visit.start, capacity, weights),
       start: visit.start,
-      tip: (u32(y) << 8) | u32(x),
+      tip: offset_of(x, y),
     })
   }
 }
@@ -340,7 +357,7 @@ inline fn word_misses(
   sampled: TallCanvas,
   y: Coordinate,
 ) -> u64 {
-  u64((sample[y] & ~(sampled[((placement >> 8) & 63) + y] >> (placement & 63))).count_ones())
+  u64((sample[y] & ~(sampled[y_of(placement) + y] >> x_of(placement))).count_ones())
 }
 
 // Puts a count of pixels in a byte, keeping its order. Large counts are rounded down by up to 3%.
