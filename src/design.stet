@@ -25,6 +25,13 @@ pub fn Recipes.is_whole(self) -> Bool {
   @ends.size == @codes.size and @ends.is_sorted() and (@ends.last() else 0) == @marks.size
 }
 
+// Adds a character. `add_marks` puts its marks at the end of everyone's, which saves a copy.
+pub inline fn Recipes.add<E>(edit self, code: Code, add_marks: fn(edit List<Mark>) fails E) {
+  add_marks(edit @marks)
+  @codes.push(u32(code))
+  @ends.push(@marks.size)
+}
+
 pub fn Recipes.code_of(self, index: Int) -> Code { Int(@codes[index]) }
 
 pub fn Recipes.start_of(self, index: Int) -> Size {
@@ -44,12 +51,18 @@ pub data Design {
   patches: List<Patch> = [],
   parts: List<List<Mark>> = [],
   recipes: Recipes = Recipes {},
-  // Each character's width. This is empty if they're all as wide as the cell.
+  // Each character's width. If this is empty, they're all as wide as the cell.
   widths: List<u8> = [],
 }
 
 pub fn Design.width_of(self, index: Int) -> Side {
   if @widths.is_empty() { @cell.width } else { Int(@widths[index]) }
+}
+
+// Takes each character's width. They're only kept if one is narrower than the cell, so that other
+// fonts have no table of widths.
+pub fn Design.set_widths(edit self, take widths: List<u8>) {
+  @widths = if widths.all(width => width == @cell.width) { [] } else { widths }
 }
 
 pub inline fn Design.mark_bits(self, mark: Mark) -> Int {

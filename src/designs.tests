@@ -201,9 +201,8 @@ pub fn from_plain(font: Design) -> compact.Design {
   }
 
   for recipe in font.recipes {
-    made.recipes.marks.append(compact_of(recipe.marks, font.cell, edit made.patches))
-    made.recipes.codes.push(u32(recipe.code))
-    made.recipes.ends.push(made.recipes.marks.size)
+    marks = compact_of(recipe.marks, font.cell, edit made.patches)
+    made.recipes.add(recipe.code, (edit all) => all.extend(marks))
   }
 
   if font.has_widths() {

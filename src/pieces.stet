@@ -31,10 +31,7 @@ pub fn first_design(given: Cuttings, depth_limit: DepthLimit) -> Design {
     font.parts.push([marks.patch(patch, 0, 0, edit font.patches)])
   }
 
-  if any i in 0..given.count() { given.width_of(i) < given.cell.width } {
-    font.widths = List.filled_by(given.count(), i => u8(given.width_of(i)))
-  }
-
+  font.set_widths(List.filled_by(given.count(), i => u8(given.width_of(i))))
   font.recipes.codes = List.filled_by(given.count(), i => u32(given.code_of(i)))
   font.recipes.ends.reserve(given.count())
   font.recipes.marks.reserve(covers.sum(batch => batch.marks.size))

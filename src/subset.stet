@@ -83,16 +83,17 @@ fn keep(painter: Painter, codes: [Code]) -> List<u8> {
 
 // Reads just these characters and the parts that they need, since any of the rest may be damaged.
 fn read_needed(whole: Font, codes: [Code]) -> Design {
-  var kept = Design { cell: whole.cell, depth_limit: whole.depth_limit }
+  var kept = Design { cell: whole.cell, depth_limit: whole.depth_limit }, widths = List<u8>()
   for code in codes {
     record = whole.find(code) else panic("it has been drawn")
-    unpack.read_marks(whole, record.marks, edit kept.recipes.marks, edit kept.patches)
-    kept.recipes.codes.push(u32(code))
-    kept.recipes.ends.push(kept.recipes.marks.size)
-    kept.widths.push(u8(whole.width_of(record.index)))
+    kept.recipes.add(code, (edit listed) => {
+      unpack.read_marks(whole, record.marks, edit listed, edit kept.patches)
+    })
+
+    widths.push(u8(whole.width_of(record.index)))
   }
 
-  if kept.widths.all(width => width == whole.cell.width) { kept.widths.clear() }
+  kept.set_widths(widths)
   read_placed_parts(whole, edit kept)
   price_patches(edit kept)
   kept

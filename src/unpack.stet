@@ -201,9 +201,7 @@ fn read_characters(packed: Font, edit patches: List<Patch>) -> Recipes {
 
     spec (earlier, before) = (patches, recipes)
     (code, record) = walk.next()
-    read_marks(packed, record, edit recipes.marks, edit patches)
-    recipes.codes.push(u32(code))
-    recipes.ends.push(recipes.marks.size)
+    recipes.add(code, (edit listed) => read_marks(packed, record, edit listed, edit patches))
     proof one_more_character(packed, earlier, patches, before, recipes)
   }
 

@@ -28,9 +28,7 @@ fn doubling_parts() -> Design {
 }
 
 fn add_character(edit made: Design, code: Int, listed: [Mark]) {
-  made.recipes.codes.push(u32(code))
-  made.recipes.marks.extend(listed)
-  made.recipes.ends.push(made.recipes.marks.size)
+  made.recipes.add(code, (edit all) => all.extend(listed))
 }
 
 // The first character of each page is so long that a painter's directory can't note the others.
