@@ -38,12 +38,6 @@ pub proof fn spare_levels(packed: Font, figure: Figure, levels: Int, more: Int, 
   }
 }
 
-// Flipping a row of ink at some column flips just the pixels under it.
-pub proof fn flip_row(row: u64, ink: u64, left: Int, x: Int) {
-  require 0 <= left < 64, 0 <= x < 64
-  claim has_bit(row ^ (ink <<% left), x) == (has_bit(row, x) != has_bit(ink, x - left)) by bits
-}
-
 pub proof fn rows_go_on(bytes: [u8], at: Int, width: Side, count: Int, more: Int) {
   require count <= more
   claim row_after(bytes, at, width, count).end <= row_after(bytes, at, width, more).end
