@@ -28,8 +28,7 @@
 
 ## Other rules
 - `info` counts the table of widths with the header and indexes.
-- The depth limit is 4, unless `--depth` sets another from 1 to 16. A part that contains no parts has
-  depth 1.
+- A part that contains no parts has depth 1.
 - A part's saving is measured against the same font with the part's contents in place of each
   placement. The other parts keep their order, and their numbers keep their code.
 - A sheet may have blank lines, `#` comments, either case of hex, and its codes in any order. `unpack`
@@ -55,9 +54,8 @@
 - A font is refused as soon as it's opened if a part is empty, overlaps another or runs past the end.
 - Behind a right checksum, `unpack` passes over a bad part that no character places, and `info` and
   `parts` don't notice a character that has too many marks, has ink beyond its width, or places a part
-  across the cell's edge. If the index is out of order, `draw` may show the wrong character or miss
-  one. `text` and `subset` refuse a damaged index, and pass over the characters and parts that they
-  don't need. None of that damage gets into a subset.
+  across the cell's edge. `text` and `subset` refuse a damaged index, and pass over the characters and
+  parts that they don't need.
 - `unpack` writes nothing of a font that has a damaged character, even to a pipe.
 - In a text, a CR that no LF follows is a character, and so is a byte order mark after the first three
   bytes. A text that's only a byte order mark is empty.
