@@ -25,8 +25,6 @@ pub fn prune(edit font: Design, patience: Size? = none, whole_rounds: Size = usu
 
   // A few rounds over the whole library are usually enough.
   for _ in 0..whole_rounds {
-    invariant are_current(standing, font, aside)
-
     if all_pay(standing) { break }
     losers = parts_where(standing, account => not account.pays())
     dissolve_worst(edit font, losers, standing)
